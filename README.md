@@ -1,0 +1,3 @@
+# records
+
+Keeps nested record folders arranged like the aircraft that they describe.
