@@ -11,6 +11,14 @@ pub type Position = Text      // in lower case
 // Something that has a folder, and that parts can be fitted to.
 pub type Holder = aircraft(Registration) | part(Serial)
 
+// Returns the registration or the serial number.
+pub fn Holder.label(self) -> Str {
+  match self {
+    :aircraft(registration) => registration
+    :part(serial) => serial
+  }
+}
+
 pub Holder is Shown {
   fn text(self) -> Text {
     match self {

@@ -1,0 +1,51 @@
+// Short ways to write reports in tests.
+import time
+import ./ledger { Ledger }
+import ./names { Holder, Slot }
+import ./reports { Action, Event, Report }
+
+pub fn day(number: Int) -> time.Date { time.Date.of(2026, 1, number) else panic("not a day") }
+
+// A name that starts with N is an aircraft's.
+pub fn holder(name: Str) -> Holder {
+  if name.starts_with("N") { :aircraft(name) } else { :part(name) }
+}
+
+// Reads a slot such as "N1/left".
+pub fn slot(text: Str) -> Slot {
+  (name, some(position)) = text.cut('/') else panic("not a slot")
+  Slot { holder: holder(name), position }
+}
+
+// Reads lines such as "5 fit A N1/left", where 5 is the day. The reports are R1, R2 and so on,
+// unless a line names an earlier one and a revision, as in "R1.2 6 fit A N1/left" or "R1.2 cancel".
+pub fn reports_of(lines: [Str]) -> List<Report> {
+  var found = List<Report>()
+  for index, line in lines {
+    words = line.words().list()
+    found.push(
+      if words[0].cut('.') is (id, some(revision)) {
+        Report { id, revision: number(revision), event: event_of(words[1..]) }
+      } else {
+        Report { id: "R{index + 1}", revision: 1, event: event_of(words) }
+      }
+    )
+  }
+
+  found
+}
+
+pub fn ledger_of(lines: [Str]) -> Ledger {
+  var all = Ledger.new()
+  all.add(reports_of(lines))
+  all
+}
+
+fn event_of(words: [Str]) -> Event? {
+  if words == ["cancel"] { return none }
+  [date, word, part, place] = words else panic("not an event")
+  action = Action.from_name(word) else panic("not an action")
+  Event { date: day(number(date)), part, slot: slot(place), action }
+}
+
+fn number(text: Str) -> Int { text.to_int() else panic("not a number") }
