@@ -1,0 +1,147 @@
+// Takes each report at its word, a day at a time, and finds the parts that the reports can't all be
+// right about. Reports are only compared with each other, and never with where a frozen part was
+// left, so a freeze doesn't spread.
+import time
+import ./ledger { Entry }
+import ./names { Serial, Slot }
+import ./reports { ReportId }
+
+// A fitting that no removal has ended yet.
+pub data Stay { part: Serial, slot: Slot, since: time.Date, report: ReportId }
+
+pub type Problem = contested | not_fitted | already_fitted(Stay) | position_taken(Stay) | ring
+
+pub data Contradiction { entry: Entry, problem: Problem }
+
+pub Contradiction is Shown {
+  fn text(self) -> Text {
+    event = @entry.event
+    verb = if event.action is :fit { "fits {event.part} to" } else { "removes {event.part} from" }
+    objection = match @problem {
+      :contested => "that revision of {@entry.report} has also arrived with other contents"
+      :not_fitted => "no report has it there"
+      :already_fitted(stay) => "{stay.report} has had it at {stay.slot} since {stay.since}"
+      :position_taken(stay) => "{stay.report} has had {stay.part} there since {stay.since}"
+      :ring => "that has it inside itself"
+    }
+
+    "{@entry.report} {verb} {event.slot} on {event.date}, but {objection}"
+  }
+}
+
+pub type Evidence {
+  // Both list the same stays, oldest first.
+  by_part: Map<Serial, List<Stay>> = Map(),
+  by_slot: Map<Slot, List<Stay>> = Map(),
+  // Each frozen part, with the first contradiction that involved it.
+  pub readonly frozen: Map<Serial, Contradiction> = Map(),
+}
+
+pub fn Evidence.new() -> Evidence { Evidence {} }
+
+// Returns the places where the reports have this part. Only a frozen part has more than one.
+pub fn Evidence.stays_of(self, part: Serial) -> [Stay] { @by_part.get(part) else [] }
+
+pub fn Evidence.stay_at(self, part: Serial, slot: Slot) -> read Stay? {
+  @stays_of(part).first_where(stay => stay.slot == slot)
+}
+
+// Adds all the entries of one day, which has to be later than those before.
+pub fn Evidence.add_day(edit self, entries: [Entry]) {
+  for entry in entries {
+    if entry.is_contested { @freeze(entry.event.part, entry, :contested) }
+  }
+
+  for _, group in entries.group_by(entry => (entry.event.part, entry.event.slot)) { @follow(group) }
+  for entry in entries { @find_clashes(entry) }
+}
+
+// Follows one day's entries about one part and one slot. Several may tell of the same event. They
+// have no times, so a fitting and a removal are taken in the order that makes sense: a part that
+// was there came off and went back, and one that wasn't was tried and taken off again.
+fn Evidence.follow(edit self, group: [Entry]) {
+  event = group[0].event
+  current = copy @stay_at(event.part, event.slot)
+  fitting = group.first_where(entry => entry.event.action is :fit)
+  removal = group.first_where(entry => entry.event.action is :remove)
+  match (current, fitting, removal) {
+    (some(stay), _, some(_)) => {
+      @end_stay(stay)
+      if fitting is some(entry) { @begin_stay(entry) }
+    }
+    (some(stay), _, none) => @freeze(event.part, group[0], :already_fitted(stay))
+    (none, some(entry), none) => @begin_stay(entry)
+    (none, some(_), some(_)) => {}
+    (none, none, _) => @freeze(event.part, group[0], :not_fitted)
+  }
+}
+
+fn Evidence.begin_stay(edit self, entry: Entry) {
+  event = entry.event
+  stay = Stay { part: event.part, slot: event.slot, since: event.date, report: entry.report }
+  @by_part.get_or_insert(stay.part, []).push(stay)
+  @by_slot.get_or_insert(stay.slot, []).push(stay)
+}
+
+fn Evidence.end_stay(edit self, stay: Stay) {
+  @by_part[stay.part].retain(other => other.slot != stay.slot)
+  @by_slot[stay.slot].retain(other => other.part != stay.part)
+}
+
+// An entry says that its part was in its slot at some time that day. This freezes the parts of
+// the stays that leave no such time.
+fn Evidence.find_clashes(edit self, entry: Entry) {
+  event = entry.event
+  presence = Presence { day: event.date, lasts: @stay_at(event.part, event.slot) is not none }
+
+  elsewhere =
+    @stays_of(event.part).first_where(stay => stay.slot != event.slot and presence.overlaps(stay))
+  if copy elsewhere is some(stay) { @freeze(event.part, entry, :already_fitted(stay)) }
+
+  // The oldest rival is enough. Any other began today and gets its own turn, or is frozen already.
+  rival = (@by_slot.get(event.slot) else []).first_where(
+    stay => stay.part != event.part and presence.overlaps(stay)
+  )
+  if copy rival is some(stay) {
+    for part in [event.part, stay.part] { @freeze(part, entry, :position_taken(stay)) }
+  }
+
+  if event.slot.holder is :part(holder) {
+    for part in @ring_through(event.part, holder, presence) { @freeze(part, entry, :ring) }
+  }
+}
+
+// A part's being in a slot on some day. It `lasts` if the part is still there when the day ends.
+data Presence { day: time.Date, lasts: Bool }
+
+fn Presence.overlaps(self, stay: Stay) -> Bool { @lasts or stay.since < @day }
+
+// Returns the parts that are inside themselves if `part` is on `holder`.
+fn Evidence.ring_through(self, part: Serial, holder: Serial, presence: Presence) -> Set<Serial> {
+  // Go outward from the holder, and note for each part that's reached which ones led to it.
+  var reached_from = Map<Serial, List<Serial>>(), waiting: List<Serial> = [holder]
+  reached_from[holder] = [part]
+  while waiting.pop() is some(inner) {
+    for stay in @stays_of(inner) {
+      :part(outer) = stay.slot.holder else continue
+      if not presence.overlaps(stay) { continue }
+      if not reached_from.has(outer) { waiting.push(outer) }
+      reached_from.get_or_insert(outer, []).push(inner)
+    }
+  }
+
+  // If that came to the part, every way back from it is on a ring.
+  var ring = Set<Serial>()
+  if reached_from.has(part) { waiting.push(part) }
+  while waiting.pop() is some(member) {
+    if ring.has(member) { continue }
+    waiting.extend(reached_from[member])
+    ring.add(member)
+  }
+
+  ring
+}
+
+fn Evidence.freeze(edit self, part: Serial, entry: Entry, problem: Problem) {
+  if not @frozen.has(part) { @frozen[part] = Contradiction { entry, problem } }
+}
