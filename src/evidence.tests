@@ -1,13 +1,13 @@
 import ./samples { ledger_of }
 
-fn evidence_of(lines: [Str]) -> Evidence {
+fn evidence_of(lines: [Text]) -> Evidence {
   var evidence = Evidence.new()
   entries = ledger_of(lines).entries()
   for day in entries.chunks_by(entry => entry.event.date) { evidence.add_day(day) }
   evidence
 }
 
-fn frozen_by(lines: [Str]) -> Text { evidence_of(lines).frozen.keys().sorted().join(" ") }
+fn frozen_by(lines: [Text]) -> Text { evidence_of(lines).frozen.keys().sorted().join(" ") }
 
 test "reports that can all be true freeze nothing" {
   // A swap, a trade of places, a trial, a part that goes back, and one event reported twice.
@@ -30,7 +30,7 @@ test "each kind of contradiction freezes its parts, and says why" {
     ("2 remove C N1/a", "A C", "but R1 has had A there since 2026-01-01"),
     ("R1.1 cancel", "A", "but that revision of R1 has also arrived with other contents"),
   )
-  lines: List<Str> = ["1 fit A N1/a", "1 fit B A/b", line]
+  lines: List<Text> = ["1 fit A N1/a", "1 fit B A/b", line]
   expect frozen_by(lines) == parts
   expect "{evidence_of(lines).frozen["A"]}".contains(reason)
 }

@@ -1,7 +1,7 @@
 import random
 import ./samples { ledger_of }
 
-fn entries_of(lines: [Str]) -> List<Text> {
+fn entries_of(lines: [Text]) -> List<Text> {
   ledger_of(lines).entries().map(entry => {
     "{entry.report} {entry.event.part}{if entry.is_contested { "?" } else { "" }}"
   })

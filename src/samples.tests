@@ -19,7 +19,7 @@ pub fn slot(text: Str) -> Slot {
 
 // Reads lines such as "5 fit A N1/left", where 5 is the day. The reports are R1, R2 and so on,
 // unless a line names an earlier one and a revision, as in "R1.2 6 fit A N1/left" or "R1.2 cancel".
-pub fn reports_of(lines: [Str]) -> List<Report> {
+pub fn reports_of(lines: [Text]) -> List<Report> {
   var found = List<Report>()
   for index, line in lines {
     words = line.words().list()
@@ -35,7 +35,7 @@ pub fn reports_of(lines: [Str]) -> List<Report> {
   found
 }
 
-pub fn ledger_of(lines: [Str]) -> Ledger {
+pub fn ledger_of(lines: [Text]) -> Ledger {
   var all = Ledger.new()
   all.add(reports_of(lines))
   all
@@ -49,3 +49,56 @@ fn event_of(words: [Str]) -> Event? {
 }
 
 fn number(text: Str) -> Int { text.to_int() else panic("not a number") }
+
+// Generated reports use few names and days, so that they often meet.
+pub type Part = a | b | c | d
+pub type Place = left | right | other_aircraft | on(Part)
+pub type Day = Int where 1 <= it <= 9
+
+pub type Step =
+  | move(Part, Place)  // the reports of a proper move, on the current day
+  | take_off(Part)
+  | next_day
+  | stray(Day, Action, Part, Place)  // a report that's probably wrong
+  | lose(u8)                         // an earlier report is canceled
+
+pub fn Part.serial(self) -> Text { @name.upper_ascii() }
+
+fn Place.slot_text(self) -> Text {
+  match self {
+    :left => "N1/left"
+    :right => "N1/right"
+    :other_aircraft => "N2/left"
+    :on(part) => "{part.serial()}/mount"
+  }
+}
+
+// Returns lines for `reports_of`.
+pub fn lines_of(steps: [Step]) -> List<Text> {
+  var lines = List<Text>(), places = Map<Part, Place>(), today = 1
+  for step in steps {
+    match step {
+      :move(part, place) => {
+        for other, held in copy places {
+          if other == part or held == place {
+            lines.push("{today} remove {other.serial()} {held.slot_text()}")
+            _ = places.swap_remove(other)
+          }
+        }
+
+        lines.push("{today} fit {part.serial()} {place.slot_text()}")
+        places[part] = place
+        today = min(today + 1, 9)
+      }
+      :take_off(part) => if places.swap_remove(part) is some(place) {
+        lines.push("{today} remove {part.serial()} {place.slot_text()}")
+      }
+      :next_day => today = min(today + 1, 9)
+      :stray(date, action, part, place) =>
+        lines.push("{date} {action.name} {part.serial()} {place.slot_text()}")
+      :lose(index) => lines.push("R{index % 8 + 1}.2 cancel")
+    }
+  }
+
+  lines
+}
