@@ -1,0 +1,105 @@
+// How folders are named, and which folder is whose. Paths are relative to the fleet's folder.
+//
+//     aircraft/N101/engine-1=ESN-77/fuel-pump=P-9
+//     loose/part=P-3
+import ./assembly { Assembly }
+import ./ledger { Ledger }
+import ./names { Holder, Serial, Slot }
+import ./reports { Event }
+
+pub const aircraft_folder = "aircraft"
+pub const loose_folder = "loose"
+
+// Where an aircraft's folder is, or a part's while it's fitted to nothing.
+pub fn home(holder: Holder) -> Text {
+  match holder {
+    :aircraft(registration) => "{aircraft_folder}/{registration}"
+    :part(serial) => "{loose_folder}/part={serial}"
+  }
+}
+
+pub fn fitted_name(part: Serial, slot: Slot) -> Text { "{slot.position}={part}" }
+
+// Returns the path that a folder should have.
+pub fn path_of(assembly: Assembly, holder: Holder) -> Text {
+  var outermost = holder, steps = List<Text>()
+  for part in assembly.enclosing(holder) {
+    slot = assembly.slots.get(part) else break
+    steps.push(fitted_name(part, slot))
+    outermost = slot.holder
+  }
+
+  steps.push(home(outermost))
+  steps.reversed().join("/")
+}
+
+// What the reports name.
+pub data Roster {
+  current: Set<Holder>,  // by an event that hasn't been corrected or canceled
+  ever: Set<Holder>,
+  slots: Set<Slot>,
+}
+
+pub fn Roster.of(ledger: Ledger) -> Roster {
+  var roster = Roster { current: Set(), ever: Set(), slots: Set() }
+  for entry in ledger.entries() { add_holders(edit roster.current, entry.event) }
+  for report in ledger.reports {
+    event = report.event else continue
+    add_holders(edit roster.ever, event)
+    roster.slots.add(event.slot)
+  }
+
+  roster
+}
+
+fn add_holders(edit holders: Set<Holder>, event: Event) {
+  holders.add(:part(event.part))
+  holders.add(event.slot.holder)
+}
+
+// Where the folders are now.
+pub type Survey {
+  pub readonly paths: Map<Holder, Text> = Map(),
+  pub readonly owners: Map<Text, Holder> = Map(),
+}
+
+pub data TwoFolders { holder: Holder, first: Text, second: Text }
+
+// Finds the parts' and aircraft's folders in a list that has each folder before those in it.
+pub fn Survey.of(folders: [Text], roster: Roster) -> Survey {
+  var survey = Survey {}
+  for path in folders {
+    holder = survey.owner_of(path, roster) else continue
+    if survey.paths.get(holder) is some(first) { fail TwoFolders { holder, first, second: path } }
+    survey.paths[holder] = path
+    survey.owners[path] = holder
+  }
+
+  survey
+}
+
+// Returns none for an ordinary folder of records.
+fn Survey.owner_of(self, path: Str, roster: Roster) -> Holder? {
+  (parent, name) = match path.cut_last('/') {
+    (before, some(last)) => (before, last)
+    (whole, none) => ("", whole)
+  }
+
+  if parent == aircraft_folder and roster.ever.has(:aircraft(name.upper_ascii())) {
+    return :aircraft(name.upper_ascii())
+  }
+
+  (position, some(serial)) = name.cut('=') else {
+    part = Holder.part(name.upper_ascii())
+    return if parent == loose_folder and roster.ever.has(part) { part } else { none }
+  }
+
+  if not names.is_name(position) or not names.is_name(serial) { return none }
+
+  // A known part is found wherever someone has put it. Another name counts only in a place that's
+  // meant for parts, so that records in a folder such as year=2024 aren't carried off.
+  part = Holder.part(serial.upper_ascii())
+  is_in_slot = @owners.get(parent) is some(holder)
+    and roster.slots.has(Slot { holder, position: position.lower_ascii() })
+  if roster.ever.has(part) or is_in_slot or path == home(part) { part } else { none }
+}
