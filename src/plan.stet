@@ -1,0 +1,64 @@
+// Works out the steps that bring the folders into line with the reports.
+//
+// Each step is one system call, and after any of them no part has two folders and no position has
+// gained a second part. So a run that's cut short needs no journal: the next one plans afresh.
+import ./assembly { Assembly }
+import ./layout { Roster, Survey }
+import ./names { Holder }
+
+pub type Step =
+  | create(path: Text)
+  | move(from: Text, to: Text)
+  | remove_if_empty(path: Text)  // for a name that only corrected or canceled reports have
+
+pub fn steps(assembly: Assembly, roster: Roster, survey: Survey) -> List<Step> {
+  take_off(assembly, survey) + put_on(assembly, roster, survey) + tidy(roster, survey)
+}
+
+// Sends each misplaced folder home, which empties every position that's about to be filled. The
+// innermost go first, while the surveyed paths to them still hold.
+fn take_off(assembly: Assembly, survey: Survey) -> List<Step> {
+  var moves = List<(Text, Text)>()
+  for holder, path in survey.paths {
+    home = layout.home(holder)
+    if path != home and not is_fitted_rightly(holder, assembly, survey) { moves.push((path, home)) }
+  }
+
+  moves.sort_by(((from, _)) => (-depth(from), from[..]))
+  moves.map(((from, to)) => Step.move(from, to))
+}
+
+// Fills the positions from the outermost in, so that each holder has reached its place. At each
+// depth the new folders come first, which lets one sync cover them all.
+fn put_on(assembly: Assembly, roster: Roster, survey: Survey) -> List<Step> {
+  var arrivals = List<(Text, Text?)>()
+  for holder in roster.current {
+    if not survey.paths.has(holder) {
+      arrivals.push((layout.path_of(assembly, holder), none))
+    } else if holder is :part(part)
+        and assembly.slots.has(part)
+        and not is_fitted_rightly(holder, assembly, survey) {
+      arrivals.push((layout.path_of(assembly, holder), layout.home(holder)))
+    }
+  }
+
+  arrivals.sort_by(((to, from)) => (depth(to), from is not none, to[..]))
+  arrivals.map(((to, from)) => if from is some(home) { Step.move(home, to) } else { :create(to) })
+}
+
+fn tidy(roster: Roster, survey: Survey) -> List<Step> {
+  survey.paths.keys()
+    .filter(holder => roster.ever.has(holder) and not roster.current.has(holder))
+    .map(holder => Step.remove_if_empty(layout.home(holder)))
+}
+
+// Whether a folder is directly in its holder's, under the right name. If so it's never touched,
+// and travels with that folder.
+fn is_fitted_rightly(holder: Holder, assembly: Assembly, survey: Survey) -> Bool {
+  holder is :part(part)
+    and assembly.slots.get(part) is some(slot)
+    and survey.paths.get(slot.holder) is some(outer)
+    and survey.paths.get(holder) == "{outer}/{layout.fitted_name(part, slot)}"
+}
+
+fn depth(path: Str) -> Int { path.count("/") }
