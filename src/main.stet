@@ -1,17 +1,47 @@
 // The command line.
 import cli
 import io
-import ./reports
+import system
+import ./commands { Outcome }
+import ./fleet { Refusal }
 
-// Reads a file of reports, and prints them in their standard form.
-data Options { file: cli.File }
+// Keeps each part's records inside the folder of whatever it's fitted to. Exits with 0 if all is in
+// order, 1 if the work is done but something needs attention, and 2 if it failed.
+type Command =
+  | init(fleet: cli.File)                 // make a folder for a fleet
+  | add(fleet: cli.File, reports: Files)  // record CSV files of reports, and move the folders
+  | sync(fleet: cli.File)                 // move the folders to match the recorded reports
 
-Options is cli.Cli { file as "FILE" }
+type Files = List<cli.File> where it.size > 0, "name at least one file"
+
+Command is cli.Cli
+
+fn run(command: Command, edit output: Text) -> Outcome {
+  match command {
+    :init(folder) => {
+      fleet.create(folder.path())
+      :in_order
+    }
+    :add(folder, files) => {
+      arrived = files.flat_map(file => commands.read_reports(file.path(), file.text()))
+      commands.update(folder.path(), arrived, edit output)
+    }
+    :sync(folder) => commands.update(folder.path(), [], edit output)
+  }
+}
 
 fn main() -> u8 {
-  options = cli.read<Options>("records") catch e { return cli.report(e) }
-  text = io.read_text(options.file.path()) catch e { return io.report(2, "records: {e}") }
-  found = reports.parse(text) catch e { return io.report(2, "records: line {e.line}: {e.problem}") }
-  io.write_stdout(reports.format(found)) catch e { return io.report(2, "records: {e}") }
-  0
+  command = cli.read<Command>("records") catch e { return cli.report(e) }
+  var output = ""
+  exit_code = run(command, edit output).exit_code catch e {
+    report_failure(match e {
+      Refusal(refusal) => refusal.message
+      io.Error(failure) => failure.unquoted()
+    })
+  }
+
+  io.write_stdout(output) catch e { return report_failure("the output was lost: {e}") }
+  exit_code
 }
+
+fn report_failure(message: Str) -> u8 { io.report(2, "records: {system.unquoted_line(message)}") }

@@ -1,0 +1,62 @@
+// What each command does. They add what they have to say to `output`, which is printed afterward,
+// so that a reader that's slow or gone can't hold the lock or stop the moves halfway.
+import io
+import printf
+import ./fleet { Refusal }
+import ./layout { Roster }
+import ./plan { Step }
+import ./replay { Replay }
+import ./reports { Report }
+
+pub table Outcome | exit_code: u8 {
+  in_order        | 0
+  needs_attention | 1
+}
+
+pub fn read_reports(path: Path, name: Str) -> List<Report> {
+  fleet.parse_file(name, io.read_text(path))
+}
+
+// Records the new reports, if there are any, and moves the folders to match all that are known.
+pub fn update(path: Path, take arrived: List<Report>, edit output: Text) -> Outcome {
+  opened = fleet.open_to_edit(path)
+  var ledger = opened.load()
+  has_news = not arrived.is_empty()
+  ledger.add(arrived)
+  roster = Roster.of(ledger)
+  now = replay.run(ledger, none)
+  steps = plan.steps(now.assembly, roster, opened.survey(roster))
+
+  // The reports are saved first, so that `sync` can finish whatever is cut short.
+  if has_news { opened.save(ledger) }
+  var done = List<Step>()
+  opened.apply(steps, edit done) catch e {
+    list_steps(done, edit output)
+    fail Refusal { message: "{e.unquoted()}. The reports are saved, so mend that and run sync" }
+  }
+
+  list_steps(done, edit output)
+  list_frozen(now, edit output)
+}
+
+fn list_steps(steps: [Step], edit output: Text) {
+  for step in steps {
+    add_line(edit output, match step {
+      :create(path) => "create {path}"
+      :move(from, to) => "move {from} -> {to}"
+      :remove_if_empty(path) => "remove empty {path}"
+    })
+  }
+}
+
+fn list_frozen(now: Replay, edit output: Text) -> Outcome {
+  for part in now.evidence.frozen.keys().sorted() {
+    path = layout.path_of(now.assembly, :part(part))
+    add_line(edit output, "frozen {path}: {now.evidence.frozen[part]}")
+  }
+
+  if now.evidence.frozen.is_empty() { :in_order } else { :needs_attention }
+}
+
+// A path may have a name in it that anyone chose, so control characters are escaped.
+fn add_line(edit output: Text, line: Str) { output.add("{printf.replace_control_chars(line)}\n") }

@@ -1,0 +1,57 @@
+// Helpers for tests that run the whole program on a simulated machine, with a fleet named f.
+import server/scenarios { main_host, read_file, run_command, write_file }
+import ./reports
+import ./samples { reports_of }
+
+pub fn write_reports(name: Str, lines: [Text]) {
+  write_file(name, reports.format(reports_of(lines)))
+}
+
+// Runs a command that has to go well, and returns what it printed.
+pub fn succeed(arguments: Str) -> Text {
+  ran = run_command(arguments)
+  expect ran.stderr == "" and ran.exit_code == 0
+  ran.stdout
+}
+
+// Lists the files below a folder, each with its text, apart from the ledger.
+pub fn files_in(top: Str) -> List<Text> {
+  main_host()
+    .edit_disk(disk => disk.files.keys())
+    .filter(path => path.starts_with("{top}/") and path != "f/reports.csv")
+    .map(path => "{path[top.size + 1..]}: {read_file(path) else ""}")
+    .sorted()
+}
+
+pub fn is_folder(path: Str) -> Bool { main_host().edit_disk(disk => disk.is_folder(path)) }
+
+// Two aircraft, each with an engine and a record in every folder, and the reports of a later swap.
+pub fn set_up_fleet() {
+  _ = succeed("init f")
+  write_reports("first.csv", ["1 fit E1 N1/left", "1 fit P E1/pump", "1 fit E2 N2/left"])
+  _ = succeed("add f first.csv")
+  write_file("f/aircraft/N1/log", "n1")
+  write_file("f/aircraft/N1/left=E1/scans/log", "e1")
+  write_file("f/aircraft/N1/left=E1/pump=P/log", "p")
+  write_file("f/aircraft/N2/left=E2/log", "e2")
+  write_reports("swap.csv", [
+    "S1.1 5 remove E1 N1/left",
+    "S2.1 5 remove E2 N2/left",
+    "S3.1 5 fit E1 N2/left",
+    "S4.1 5 fit E2 N1/left",
+  ])
+}
+
+pub const before_swap: List<Text> = [
+  "aircraft/N1/left=E1/pump=P/log: p",
+  "aircraft/N1/left=E1/scans/log: e1",
+  "aircraft/N1/log: n1",
+  "aircraft/N2/left=E2/log: e2",
+]
+
+pub const after_swap: List<Text> = [
+  "aircraft/N1/left=E2/log: e2",
+  "aircraft/N1/log: n1",
+  "aircraft/N2/left=E1/pump=P/log: p",
+  "aircraft/N2/left=E1/scans/log: e1",
+]

@@ -1,0 +1,94 @@
+// These tests run the real main on a simulated machine.
+import server/scenarios { CommandResult, read_file, remove_file, run_command, write_file }
+import ./machine {
+  after_swap, before_swap, files_in, is_folder, set_up_fleet, succeed, write_reports,
+}
+
+fn with_fleet(scene: fn()) {
+  scenarios.run(main, autostart: false, () => {
+    set_up_fleet()
+    scene()
+  })
+}
+
+fn failure(message: Str) -> CommandResult {
+  CommandResult { exit_code: 2, stderr: "records: {message}\n" }
+}
+
+test "two engines trade places, with their records and their parts" with scenarios {
+  with_fleet(() => {
+    expect succeed("add f swap.csv")
+      == "move aircraft/N1/left=E1 -> loose/part=E1\n"
+        + "move aircraft/N2/left=E2 -> loose/part=E2\n"
+        + "move loose/part=E2 -> aircraft/N1/left=E2\n"
+        + "move loose/part=E1 -> aircraft/N2/left=E1\n"
+    expect succeed(each("add f swap.csv first.csv", "sync f", "init f")) == ""
+    expect succeed("sync f") == "" and files_in("f") == after_swap
+  })
+}
+
+test "a fitting that comes before its removal freezes the part until that arrives" with scenarios {
+  with_fleet(() => {
+    write_reports("early.csv", ["S3.1 5 fit E1 N3/left"])
+    expect run_command("add f early.csv") == CommandResult {
+      exit_code: 1,
+      stdout: "create aircraft/N3\nfrozen aircraft/N1/left=E1: S3 fits E1 to left on aircraft N3 "
+        + "on 2026-01-05, but R1 has had it at left on aircraft N1 since 2026-01-01\n",
+    }
+
+    expect files_in("f") == before_swap
+
+    write_reports("late.csv", ["S1.1 4 remove E1 N1/left"])
+    _ = succeed("add f late.csv")
+    expect read_file("f/aircraft/N3/left=E1/pump=P/log") == "p"
+  })
+}
+
+test "a corrected serial number keeps its folder only if it has records" with scenarios {
+  with_fleet(() => {
+    write_reports("fix.csv", ["R2.2 1 fit Q E1/pump"])
+    _ = succeed("add f fix.csv")
+    expect read_file("f/loose/part=P/log") == "p" and is_folder("f/aircraft/N1/left=E1/pump=Q")
+
+    write_reports("fix.csv", ["R2.3 1 fit P E1/pump"])
+    expect succeed("add f fix.csv").ends_with("remove empty loose/part=Q\n")
+    expect files_in("f") == before_swap and not is_folder("f/loose/part=Q")
+  })
+}
+
+test "a bad file or a second folder refuses the whole batch" with scenarios {
+  with_fleet(() => {
+    ledger = read_file("f/reports.csv")
+    write_file("bad.csv", "report\n")
+    expect run_command("add f swap.csv bad.csv")
+      == failure("bad.csv: line 1: there's no revision column")
+    expect run_command("add f swap.csv gone.csv") == failure("gone.csv: no such file or folder")
+    expect files_in("f") == before_swap
+
+    write_file("f/loose/P/log", "another p")
+    expect run_command("add f swap.csv")
+      == failure("P has two folders, aircraft/N1/left=E1/pump=P and loose/P. Merge them by hand")
+    expect read_file("f/reports.csv") == ledger
+  })
+}
+
+test "a file in a folder's way is never replaced" with scenarios {
+  with_fleet(() => {
+    write_file("f/aircraft/N2/left=E1", "a file")
+    blocked = run_command("add f swap.csv")
+    expect blocked.exit_code == 2 and blocked.stderr.contains("aircraft/N2/left=E1")
+    expect read_file("f/aircraft/N2/left=E1") == "a file"
+
+    remove_file("f/aircraft/N2/left=E1")
+    _ = succeed("sync f")
+    expect files_in("f") == after_swap
+  })
+}
+
+test "a folder that isn't a fleet is refused" with scenarios {
+  with_fleet(() => {
+    expect run_command("sync f/loose")
+      == failure("f/loose has no reports.csv, so it isn't a fleet (see init)")
+    expect run_command("sync g") == failure("g: no such file or folder")
+  })
+}
