@@ -31,21 +31,34 @@ pub fn update(path: Path, take arrived: List<Report>, edit output: Text) -> Outc
   if has_news { opened.save(ledger) }
   var done = List<Step>()
   opened.apply(steps, edit done) catch e {
-    list_steps(done, edit output)
+    for step in done { add_line(edit output, describe(step)) }
     fail Refusal { message: "{e.unquoted()}. The reports are saved, so mend that and run sync" }
   }
 
-  list_steps(done, edit output)
+  for step in done { add_line(edit output, describe(step)) }
   list_frozen(now, edit output)
 }
 
-fn list_steps(steps: [Step], edit output: Text) {
-  for step in steps {
-    add_line(edit output, match step {
-      :create(path) => "create {path}"
-      :move(from, to) => "move {from} -> {to}"
-      :remove_if_empty(path) => "remove empty {path}"
-    })
+// Lists what `sync` would create or move, and the frozen parts.
+pub fn status(path: Path, edit output: Text) -> Outcome {
+  claim never uses files except [files.read, fleet.open_to_read]
+
+  opened = fleet.open_to_read(path)
+  ledger = opened.load()
+  roster = Roster.of(ledger)
+  now = replay.run(ledger, none)
+  pending = plan.steps(now.assembly, roster, opened.survey(roster))
+    .filter(step => step is not :remove_if_empty(_))
+  for step in pending { add_line(edit output, "pending: {describe(step)}") }
+  outcome = list_frozen(now, edit output)
+  if pending.is_empty() { outcome } else { :needs_attention }
+}
+
+fn describe(step: Step) -> Text {
+  match step {
+    :create(path) => "create {path}"
+    :move(from, to) => "move {from} -> {to}"
+    :remove_if_empty(path) => "remove empty {path}"
   }
 }
 

@@ -31,6 +31,12 @@ pub fn open_to_edit(path: Path) -> Fleet {
   Fleet { folder, lock }
 }
 
+pub fn open_to_read(path: Path) -> Fleet {
+  folder = io.Folder.open_to_read(path)
+  lock = folder.lock(shared: true)
+  Fleet { folder, lock }
+}
+
 pub fn Fleet.load(self) -> Ledger {
   text = @folder.read_text(ledger_file) catch io.Error { reason: :missing, .. } {
     fail Refusal { message: "{@folder.name} has no {ledger_file}, so it isn't a fleet (see init)" }

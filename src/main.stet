@@ -11,6 +11,7 @@ type Command =
   | init(fleet: cli.File)                 // make a folder for a fleet
   | add(fleet: cli.File, reports: Files)  // record CSV files of reports, and move the folders
   | sync(fleet: cli.File)                 // move the folders to match the recorded reports
+  | status(fleet: cli.File)               // list the frozen parts, and what sync would do
 
 type Files = List<cli.File> where it.size > 0, "name at least one file"
 
@@ -27,6 +28,7 @@ fn run(command: Command, edit output: Text) -> Outcome {
       commands.update(folder.path(), arrived, edit output)
     }
     :sync(folder) => commands.update(folder.path(), [], edit output)
+    :status(folder) => commands.status(folder.path(), edit output)
   }
 }
 

@@ -92,3 +92,21 @@ test "a folder that isn't a fleet is refused" with scenarios {
     expect run_command("sync g") == failure("g: no such file or folder")
   })
 }
+
+test "status lists what's pending and what's frozen, and changes nothing" with scenarios {
+  with_fleet(() => {
+    expect succeed("status f") == ""
+
+    write_file("f/loose/part=X/spare=E3/log", "e3")
+    write_reports("more.csv", ["T1.1 5 remove E3 N1/right"])
+    expect run_command("add f more.csv").exit_code == 1
+    write_file("f/aircraft/N1/left=Y/log", "y")
+    expect run_command("status f") == CommandResult {
+      exit_code: 1,
+      stdout: "pending: move aircraft/N1/left=Y -> loose/part=Y\nfrozen loose/part=E3: T1 removes "
+        + "E3 from right on aircraft N1 on 2026-01-05, but no report has it there\n",
+    }
+
+    expect read_file("f/aircraft/N1/left=Y/log") == "y"
+  })
+}
