@@ -55,3 +55,19 @@ pub const after_swap: List<Text> = [
   "aircraft/N2/left=E1/pump=P/log: p",
   "aircraft/N2/left=E1/scans/log: e1",
 ]
+
+pub fn folders_in(top: Str) -> List<Text> {
+  main_host()
+    .edit_disk(disk => disk.folders.keys())
+    .filter(path => path.starts_with("{top}/"))
+    .map(path => "{path[top.size + 1..]}")
+    .sorted()
+}
+
+pub fn expect_one_folder_and_one_part_each(top: Str) {
+  parts = folders_in(top).filter(path => (path.cut_last('/').1 else "").contains("="))
+  expect parts.size >= 3
+  expect Set.of(parts.map(path => path.cut_last('=').1 else "")).size == parts.size
+  positions = parts.map(path => path.cut_last('=').0).filter(position => position != "loose/part")
+  expect Set.of(positions).size == positions.size
+}

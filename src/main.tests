@@ -1,8 +1,14 @@
 // These tests run the real main on a simulated machine.
-import server/scenarios { CommandResult, read_file, remove_file, run_command, write_file }
+import random
+import server/scenarios {
+  CommandResult, check_concurrent, main_host, power_loss, read_file, remove_file, run_command,
+  write_file,
+}
 import ./machine {
   after_swap, before_swap, files_in, is_folder, set_up_fleet, succeed, write_reports,
 }
+import ./reports
+import ./samples { Step, lines_of, reports_of }
 
 fn with_fleet(scene: fn()) {
   scenarios.run(main, autostart: false, () => {
@@ -108,5 +114,76 @@ test "status lists what's pending and what's frozen, and changes nothing" with s
     }
 
     expect read_file("f/aircraft/N1/left=Y/log") == "y"
+  })
+}
+
+// Adds the batches to a new fleet, and returns its ledger, its folders and its frozen parts.
+fn fleet_from(name: Str, batches: [[reports.Report]]) -> (Text?, List<Text>, Text) {
+  _ = succeed("init {name}")
+  for batch in batches {
+    write_file("batch.csv", reports.format(batch))
+    expect run_command("add {name} batch.csv").stderr == ""
+  }
+
+  (read_file("{name}/reports.csv"), machine.folders_in(name), run_command("status {name}").stdout)
+}
+
+test "the same reports give the same tree in any order" (steps: List<Step>, seed: u64)
+    with scenarios {
+  scenarios.run(main, autostart: false, () => {
+    in_order = reports_of(lines_of(steps))
+    var shuffled = copy in_order, rng = random.new(seed)
+    rng.shuffle(edit shuffled)
+    expect fleet_from("a", [in_order])
+      == fleet_from("b", shuffled.chunks(shuffled.size / 4 + 1).list())
+  })
+}
+
+// After the swap, the pump goes to a new engine on a new aircraft.
+fn write_long_batch() {
+  write_reports("more.csv", [
+    "T1.1 6 fit E3 N3/left",
+    "T2.1 6 remove P E1/pump",
+    "T3.1 6 fit P E3/pump",
+  ])
+}
+
+const after_long_batch: List<Text> = [
+  "aircraft/N1/left=E2/log: e2",
+  "aircraft/N1/log: n1",
+  "aircraft/N2/left=E1/scans/log: e1",
+  "aircraft/N3/left=E3/pump=P/log: p",
+]
+
+test "whatever fails, each record stays in its part's one folder" with scenarios {
+  set_time_limit(120s)
+  with_fleet(() => {
+    write_long_batch()
+    first = simulate(() => run_command("add f swap.csv more.csv"))
+    if first.exit_code == 0 { power_loss() }
+
+    // What's left of each path is the part's name, the record's name and its text.
+    records = files_in("f")
+      .filter(line => not line.starts_with("."))
+      .map(line => line.cut_last('=').1 else line)
+    expect records.sorted() == ["E1/scans/log: e1", "E2/log: e2", "P/log: p", "aircraft/N1/log: n1"]
+    machine.expect_one_folder_and_one_part_each("f")
+
+    if first.exit_code != 0 { _ = succeed("add f swap.csv more.csv") }
+    power_loss()
+    expect files_in("f") == after_long_batch and succeed("status f") == ""
+  })
+}
+
+test "two commands at once act as if one ran after the other" with scenarios {
+  set_time_limit(120s)
+  with_fleet(() => {
+    write_reports("more.csv", ["T1.1 6 remove P E1/pump", "T2.1 6 fit P N1/apu"])
+    (first, second) = each(
+      ("add f swap.csv", "add f more.csv"),
+      ("add f swap.csv", "status f"),
+      ("status f", "add f swap.csv"),
+    )
+    check_concurrent(first, second)
   })
 }
