@@ -1,12 +1,16 @@
 // What each command does. They add what they have to say to `output`, which is printed afterward,
 // so that a reader that's slow or gone can't hold the lock or stop the moves halfway.
+import file_trees
 import io
 import printf
+import time
+import ./copying
 import ./fleet { Refusal }
 import ./layout { Roster }
 import ./plan { Step }
 import ./replay { Replay }
 import ./reports { Report }
+import ./sale { Sale }
 
 pub table Outcome | exit_code: u8 {
   in_order        | 0
@@ -52,6 +56,35 @@ pub fn status(path: Path, edit output: Text) -> Outcome {
   for step in pending { add_line(edit output, "pending: {describe(step)}") }
   outcome = list_frozen(now, edit output)
   if pending.is_empty() { outcome } else { :needs_attention }
+}
+
+// Copies out an aircraft as it stood when `day` ended.
+pub fn copy_out(path: Path, name: Str, day: time.Date, to: Path, edit output: Text) -> Outcome {
+  claim never uses files except [files.read, fleet.open_to_read, file_trees.save_tree]
+
+  // A copy inside the fleet would give each of its parts a second folder.
+  if io.is_within(to, path) {
+    fail Refusal { message: "the copy has to go outside the fleet" }
+  }
+
+  opened = fleet.open_to_read(path)
+  ledger = opened.load()
+  roster = Roster.of(ledger)
+  aircraft = name.upper_ascii()
+  if not roster.current.has(:aircraft(aircraft)) {
+    fail Refusal { message: "no report names aircraft {aircraft}" }
+  }
+
+  sale = Sale.of(ledger, aircraft, day)
+  copying.save(opened.folder, opened.survey(roster), sale, to)
+  parts = (sale.paths.size - 1).with_noun("part", "parts")
+  add_line(edit output, "copied {aircraft} as it stood on {day}, with {parts}")
+  for (part, contradiction) in sale.doubts {
+    place = if sale.paths.has(:part(part)) { "copied" } else { "left out" }
+    add_line(edit output, "in doubt {part} ({place}): {contradiction}")
+  }
+
+  if sale.doubts.is_empty() { :in_order } else { :needs_attention }
 }
 
 fn describe(step: Step) -> Text {

@@ -1,21 +1,30 @@
 // The command line.
 import cli
+import error
 import io
 import system
+import time
 import ./commands { Outcome }
 import ./fleet { Refusal }
 
 // Keeps each part's records inside the folder of whatever it's fitted to. Exits with 0 if all is in
 // order, 1 if the work is done but something needs attention, and 2 if it failed.
 type Command =
-  | init(fleet: cli.File)                 // make a folder for a fleet
+  | init(fleet: cli.File)  // make a folder for a fleet
   | add(fleet: cli.File, reports: Files)  // record CSV files of reports, and move the folders
-  | sync(fleet: cli.File)                 // move the folders to match the recorded reports
-  | status(fleet: cli.File)               // list the frozen parts, and what sync would do
+  | sync(fleet: cli.File)  // move the folders to match the recorded reports
+  | status(fleet: cli.File)  // list the frozen parts, and what sync would do
+  | copy_out(fleet: cli.File, aircraft: Text, CopyOptions)  // copy an aircraft as it stood on a day
+
+data CopyOptions {
+  on: time.Date,  // the day, as 2026-03-31
+  to: cli.File,   // a new folder for the copy
+}
 
 type Files = List<cli.File> where it.size > 0, "name at least one file"
 
-Command is cli.Cli
+Command is cli.Cli { copy_out as "copy" }
+CopyOptions is cli.Cli { on as "--on DATE", to as "--to FOLDER" }
 
 fn run(command: Command, edit output: Text) -> Outcome {
   match command {
@@ -29,6 +38,8 @@ fn run(command: Command, edit output: Text) -> Outcome {
     }
     :sync(folder) => commands.update(folder.path(), [], edit output)
     :status(folder) => commands.status(folder.path(), edit output)
+    :copy_out(folder, aircraft, options) =>
+      commands.copy_out(folder.path(), aircraft, options.on, options.to.path(), edit output)
   }
 }
 
@@ -39,6 +50,7 @@ fn main() -> u8 {
     report_failure(match e {
       Refusal(refusal) => refusal.message
       io.Error(failure) => failure.unquoted()
+      error.Error(failure) => "the copy failed: {failure.detail()}"
     })
   }
 

@@ -183,7 +183,73 @@ test "two commands at once act as if one ran after the other" with scenarios {
       ("add f swap.csv", "add f more.csv"),
       ("add f swap.csv", "status f"),
       ("status f", "add f swap.csv"),
+      ("copy f N1 --on 2026-01-09 --to sale", "add f swap.csv"),
     )
     check_concurrent(first, second)
+  })
+}
+
+fn records_in_sale() -> List<Text> {
+  files_in("sale").filter(line => not line.starts_with("manifest.csv: "))
+}
+
+test "a copy has the parts of its day, wherever they are now" with scenarios {
+  with_fleet(() => {
+    write_long_batch()
+    _ = succeed("add f swap.csv more.csv")
+    write_file("f/aircraft/N2/left=E1/pump=NEW/log", "not reported yet")
+    fleet_before = files_in("f")
+    expect succeed("copy f n1 --on 2026-01-04 --to sale")
+      == "copied N1 as it stood on 2026-01-04, with 2 parts\n"
+    expect records_in_sale()
+      == ["N1/left=E1/pump=P/log: p", "N1/left=E1/scans/log: e1", "N1/log: n1"]
+    expect (read_file("sale/manifest.csv") else "").lines().size == 3
+    expect files_in("f") == fleet_before
+  })
+}
+
+test "a copy names the parts that are in doubt" with scenarios {
+  with_fleet(() => {
+    write_reports("more.csv", ["T1.1 3 fit Q E1/pump"])
+    expect run_command("add f more.csv").exit_code == 1
+    reason = "T1 fits Q to pump on E1 on 2026-01-03, but R2 has had P there since 2026-01-01"
+    expect run_command("copy f N1 --on 2026-01-04 --to sale") == CommandResult {
+      exit_code: 1,
+      stdout: "copied N1 as it stood on 2026-01-04, with 2 parts\n"
+        + "in doubt P (copied): {reason}\nin doubt Q (left out): {reason}\n",
+    }
+
+    _ = succeed("copy f N2 --on 2026-01-04 --to other")
+  })
+}
+
+test "a copy that can't be right isn't made" with scenarios {
+  with_fleet(() => {
+    expect run_command("copy f N9 --on 2026-01-04 --to sale")
+      == failure("no report names aircraft N9")
+    expect run_command("copy f N1 --on 2026-01-04 --to f/loose/sale")
+      == failure("the copy has to go outside the fleet")
+    expect run_command("copy f N1 --on 2026-02-30 --to sale").exit_code == 2
+    expect not is_folder("sale")
+
+    write_file("sale/contract", "signed")
+    expect run_command("copy f N1 --on 2026-01-04 --to sale").exit_code == 2
+    expect files_in("sale") == ["contract: signed"]
+  })
+}
+
+test "whatever fails, a copy is whole or absent" with scenarios {
+  set_time_limit(120s)
+  with_fleet(() => {
+    copied = simulate(() => run_command("copy f N1 --on 2026-01-04 --to sale"))
+    power_loss()
+    if copied.exit_code != 0 and not is_folder("sale") {
+      _ = succeed("copy f N1 --on 2026-01-04 --to sale")
+    }
+
+    expect records_in_sale()
+      == ["N1/left=E1/pump=P/log: p", "N1/left=E1/scans/log: e1", "N1/log: n1"]
+    expect (read_file("sale/manifest.csv") else "").lines().size == 3
+    expect files_in("f") == before_swap
   })
 }
