@@ -1,0 +1,123 @@
+#!/usr/bin/env python3
+# Runs the built program, $PROGRAM, on a large fleet whose true history is known, and on a very deep
+# one. An argument sets the number of aircraft.
+import os, random, subprocess, sys, time
+from datetime import date, timedelta
+
+PROGRAM = os.environ["PROGRAM"]
+AIRCRAFT = int(sys.argv[1]) if len(sys.argv) > 1 else 20
+HEADER = "report,revision,date,action,part,on_aircraft,on_part,position\n"
+DAYS, SALE_DAY = 2000, 1000
+rng = random.Random(1)
+rows = []
+places = {}  # each part's holder and position
+
+
+def day(number):
+    return str(date(2015, 1, 1) + timedelta(number))
+
+
+def report(number, action, part):
+    holder, position = places[part]
+    on = f"{holder}," if holder.startswith("N") else f",{holder}"
+    rows.append(f"R{len(rows)},1,{day(number)},{action},{part},{on},{position}\n")
+
+
+def path_of(name):
+    if name not in places:
+        return name
+    holder, position = places[name]
+    return f"{path_of(holder)}/{position}={name}"
+
+
+def write(name, lines):
+    with open(name, "w") as file:
+        file.write(HEADER + "".join(lines))
+
+
+def run(*arguments, code=0):
+    start = time.time()
+    done = subprocess.run([PROGRAM, *arguments], capture_output=True, text=True)
+    assert done.returncode == code, (arguments, done.returncode, done.stderr[-500:])
+    print(f"{time.time() - start:6.2f} s  {' '.join(arguments)}")
+    return done.stdout
+
+
+def records_below(top):
+    found = {}
+    for folder, _, files in os.walk(top):
+        if "log" in files:
+            with open(f"{folder}/log") as file:
+                found[os.path.relpath(folder, top)] = file.read()
+    return found
+
+
+# Each aircraft has 500 parts, in three levels.
+levels, holders = [], [f"N{number}" for number in range(AIRCRAFT)]
+for count in (4, 4, 30):
+    parts = []
+    for holder in holders:
+        for position in range(count):
+            parts.append(f"S{len(places)}")
+            places[parts[-1]] = (holder, f"p{position}")
+            report(0, "fit", parts[-1])
+    levels.append(parts)
+    holders = parts
+
+write("first.csv", rows)
+run("init", "fleet")
+run("add", "fleet", "first.csv")
+for part in places:
+    with open(f"fleet/aircraft/{path_of(part)}/log", "w") as file:
+        file.write(part)
+
+# Every day, some pairs of parts trade places. Only one part in ten ever moves.
+first_count = len(rows)
+movers = [parts[::10] for parts in levels]
+for number in range(1, DAYS):
+    for parts in movers:
+        chosen = rng.sample(parts, min(AIRCRAFT // 5, len(parts)) // 2 * 2)
+        for a, b in zip(chosen[::2], chosen[1::2]):
+            report(number, "remove", a), report(number, "remove", b)
+            places[a], places[b] = places[b], places[a]
+            report(number, "fit", a), report(number, "fit", b)
+    if number == SALE_DAY:
+        sold = {path_of(part): part for part in places if path_of(part).startswith("N0/")}
+
+print(f"{len(places)} parts, {len(rows)} reports")
+later = rows[first_count:]
+rng.shuffle(later)
+write("early.csv", later[100:])
+write("late.csv", later[:100])
+assert "frozen" in run("add", "fleet", "early.csv", code=1)
+
+# Kill a run as soon as it's seen moving folders, and let the next one finish.
+loose_before = os.stat("fleet/loose").st_mtime_ns
+killed = subprocess.Popen([PROGRAM, "add", "fleet", "late.csv"], stdout=subprocess.DEVNULL)
+while killed.poll() is None and os.stat("fleet/loose").st_mtime_ns == loose_before:
+    time.sleep(0.001)
+killed.kill()
+killed.wait()
+run("sync", "fleet")
+assert run("status", "fleet") == ""
+assert records_below("fleet/aircraft") == {path_of(part): part for part in places}
+assert os.listdir("fleet/loose") == []
+
+run("copy", "fleet", "N0", "--on", day(SALE_DAY), "--to", "sale")
+assert records_below("sale") == sold
+
+# A chain of parts whose path is longer than the 4,095 bytes that Linux takes in one call.
+rows, places = [], {}
+for number in range(200):
+    places[f"S{number}"] = (f"S{number - 1}" if number else "N0", "p" * 40)
+    report(0, "fit", f"S{number}")
+write("deep.csv", rows)
+report(1, "remove", "S150")
+places["S150"] = ("S149", "other")
+report(1, "fit", "S150")
+write("moved.csv", rows)
+run("init", "deep")
+run("add", "deep", "deep.csv")
+assert len(run("add", "deep", "moved.csv").splitlines()) == 2
+assert "200 parts" in run("copy", "deep", "N0", "--on", day(0), "--to", "deep-sale")
+subprocess.run(["rm", "-r", "deep", "deep-sale"], check=True)
