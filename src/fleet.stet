@@ -59,7 +59,10 @@ pub fn Fleet.save(self, all: Ledger) { @folder.save(ledger_file, reports.format(
 pub fn Fleet.survey(self, roster: layout.Roster) -> layout.Survey {
   var folders = List<Text>()
   file_trees.walk_in(@folder, entry => {
-    if entry.event is :failed(reason) { fail file_trees.error_at(entry, reason) }
+    if entry.event is :failed(reason) {
+      fail @folder.error(system.decode_file_name(entry.relative_path), reason)
+    }
+
     if entry.event is :found(:folder) {
       path = system.decode_file_name(entry.relative_path)
 

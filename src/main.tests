@@ -91,6 +91,15 @@ test "a file in a folder's way is never replaced" with scenarios {
   })
 }
 
+test "a folder that can't be read stops the moves, since a part may be in it" with scenarios {
+  with_fleet(() => {
+    main_host().edit_disk(disk => { disk.denied = ["f/aircraft/N1/left=E1/scans"] })
+    expect run_command("add f swap.csv") == failure("f/aircraft/N1/left=E1/scans: access is denied")
+    main_host().edit_disk(disk => { disk.denied = [] })
+    expect files_in("f") == before_swap
+  })
+}
+
 test "a folder that isn't a fleet is refused" with scenarios {
   with_fleet(() => {
     expect run_command("sync f/loose")

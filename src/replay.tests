@@ -1,7 +1,7 @@
 import random
 import ./names { Holder }
 import ./reports { Action, Event }
-import ./samples { Part, Step, day, ledger_of, lines_of }
+import ./samples { Part, Step, day, ledger_of, lines_of, reports_of }
 
 // Lists the fitted parts, with a * on each one that's frozen.
 fn standing(lines: [Text], last_day: Int = 31) -> Text {
@@ -99,13 +99,17 @@ fn involved_on(events: [Event], facts: [Fact], date: Int) -> List<Serial> {
 
 fn check_against_model(steps: [Step]) {
   all = ledger_of(lines_of(steps))
-  events = all.entries().map(entry => entry.event)
+  arrived = reports_of(lines_of(steps))
+  latest = arrived.filter(a => not arrived.any(b => b.id == a.id and b.revision > a.revision))
+  events = latest.filter_map(report => report.event)
+  contested = latest.filter(a => latest.any(b => b.id == a.id and b != a)).filter_map(a => a.event)
   facts = Set.of(events.map(event => Fact { part: event.part, slot: event.slot })).keys()
   var frozen = Set<Serial>(), before = Map<Serial, Slot>()
   for date in 1..=9 {
     replay = run(all, day(date))
     slots = replay.assembly.slots
     frozen.extend(involved_on(events, facts, date))
+    frozen.extend(contested.filter(event => event.date == day(date)).map(event => event.part))
     expect Set.of(replay.evidence.frozen.keys()) == frozen
 
     for part in Part.all.map(each_part => each_part.serial()) {

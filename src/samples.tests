@@ -59,8 +59,9 @@ pub type Step =
   | move(Part, Place)  // the reports of a proper move, on the current day
   | take_off(Part)
   | next_day
-  | stray(Day, Action, Part, Place)  // a report that's probably wrong
-  | lose(u8)                         // an earlier report is canceled
+  | stray(Day, Action, Part, Place)       // a report that's probably wrong
+  | lose(u8)                              // an earlier report is canceled
+  | revise(u8, Day, Action, Part, Place)  // or corrected, perhaps in two ways at once
 
 pub fn Part.serial(self) -> Text { @name.upper_ascii() }
 
@@ -97,6 +98,8 @@ pub fn lines_of(steps: [Step]) -> List<Text> {
       :stray(date, action, part, place) =>
         lines.push("{date} {action.name} {part.serial()} {place.slot_text()}")
       :lose(index) => lines.push("R{index % 8 + 1}.2 cancel")
+      :revise(index, date, action, part, place) =>
+        lines.push("R{index % 8 + 1}.2 {date} {action.name} {part.serial()} {place.slot_text()}")
     }
   }
 
