@@ -1,6 +1,7 @@
 // The command line.
 import cli
 import error
+import file_trees
 import io
 import system
 import time
@@ -25,6 +26,26 @@ type Files = List<cli.File> where it.size > 0, "name at least one file"
 
 Command is cli.Cli { copy_out as "copy" }
 CopyOptions is cli.Cli { on as "--on DATE", to as "--to FOLDER" }
+
+// Nothing here can delete a record or write over one. The only file that's ever replaced is the
+// ledger, and the only folders that are removed are empty.
+claim never uses files except [
+  files.read,
+  io.Folder.open_or_create,
+  io.Folder.open_to_edit,
+  io.Folder.lock,
+  io.Folder.sync,
+  io.Folder.sync_tree,
+  io.Folder.make_folders,
+  io.Folder.rename_new,
+  io.Folder.save_new,
+  io.Folder.remove_folder_if_empty,
+  io.Folder.save,
+  file_trees.save_tree,
+]
+
+claim before io.Folder.save(_, name, _, _, _) { name == "reports.csv" }
+claim before file_trees.save_tree(_, options, _, _, _) { not options.replace_target }
 
 fn run(command: Command, edit output: Text) -> Outcome {
   match command {

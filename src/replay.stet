@@ -20,6 +20,11 @@ pub fn run(ledger: Ledger, last_day: time.Date?) -> Replay {
 }
 
 fn Replay.add_day(edit self, entries: [Entry]) {
+  // A frozen part is never fitted anywhere new.
+  claim every part, slot in @assembly.slots {
+    if @evidence.frozen.has(part) { (old @assembly.slots).get(part) == slot }
+  }
+
   @evidence.add_day(entries)
   movers =
     Set.of(entries.map(entry => entry.event.part)).filter(part => not @evidence.frozen.has(part))
