@@ -26,3 +26,28 @@ SPEC.md is a short brief, so these were decided here. The owner may want otherwi
 5. The same reports give the same tree, in whatever order they arrive.
 6. A sale copy has the parts that were on the aircraft that day, with all their records and nobody
    else's. It appears whole or not at all, and making it changes nothing in the fleet.
+
+## Other rules
+- Reports have no time of day, so one day's are taken in whichever order makes them true. A part can
+  come off and go back, or be tried and taken off again, on the same day.
+- Two reports of the same event on the same day agree, and count once. So a part that comes off one
+  position twice in a day has to be reported as coming off once.
+- Today's date plays no part, so a report dated in the future takes effect at once.
+- A part whose first report is a removal is frozen until its fitting is reported.
+- A frozen part's own parts aren't frozen, and can still be swapped.
+- A batch with a bad line is refused whole. Other columns are allowed, but aren't kept, and a
+  `cancel` needs only its report and revision.
+- If a part or an aircraft has two folders, or a folder can't be read, nothing is recorded, moved or
+  copied until someone mends that. Hidden folders and lost+found at the fleet's top aren't looked at.
+- A part whose folder was deleted, or lost its `=SERIAL`, gets a new empty one at the next `add` or
+  `sync`, which prints a `create` line. Until then, a copy that needs the part is refused.
+- A known part's folder is found anywhere in the fleet. A `POSITION=SERIAL` folder that no report
+  names goes to loose/ if reports use that position on that holder, and otherwise counts as records.
+- A part that only corrected or canceled reports name goes to loose/. Its folder, or such an
+  aircraft's, is removed once it's empty.
+- A part passes through loose/ when it moves, and may be left there by a run that's cut short.
+- A copy flags the frozen parts that are aboard or are reported aboard. It also flags a part that
+  freezes after the chosen day, if its missing removal or fitting could have been before that day.
+- A copy keeps files' dates to the second, and keeps private ones private. It's refused if the
+  records have a link, a pipe or a device, if a file changes as it's read, or if its folder exists
+  or is inside the fleet.

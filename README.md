@@ -1,3 +1,85 @@
 # records
 
-Keeps nested record folders arranged like the aircraft that they describe.
+Keeps each aircraft part's records inside the folder of whatever it's fitted to. Give it reports of
+fittings and removals in any order, and it replays them by date and moves the folders to match. For
+a sale, it copies out one aircraft as it stood on a chosen day. It runs on Linux.
+
+Build it with `stet release -o out/records`, and put out/ on your PATH.
+
+## An example
+```sh
+records init fleet
+
+cat > january.csv <<END
+report,revision,date,action,part,on_aircraft,on_part,position
+R1,1,2026-01-05,fit,ESN-77,N101,,engine-1
+R2,1,2026-01-05,fit,P-9,,ESN-77,fuel-pump
+END
+records add fleet january.csv
+echo overhauled > fleet/aircraft/N101/engine-1=ESN-77/fuel-pump=P-9/log.txt
+
+# The engine is reported on another aircraft, but not off the first. So it's frozen where it is.
+cat > march.csv <<END
+report,revision,date,action,part,on_aircraft,on_part,position
+R4,1,2026-03-02,fit,ESN-77,N202,,engine-2
+END
+records add fleet march.csv
+
+# The removal arrives late, and the engine moves, with its pump.
+cat > late.csv <<END
+report,revision,date,action,part,on_aircraft,on_part,position
+R3,1,2026-03-01,remove,ESN-77,N101,,engine-1
+END
+records add fleet late.csv
+cat fleet/aircraft/N202/engine-2=ESN-77/fuel-pump=P-9/log.txt
+
+records copy fleet N101 --on 2026-02-14 --to sale
+cat sale/manifest.csv sale/N101/engine-1=ESN-77/fuel-pump=P-9/log.txt
+```
+
+## Commands
+| Command | What it does |
+|-|-|
+| `init FLEET` | Makes a folder for a fleet |
+| `add FLEET FILE...` | Records the reports in FLEET/reports.csv, and moves the folders |
+| `sync FLEET` | Finishes a run that was cut short, and puts back folders that were moved by hand |
+| `status FLEET` | Lists the frozen parts and why, and what `sync` would create or move |
+| `copy FLEET AIRCRAFT --on DATE --to NEW` | Copies the aircraft as it stood at the end of that day, with a manifest |
+
+The exit code is 0 if all is in order, and 2 for a failure. It's 1 if the command did its work, but
+parts are frozen or in doubt, or `status` found moves pending. Commands can run at the same time.
+
+## Reports
+- `action` is `fit`, `remove` or `cancel`. A fitting or a removal fills in either `on_aircraft` or
+  `on_part`.
+- To correct a report, send it again with a higher `revision`. To withdraw it, do that with `cancel`.
+- Names are printable ASCII, up to 127 characters, with no `/` or `=` and no dot at the start. Their
+  case doesn't matter.
+
+Reports contradict each other if they put a part in two places or inside itself, put two parts in
+one position, fit a part that's already there or remove one that isn't, or give one revision two
+different contents. The parts involved freeze until a late report or a correction settles it.
+
+## Folders
+An aircraft is at `aircraft/REGISTRATION`, a fitted part at `POSITION=SERIAL` inside its holder, and
+any other part at `loose/part=SERIAL`. Everything else in those folders is their records. A part's
+folder is known by its name, so keep the `=SERIAL`. To bring in a part's existing records, put them
+in `loose/SERIAL` before its first report is added.
+
+## What's proved
+- The ledger in memory has exactly the reports that it was given, and the same reports give the same
+  ledger in any order. The replay reads nothing else.
+- In the replay, no position holds two parts, no part has two positions, and no part is inside
+  itself. A frozen part is never fitted anywhere new.
+- The program replaces no file but reports.csv. Its other changes are to make new files and
+  folders, to rename to a free name, and to remove empty folders. `status` changes nothing, and
+  `copy` only makes a new folder.
+
+## What's only tested
+- Which parts freeze, and that the others are where their reports put them, against a slow model.
+  That the replay can always make a sound fitting is also checked as it runs.
+- That the folders on disk follow the replay, with one for each part, and end up the same in any
+  order of arrival. That includes a simulated kill, power cut or disk failure at each file
+  operation, and two commands at once.
+- Reading and writing the CSV, what goes into a sale copy, and that it appears whole or not at all.
+- Size: with 150,000 parts and 870,000 reports, a command took 3 to 10 seconds, and `copy` 730 MB.
