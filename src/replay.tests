@@ -1,7 +1,5 @@
-import random
-import ./names { Holder }
-import ./reports { Action, Event }
-import ./samples { Part, Step, day, ledger_of, lines_of, reports_of }
+import ./model { Fact, Model }
+import ./samples { Part, Step, day, ledger_of, lines_of, nearly_right }
 
 // Lists the fitted parts, with a * on each one that's frozen.
 fn standing(lines: [Text], last_day: Int = 31) -> Text {
@@ -40,87 +38,25 @@ test "a frozen part that was taken off gives way to a sound fitting" {
   expect standing(["1 fit A B/a", "2 fit A N2/a", "3 remove A B/a", "4 fit B A/a"]) == "B A/a"
 }
 
-// The model compares every report with every other, and keeps nothing from day to day.
-data Fact { part: Serial, slot: Slot }
-
-fn is_reported(events: [Event], fact: Fact, action: Action, date: Int) -> Bool {
-  events.has(Event { date: day(date), part: fact.part, slot: fact.slot, action })
-}
-
-fn holds_after(events: [Event], fact: Fact, date: Int) -> Bool {
-  if date == 0 { return false }
-  fitted = is_reported(events, fact, :fit, date)
-  if fitted == is_reported(events, fact, :remove, date) {
-    holds_after(events, fact, date - 1)
-  } else {
-    fitted
-  }
-}
-
-fn is_inside(facts: [Fact], inner: Holder, outer: Serial, steps: Int = 4) -> Bool {
-  inner == Holder.part(outer)
-    or steps > 0 and facts.any(fact => {
-      inner == Holder.part(fact.part) and is_inside(facts, fact.slot.holder, outer, steps - 1)
-    })
-}
-
-// Returns the parts involved, if `fact` can't be true at the same time as all the others.
-fn parts_at_odds(fact: Fact, others: [Fact]) -> List<Serial> {
-  var parts = List<Serial>()
-  for other in others {
-    if (other.part == fact.part) != (other.slot == fact.slot) { parts += [fact.part, other.part] }
-  }
-
-  if is_inside(others, fact.slot.holder, fact.part) {
-    parts += Part.all.map(part => part.serial()).filter(part => {
-      is_inside(others, fact.slot.holder, part) and is_inside(others, :part(part), fact.part)
-    })
-  }
-
-  parts
-}
-
-fn involved_on(events: [Event], facts: [Fact], date: Int) -> List<Serial> {
-  at_end = facts.filter(fact => holds_after(events, fact, date))
-  all_day = facts.filter(fact => {
-    holds_after(events, fact, date - 1) and not is_reported(events, fact, :remove, date)
-  })
-
-  var parts = at_end.flat_map(fact => parts_at_odds(fact, at_end))
-  for fact in facts {
-    fitted = is_reported(events, fact, :fit, date)
-    removed = is_reported(events, fact, :remove, date)
-    if fitted or removed { parts += parts_at_odds(fact, all_day) }
-    if fitted != removed and fitted == holds_after(events, fact, date - 1) { parts.push(fact.part) }
-  }
-
-  parts
-}
-
 fn check_against_model(steps: [Step]) {
   all = ledger_of(lines_of(steps))
-  arrived = reports_of(lines_of(steps))
-  latest = arrived.filter(a => not arrived.any(b => b.id == a.id and b.revision > a.revision))
-  events = latest.filter_map(report => report.event)
-  contested = latest.filter(a => latest.any(b => b.id == a.id and b != a)).filter_map(a => a.event)
-  facts = Set.of(events.map(event => Fact { part: event.part, slot: event.slot })).keys()
-  var frozen = Set<Serial>(), before = Map<Serial, Slot>()
+  slow = Model.of(lines_of(steps))
+  var before = Map<Serial, Slot>()
   for date in 1..=9 {
     replay = run(all, day(date))
     slots = replay.assembly.slots
-    frozen.extend(involved_on(events, facts, date))
-    frozen.extend(contested.filter(event => event.date == day(date)).map(event => event.part))
+    frozen = slow.frozen_after(date)
     expect Set.of(replay.evidence.frozen.keys()) == frozen
 
     for part in Part.all.map(each_part => each_part.serial()) {
       if not frozen.has(part) {
-        reported = facts.first_where(fact => fact.part == part and holds_after(events, fact, date))
+        reported = slow.facts_after(date).first_where(fact => fact.part == part)
         expect slots.get(part) == reported?.slot
       } else if slots.get(part) != before.get(part) {
         // A frozen part only ever gives way, after its removal, to a part that's fitted that day.
         slot = before.get(part) else panic("a frozen part was fitted")
-        expect not slots.has(part) and not holds_after(events, Fact { part, slot }, date)
-        expect events.any(event => {
+        expect not slots.has(part) and not slow.holds_after(Fact { part, slot }, date)
+        expect slow.events.any(event => {
           event.date == day(date)
             and event.action is :fit
             and not frozen.has(event.part)
@@ -139,25 +75,6 @@ test "the same parts freeze as in a slow model, and the rest follow their report
   check_against_model(steps)
 }
 
-// Generated lists are mostly short or full of strays, so these are long, with few wrong reports.
 test "the model agrees on histories that are nearly right" {
-  var rng = random.new(each(0..300))
-  steps = List.filled_by(14, _ => {
-    part = Part.all[rng.below(4)]
-    place: samples.Place = match rng.below(7) {
-      0 => :left
-      1 => :right
-      2 => :other_aircraft
-      other => :on(Part.all[other - 3])
-    }
-
-    match rng.below(12) {
-      0 => Step.stray(rng.below(9) + 1, Action.all[rng.below(2)], part, place)
-      1..=4 => Step.take_off(part)
-      _ if place == :on(part) => Step.next_day
-      else => Step.move(part, place)
-    }
-  })
-
-  check_against_model(steps)
+  check_against_model(nearly_right(each(0..300)))
 }

@@ -1,4 +1,5 @@
 // Short ways to write reports in tests.
+import random
 import time
 import ./ledger { Ledger }
 import ./names { Holder, Slot }
@@ -104,4 +105,25 @@ pub fn lines_of(steps: [Step]) -> List<Text> {
   }
 
   lines
+}
+
+// Generated lists are mostly short or full of strays, so this one is long, with few wrong reports.
+pub fn nearly_right(seed: Int) -> List<Step> {
+  var rng = random.new(u64.wrap(seed))
+  List.filled_by(14, _ => {
+    part = Part.all[rng.below(4)]
+    place: Place = match rng.below(7) {
+      0 => :left
+      1 => :right
+      2 => :other_aircraft
+      other => :on(Part.all[other - 3])
+    }
+
+    match rng.below(12) {
+      0 => Step.stray(rng.below(9) + 1, Action.all[rng.below(2)], part, place)
+      1..=4 => Step.take_off(part)
+      _ if place == :on(part) => Step.next_day
+      else => Step.move(part, place)
+    }
+  })
 }

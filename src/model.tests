@@ -1,0 +1,77 @@
+// A slow model of the rules, for the histories in samples.tests. It compares every report with
+// every other, keeps nothing from day to day, and calls none of the program's functions.
+import ./names { Holder, Serial, Slot }
+import ./reports { Action, Event }
+import ./samples { Part, day, reports_of }
+
+// That a part is in a slot.
+pub data Fact { part: Serial, slot: Slot }
+
+pub data Model { events: List<Event>, contested: List<Event>, facts: List<Fact> }
+
+pub fn Model.of(lines: [Text]) -> Model {
+  arrived = reports_of(lines)
+  latest = arrived.filter(a => not arrived.any(b => b.id == a.id and b.revision > a.revision))
+  events = latest.filter_map(report => report.event)
+  contested = latest.filter(a => latest.any(b => b.id == a.id and b != a)).filter_map(a => a.event)
+  facts = Set.of(events.map(event => Fact { part: event.part, slot: event.slot })).keys()
+  Model { events, contested, facts }
+}
+
+fn Model.is_reported(self, fact: Fact, action: Action, date: Int) -> Bool {
+  @events.has(Event { date: day(date), part: fact.part, slot: fact.slot, action })
+}
+
+pub fn Model.holds_after(self, fact: Fact, date: Int) -> Bool {
+  if date == 0 { return false }
+  fitted = @is_reported(fact, :fit, date)
+  if fitted == @is_reported(fact, :remove, date) { @holds_after(fact, date - 1) } else { fitted }
+}
+
+pub fn Model.facts_after(self, date: Int) -> List<Fact> {
+  @facts.filter(fact => @holds_after(fact, date))
+}
+
+pub fn Model.frozen_after(self, date: Int) -> Set<Serial> {
+  var frozen = Set<Serial>()
+  for earlier in 1..=date { frozen.extend(@involved_on(earlier)) }
+  frozen.extend(@contested.filter(event => event.date <= day(date)).map(event => event.part))
+  frozen
+}
+
+fn Model.involved_on(self, date: Int) -> List<Serial> {
+  at_end = @facts_after(date)
+  all_day = @facts_after(date - 1).filter(fact => not @is_reported(fact, :remove, date))
+  var parts = at_end.flat_map(fact => parts_at_odds(fact, at_end))
+  for fact in @facts {
+    fitted = @is_reported(fact, :fit, date)
+    removed = @is_reported(fact, :remove, date)
+    if fitted or removed { parts += parts_at_odds(fact, all_day) }
+    if fitted != removed and fitted == @holds_after(fact, date - 1) { parts.push(fact.part) }
+  }
+
+  parts
+}
+
+// Returns the parts involved, if `fact` can't be true at the same time as all the others.
+fn parts_at_odds(fact: Fact, others: [Fact]) -> List<Serial> {
+  var parts = List<Serial>()
+  for other in others {
+    if (other.part == fact.part) != (other.slot == fact.slot) { parts += [fact.part, other.part] }
+  }
+
+  if is_inside(others, fact.slot.holder, fact.part) {
+    parts += Part.all.map(part => part.serial()).filter(part => {
+      is_inside(others, fact.slot.holder, part) and is_inside(others, :part(part), fact.part)
+    })
+  }
+
+  parts
+}
+
+fn is_inside(facts: [Fact], inner: Holder, outer: Serial, steps: Int = 4) -> Bool {
+  inner == Holder.part(outer)
+    or steps > 0 and facts.any(fact => {
+      inner == Holder.part(fact.part) and is_inside(facts, fact.slot.holder, outer, steps - 1)
+    })
+}
