@@ -46,8 +46,10 @@ SPEC.md is a short brief, so these were decided here. The owner may want otherwi
 - A part that only corrected or canceled reports name goes to loose/. Its folder, or such an
   aircraft's, is removed once it's empty.
 - A part passes through loose/ when it moves, and may be left there by a run that's cut short.
-- A copy flags the frozen parts that are aboard or are reported aboard. It also flags a part that
-  freezes after the chosen day, if its missing removal or fitting could have been before that day.
+- A copy flags the frozen parts that are aboard or are reported aboard. It also flags a part whose
+  missing removal or fitting could have been before the chosen day: one that's aboard and freezes
+  before a report takes it off, or one whose next report takes it off a position aboard where no
+  report had it. A fitting and a removal at one position on one day count as neither.
 - A copy keeps files' dates to the second, and keeps private ones private. It's refused if the
   records have a link, a pipe or a device, if a file changes as it's read, or if its folder exists
   or is inside the fleet.

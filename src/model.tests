@@ -34,9 +34,41 @@ pub fn Model.facts_after(self, date: Int) -> List<Fact> {
 
 pub fn Model.frozen_after(self, date: Int) -> Set<Serial> {
   var frozen = Set<Serial>()
-  for earlier in 1..=date { frozen.extend(@involved_on(earlier)) }
-  frozen.extend(@contested.filter(event => event.date <= day(date)).map(event => event.part))
+  for earlier in 1..=date {
+    frozen.extend(@involved_on(earlier))
+    frozen.extend(@contested.filter(event => event.date == day(earlier)).map(event => event.part))
+  }
+
   frozen
+}
+
+// Returns the parts that a copy has to flag, given the aircraft and the parts that are in it.
+pub fn Model.doubts(self, aboard: Set<Holder>, date: Int) -> Set<Serial> {
+  frozen_by_day = List.filled_by(10, last => @frozen_after(last))
+  var doubts = frozen_by_day[date].filter(part => aboard.has(:part(part)))
+  for fact in @facts.filter(fact => aboard.has(fact.slot.holder)) {
+    for later in date..=9 {
+      is_still_reported = every between in date..=later { @holds_after(fact, between) }
+      if is_still_reported and frozen_by_day[later].has(fact.part) { doubts.add(fact.part) }
+    }
+
+    for later in date + 1..=9 {
+      lacks_fitting = @changes(fact, :remove, later) and not @holds_after(fact, later - 1)
+      has_news = any between in date + 1..later { @has_change(fact.part, between) }
+      if lacks_fitting and not has_news { doubts.add(fact.part) }
+    }
+  }
+
+  doubts
+}
+
+// Whether a fitting or a removal is reported on a day, and isn't undone on that day.
+fn Model.changes(self, fact: Fact, action: Action, date: Int) -> Bool {
+  Action.all.filter(either => @is_reported(fact, either, date)) == [action]
+}
+
+fn Model.has_change(self, part: Serial, date: Int) -> Bool {
+  @facts.any(fact => fact.part == part and Action.all.any(action => @changes(fact, action, date)))
 }
 
 fn Model.involved_on(self, date: Int) -> List<Serial> {

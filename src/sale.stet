@@ -1,9 +1,9 @@
 // Which parts belong in a sale copy, and how sure the reports are of each.
 import csv
 import time
-import ./evidence { Contradiction }
+import ./evidence { Contradiction, Evidence }
 import ./layout
-import ./ledger { Ledger }
+import ./ledger { Entry, Ledger }
 import ./names { Holder, Registration, Serial }
 import ./replay { Replay }
 
@@ -18,10 +18,16 @@ pub type Sale {
 pub fn Sale.of(ledger: Ledger, aircraft: Registration, day: time.Date) -> Sale {
   then = replay.run(ledger, day)
   paths = paths_aboard(then, aircraft)
-  latest = replay.run(ledger, none)
+  frozen = replay.run(ledger, none).evidence.frozen
+  later = ledger.entries()
+    .filter(entry => entry.event.date > day and frozen.has(entry.event.part))
+    .group_by(entry => entry.event.part)
   var doubts = List<(Serial, Contradiction)>()
-  for part, contradiction in latest.evidence.frozen {
-    if is_in_doubt(part, paths, then, latest) { doubts.push((part, contradiction)) }
+  for part, first in frozen {
+    changes = next_changes(later.get(part) else [])
+    if doubt_about(part, first, changes, paths, then.evidence) is some(reason) {
+      doubts.push((part, reason))
+    }
   }
 
   doubts.sort_by(((part, _)) => part[..])
@@ -42,22 +48,47 @@ fn paths_aboard(then: Replay, aircraft: Registration) -> Map<Holder, Text> {
   paths
 }
 
-// `part` is frozen by the latest reports, though it may not have been yet on the day of the sale.
-fn is_in_doubt(part: Serial, paths: Map<Holder, Text>, then: Replay, latest: Replay) -> Bool {
-  is_aboard = paths.has(:part(part))
-  stays = then.evidence.stays_of(part)
-  if then.evidence.frozen.has(part) {
-    return is_aboard or stays.any(stay => paths.has(stay.slot.holder))
+// Takes one part's entries in order of date, and returns the earliest that would move it. A fitting
+// and a removal at one slot on one day don't count, since they make sense whether or not the part
+// was there before.
+fn next_changes(entries: [Entry]) -> List<Entry> {
+  for day in entries.chunks_by(entry => entry.event.date) {
+    changes = day
+      .group_by(entry => entry.event.slot)
+      .values()
+      .filter(group => group.all(entry => entry.event.action == group[0].event.action))
+    if not changes.is_empty() { return changes.map(group => group[0]) }
   }
 
-  // A later contradiction can mean a lost report, whose date may be before the day: either the
-  // removal of a part that seems to be aboard, or the fitting of one that seems to be loose.
-  if stays.first() is some(stay) {
-    return is_aboard and latest.evidence.stays_of(part).has(stay)
-  }
+  []
+}
 
-  contradiction = latest.evidence.frozen[part]
-  contradiction.problem is :not_fitted and paths.has(contradiction.entry.event.slot.holder)
+// Says why a part may be wrongly in the copy, or wrongly left out. `first` is what froze it, before
+// or after the day of the sale, and `changes` are its next ones after that day.
+fn doubt_about(
+  part: Serial,
+  first: Contradiction,
+  changes: [Entry],
+  paths: Map<Holder, Text>,
+  then: Evidence,
+) -> Contradiction? {
+  removals = changes.filter(entry => entry.event.action is :remove)
+
+  // If it freezes before it's taken off, a removal may be missing from any day since its fitting.
+  seems_aboard =
+    paths.has(:part(part)) or then.stays_of(part).any(stay => paths.has(stay.slot.holder))
+  leaves_first = removals.any(entry => {
+    then.stay_at(part, entry.event.slot) is not none and entry.event.date <= first.entry.event.date
+  })
+
+  if seems_aboard and not leaves_first { return first }
+
+  // If it next comes off a slot that no report has it in, the fitting may be missing from any day.
+  entry = try removals.first_where(entry => {
+    paths.has(entry.event.slot.holder) and then.stay_at(part, entry.event.slot) is none
+  })
+
+  Contradiction { entry, problem: :not_fitted }
 }
 
 // Lists the parts aboard in order of path, and then any that are in doubt and were left out.

@@ -1,4 +1,5 @@
-import ./samples { Day, Part, Step, day, ledger_of, lines_of }
+import ./model { Model }
+import ./samples { Day, Part, Step, day, ledger_of, lines_of, nearly_right }
 
 // Lists the parts in doubt on N1, with a + on each one that's in the copy.
 fn doubts_on(date: Int, lines: [Text]) -> Text {
@@ -21,6 +22,11 @@ test "the manifest lists what's aboard, and what was left out in doubt" {
   ]
 }
 
+test "the manifest shows no fitting for a frozen part that its reports have taken off" {
+  all = ledger_of(["1 fit A N1/a", "2 fit A N2/a", "3 remove A N1/a"])
+  expect csv.rows(Sale.of(all, "N1", day(3)).manifest(), ',')[1][..4].join("|") == "N1/a=A|A||"
+}
+
 test "another aircraft's contradictions cast no doubt" {
   expect doubts_on(9, ["1 fit A N1/a", "1 fit B N2/a", "2 fit C N2/a", "3 remove D N2/b"]) == ""
 }
@@ -32,6 +38,67 @@ test "a later contradiction casts doubt only if a lost report could change the d
   expect doubts_on(3, ["2 remove A N1/a"]) == ""
   expect doubts_on(3, ["4 fit A N1/a", "5 fit B N1/a"]) == ""
   expect doubts_on(3, ["1 fit A N1/a", "4 remove A N1/a", "5 remove A N2/a"]) == ""
+}
+
+test "a lost removal casts doubt, even if the part is removed again later" {
+  expect doubts_on(3, ["1 fit A N1/a", "5 fit A N1/a", "8 remove A N1/a"]) == "A+"
+  expect doubts_on(3, ["1 fit A N1/a", "5 fit B N1/a", "8 remove A N1/a"]) == "A+"
+}
+
+test "a lost fitting casts doubt, whatever else is wrong with the part" {
+  expect doubts_on(3, ["1 fit A N2/a", "5 remove A N1/a"]) == "A"
+  expect doubts_on(3, ["1 remove A N2/a", "5 remove A N1/a"]) == "A"
+  expect doubts_on(3, ["5 remove A N2/a", "5 remove A N1/a"]) == "A"
+  expect doubts_on(3, ["5 remove A N1/a", "R1.1 6 remove A N1/a"]) == "A"
+
+  // The reason that's given is the one that concerns this aircraft.
+  sale = Sale.of(ledger_of(["1 remove A N2/a", "5 remove A N1/a"]), "N1", day(3))
+  expect "{sale.doubts[0].1}".starts_with("R2 removes A from a on aircraft N1")
+}
+
+test "a fitting and a removal on one day don't show where the part was before" {
+  expect doubts_on(3, ["1 fit A N1/a", "4 fit A N1/a", "4 remove A N1/a", "5 fit A N2/a"]) == "A+"
+  expect doubts_on(3, ["4 fit A N1/a", "4 remove A N1/a", "5 remove A N1/a"]) == "A"
+}
+
+test "a lost fitting casts no doubt on the days before the part was last reported" {
+  expect doubts_on(3, ["4 fit A N2/a", "5 remove A N2/a", "6 remove A N1/a"]) == ""
+}
+
+fn check_doubts(steps: [Step]) {
+  lines = lines_of(steps)
+  all = ledger_of(lines)
+  slow = Model.of(lines)
+  for date in 1..=9 {
+    sale = Sale.of(all, "N1", day(date))
+    expected = slow.doubts(Set.of(sale.paths.keys()), date).keys().sorted()
+    expect sale.doubts.map(((part, _)) => part) == expected
+  }
+}
+
+test "the same parts are in doubt as in a slow model" (steps: List<Step>) { check_doubts(steps) }
+
+test "the doubts agree with the model on histories that are nearly right" {
+  check_doubts(nearly_right(each(0..300)))
+}
+
+// This doesn't use the rule. It starts from what really happened, and asks what a buyer would get.
+// A lost report that contradicts nothing is left out, since no program could know of it.
+test "a copy that a lost report has made wrong never passes as sound" {
+  steps = nearly_right(each(0..300)).filter(step => step is not :stray(_, _, _, _))
+  var lines = lines_of(steps)
+  while not Model.of(lines).frozen_after(9).is_empty() { _ = lines.pop() }
+
+  truths = List.filled_by(9, index => Sale.of(ledger_of(lines), "N1", day(index + 1)))
+  expect truths.all(truth => truth.doubts.is_empty())
+  for lost in lines {
+    known = ledger_of(lines.filter(line => line != lost))
+    if replay.run(known, none).evidence.frozen.is_empty() { continue }
+    for index, truth in truths {
+      sale = Sale.of(known, "N1", day(index + 1))
+      expect sale.paths == truth.paths or not sale.doubts.is_empty()
+    }
+  }
 }
 
 test "a copy is arranged as the fleet's folders were when that day ended" (
