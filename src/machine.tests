@@ -1,6 +1,7 @@
 // Helpers for tests that run the whole program on a simulated machine, with a fleet named f.
+import random
 import server/scenarios { main_host, read_file, run_command, write_file }
-import ./reports
+import ./reports { Report }
 import ./samples { reports_of }
 
 pub fn write_reports(name: Str, lines: [Text]) {
@@ -18,7 +19,7 @@ pub fn succeed(arguments: Str) -> Text {
 pub fn files_in(top: Str) -> List<Text> {
   main_host()
     .edit_disk(disk => disk.files.keys())
-    .filter(path => path.starts_with("{top}/") and path != "f/reports.csv")
+    .filter(path => path.starts_with("{top}/") and path != "{top}/reports.csv")
     .map(path => "{path[top.size + 1..]}: {read_file(path) else ""}")
     .sorted()
 }
@@ -70,4 +71,44 @@ pub fn expect_one_folder_and_one_part_each(top: Str) {
   expect Set.of(parts.map(path => path.cut_last('=').1 else "")).size == parts.size
   positions = parts.map(path => path.cut_last('=').0).filter(position => position != "loose/part")
   expect Set.of(positions).size == positions.size
+}
+
+// Shuffles the reports, and splits them into about four batches.
+pub fn shuffled_batches(lines: [Text], seed: u64) -> List<List<Report>> {
+  var shuffled = reports_of(lines), rng = random.new(seed)
+  rng.shuffle(edit shuffled)
+  shuffled.chunks(shuffled.size / 4 + 1).map(batch => copy batch)
+}
+
+// Returns the serial number or the registration in a folder's path, if it's a part's or an
+// aircraft's.
+pub fn owner_of(folder: Str) -> Str? {
+  (parent, some(name)) = folder.cut_last('/') else return none
+  if parent == "aircraft" { name } else { name.cut('=').1 }
+}
+
+// Each record says whose it is.
+pub fn write_records(folder: Str, owner: Str) {
+  write_file("{folder}/log", owner)
+  write_file("{folder}/scans/year=2024/page", owner)
+}
+
+// Returns what `files_in` shows of those records.
+pub fn records_at(folder: Str, owner: Str) -> List<Text> {
+  ["{folder}/log: {owner}", "{folder}/scans/year=2024/page: {owner}"]
+}
+
+// Adds the batches in turn. Each of the `owners` gets its records once, when its folder appears.
+pub fn add_with_records(fleet: Str, batches: [List<Report>], take owners: List<Text>) {
+  for batch in batches {
+    write_file("batch.csv", reports.format(batch))
+    added = run_command("add {fleet} batch.csv")
+    expect added.stderr == ""
+      and added.exit_code == if added.stdout.contains("frozen") { 1 } else { 0 }
+    for folder in folders_in(fleet) {
+      owner = owner_of(folder) else continue
+      index = owners.find(owner) else continue
+      write_records("{fleet}/{folder}", owners.remove(index))
+    }
+  }
 }

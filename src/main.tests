@@ -1,14 +1,15 @@
 // These tests run the real main on a simulated machine.
-import random
 import server/scenarios {
   CommandResult, check_concurrent, main_host, power_loss, read_file, remove_file, run_command,
   write_file,
 }
 import ./machine {
-  after_swap, before_swap, files_in, is_folder, set_up_fleet, succeed, write_reports,
+  add_with_records, after_swap, before_swap, files_in, folders_in, is_folder, records_at,
+  set_up_fleet, shuffled_batches, succeed, write_records, write_reports,
 }
-import ./reports
-import ./samples { Step, lines_of, reports_of }
+import ./model { Model }
+import ./replay
+import ./samples { Part, Step, ledger_of, lines_of, nearly_right, reports_of }
 
 fn with_fleet(scene: fn()) {
   scenarios.run(main, autostart: false, () => {
@@ -126,25 +127,46 @@ test "status lists what's pending and what's frozen, and changes nothing" with s
   })
 }
 
-// Adds the batches to a new fleet, and returns its ledger, its folders and its frozen parts.
-fn fleet_from(name: Str, batches: [[reports.Report]]) -> (Text?, List<Text>, Text) {
-  _ = succeed("init {name}")
-  for batch in batches {
-    write_file("batch.csv", reports.format(batch))
-    expect run_command("add {name} batch.csv").stderr == ""
+// Runs a history on two fleets, in order and shuffled. The `brought` parts have records from the
+// start, and the others that the reports end up naming get theirs on the way.
+fn check_order_of_arrival(steps: [Step], seed: u64, brought: Set<Part>) {
+  lines = lines_of(steps)
+  named = Model.of(lines).holders()
+  serials = brought.map(part => part.serial())
+  owners = named.map(holder => "{holder.label()}").filter(owner => not serials.has(owner))
+  for fleet in ["a", "b"] {
+    _ = succeed("init {fleet}")
+    write_file("{fleet}/aircraft/N1/left=UNREPORTED/log", "unreported")
+    for serial in serials { write_records("{fleet}/loose/{serial}", serial) }
   }
 
-  (read_file("{name}/reports.csv"), machine.folders_in(name), run_command("status {name}").stdout)
+  add_with_records("a", [reports_of(lines)], owners)
+  add_with_records("b", shuffled_batches(lines, seed), owners)
+  expect read_file("a/reports.csv") == read_file("b/reports.csv")
+  expect folders_in("a") == folders_in("b") and files_in("a") == files_in("b")
+  expect run_command("status a") == run_command("status b")
+
+  // No record has gone, and each is in the folder that the replay gives its owner.
+  records = files_in("b")
+  expect records.size == 2 * (owners.size + serials.size) + 1
+  slots = replay.run(ledger_of(lines), none).assembly.slots
+  for holder in named {
+    expect records_at(model.folder_of(holder, slots), holder.label()).all(it => records.has(it))
+  }
 }
 
-test "the same reports give the same tree in any order" (steps: List<Step>, seed: u64)
-    with scenarios {
+test "the same reports give the same tree in any order, with each record in the same place" (
+  steps: List<Step>,
+  seed: u64,
+  brought: Set<Part>,
+) with scenarios {
+  scenarios.run(main, autostart: false, () => check_order_of_arrival(steps, seed, brought))
+}
+
+test "the order of arrival doesn't matter in histories that are nearly right" with scenarios {
   scenarios.run(main, autostart: false, () => {
-    in_order = reports_of(lines_of(steps))
-    var shuffled = copy in_order, rng = random.new(seed)
-    rng.shuffle(edit shuffled)
-    expect fleet_from("a", [in_order])
-      == fleet_from("b", shuffled.chunks(shuffled.size / 4 + 1).list())
+    seed = each(0..100)
+    check_order_of_arrival(nearly_right(seed), u64(seed), Set.of(Part.all[..seed % 5]))
   })
 }
 

@@ -18,6 +18,22 @@ pub fn Model.of(lines: [Text]) -> Model {
   Model { events, contested, facts }
 }
 
+// Returns the parts and the aircraft that have to have a folder.
+pub fn Model.holders(self) -> Set<Holder> {
+  Set.of(@facts.map(fact => Holder.part(fact.part)) + @facts.map(fact => fact.slot.holder))
+}
+
+// Returns the path that README.md gives a folder, if the parts are in these slots.
+pub fn folder_of(holder: Holder, slots: Map<Serial, Slot>) -> Text {
+  match holder {
+    :aircraft(registration) => "aircraft/{registration}"
+    :part(part) => {
+      slot = slots.get(part) else return "loose/part={part}"
+      "{folder_of(slot.holder, slots)}/{slot.position}={part}"
+    }
+  }
+}
+
 fn Model.is_reported(self, fact: Fact, action: Action, date: Int) -> Bool {
   @events.has(Event { date: day(date), part: fact.part, slot: fact.slot, action })
 }
