@@ -1,15 +1,18 @@
 // These tests run the real main on a simulated machine.
+import csv
 import server/scenarios {
   CommandResult, check_concurrent, main_host, power_loss, read_file, remove_file, run_command,
   write_file,
 }
 import ./machine {
-  add_with_records, after_swap, before_swap, files_in, folders_in, is_folder, records_at,
+  add_with_records, after_swap, before_swap, files_in, folders_in, is_folder, owner_of, records_at,
   set_up_fleet, shuffled_batches, succeed, write_records, write_reports,
 }
 import ./model { Model }
+import ./names { Holder }
 import ./replay
-import ./samples { Part, Step, ledger_of, lines_of, nearly_right, reports_of }
+import ./reports
+import ./samples { Part, Step, day, ledger_of, lines_of, nearly_right, reports_of }
 
 fn with_fleet(scene: fn()) {
   scenarios.run(main, autostart: false, () => {
@@ -220,8 +223,8 @@ test "two commands at once act as if one ran after the other" with scenarios {
   })
 }
 
-fn records_in_sale() -> List<Text> {
-  files_in("sale").filter(line => not line.starts_with("manifest.csv: "))
+fn records_in(sale: Str) -> List<Text> {
+  files_in(sale).filter(line => not line.starts_with("manifest.csv: "))
 }
 
 test "a copy has the parts of its day, wherever they are now" with scenarios {
@@ -232,10 +235,67 @@ test "a copy has the parts of its day, wherever they are now" with scenarios {
     fleet_before = files_in("f")
     expect succeed("copy f n1 --on 2026-01-04 --to sale")
       == "copied N1 as it stood on 2026-01-04, with 2 parts\n"
-    expect records_in_sale()
+    expect records_in("sale")
       == ["N1/left=E1/pump=P/log: p", "N1/left=E1/scans/log: e1", "N1/log: n1"]
     expect (read_file("sale/manifest.csv") else "").lines().size == 3
     expect files_in("f") == fleet_before
+  })
+}
+
+fn check_copy(sale: Str, aboard: Map<Holder, Text>, doubts: Set<Text>) {
+  expect records_in(sale)
+    == aboard.entry_list().flat_map(it => records_at(it.value, it.key.label())).sorted()
+  expect folders_in(sale)
+    == aboard.values().flat_map(it => [it, "{it}/scans", "{it}/scans/year=2024"]).sorted()
+
+  rows = csv.rows(read_file("{sale}/manifest.csv") else "", ',')[1..]
+  expect rows.filter(row => row[0] != "").map(row => row[0]) == aboard.values().sorted()[1..]
+  expect Set.of(rows.filter(row => row[4] != "").map(row => row[1])) == doubts
+}
+
+// Gives every folder records, and then copies N1 as it stood on each day. If the fleet `is_behind`,
+// its last batch is recorded, but the run was cut short before any folder moved.
+fn check_copies(steps: [Step], seed: u64, is_behind: Bool) {
+  lines = lines_of(steps) + ["APU.1 1 fit APU N1/tail"]  // N1 is then always known.
+  all = ledger_of(lines)
+  slow = Model.of(lines)
+  var batches = shuffled_batches(lines, seed)
+  if is_behind { _ = batches.pop() }
+  _ = succeed("init f")
+  add_with_records("f", batches, Part.all.map(part => part.serial()) + ["APU", "N1", "N2"])
+  if is_behind { write_file("f/reports.csv", reports.format(all.reports)) }
+  fleet_before = (files_in("f"), folders_in("f"), read_file("f/reports.csv"))
+  in_fleet = folders_in("f")
+
+  for date in 1..=9 {
+    sale = "sale{date}"
+    copied = run_command("copy f N1 --on {day(date)} --to {sale}")
+    aboard = slow.folders_aboard("N1", replay.run(all, day(date)).assembly.slots)
+    if aboard.any((holder, _) => not in_fleet.any(it => owner_of(it) == holder.label())) {
+      expect is_behind and copied.exit_code == 2 and copied.stderr.contains("has no folder")
+      expect not is_folder(sale)
+    } else {
+      doubts = slow.doubts(Set.of(aboard.keys()), date)
+      expect copied.stderr == "" and copied.exit_code == if doubts.is_empty() { 0 } else { 1 }
+      check_copy(sale, aboard, doubts)
+    }
+  }
+
+  expect (files_in("f"), folders_in("f"), read_file("f/reports.csv")) == fleet_before
+}
+
+test "a copy has all of its parts' records, and nobody else's" (
+  steps: List<Step>,
+  seed: u64,
+  is_behind: Bool,
+) with scenarios {
+  scenarios.run(main, autostart: false, () => check_copies(steps, seed, is_behind))
+}
+
+test "a copy has just its parts' records in histories that are nearly right" with scenarios {
+  scenarios.run(main, autostart: false, () => {
+    seed = each(0..60)
+    check_copies(nearly_right(seed), u64(seed), is_behind: seed % 3 == 0)
   })
 }
 
@@ -278,7 +338,7 @@ test "whatever fails, a copy is whole or absent" with scenarios {
       _ = succeed("copy f N1 --on 2026-01-04 --to sale")
     }
 
-    expect records_in_sale()
+    expect records_in("sale")
       == ["N1/left=E1/pump=P/log: p", "N1/left=E1/scans/log: e1", "N1/log: n1"]
     expect (read_file("sale/manifest.csv") else "").lines().size == 3
     expect files_in("f") == before_swap

@@ -34,6 +34,18 @@ pub fn folder_of(holder: Holder, slots: Map<Serial, Slot>) -> Text {
   }
 }
 
+// Returns an aircraft and the parts on it, each with the path that it has in a copy.
+pub fn Model.folders_aboard(self, aircraft: Str, slots: Map<Serial, Slot>) -> Map<Holder, Text> {
+  var aboard = Map<Holder, Text>()
+  for holder in @holders() {
+    folder = folder_of(holder, slots)
+    path = folder.strip_prefix("aircraft/") else continue
+    if path.cut('/').0 == aircraft { aboard[holder] = path }
+  }
+
+  aboard
+}
+
 fn Model.is_reported(self, fact: Fact, action: Action, date: Int) -> Bool {
   @events.has(Event { date: day(date), part: fact.part, slot: fact.slot, action })
 }
