@@ -3,6 +3,7 @@ import file_details
 import file_trees
 import io
 import system { EntryMetadata, UnpackStep }
+import unix
 import ./fleet { Refusal }
 import ./layout { Survey }
 import ./sale { Sale }
@@ -72,14 +73,22 @@ fn Copier.next_step(edit self, source: io.Folder, edit bytes: List<u8>) -> Unpac
   if edit @reading is some(reading) and reading.add_chunk(edit bytes) { return :bytes }
   @reading = none
   item = @items.pop_front() else return :done
-  details = file_details.metadata_in(source, item.from) else fail source.error(item.from, :missing)
-  kept = EntryMetadata { mode: details.mode & 0o777, modified: details.modified.seconds }
-  if item.is_folder { return :folder(item.to, kept) }
+  if item.is_folder {
+    details =
+      file_details.metadata_in(source, item.from) else fail source.error(item.from, :missing)
+    return :folder(item.to, kept(details))
+  }
 
+  // The mode and the date come from the open file, since its name may be another's by now.
   file = source.open(item.from)
   at_start = file.stat()
+  details = file_details.metadata_of(file)
   @reading = Reading { file, at_start }
-  :file(item.to, kept)
+  :file(item.to, kept(details))
+}
+
+fn kept(details: unix.Metadata) -> EntryMetadata {
+  EntryMetadata { mode: details.mode & 0o777, modified: details.modified.seconds }
 }
 
 // Returns false at the end of the file. It fails if someone wrote to the file meanwhile.

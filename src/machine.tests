@@ -1,6 +1,7 @@
 // Helpers for tests that run the whole program on a simulated machine, with a fleet named f.
+import file_details
 import random
-import server/scenarios { main_host, read_file, run_command, write_file }
+import server/scenarios { main_host, read_file, remove_file, run_command, write_file }
 import ./reports { Report }
 import ./samples { reports_of }
 
@@ -25,6 +26,30 @@ pub fn files_in(top: Str) -> List<Text> {
 }
 
 pub fn is_folder(path: Str) -> Bool { main_host().edit_disk(disk => disk.is_folder(path)) }
+
+// `remove_file` empties a file even for a program that has it open, and Linux doesn't.
+pub fn move_to_trash(path: Path) {
+  main_host().edit_disk(disk => {
+    with Fs = edit disk { expect Fs.rename(:path(path), :path("trash")) is :done }
+  })
+}
+
+// Puts a new file in an old one's place, which only its owner can read.
+pub fn replace_privately(path: Path, contents: [u8]) {
+  move_to_trash(path)
+  write_file(path.display(), contents)
+  main_host().edit_disk(disk => {
+    with Fs, Disk, FileInfo, FileControl = edit disk { file_details.chmod(path, 0o600) }
+  })
+}
+
+pub fn is_private(path: Path) -> Bool {
+  main_host().edit_disk(disk => {
+    with Fs, Disk, FileInfo, FileControl = edit disk {
+      file_details.metadata(path, false) is some(details) and (details.mode & 0o077) == 0
+    }
+  })
+}
 
 // Two aircraft, each with an engine and a record in every folder, and the reports of a later swap.
 pub fn set_up_fleet() {

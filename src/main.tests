@@ -1,9 +1,10 @@
 // These tests run the real main on a simulated machine.
 import csv
 import server/scenarios {
-  CommandResult, check_concurrent, main_host, power_loss, read_file, remove_file, run_command,
-  write_file,
+  CommandResult, check_concurrent, main_host, power_loss, read_file, read_file_bytes, remove_file,
+  run_command, write_file,
 }
+import sim
 import ./machine {
   add_with_records, after_swap, before_swap, files_in, folders_in, is_folder, owner_of, records_at,
   set_up_fleet, shuffled_batches, succeed, write_records, write_reports,
@@ -342,5 +343,58 @@ test "whatever fails, a copy is whole or absent" with scenarios {
       == ["N1/left=E1/pump=P/log: p", "N1/left=E1/scans/log: e1", "N1/log: n1"]
     expect (read_file("sale/manifest.csv") else "").lines().size == 3
     expect files_in("f") == before_swap
+  })
+}
+
+const scan = "f/aircraft/N1/left=E1/scan"
+
+type Edit = overwrite | lengthen | shorten | replace_privately | delete
+
+test "a record that changes during a copy is copied whole, or the copy is refused" with scenarios {
+  set_time_limit(120s)
+  with_fleet(() => {
+    change = each(Edit.all)
+    size = (1 << 20) + 10  // It's read in two pieces.
+    before = List.filled(size, u8('a'))
+    after = List.filled(
+      match change {
+        :lengthen => size + 1
+        :shorten => size - 1
+        else => size
+      },
+      u8('b'),
+    )
+
+    // The change comes before each of the copy's file operations in turn.
+    var refusals = 0, operation = 0
+    loop {
+      operation += 1
+      sale = "sale{operation}"
+      remove_file(scan)
+      write_file(scan, before)
+      (copied, changed) = sim.pause_at_file_operation(
+        operation,
+        1m,
+        () => run_command("copy f N1 --on 2026-01-04 --to {sale}"),
+        _ => match change {
+          :replace_privately => machine.replace_privately(scan, after)
+          :delete => machine.move_to_trash(scan)
+          else => write_file(scan, after)
+        },
+      )
+
+      if changed is none { break }
+      if copied.exit_code != 0 {
+        expect copied.exit_code == 2 and copied.stderr.contains(scan) and not is_folder(sale)
+        refusals += 1
+      } else {
+        found = read_file_bytes("{sale}/N1/left=E1/scan")
+        expect found == before or found == read_file_bytes(scan)
+        expect machine.is_private("./{sale}/N1/left=E1/scan")
+          == (change is :replace_privately and found == after)
+      }
+    }
+
+    expect refusals > 0 or change is :replace_privately
   })
 }
