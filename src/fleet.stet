@@ -59,18 +59,17 @@ pub fn Fleet.save(self, all: Ledger) { @folder.save(ledger_file, reports.format(
 pub fn Fleet.survey(self, roster: layout.Roster) -> layout.Survey {
   var folders = List<Text>()
   file_trees.walk_in(@folder, entry => {
+    // What the system keeps at the top of a disk, such as its snapshots, isn't the fleet's. It may
+    // well be unreadable, so this comes first.
+    if entry.relative_path.starts_with(".") or entry.relative_path == "lost+found".bytes {
+      return :skip
+    }
+
     if entry.event is :failed(reason) {
       fail @folder.error(system.decode_file_name(entry.relative_path), reason)
     }
 
-    if entry.event is :found(:folder) {
-      path = system.decode_file_name(entry.relative_path)
-
-      // What the system keeps at the top of a disk, such as its snapshots, isn't the fleet's.
-      if path.starts_with(".") or path == "lost+found" { return :skip }
-      folders.push(path)
-    }
-
+    if entry.event is :found(:folder) { folders.push(system.decode_file_name(entry.relative_path)) }
     :enter
   })
 

@@ -38,8 +38,12 @@ pub fn move_to_trash(path: Path) {
 pub fn replace_privately(path: Path, contents: [u8]) {
   move_to_trash(path)
   write_file(path.display(), contents)
+  set_mode(path, 0o600)
+}
+
+pub fn set_mode(path: Path, mode: Int) {
   main_host().edit_disk(disk => {
-    with Fs, Disk, FileInfo, FileControl = edit disk { file_details.chmod(path, 0o600) }
+    with Fs, Disk, FileInfo, FileControl = edit disk { file_details.chmod(path, mode) }
   })
 }
 

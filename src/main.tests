@@ -105,6 +105,54 @@ test "a folder that can't be read stops the moves, since a part may be in it" wi
   })
 }
 
+test "a read that fails is never taken for an empty folder" with scenarios {
+  with_fleet(() => {
+    calls = each(0..=100)
+    main_host().edit_disk(disk => { disk.failing_calls = [calls] })
+    ran = run_command("status f")
+    expect ran.stdout == "" and ran.exit_code == if ran.stderr == "" { 0 } else { 2 }
+
+    // So no call was left out.
+    if calls == 100 {
+      expect not main_host().edit_disk(disk => disk.failing_calls.is_empty())
+    }
+  })
+}
+
+test "hidden folders and lost+found at the fleet's top aren't looked at" with scenarios {
+  with_fleet(() => {
+    name = each(".snapshot", "lost+found")
+    top = "f/{name}"
+    write_file("{top}/aircraft/N1/left=E1/log", "an old e1")
+    if each(false, true) {
+      main_host().edit_disk(disk => { disk.denied = [top] })
+    }
+
+    _ = succeed("add f swap.csv")
+    expect succeed("status f") == ""
+    _ = succeed("copy f N1 --on 2026-01-04 --to sale")
+
+    main_host().edit_disk(disk => { disk.denied = [] })
+    expect files_in(top) == ["aircraft/N1/left=E1/log: an old e1"]
+    expect files_in("f").filter(line => not line.ends_with("an old e1")) == after_swap
+    expect records_in("sale") == sale_before_swap
+  })
+}
+
+test "any other folder is looked at, even a hidden one further down" with scenarios {
+  with_fleet(() => {
+    folder = each("attic", "lost+found.old", "aircraft/N1/.old", "aircraft/N1/lost+found")
+    write_file("f/{folder}/note", "kept")
+    _ = succeed("copy f N1 --on 2026-01-04 --to sale")
+    expect files_in("sale").any(line => line.ends_with("note: kept")) == folder.contains("N1")
+
+    write_file("f/{folder}/pump=P/log", "another p")
+    refused = run_command(each("sync f", "status f", "copy f N1 --on 2026-01-04 --to second"))
+    expect refused.exit_code == 2 and refused.stderr.contains("P has two folders")
+    expect not is_folder("second")
+  })
+}
+
 test "a folder that isn't a fleet is refused" with scenarios {
   with_fleet(() => {
     expect run_command("sync f/loose")
@@ -224,6 +272,12 @@ test "two commands at once act as if one ran after the other" with scenarios {
   })
 }
 
+const sale_before_swap: List<Text> = [
+  "N1/left=E1/pump=P/log: p",
+  "N1/left=E1/scans/log: e1",
+  "N1/log: n1",
+]
+
 fn records_in(sale: Str) -> List<Text> {
   files_in(sale).filter(line => not line.starts_with("manifest.csv: "))
 }
@@ -236,8 +290,7 @@ test "a copy has the parts of its day, wherever they are now" with scenarios {
     fleet_before = files_in("f")
     expect succeed("copy f n1 --on 2026-01-04 --to sale")
       == "copied N1 as it stood on 2026-01-04, with 2 parts\n"
-    expect records_in("sale")
-      == ["N1/left=E1/pump=P/log: p", "N1/left=E1/scans/log: e1", "N1/log: n1"]
+    expect records_in("sale") == sale_before_swap
     expect (read_file("sale/manifest.csv") else "").lines().size == 3
     expect files_in("f") == fleet_before
   })
@@ -339,8 +392,7 @@ test "whatever fails, a copy is whole or absent" with scenarios {
       _ = succeed("copy f N1 --on 2026-01-04 --to sale")
     }
 
-    expect records_in("sale")
-      == ["N1/left=E1/pump=P/log: p", "N1/left=E1/scans/log: e1", "N1/log: n1"]
+    expect records_in("sale") == sale_before_swap
     expect (read_file("sale/manifest.csv") else "").lines().size == 3
     expect files_in("f") == before_swap
   })
