@@ -4,7 +4,7 @@
 import time
 import ./ledger { Entry }
 import ./names { Serial, Slot }
-import ./reports { ReportId }
+import ./reports { Action, ReportId }
 
 // A fitting that no removal has ended yet.
 pub data Stay { part: Serial, slot: Slot, since: time.Date, report: ReportId }
@@ -36,6 +36,11 @@ pub type Evidence {
   // Each frozen part, with the first contradiction that involved it.
   pub readonly frozen: Map<Serial, Contradiction> = Map(),
 }
+  claim every part, stays in @by_part {
+    every stay in stays {
+      stay.part == part and (@by_slot.get(stay.slot) else []).has(stay)
+    }
+  }
 
 pub fn Evidence.new() -> Evidence { Evidence {} }
 
@@ -46,13 +51,58 @@ pub fn Evidence.stay_at(self, part: Serial, slot: Slot) -> read Stay? {
   @stays_of(part).first_where(stay => stay.slot == slot)
 }
 
+pub spec fn Evidence.has_stay(self, part: Serial, slot: Slot) -> Bool {
+  any stay in @stays_of(part) { stay.slot == slot }
+}
+
+// Whether a part is in a slot after one day's entries, given whether it `was_there` before.
+pub spec fn is_there_after(entries: [Entry], part: Serial, slot: Slot, was_there: Bool) -> Bool {
+  is_fitted = has_action(entries, part, slot, :fit)
+  if is_fitted == has_action(entries, part, slot, :remove) { was_there } else { is_fitted }
+}
+
+pub spec fn has_action(entries: [Entry], part: Serial, slot: Slot, action: Action) -> Bool {
+  any entry in entries {
+    entry.event.part == part and entry.event.slot == slot and entry.event.action == action
+  }
+}
+
 // Adds all the entries of one day, which has to be later than those before.
 pub fn Evidence.add_day(edit self, entries: [Entry]) {
+  claim every part: Serial {
+    every slot: Slot {
+      @has_stay(part, slot) == is_there_after(entries, part, slot, (old self).has_stay(part, slot))
+    }
+  }
+
   for entry in entries {
     if entry.is_contested { @freeze(entry.event.part, entry, :contested) }
   }
 
-  for _, group in entries.group_by(entry => (entry.event.part, entry.event.slot)) { @follow(group) }
+  groups = entries.group_by(entry => (entry.event.part, entry.event.slot))
+  for key, group in groups {
+    invariant every part: Serial {
+      every slot: Slot {
+        @has_stay(part, slot)
+          == if _rest.has((part, slot)) {
+            (old self).has_stay(part, slot)
+          } else {
+            is_there_after(entries, part, slot, (old self).has_stay(part, slot))
+          }
+      }
+    }
+
+    prove every entry in group {
+      entries.has(entry) and (entry.event.part, entry.event.slot) == key
+    }
+
+    prove every entry in entries {
+      (entry.event.part, entry.event.slot) != key or group.has(entry)
+    }
+
+    @follow(group)
+  }
+
   for entry in entries { @find_clashes(entry) }
 }
 
@@ -60,6 +110,17 @@ pub fn Evidence.add_day(edit self, entries: [Entry]) {
 // have no times, so a fitting and a removal are taken in the order that makes sense: a part that
 // was there came off and went back, and one that wasn't was tried and taken off again.
 fn Evidence.follow(edit self, group: [Entry]) {
+  proved require group.size > 0
+  proved require every entry in group {
+    entry.event.part == group[0].event.part and entry.event.slot == group[0].event.slot
+  }
+
+  claim every part: Serial {
+    every slot: Slot {
+      @has_stay(part, slot) == is_there_after(group, part, slot, (old self).has_stay(part, slot))
+    }
+  }
+
   event = group[0].event
   current = copy @stay_at(event.part, event.slot)
   fitting = group.first_where(entry => entry.event.action is :fit)

@@ -1,28 +1,84 @@
 // Replays the reports by date, to find where every part stands.
+part proofs/replay
+
 import time
 import ./assembly { Assembly }
 import ./evidence { Evidence }
-import ./ledger { Entry, Ledger }
+import ./ledger { Entry, Ledger, has_event }
 import ./names { Serial, Slot }
+import ./reports { Action, Event }
 
 pub type Replay { pub readonly evidence: Evidence, pub readonly assembly: Assembly }
 
+// Whether a part's own reports have it in a slot when `last_day` ends: some day has a fitting there
+// and no removal, and no day since has a removal and no fitting.
+pub spec fn is_reported_at(ledger: Ledger, part: Serial, slot: Slot, last_day: time.Date?) -> Bool {
+  any fitted: time.Date {
+    is_by(fitted, last_day)
+      and says_only(ledger, Event { date: fitted, part, slot, action: :fit })
+      and every date: time.Date {
+        if fitted < date and is_by(date, last_day) {
+          not says_only(ledger, Event { date, part, slot, action: :remove })
+        }
+      }
+  }
+}
+
+spec fn is_by(date: time.Date, last_day: time.Date?) -> Bool {
+  if last_day is some(last) { date <= last } else { true }
+}
+
+spec fn says_only(ledger: Ledger, event: Event) -> Bool {
+  opposite: Action = if event.action is :fit { :remove } else { :fit }
+  ledger.says(event) and not ledger.says(Event { ..event, action: opposite })
+}
+
 // Returns the fleet as it stood when `last_day` ended, or after every report if that's none.
 pub fn run(ledger: Ledger, last_day: time.Date?) -> Replay {
-  var replay = Replay { evidence: Evidence.new(), assembly: Assembly.new() }
-  entries = ledger.entries()
-  for day in entries.chunks_by(entry => entry.event.date) {
-    if last_day is some(last) and day[0].event.date > last { break }
-    replay.add_day(day)
+  claim every part: Serial {
+    every slot: Slot {
+      result.evidence.has_stay(part, slot) == is_reported_at(ledger, part, slot, last_day)
+    }
   }
 
+  var replay = Replay { evidence: Evidence.new(), assembly: Assembly.new() }
+  entries = ledger.entries()
+  days = entries.chunks_by(date_of)
+  proof days_are_in_order(entries)
+  prove are_days_of(ledger, days)
+  spec var done = 0
+  for at, day in days {
+    invariant done == at and (at == 0 or is_by(days[at - 1][0].event.date, last_day))
+    invariant every part: Serial {
+      every slot: Slot {
+        replay.evidence.has_stay(part, slot)
+          == was_reported_at(ledger, part, slot, latest(days, at))
+      }
+    }
+
+    if last_day is some(last) and day[0].event.date > last { break }
+    proof one_more_day(ledger, days, at)
+    replay.add_day(day)
+    spec done += 1
+  }
+
+  proof no_more_days(ledger, days, done, last_day)
   replay
 }
+
+fn date_of(entry: Entry) -> time.Date { entry.event.date }
 
 fn Replay.add_day(edit self, entries: [Entry]) {
   // A frozen part is never fitted anywhere new.
   claim every part, slot in @assembly.slots {
     if @evidence.frozen.has(part) { (old @assembly.slots).get(part) == slot }
+  }
+
+  claim every part: Serial {
+    every slot: Slot {
+      @evidence.has_stay(part, slot)
+        == evidence.is_there_after(entries, part, slot, (old @evidence).has_stay(part, slot))
+    }
   }
 
   @evidence.add_day(entries)
