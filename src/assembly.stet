@@ -1,5 +1,5 @@
 // What is fitted where at one moment. A part that isn't listed is loose.
-import ./names { Holder, Serial, Slot }
+import ./names { Holder, Serial, Slot, links }
 
 pub type Assembly {
   pub readonly slots: Map<Serial, Slot> = Map(),
@@ -18,6 +18,11 @@ pub type Assembly {
 
 pub fn Assembly.new() -> Assembly { Assembly {} }
 
+// Whether each part is fitted to the next.
+pub spec fn Assembly.is_chain(self, chain: [Serial]) -> Bool {
+  every i in 1..chain.size { @slots.get(chain[i - 1])?.holder == Holder.part(chain[i]) }
+}
+
 // Returns the holder, if it's a part, and then each part that it's inside, from the nearest out.
 pub fn Assembly.enclosing(self, holder: Holder) -> List<Serial> {
   claim if holder is :part(part) { result.has(part) }
@@ -25,13 +30,16 @@ pub fn Assembly.enclosing(self, holder: Holder) -> List<Serial> {
     if @slots.get(part)?.holder is some(:part(outer)) { result.has(outer) }
   }
 
+  claim @is_chain(result) and (result.is_empty() or holder == Holder.part(result[0]))
+  claim if result.last() is some(last) { @slots.get(last)?.holder is not some(:part(_)) }
+
   var chain = List<Serial>(), next: Holder? = holder
   while next is some(:part(part)) {
     invariant if holder is :part(first) { chain.has(first) or next == holder }
-    invariant every inner in chain {
-      if @slots.get(inner)?.holder is some(:part(outer)) {
-        chain.has(outer) or next == Holder.part(outer)
-      }
+    invariant if chain.last() is some(last) {
+      next == @slots.get(last)?.holder
+    } else {
+      next == holder
     }
 
     chain.push(part)
@@ -48,7 +56,15 @@ pub fn Assembly.fit(edit self, part: Serial, slot: Slot) -> Bool {
     other == part or @slots.get(other) == (old @slots).get(other)
   }
 
+  claim result or (old @slots).has(part) or (old @occupants).has(slot) or any chain: List<Serial> {
+    links(chain, slot.holder, part) and (old self).is_chain(chain)
+  }
+
   chain = @enclosing(slot.holder)
+  prove if chain.find(part) is some(end) {
+    links(chain[..end + 1], slot.holder, part) and @is_chain(chain[..end + 1])
+  }
+
   if @slots.has(part) or @occupants.has(slot) or chain.has(part) { return false }
   @slots[part] = slot
   @occupants[slot] = part

@@ -1,10 +1,12 @@
 // Takes each report at its word, a day at a time, and finds the parts that the reports can't all be
 // right about. Reports are only compared with each other, and never with where a frozen part was
 // left, so a freeze doesn't spread.
+part proofs/evidence
+
 import time
 import ./ledger { Entry }
-import ./names { Serial, Slot }
-import ./reports { Action, ReportId }
+import ./names { Holder, Serial, Slot, links }
+import ./reports { Action, Event, ReportId }
 
 // A fitting that no removal has ended yet.
 pub data Stay { part: Serial, slot: Slot, since: time.Date, report: ReportId }
@@ -67,8 +69,46 @@ pub spec fn has_action(entries: [Entry], part: Serial, slot: Slot, action: Actio
   }
 }
 
+// Whether no stay contradicts a part's being in a slot: none has the part elsewhere, or has another
+// part there, or puts the slot inside the part.
+pub spec fn Evidence.is_undisputed(self, part: Serial, slot: Slot) -> Bool {
+  (every stay in @stays_of(part) { stay.slot == slot })
+    and (every other: Serial { other == part or not @has_stay(other, slot) })
+    and every chain: List<Serial> { not (links(chain, slot.holder, part) and @is_chain(chain)) }
+}
+
+// Whether each part has a stay on the next.
+pub spec fn Evidence.is_chain(self, chain: [Serial]) -> Bool {
+  every i in 1..chain.size {
+    any stay in @stays_of(chain[i - 1]) { stay.slot.holder == Holder.part(chain[i]) }
+  }
+}
+
+// Whether every stay began before this day.
+pub spec fn Evidence.is_before(self, day: time.Date) -> Bool {
+  every part: Serial {
+    every stay in @stays_of(part) { stay.since < day }
+  }
+}
+
 // Adds all the entries of one day, which has to be later than those before.
 pub fn Evidence.add_day(edit self, entries: [Entry]) {
+  proved require every entry in entries { @is_before(entry.event.date) }
+  claim every later: time.Date {
+    if (old self).is_before(later) and every entry in entries { entry.event.date < later } {
+      @is_before(later)
+    }
+  }
+
+  claim every part, _ in old @frozen { @frozen.has(part) }
+
+  // No contradiction is missed.
+  claim every entry in entries {
+    every stay in @stays_of(entry.event.part) {
+      @frozen.has(entry.event.part) or @is_undisputed(entry.event.part, stay.slot)
+    }
+  }
+
   claim every part: Serial {
     every slot: Slot {
       @has_stay(part, slot) == is_there_after(entries, part, slot, (old self).has_stay(part, slot))
@@ -81,6 +121,8 @@ pub fn Evidence.add_day(edit self, entries: [Entry]) {
 
   groups = entries.group_by(entry => (entry.event.part, entry.event.slot))
   for key, group in groups {
+    invariant @comes_from(old self, entries)
+    invariant every part, _ in old @frozen { @frozen.has(part) }
     invariant every part: Serial {
       every slot: Slot {
         @has_stay(part, slot)
@@ -103,7 +145,12 @@ pub fn Evidence.add_day(edit self, entries: [Entry]) {
     @follow(group)
   }
 
-  for entry in entries { @find_clashes(entry) }
+  for at, entry in entries {
+    invariant every part, _ in old @frozen { @frozen.has(part) }
+    invariant every earlier in entries[..at] { @is_checked(earlier.event) }
+
+    @find_clashes(entry)
+  }
 }
 
 // Follows one day's entries about one part and one slot. Several may tell of the same event. They
@@ -120,6 +167,9 @@ fn Evidence.follow(edit self, group: [Entry]) {
       @has_stay(part, slot) == is_there_after(group, part, slot, (old self).has_stay(part, slot))
     }
   }
+
+  claim @comes_from(old self, group)
+  claim every part, _ in old @frozen { @frozen.has(part) }
 
   event = group[0].event
   current = copy @stay_at(event.part, event.slot)
@@ -152,6 +202,9 @@ fn Evidence.end_stay(edit self, stay: Stay) {
 // An entry says that its part was in its slot at some time that day. This freezes the parts of
 // the stays that leave no such time.
 fn Evidence.find_clashes(edit self, entry: Entry) {
+  claim @is_checked(entry.event)
+  claim every part, _ in old @frozen { @frozen.has(part) }
+
   event = entry.event
   presence = Presence { day: event.date, lasts: @stay_at(event.part, event.slot) is not none }
 
@@ -159,16 +212,35 @@ fn Evidence.find_clashes(edit self, entry: Entry) {
     @stays_of(event.part).first_where(stay => stay.slot != event.slot and presence.overlaps(stay))
   if copy elsewhere is some(stay) { @freeze(event.part, entry, :already_fitted(stay)) }
 
+  prove presence.lasts == @has_stay(event.part, event.slot)
+  prove @frozen.has(event.part) or every stay in @stays_of(event.part) {
+    if presence.lasts { stay.slot == event.slot } else { stay.since >= event.date }
+  }
+
   // The oldest rival is enough. Any other began today and gets its own turn, or is frozen already.
   rival = (@by_slot.get(event.slot) else []).first_where(
     stay => stay.part != event.part and presence.overlaps(stay)
   )
   if copy rival is some(stay) {
-    for part in [event.part, stay.part] { @freeze(part, entry, :position_taken(stay)) }
+    @freeze(event.part, entry, :position_taken(stay))
+    @freeze(stay.part, entry, :position_taken(stay))
+  }
+
+  prove every other: Serial {
+    @frozen.has(event.part)
+      or not presence.lasts
+      or other == event.part
+      or not @has_stay(other, event.slot)
   }
 
   if event.slot.holder is :part(holder) {
-    for part in @ring_through(event.part, holder, presence) { @freeze(part, entry, :ring) }
+    ring = @ring_through(event.part, holder, presence)
+    prove @is_checked(event) or ring.has(event.part)
+    for part in ring {
+      invariant @is_checked(event) or _rest.has(event.part)
+
+      @freeze(part, entry, :ring)
+    }
   }
 }
 
@@ -179,11 +251,24 @@ fn Presence.overlaps(self, stay: Stay) -> Bool { @lasts or stay.since < @day }
 
 // Returns the parts that are inside themselves if `part` is on `holder`.
 fn Evidence.ring_through(self, part: Serial, holder: Serial, presence: Presence) -> Set<Serial> {
+  claim every chain: List<Serial> {
+    if presence.lasts and links(chain, :part(holder), part) and @is_chain(chain) {
+      result.has(part)
+    }
+  }
+
   // Go outward from the holder, and note for each part that's reached which ones led to it.
   var reached_from = Map<Serial, List<Serial>>(), waiting: List<Serial> = [holder]
   reached_from[holder] = [part]
   while waiting.pop() is some(inner) {
-    for stay in @stays_of(inner) {
+    invariant is_search(reached_from, waiting, part, holder)
+    invariant not presence.lasts or @has_followed(reached_from, waiting)
+
+    for at, stay in @stays_of(inner) {
+      invariant is_search(reached_from, waiting, part, holder) and reached_from.has(inner)
+      invariant not presence.lasts or @has_followed(reached_from, waiting + [inner])
+      invariant not presence.lasts or leads_within(@stays_of(inner)[..at], reached_from)
+
       :part(outer) = stay.slot.holder else continue
       if not presence.overlaps(stay) { continue }
       if not reached_from.has(outer) { waiting.push(outer) }
@@ -191,10 +276,22 @@ fn Evidence.ring_through(self, part: Serial, holder: Serial, presence: Presence)
     }
   }
 
+  prove every chain: List<Serial> {
+    if presence.lasts and links(chain, :part(holder), part) and @is_chain(chain) {
+      reached_from.has(part)
+    }
+  } by {
+    prove every i in 0..chain.size { reached_from.has(chain[i]) }
+  }
+
   // If that came to the part, every way back from it is on a ring.
   var ring = Set<Serial>()
   if reached_from.has(part) { waiting.push(part) }
   while waiting.pop() is some(member) {
+    invariant not reached_from.has(part) or ring.has(part) or waiting.has(part)
+    invariant waiting.is_empty() or reached_from.has(part)
+    invariant every next in waiting { reached_from.has(next) }
+
     if ring.has(member) { continue }
     waiting.extend(reached_from[member])
     ring.add(member)

@@ -28,6 +28,11 @@ pub Holder is Shown {
   }
 }
 
+// Whether a list of parts begins with `inner` and ends with `outer`.
+pub spec fn links(chain: [Serial], inner: Holder, outer: Serial) -> Bool {
+  chain.size > 0 and inner == Holder.part(chain[0]) and outer == chain[chain.size - 1]
+}
+
 // One position on one holder.
 pub data Slot { holder: Holder, position: Position }
 

@@ -5,7 +5,7 @@ import time
 import ./assembly { Assembly }
 import ./evidence { Evidence }
 import ./ledger { Entry, Ledger, has_event }
-import ./names { Serial, Slot }
+import ./names { Serial, Slot, links }
 import ./reports { Action, Event }
 
 pub type Replay { pub readonly evidence: Evidence, pub readonly assembly: Assembly }
@@ -35,6 +35,18 @@ spec fn says_only(ledger: Ledger, event: Event) -> Bool {
 
 // Returns the fleet as it stood when `last_day` ended, or after every report if that's none.
 pub fn run(ledger: Ledger, last_day: time.Date?) -> Replay {
+  // No reports, however wrong, can stop the replay.
+  claim never panics
+
+  // A part that isn't frozen is where its own reports put it, and is loose if that's nowhere.
+  claim every part: Serial {
+    every slot: Slot {
+      result.evidence.frozen.has(part)
+        or (result.assembly.slots.get(part) == slot) == is_reported_at(ledger, part, slot, last_day)
+    }
+  }
+
+  // The stays follow the reports even for a frozen part.
   claim every part: Serial {
     every slot: Slot {
       result.evidence.has_stay(part, slot) == is_reported_at(ledger, part, slot, last_day)
@@ -56,6 +68,9 @@ pub fn run(ledger: Ledger, last_day: time.Date?) -> Replay {
       }
     }
 
+    invariant every part: Serial { replay.evidence.frozen.has(part) or replay.follows(part) }
+    invariant at == days.size or replay.evidence.is_before(days[at][0].event.date)
+
     if last_day is some(last) and day[0].event.date > last { break }
     proof one_more_day(ledger, days, at)
     replay.add_day(day)
@@ -68,7 +83,23 @@ pub fn run(ledger: Ledger, last_day: time.Date?) -> Replay {
 
 fn date_of(entry: Entry) -> time.Date { entry.event.date }
 
+// Whether a part is fitted just where its stays have it.
+spec fn Replay.follows(self, part: Serial) -> Bool {
+  every slot: Slot {
+    (@assembly.slots.get(part) == slot) == @evidence.has_stay(part, slot)
+  }
+}
+
 fn Replay.add_day(edit self, entries: [Entry]) {
+  proved require every entry in entries { @evidence.is_before(entry.event.date) }
+  proved require every part: Serial { @evidence.frozen.has(part) or @follows(part) }
+  claim every part: Serial { @evidence.frozen.has(part) or @follows(part) }
+  claim every later: time.Date {
+    if (old @evidence).is_before(later) and every entry in entries { entry.event.date < later } {
+      @evidence.is_before(later)
+    }
+  }
+
   // A frozen part is never fitted anywhere new.
   claim every part, slot in @assembly.slots {
     if @evidence.frozen.has(part) { (old @assembly.slots).get(part) == slot }
@@ -85,22 +116,101 @@ fn Replay.add_day(edit self, entries: [Entry]) {
   movers =
     Set.of(entries.map(entry => entry.event.part)).filter(part => not @evidence.frozen.has(part))
 
-  // All of them come off before any goes on, so that two can trade places.
-  for part in movers { @assembly.remove(part) }
-  for part in movers {
-    slot = copy @evidence.stays_of(part).first()?.slot else continue
-    for blocker in @blockers(part, slot) { @assembly.remove(blocker) }
-    if not @assembly.fit(part, slot) { panic("only a frozen part can be in the way") }
+  prove every part: Serial {
+    @evidence.frozen.has(part) or movers.has(part) or @follows(part)
   }
+
+  prove every part in movers {
+    not @evidence.frozen.has(part)
+      and every stay in @evidence.stays_of(part) { @evidence.is_undisputed(part, stay.slot) }
+  }
+
+  // All of them come off before any goes on, so that two can trade places.
+  for part in movers {
+    invariant every other: Serial {
+      @assembly.slots.get(other)
+        == if movers.has(other) and not _rest.has(other) {
+          none
+        } else {
+          (old @assembly.slots).get(other)
+        }
+    }
+
+    @assembly.remove(part)
+  }
+
+  for part in movers {
+    invariant every other: Serial {
+      if @evidence.frozen.has(other) {
+        not @assembly.slots.has(other)
+          or @assembly.slots.get(other) == (old @assembly.slots).get(other)
+      } else if _rest.has(other) {
+        not @assembly.slots.has(other)
+      } else {
+        @follows(other)
+      }
+    }
+
+    slot = copy @evidence.stays_of(part).first()?.slot else continue
+    @place(part, slot)
+  }
+}
+
+// Fits a loose part where its reports have it. Only parts that their reports have taken off give
+// way.
+fn Replay.place(edit self, part: Serial, slot: Slot) {
+  proved require not @assembly.slots.has(part) and @evidence.is_undisputed(part, slot)
+  claim @assembly.slots.get(part) == slot
+  claim every other: Serial {
+    other == part
+      or @assembly.slots.get(other) == (old @assembly.slots).get(other)
+      or not @assembly.slots.has(other) and (old self).is_overstaying(other)
+  }
+
+  blockers = @blockers(part, slot)
+  for at, blocker in blockers {
+    invariant every other: Serial {
+      @assembly.slots.get(other)
+        == if blockers[..at].has(other) { none } else { (old @assembly.slots).get(other) }
+    }
+
+    @assembly.remove(blocker)
+  }
+
+  if not @assembly.fit(part, slot) { panic("only a frozen part can be in the way") }
 }
 
 // Returns the frozen parts that have to give way before `part` can go to `slot`: one that's in
 // that position, and any that would leave `part` inside itself.
 fn Replay.blockers(self, part: Serial, slot: Slot) -> List<Serial> {
+  proved require @evidence.is_undisputed(part, slot)
+  claim every blocker in result { @is_overstaying(blocker) }
+  claim if @assembly.occupants.get(slot) is some(occupant) {
+    occupant == part or result.has(occupant)
+  }
+
+  claim every ring: List<Serial> {
+    if links(ring, slot.holder, part) and @assembly.is_chain(ring) {
+      any i in 0..ring.size - 1 { result.has(ring[i]) }
+    }
+  }
+
   var blockers = List<Serial>()
   if @assembly.occupants.get(slot) is some(occupant) { blockers.push(occupant) }
   chain = @assembly.enclosing(slot.holder)
-  if chain.find(part) is some(end) { blockers.extend(chain[..end]) }
+  if chain.find(part) is some(end) {
+    prove links(chain[..end + 1], slot.holder, part)
+    prove not @evidence.is_chain(chain[..end + 1])
+    prove any i in 0..end { @is_overstaying(chain[i]) }
+    blockers.extend(chain[..end])
+  }
+
+  prove every ring: List<Serial> {
+    if links(ring, slot.holder, part) and @assembly.is_chain(ring) { ring.is_prefix_of(chain) }
+  } by {
+    prove every i in 0..ring.size { i < chain.size and chain[i] == ring[i] }
+  }
+
   blockers.filter(blocker => @is_overstaying(blocker))
 }
 
