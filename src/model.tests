@@ -2,7 +2,7 @@
 // every other, keeps nothing from day to day, and calls none of the program's functions.
 import ./names { Holder, Serial, Slot }
 import ./reports { Action, Event }
-import ./samples { Part, day, reports_of }
+import ./samples { day, reports_of }
 
 // That a part is in a slot.
 pub data Fact { part: Serial, slot: Slot }
@@ -120,18 +120,24 @@ fn parts_at_odds(fact: Fact, others: [Fact]) -> List<Serial> {
     if (other.part == fact.part) != (other.slot == fact.slot) { parts += [fact.part, other.part] }
   }
 
-  if is_inside(others, fact.slot.holder, fact.part) {
-    parts += Part.all.map(part => part.serial()).filter(part => {
-      is_inside(others, fact.slot.holder, part) and is_inside(others, :part(part), fact.part)
-    })
+  around = enclosing(others, fact.slot.holder)
+  if around.has(fact.part) {
+    parts += around.filter(part => enclosing(others, :part(part)).has(fact.part)).keys()
   }
 
   parts
 }
 
-fn is_inside(facts: [Fact], inner: Holder, outer: Serial, steps: Int = 4) -> Bool {
-  inner == Holder.part(outer)
-    or steps > 0 and facts.any(fact => {
-      inner == Holder.part(fact.part) and is_inside(facts, fact.slot.holder, outer, steps - 1)
-    })
+// Returns the holder, if it's a part, and every part that the facts put it inside.
+fn enclosing(facts: [Fact], holder: Holder) -> Set<Serial> {
+  :part(first) = holder else return Set()
+  var found = Set.of([first])
+  loop {
+    size = found.size
+    for fact in facts {
+      if found.has(fact.part) and fact.slot.holder is :part(outer) { found.add(outer) }
+    }
+
+    if found.size == size { return found }
+  }
 }

@@ -1,5 +1,6 @@
+import random
 import ./model { Fact, Model }
-import ./samples { Part, Step, day, ledger_of, lines_of, nearly_right }
+import ./samples { Step, day, ledger_of, lines_of, nearly_right, true_history }
 
 // Lists the fitted parts, with a * on each one that's frozen.
 fn standing(lines: [Text], last_day: Int = 31) -> Text {
@@ -38,9 +39,9 @@ test "a frozen part that was taken off gives way to a sound fitting" {
   expect standing(["1 fit A B/a", "2 fit A N2/a", "3 remove A B/a", "4 fit B A/a"]) == "B A/a"
 }
 
-fn check_against_model(steps: [Step]) {
-  all = ledger_of(lines_of(steps))
-  slow = Model.of(lines_of(steps))
+fn check_against_model(lines: [Text]) {
+  all = ledger_of(lines)
+  slow = Model.of(lines)
   var before = Map<Serial, Slot>()
   for date in 1..=9 {
     replay = run(all, day(date))
@@ -48,7 +49,7 @@ fn check_against_model(steps: [Step]) {
     frozen = slow.frozen_after(date)
     expect Set.of(replay.evidence.frozen.keys()) == frozen
 
-    for part in Part.all.map(each_part => each_part.serial()) {
+    for part in Set.of(slow.facts.map(fact => fact.part) + slots.keys()) {
       if not frozen.has(part) {
         reported = slow.facts_after(date).first_where(fact => fact.part == part)
         expect slots.get(part) == reported?.slot
@@ -72,9 +73,34 @@ fn check_against_model(steps: [Step]) {
 test "the same parts freeze as in a slow model, and the rest follow their reports" (
   steps: List<Step>,
 ) {
-  check_against_model(steps)
+  check_against_model(lines_of(steps))
 }
 
 test "the model agrees on histories that are nearly right" {
-  check_against_model(nearly_right(each(0..300)))
+  check_against_model(lines_of(nearly_right(each(0..300))))
+}
+
+// The proofs would pass if every part froze, so this checks the other side, without the model.
+test "the reports of what really happened freeze nothing" {
+  history = true_history(each(0..200))
+  replay = run(ledger_of(history.lines), none)
+  expect replay.evidence.frozen.is_empty() and replay.assembly.slots == history.slots
+}
+
+test "the model agrees on a larger fleet, with long rings" {
+  seed = each(0..200)
+  var lines = true_history(seed).lines, rng = random.new(u64(seed))
+  position = if seed % 2 == 0 { "a" } else { "spare" }
+  for _ in 0..=seed % 4 {
+    lines.push("{rng.below(9) + 1} fit P{rng.below(12)} P{rng.below(12)}/{position}")
+  }
+
+  check_against_model(lines)
+}
+
+test "a report dated in the future takes effect at once" {
+  var report = samples.reports_of(["1 fit A N1/a"])[0], all = Ledger.new()
+  if edit report.event is some(event) { event.date = time.Date { year: 9999, month: 12, day: 31 } }
+  all.add([report])
+  expect run(all, none).assembly.slots.has("A")
 }

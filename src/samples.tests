@@ -2,7 +2,7 @@
 import random
 import time
 import ./ledger { Ledger }
-import ./names { Holder, Slot }
+import ./names { Holder, Serial, Slot }
 import ./reports { Action, Event, Report }
 
 pub fn day(number: Int) -> time.Date { time.Date.of(2026, 1, number) else panic("not a day") }
@@ -126,4 +126,35 @@ pub fn nearly_right(seed: Int) -> List<Step> {
       else => Step.move(part, place)
     }
   })
+}
+
+// The reports of some work, and where it left the parts.
+pub data History { lines: List<Text>, slots: Map<Serial, Slot> }
+
+// Does real work on twelve parts, P0 to P11, which tend to end up deep inside each other. A part
+// moves at most once a day, and may go back where it was.
+pub fn true_history(seed: Int) -> History {
+  var history = History { lines: [], slots: Map() }, rng = random.new(u64.wrap(seed))
+  for today in 1..=9 {
+    for number in 0..12 {
+      if today > 1 and rng.below(3) > 0 { continue }
+      part = "P{number}"
+      if history.slots.swap_remove(part) is some(from) {
+        history.lines.push("{today} remove {part} {from.holder.label()}/{from.position}")
+      }
+
+      on = if rng.below(6) == 0 { "N{rng.below(2) + 1}" } else { "P{rng.below(12)}" }
+      place = "{on}/{if rng.below(4) == 0 { "b" } else { "a" }}"
+      var outer: Holder? = holder(on)
+      while copy outer is some(:part(serial)) and serial != part {
+        outer = history.slots.get(serial)?.holder
+      }
+
+      if outer == Holder.part(part) or history.slots.values().has(slot(place)) { continue }
+      history.lines.push("{today} fit {part} {place}")
+      history.slots[part] = slot(place)
+    }
+  }
+
+  history
 }
