@@ -368,6 +368,30 @@ test "a copy names the parts that are in doubt" with scenarios {
   })
 }
 
+test "a part whose folder was lost stops a copy, until sync gives it a new one" with scenarios {
+  with_fleet(() => {
+    machine.move_to_trash("f/aircraft/N1/left=E1/pump=P")
+    expect run_command("copy f N1 --on 2026-01-04 --to sale")
+      == failure("P has no folder. Put it back, or run sync")
+    expect not is_folder("sale")
+    _ = succeed("copy f N2 --on 2026-01-04 --to other")
+
+    expect succeed("sync f") == "create aircraft/N1/left=E1/pump=P\n"
+    _ = succeed("copy f N1 --on 2026-01-04 --to sale")
+    expect records_in("sale") == sale_before_swap[1..]
+  })
+}
+
+test "a private folder stays private in a copy" with scenarios {
+  with_fleet(() => {
+    machine.set_mode("f/aircraft/N1/left=E1", 0o700)
+    machine.set_mode("f/aircraft/N1/left=E1/scans", 0o700)
+    _ = succeed("copy f N1 --on 2026-01-04 --to sale")
+    expect machine.is_private("sale/N1/left=E1") and machine.is_private("sale/N1/left=E1/scans")
+    expect not machine.is_private("sale/N1") and records_in("sale") == sale_before_swap
+  })
+}
+
 test "a copy that can't be right isn't made" with scenarios {
   with_fleet(() => {
     expect run_command("copy f N9 --on 2026-01-04 --to sale")

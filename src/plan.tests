@@ -72,3 +72,30 @@ test "every step keeps the rules, and runs that were cut short don't change the 
   expect folders.sorted() == Roster.of(all).current.map(it => layout.path_of(fleet, it)).sorted()
   expect plan_for(lines, folders).is_empty()
 }
+
+test "folders that were moved by hand are put back, and none is made anew" (
+  history: List<samples.Step>,
+  moves: List<(u8, u8)>,
+) {
+  lines = lines_of(history)
+  var folders = List<Text>()
+  for step in plan_for(lines, folders) { take_step(edit folders, step) }
+  tidy_folders = folders.sorted()
+
+  for index, (which, destination) in moves {
+    parts = folders.filter(path => path.contains("="))
+    if parts.is_empty() { break }
+    from = parts[Int(which) % parts.size]
+    outer = folders[Int(destination) % folders.size]
+    if "{outer}/".starts_with("{from}/") { continue }
+    serial = (from.cut_last('=').1 else "").lower_ascii()
+    take_step(edit folders, :move(from, "{outer}/misplaced-{index}={serial}"))
+  }
+
+  for step in plan_for(lines, folders) {
+    expect step is :move(_, _)
+    take_step(edit folders, step)
+  }
+
+  expect folders.sorted() == tidy_folders
+}
