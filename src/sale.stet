@@ -19,8 +19,8 @@ pub fn Sale.of(ledger: Ledger, aircraft: Registration, day: time.Date) -> Sale {
   then = replay.run(ledger, day)
   paths = paths_aboard(then, aircraft)
   frozen = replay.run(ledger, none).evidence.frozen
-  later = ledger.entries()
-    .filter(entry => entry.event.date > day and frozen.has(entry.event.part))
+  later = entries_about(frozen, ledger)
+    .filter(entry => entry.event.date > day)
     .group_by(entry => entry.event.part)
   var doubts = List<(Serial, Contradiction)>()
   for part, first in frozen {
@@ -46,6 +46,18 @@ fn paths_aboard(then: Replay, aircraft: Registration) -> Map<Holder, Text> {
   }
 
   paths
+}
+
+// Returns the entries of each report that has ever named a frozen part. That's far quicker than
+// sorting the whole ledger's.
+fn entries_about(frozen: Map<Serial, Contradiction>, ledger: Ledger) -> List<Entry> {
+  var ids = Set<Text>(), relevant = Ledger.new()
+  for report in ledger.reports {
+    if report.event is some(event) and frozen.has(event.part) { ids.add(report.id) }
+  }
+
+  relevant.add(ledger.reports.filter(report => ids.has(report.id)))
+  relevant.entries()
 }
 
 // Takes one part's entries in order of date, and returns the earliest that would move it. A fitting

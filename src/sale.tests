@@ -65,6 +65,12 @@ test "a lost fitting casts no doubt on the days before the part was last reporte
   expect doubts_on(3, ["4 fit A N2/a", "5 remove A N2/a", "6 remove A N1/a"]) == ""
 }
 
+test "a later report that was canceled or corrected casts no doubt, and lifts none" {
+  withdrawal = each("R2.2 cancel", "R2.2 4 fit B N2/b")
+  expect doubts_on(3, ["1 remove A N2/a", "4 remove A N1/a", withdrawal]) == ""
+  expect doubts_on(3, ["5 remove A N1/a", "4 fit A N2/a", withdrawal]) == "A"
+}
+
 fn check_doubts(steps: [Step]) {
   lines = lines_of(steps)
   all = ledger_of(lines)
