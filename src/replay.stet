@@ -34,7 +34,7 @@ spec fn says_only(ledger: Ledger, event: Event) -> Bool {
 }
 
 // Returns the fleet as it stood when `last_day` ended, or after every report if that's none.
-pub fn run(ledger: Ledger, last_day: time.Date?) -> Replay {
+pub fn run(ledger: Ledger, last_day: time.Date?) -> Replay uses nothing {
   // No reports, however wrong, can stop the replay.
   claim never panics
 
