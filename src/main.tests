@@ -83,6 +83,19 @@ test "a bad file or a second folder refuses the whole batch" with scenarios {
   })
 }
 
+test "a new part doesn't take a folder of records that ends with its serial number" with scenarios {
+  with_fleet(() => {
+    write_file("f/aircraft/N1/left=E1/scans/year=2024/page", "e1")
+    before = (files_in("f"), read_file("f/reports.csv"))
+    write_reports("more.csv", ["T1.1 5 fit 2024 N2/apu"])
+    expect run_command("add f more.csv") == failure(
+      "aircraft/N1/left=E1/scans/year=2024 is named like the folder of the new part 2024. "
+        + "If it is, move it to loose/2024, and if not, rename it"
+    )
+    expect (files_in("f"), read_file("f/reports.csv")) == before
+  })
+}
+
 test "a file in a folder's way is never replaced" with scenarios {
   with_fleet(() => {
     write_file("f/aircraft/N2/left=E1", "a file")
