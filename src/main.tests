@@ -235,6 +235,58 @@ test "the order of arrival doesn't matter in histories that are nearly right" wi
   })
 }
 
+// What a folder of records may be called, by chance.
+type LookAlike = year(Part) | serial(Part) | registration
+
+// Before one of the batches, the APU gets a folder of records with a misleading name.
+fn check_look_alike(steps: [Step], seed: u64, look_alike: LookAlike, when: u8) {
+  name = match look_alike {
+    :year(part) => "year={part.serial()}"
+    :serial(part) => part.serial()
+    :registration => "N2"
+  }
+
+  folder = "aircraft/N1/tail=APU/{name}"
+  lines = lines_of(steps)
+  batches = shuffled_batches(lines, seed)
+  _ = succeed("init f")
+  add_with_records("f", [reports_of(["APU.1 1 fit APU N1/tail"])], [])
+  var arrived = List<Text>()
+  for index, batch in batches {
+    named_before = Model.of(arrived).holders()
+    arrived += batch.map(report => samples.line_of(report))
+    if index < Int(when) % batches.size {
+      add_with_records("f", [copy batch], [])
+      continue
+    }
+
+    write_file("f/{folder}/page", "apu")
+    write_file("batch.csv", reports.format(batch))
+    before = (read_file("f/reports.csv"), folders_in("f"))
+    added = run_command("add f batch.csv")
+    expect files_in("f") == ["{folder}/page: apu"]
+
+    // Only a person can tell it from the folder of a part that's in use.
+    named = named_before.union(Model.of(arrived).holders())
+    is_ambiguous = look_alike is :year(part) and named.has(:part(part.serial()))
+    expect (added.exit_code == 2) == is_ambiguous
+    if is_ambiguous {
+      expect added.stderr.contains(folder)
+        and (read_file("f/reports.csv"), folders_in("f")) == before
+      return
+    }
+  }
+}
+
+test "a folder of records stays with its part, whatever it's called" (
+  steps: List<Step>,
+  seed: u64,
+  look_alike: LookAlike,
+  when: u8,
+) with scenarios {
+  scenarios.run(main, autostart: false, () => check_look_alike(steps, seed, look_alike, when))
+}
+
 // After the swap, the pump goes to a new engine on a new aircraft.
 fn write_long_batch() {
   write_reports("more.csv", [

@@ -36,6 +36,13 @@ pub fn reports_of(lines: [Text]) -> List<Report> {
   found
 }
 
+// Writes a report as a line for `reports_of`.
+pub fn line_of(report: Report) -> Text {
+  event = report.event else return "{report.id}.{report.revision} cancel"
+  place = "{event.slot.holder.label()}/{event.slot.position}"
+  "{report.id}.{report.revision} {event.date.day} {event.action.name} {event.part} {place}"
+}
+
 pub fn ledger_of(lines: [Text]) -> Ledger {
   var all = Ledger.new()
   all.add(reports_of(lines))
