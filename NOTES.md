@@ -43,6 +43,9 @@ SPEC.md is a short brief, so these were decided here. The owner may want otherwi
   `sync`, which prints a `create` line. Until then, a copy that needs the part is refused.
 - A known part's folder is found anywhere in the fleet. A `POSITION=SERIAL` folder that no report
   names goes to loose/ if reports use that position on that holder, and otherwise counts as records.
+- A new part takes a `NAME=SERIAL` folder only if it's directly in loose/, or NAME is a position that
+  reports use. If there's any other, such as year=2024 for part 2024, the batch is refused. If only
+  corrected or canceled reports name the part, such a folder counts as records.
 - A part that only corrected or canceled reports name goes to loose/. Its folder, or such an
   aircraft's, is removed once it's empty.
 - A part passes through loose/ when it moves, and may be left there by a run that's cut short.

@@ -26,8 +26,9 @@ pub fn update(path: Path, take arrived: List<Report>, edit output: Text) -> Outc
   opened = fleet.open_to_edit(path)
   var ledger = opened.load()
   has_news = not arrived.is_empty()
+  expected = layout.current_holders(ledger)
   ledger.add(arrived)
-  roster = Roster.of(ledger)
+  roster = Roster.of(ledger, expected)
   now = replay.run(ledger, none)
   steps = plan.steps(now.assembly, roster, opened.survey(roster))
 

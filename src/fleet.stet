@@ -73,11 +73,7 @@ pub fn Fleet.survey(self, roster: layout.Roster) -> layout.Survey {
     :enter
   })
 
-  layout.Survey.of(folders, roster) catch e {
-    fail Refusal {
-      message: "{e.holder} has two folders, {e.first} and {e.second}. Merge them by hand",
-    }
-  }
+  layout.Survey.of(folders, roster) catch e { fail Refusal { message: e.message() } }
 }
 
 // Takes the steps in order, and makes them durable. Each one that changed something is added to

@@ -4,7 +4,7 @@
 //     loose/part=P-3
 import ./assembly { Assembly }
 import ./ledger { Ledger }
-import ./names { Holder, Serial, Slot }
+import ./names { Holder, Position, Serial, Slot }
 import ./reports { Event }
 
 pub const aircraft_folder = "aircraft"
@@ -38,18 +38,29 @@ pub data Roster {
   current: Set<Holder>,  // by an event that hasn't been corrected or canceled
   ever: Set<Holder>,
   slots: Set<Slot>,
+  positions: Set<Position>,
+  // Those that were current before this run's reports arrived, and so should have a folder.
+  expected: Set<Holder>,
 }
 
-pub fn Roster.of(ledger: Ledger) -> Roster {
-  var roster = Roster { current: Set(), ever: Set(), slots: Set() }
-  for entry in ledger.entries() { add_holders(edit roster.current, entry.event) }
+// `expected` is none if no reports have arrived.
+pub fn Roster.of(ledger: Ledger, take expected: Set<Holder>? = none) -> Roster {
+  var ever = Set<Holder>(), slots = Set<Slot>()
   for report in ledger.reports {
     event = report.event else continue
-    add_holders(edit roster.ever, event)
-    roster.slots.add(event.slot)
+    add_holders(edit ever, event)
+    slots.add(event.slot)
   }
 
-  roster
+  current = current_holders(ledger)
+  positions = Set.of(slots.map(slot => slot.position))
+  Roster { current, ever, slots, positions, expected: expected else current }
+}
+
+pub fn current_holders(ledger: Ledger) -> Set<Holder> {
+  var holders = Set<Holder>()
+  for entry in ledger.entries() { add_holders(edit holders, entry.event) }
+  holders
 }
 
 fn add_holders(edit holders: Set<Holder>, event: Event) {
@@ -63,14 +74,26 @@ pub type Survey {
   pub readonly owners: Map<Text, Holder> = Map(),
 }
 
-pub data TwoFolders { holder: Holder, first: Text, second: Text }
+// Something on the disk that only a person can sort out.
+pub type Muddle =
+  | two_folders(holder: Holder, first: Text, second: Text)
+  | like_new_part(part: Serial, path: Text)
+
+pub fn Muddle.message(self) -> Text {
+  match self {
+    :two_folders(holder, first, second) =>
+      "{holder} has two folders, {first} and {second}. Merge them by hand"
+    :like_new_part(part, path) => "{path} is named like the folder of the new part {part}. "
+      + "If it is, move it to {loose_folder}/{part}, and if not, rename it"
+  }
+}
 
 // Finds the parts' and aircraft's folders in a list that has each folder before those in it.
 pub fn Survey.of(folders: [Text], roster: Roster) -> Survey {
   var survey = Survey {}
   for path in folders {
     holder = survey.owner_of(path, roster) else continue
-    if survey.paths.get(holder) is some(first) { fail TwoFolders { holder, first, second: path } }
+    if survey.paths.get(holder) is some(first) { fail Muddle.two_folders(holder, first, path) }
     survey.paths[holder] = path
     survey.owners[path] = holder
   }
@@ -96,10 +119,16 @@ fn Survey.owner_of(self, path: Str, roster: Roster) -> Holder? {
 
   if not names.is_name(position) or not names.is_name(serial) { return none }
 
-  // A known part is found wherever someone has put it. Another name counts only in a place that's
-  // meant for parts, so that records in a folder such as year=2024 aren't carried off.
+  // A part that should have a folder is found wherever someone has put it. Any other needs more
+  // than its serial number, so that records in a folder such as year=2024 aren't carried off.
   part = Holder.part(serial.upper_ascii())
+  if roster.expected.has(part) { return part }
+  if roster.ever.has(part) {
+    if parent == loose_folder or roster.positions.has(position.lower_ascii()) { return part }
+    if roster.current.has(part) { fail Muddle.like_new_part(part.label(), path) }
+  }
+
   is_in_slot = @owners.get(parent) is some(holder)
     and roster.slots.has(Slot { holder, position: position.lower_ascii() })
-  if roster.ever.has(part) or is_in_slot or path == home(part) { part } else { none }
+  if is_in_slot or path == home(part) { part } else { none }
 }

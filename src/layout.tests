@@ -28,13 +28,26 @@ test "an unknown part is found only where parts belong" {
   expect owner(each("aircraft/N1/E", "aircraft/N1/left=", "aircraft/N9")) == "nobody"
 }
 
+test "a withdrawn serial number alone doesn't make a folder a part's" {
+  expect owner("aircraft/N1/scans/year=TYPO") == "nobody"
+}
+
+test "a new part's folder is taken from loose, or from any position that reports use" {
+  roster = Roster.of(ledger_of(lines), Set())
+  path = each("loose/p", "loose/old=P", "loose/E9/Pump=P", "aircraft/N9/left=E9/seal=P")
+  expect Survey.of([path], roster).owners.get(path) == holder("P")
+
+  other = each("aircraft/N1/year=P", "aircraft/N1/part=P", "loose/E9/year=P")
+  expect Survey.of([other], roster) fails :like_new_part("P", _)
+}
+
 test "two folders for one part or aircraft are refused" {
   roster = Roster.of(ledger_of(lines))
-  expect Survey.of(["aircraft/N1/left=E", "loose/part=E"], roster) fails TwoFolders {
-    holder: :part("E"),
-    first: "aircraft/N1/left=E",
-    second: "loose/part=E",
-  }
+  expect Survey.of(["aircraft/N1/left=E", "loose/part=E"], roster) fails :two_folders(
+    :part("E"),
+    "aircraft/N1/left=E",
+    "loose/part=E",
+  )
 
-  expect Survey.of(["aircraft/N1", "aircraft/n1"], roster) fails TwoFolders { .. }
+  expect Survey.of(["aircraft/N1", "aircraft/n1"], roster) fails :two_folders(_, _, _)
 }

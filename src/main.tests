@@ -178,7 +178,7 @@ test "status lists what's pending and what's frozen, and changes nothing" with s
   with_fleet(() => {
     expect succeed("status f") == ""
 
-    write_file("f/loose/part=X/spare=E3/log", "e3")
+    write_file("f/loose/part=X/right=E3/log", "e3")
     write_reports("more.csv", ["T1.1 5 remove E3 N1/right"])
     expect run_command("add f more.csv").exit_code == 1
     write_file("f/aircraft/N1/left=Y/log", "y")
