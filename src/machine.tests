@@ -27,12 +27,14 @@ pub fn files_in(top: Str) -> List<Text> {
 
 pub fn is_folder(path: Str) -> Bool { main_host().edit_disk(disk => disk.is_folder(path)) }
 
-// `remove_file` empties a file even for a program that has it open, and Linux doesn't.
-pub fn move_to_trash(path: Path) {
+pub fn move_by_hand(from: Path, to: Path) {
   main_host().edit_disk(disk => {
-    with Fs = edit disk { expect Fs.rename(:path(path), :path("trash")) is :done }
+    with Fs = edit disk { expect Fs.rename(:path(from), :path(to)) is :done }
   })
 }
+
+// `remove_file` empties a file even for a program that has it open, and Linux doesn't.
+pub fn move_to_trash(path: Path) { move_by_hand(path, "trash") }
 
 // Puts a new file in an old one's place, which only its owner can read.
 pub fn replace_privately(path: Path, contents: [u8]) {

@@ -96,6 +96,22 @@ test "a new part doesn't take a folder of records that ends with its serial numb
   })
 }
 
+test "an aircraft's folder that was moved by hand stops everything until it's back" with scenarios {
+  with_fleet(() => {
+    machine.move_by_hand("f/aircraft/N1", "f/aircraft/N2/N1")
+    before = (files_in("f"), folders_in("f"))
+    command = each("sync f", "add f swap.csv", "status f", "copy f N2 --on 2026-01-04 --to sale")
+    expect run_command(command) == failure(
+      "aircraft N1 has lost its folder, and aircraft/N2/N1 may be it. "
+        + "If it is, move it to aircraft/N1, and if not, make that folder"
+    )
+    expect (files_in("f"), folders_in("f")) == before and not is_folder("sale")
+
+    machine.move_by_hand("f/aircraft/N2/N1", "f/aircraft/N1")
+    _ = succeed(command)
+  })
+}
+
 test "a file in a folder's way is never replaced" with scenarios {
   with_fleet(() => {
     write_file("f/aircraft/N2/left=E1", "a file")
