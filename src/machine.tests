@@ -27,6 +27,8 @@ pub fn files_in(top: Str) -> List<Text> {
 
 pub fn is_folder(path: Str) -> Bool { main_host().edit_disk(disk => disk.is_folder(path)) }
 
+pub fn path_in(top: Path, below: Str) -> Path { top.inside(below) else panic("not a path") }
+
 pub fn move_by_hand(from: Path, to: Path) {
   main_host().edit_disk(disk => {
     with Fs = edit disk { expect Fs.rename(:path(from), :path(to)) is :done }

@@ -303,6 +303,39 @@ test "a folder of records stays with its part, whatever it's called" (
   scenarios.run(main, autostart: false, () => check_look_alike(steps, seed, look_alike, when))
 }
 
+test "whichever folders are dragged elsewhere, sync puts every record back or changes nothing" (
+  steps: List<Step>,
+  drags: List<(u8, u8)>,
+) with scenarios {
+  scenarios.run(main, autostart: false, () => {
+    lines = lines_of(steps) + ["APU.1 1 fit APU N1/tail"]
+    _ = succeed("init f")
+    add_with_records(
+      "f",
+      [reports_of(lines)],
+      Part.all.map(it => it.serial()) + ["APU", "N1", "N2"],
+    )
+    write_file("f/attic/note", "kept")
+    in_order = files_in("f")
+    aircraft = folders_in("f").filter(folder => folder is "aircraft/N1" | "aircraft/N2")
+
+    for (which, destination) in drags {
+      folders = folders_in("f").filter(folder => not folder.contains("scans"))
+      movable = folders.filter(folder => not ["aircraft", "loose", "attic"].has(folder))
+      from = movable[Int(which) % movable.size]
+      to = "{folders[Int(destination) % folders.size]}/{from.cut_last('/').1 else ""}"
+      if "{to}/".starts_with("{from}/") { continue }
+      machine.move_by_hand(machine.path_in("f", from), machine.path_in("f", to))
+    }
+
+    dragged = files_in("f")
+    is_aircraft_away = aircraft.any(folder => not is_folder("f/{folder}"))
+    synced = run_command("sync f")
+    expect files_in("f") == if synced.exit_code == 2 { dragged } else { in_order }
+    expect (synced.exit_code == 2) == is_aircraft_away
+  })
+}
+
 // After the swap, the pump goes to a new engine on a new aircraft.
 fn write_long_batch() {
   write_reports("more.csv", [
