@@ -41,6 +41,8 @@ SPEC.md is a short brief, so these were decided here. The owner may want otherwi
   copied until someone mends that. Hidden folders and lost+found at the fleet's top aren't looked at.
 - A part whose folder was deleted, or lost its `=SERIAL`, gets a new empty one at the next `add` or
   `sync`, which prints a `create` line. Until then, a copy that needs the part is refused.
+- So does an aircraft, unless a folder elsewhere in the fleet has its registration as its name. Then
+  every command is refused, until someone moves that back or makes a new one.
 - A known part's folder is found anywhere in the fleet. A `POSITION=SERIAL` folder that no report
   names goes to loose/ if reports use that position on that holder, and otherwise counts as records.
 - A new part takes a `NAME=SERIAL` folder only if it's directly in loose/, or NAME is a position that

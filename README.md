@@ -42,7 +42,7 @@ cat sale/manifest.csv sale/N101/engine-1=ESN-77/fuel-pump=P-9/log.txt
 |-|-|
 | `init FLEET` | Makes a folder for a fleet |
 | `add FLEET FILE...` | Records the reports in FLEET/reports.csv, and moves the folders |
-| `sync FLEET` | Finishes a run that was cut short, and puts back folders that were moved by hand |
+| `sync FLEET` | Finishes a run that was cut short, and puts back parts' folders that were moved by hand |
 | `status FLEET` | Lists the frozen parts and why, and what `sync` would create or move |
 | `copy FLEET AIRCRAFT --on DATE --to NEW` | Copies the aircraft as it stood at the end of that day, with a manifest |
 

@@ -78,6 +78,7 @@ pub type Survey {
 pub type Muddle =
   | two_folders(holder: Holder, first: Text, second: Text)
   | like_new_part(part: Serial, path: Text)
+  | like_lost_aircraft(aircraft: Holder, path: Text)
 
 pub fn Muddle.message(self) -> Text {
   match self {
@@ -85,6 +86,8 @@ pub fn Muddle.message(self) -> Text {
       "{holder} has two folders, {first} and {second}. Merge them by hand"
     :like_new_part(part, path) => "{path} is named like the folder of the new part {part}. "
       + "If it is, move it to {loose_folder}/{part}, and if not, rename it"
+    :like_lost_aircraft(aircraft, path) => "{aircraft} has lost its folder, and {path} may be it. "
+      + "If it is, move it to {home(aircraft)}, and if not, make that folder"
   }
 }
 
@@ -98,16 +101,21 @@ pub fn Survey.of(folders: [Text], roster: Roster) -> Survey {
     survey.owners[path] = holder
   }
 
+  // Folders of records are often named after an aircraft, so one that has strayed can't be put back
+  // by its name. But a new, empty folder would leave its records behind.
+  for path in folders {
+    aircraft = Holder.aircraft(parent_and_name(path).1.upper_ascii())
+    if roster.expected.has(aircraft) and not survey.paths.has(aircraft) {
+      fail Muddle.like_lost_aircraft(aircraft, path)
+    }
+  }
+
   survey
 }
 
 // Returns none for an ordinary folder of records.
 fn Survey.owner_of(self, path: Str, roster: Roster) -> Holder? {
-  (parent, name) = match path.cut_last('/') {
-    (before, some(last)) => (before, last)
-    (whole, none) => ("", whole)
-  }
-
+  (parent, name) = parent_and_name(path)
   if parent == aircraft_folder and roster.ever.has(:aircraft(name.upper_ascii())) {
     return :aircraft(name.upper_ascii())
   }
@@ -131,4 +139,11 @@ fn Survey.owner_of(self, path: Str, roster: Roster) -> Holder? {
   is_in_slot = @owners.get(parent) is some(holder)
     and roster.slots.has(Slot { holder, position: position.lower_ascii() })
   if is_in_slot or path == home(part) { part } else { none }
+}
+
+fn parent_and_name(path: Str) -> (Str, Str) {
+  match path.cut_last('/') {
+    (parent, some(name)) => (parent, name)
+    (whole, none) => ("", whole)
+  }
 }
