@@ -112,6 +112,19 @@ test "an aircraft's folder that was moved by hand stops everything until it's ba
   })
 }
 
+test "someone's own reports.csv in the fleet doesn't lose its other columns" with scenarios {
+  scenarios.run(main, autostart: false, () => {
+    text = "report,revision,date,action,part,on_aircraft,on_part,position,{each("remarks", "")}\n"
+      + "R1,1,2026-01-05,fit,E1,N1,,left,signed by Jo\n"
+    write_file("f/reports.csv", text)
+    _ = succeed("init f")
+    expect run_command("add f f/reports.csv") == failure(
+      "f/reports.csv has other columns, which would be lost. Keep a copy, and take them out"
+    )
+    expect read_file("f/reports.csv") == text and folders_in("f") == ["aircraft", "loose"]
+  })
+}
+
 test "a file in a folder's way is never replaced" with scenarios {
   with_fleet(() => {
     write_file("f/aircraft/N2/left=E1", "a file")
