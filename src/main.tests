@@ -125,6 +125,28 @@ test "someone's own reports.csv in the fleet doesn't lose its other columns" wit
   })
 }
 
+test "no command loses a column that someone has added to the ledger" (added: List<(u8, Bool)>)
+    with scenarios {
+  with_fleet(() => {
+    var rows = csv.rows(read_file("f/reports.csv") else "", ',')
+    for index, (at, has_name) in added {
+      column = Int(at) % (rows[0].size + 1)
+      rows[0].insert(column, if has_name { "note{index}" } else { "" })
+      for edit row in rows[1..] { row.insert(column, "remark {index}") }
+    }
+
+    write_file("f/reports.csv", rows.map(row => row.join(",")).join("\r\n"))
+    for command in ["init f", "sync f", "copy f N1 --on 2026-01-04 --to sale", "add f swap.csv"] {
+      exit_code = run_command(command).exit_code
+      kept = Set.of(csv.rows(read_file("f/reports.csv") else "", ',').flat_map(row => row))
+      expect rows.all(row => row.all(cell => kept.has(cell)))
+      expect exit_code == if command.starts_with("add") and not added.is_empty() { 2 } else { 0 }
+    }
+
+    expect files_in("f") == if added.is_empty() { after_swap } else { before_swap }
+  })
+}
+
 test "a file in a folder's way is never replaced" with scenarios {
   with_fleet(() => {
     write_file("f/aircraft/N2/left=E1", "a file")
