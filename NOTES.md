@@ -36,7 +36,8 @@ SPEC.md is a short brief, so these were decided here. The owner may want otherwi
 - A part whose first report is a removal is frozen until its fitting is reported.
 - A frozen part's own parts aren't frozen, and can still be swapped.
 - A batch with a bad line is refused whole. Other columns are allowed, but aren't kept, and a
-  `cancel` needs only its report and revision.
+  `cancel` needs only its report and revision. So `add` is refused while the fleet's own reports.csv
+  has other columns.
 - If a part or an aircraft has two folders, or a folder can't be read, nothing is recorded, moved or
   copied until someone mends that. Hidden folders and lost+found at the fleet's top aren't looked at.
 - A part whose folder was deleted, or lost its `=SERIAL`, gets a new empty one at the next `add` or

@@ -53,7 +53,17 @@ pub fn parse_file(name: Str, text: Str) -> List<reports.Report> {
   }
 }
 
-pub fn Fleet.save(self, all: Ledger) { @folder.save(ledger_file, reports.format(all.reports)) }
+pub fn Fleet.save(self, all: Ledger) {
+  // The file may be someone's own, from before `init`, or they may have added notes to it.
+  if reports.has_other_columns(@folder.read_text(ledger_file)) {
+    fail Refusal {
+      message: "{@folder.name_of(ledger_file)} has other columns, which would be lost. "
+        + "Keep a copy, and take them out",
+    }
+  }
+
+  @folder.save(ledger_file, reports.format(all.reports))
+}
 
 // Finds every part's folder. A folder that can't be read is a failure, since it may hold one.
 pub fn Fleet.survey(self, roster: layout.Roster) -> layout.Survey {

@@ -25,6 +25,12 @@ pub fn parse(text: Str) -> List<Report> {
   }
 }
 
+// Whether a file may have columns that `parse` passes over.
+pub fn has_other_columns(text: Str) -> Bool {
+  reader = csv.named_reader(text, ',') catch _ { return true }
+  reader.names.size > columns.size
+}
+
 fn read_rows(text: Str) -> List<Report> {
   var reader = csv.named_reader(text, ','), reports = List<Report>()
   reader.rename_columns(name => name.trim().lower_ascii())
