@@ -71,6 +71,12 @@ test "a later report that was canceled or corrected casts no doubt, and lifts no
   expect doubts_on(3, ["5 remove A N1/a", "4 fit A N2/a", withdrawal]) == "A"
 }
 
+test "a removal that has also arrived with other contents casts doubt on the part that it took off" {
+  lines: List<Text> = ["2 fit A N1/a", "2 remove A N1/a", "R2.1 cancel"]
+  expect doubts_on(each(2, 9), lines) == "A"
+  expect doubts_on(1, lines) == ""
+}
+
 fn check_doubts(steps: [Step]) {
   lines = lines_of(steps)
   all = ledger_of(lines)
