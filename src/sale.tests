@@ -94,13 +94,16 @@ test "the doubts agree with the model on histories that are nearly right" {
   check_doubts(nearly_right(each(0..300)))
 }
 
+fn sound_history(seed: Int) -> List<Text> {
+  var lines = lines_of(nearly_right(seed).filter(step => step is not :stray(_, _, _, _)))
+  while not Model.of(lines).frozen_after(9).is_empty() { _ = lines.pop() }
+  lines
+}
+
 // This doesn't use the rule. It starts from what really happened, and asks what a buyer would get.
 // A lost report that contradicts nothing is left out, since no program could know of it.
 test "a copy that a lost report has made wrong never passes as sound" {
-  steps = nearly_right(each(0..300)).filter(step => step is not :stray(_, _, _, _))
-  var lines = lines_of(steps)
-  while not Model.of(lines).frozen_after(9).is_empty() { _ = lines.pop() }
-
+  lines = sound_history(each(0..300))
   truths = List.filled_by(9, index => Sale.of(ledger_of(lines), "N1", day(index + 1)))
   expect truths.all(truth => truth.doubts.is_empty())
   for lost in lines {
@@ -109,6 +112,27 @@ test "a copy that a lost report has made wrong never passes as sound" {
     for index, truth in truths {
       sale = Sale.of(known, "N1", day(index + 1))
       expect sale.paths == truth.paths or not sale.doubts.is_empty()
+    }
+  }
+}
+
+// Nor does this. A report about any part and position of the history arrives with the number and
+// revision of a true one, or of one that was canceled.
+test "a copy that a disputed report has made wrong never passes as sound" {
+  seed = each(0..60)
+  lines = sound_history(seed) + ["X.1 cancel"]
+  id = if seed % 2 == 0 or lines.size == 1 { "X" } else { "R{seed % (lines.size - 1) + 1}" }
+  truths = List.filled_by(9, index => Sale.of(ledger_of(lines), "N1", day(index + 1)).paths)
+  for fact in Model.of(lines).facts {
+    place = "{fact.slot.holder.label()}/{fact.slot.position}"
+    for date in 1..=9 {
+      for action in ["fit", "remove"] {
+        known = ledger_of(lines + ["{id}.1 {date} {action} {fact.part} {place}"])
+        for index, truth in truths {
+          sale = Sale.of(known, "N1", day(index + 1))
+          expect sale.paths == truth or not sale.doubts.is_empty()
+        }
+      }
     }
   }
 }
