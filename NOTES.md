@@ -56,6 +56,8 @@ SPEC.md is a short brief, so these were decided here. The owner may want otherwi
   missing removal or fitting could have been before the chosen day: one that's aboard and freezes
   before a report takes it off, or one whose next report takes it off a position aboard where no
   report had it. A fitting and a removal at one position on one day count as neither.
+- A copy also flags a part if a report about it, at a position aboard and by the chosen day, has one
+  revision with two different contents.
 - A copy keeps files' dates to the second, and keeps private ones private. It's refused if the
   records have a link, a pipe or a device, if a file changes as it's read, or if its folder exists
   or is inside the fleet.

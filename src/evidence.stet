@@ -37,6 +37,8 @@ pub type Evidence {
   by_slot: Map<Slot, List<Stay>> = Map(),
   // Each frozen part, with the first contradiction that involved it.
   pub readonly frozen: Map<Serial, Contradiction> = Map(),
+  // The entries that could be taken another way, so that the stays at their slots are only a guess.
+  pub readonly guesses: List<Contradiction> = [],
 }
   claim every part, stays in @by_part {
     every stay in stays {
@@ -116,7 +118,7 @@ pub fn Evidence.add_day(edit self, entries: [Entry]) {
   }
 
   for entry in entries {
-    if entry.is_contested { @freeze(entry.event.part, entry, :contested) }
+    if entry.is_contested { @note_guess(entry, :contested) }
   }
 
   groups = entries.group_by(entry => (entry.event.part, entry.event.slot))
@@ -298,6 +300,11 @@ fn Evidence.ring_through(self, part: Serial, holder: Serial, presence: Presence)
   }
 
   ring
+}
+
+fn Evidence.note_guess(edit self, entry: Entry, problem: Problem) {
+  @guesses.push(Contradiction { entry, problem })
+  @freeze(entry.event.part, entry, problem)
 }
 
 fn Evidence.freeze(edit self, part: Serial, entry: Entry, problem: Problem) {

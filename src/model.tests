@@ -74,6 +74,10 @@ pub fn Model.frozen_after(self, date: Int) -> Set<Serial> {
 pub fn Model.doubts(self, aboard: Set<Holder>, date: Int) -> Set<Serial> {
   frozen_by_day = List.filled_by(10, last => @frozen_after(last))
   var doubts = frozen_by_day[date].filter(part => aboard.has(:part(part)))
+  for event in @contested {
+    if event.date <= day(date) and aboard.has(event.slot.holder) { doubts.add(event.part) }
+  }
+
   for fact in @facts.filter(fact => aboard.has(fact.slot.holder)) {
     for later in date..=9 {
       is_still_reported = every between in date..=later { @holds_after(fact, between) }

@@ -22,11 +22,16 @@ pub fn Sale.of(ledger: Ledger, aircraft: Registration, day: time.Date) -> Sale {
   later = entries_about(frozen, ledger)
     .filter(entry => entry.event.date > day)
     .group_by(entry => entry.event.part)
+  guesses = then.evidence.guesses
+    .filter(guess => paths.has(guess.entry.event.slot.holder))
+    .group_by(guess => guess.entry.event.part)
   var doubts = List<(Serial, Contradiction)>()
   for part, first in frozen {
     changes = next_changes(later.get(part) else [])
     if doubt_about(part, first, changes, paths, then.evidence) is some(reason) {
       doubts.push((part, reason))
+    } else if guesses.get(part) is some(aboard) {
+      doubts.push((part, aboard[0]))
     }
   }
 
