@@ -35,6 +35,20 @@ test "each kind of contradiction freezes its parts, and says why" {
   expect "{evidence_of(lines).frozen["A"]}".contains(reason)
 }
 
+test "a part freezes if a day's reports may be of two jobs, or of one that was told twice" {
+  refitted: List<Text> = ["1 fit A N1/a", "1 remove A N1/a", "1 fit A N1/a"]
+  taken_off_again: List<Text> = [
+    "1 fit A N1/a", "2 remove A N1/a", "2 fit A N1/a", "2 remove A N1/a",
+  ]
+  lines = each(refitted, taken_off_again)
+  expect frozen_by(lines) == "A"
+  expect "{evidence_of(lines).frozen["A"]}".ends_with("may be one event or several")
+
+  // Canceling the repeat settles it, and so does canceling the two that undo each other.
+  expect frozen_by(lines + ["R{lines.size}.2 cancel"]) == ""
+  expect frozen_by(lines + ["R{lines.size}.2 cancel", "R{lines.size - 1}.2 cancel"]) == ""
+}
+
 test "a ring freezes the parts on it, and not those that hang from it" {
   expect frozen_by(["1 fit B A/a", "1 fit C B/a", "1 fit D C/b", "2 fit A C/a"]) == "A B C"
   expect frozen_by(["1 fit A A/a"]) == "A"
