@@ -137,6 +137,35 @@ test "a copy that a disputed report has made wrong never passes as sound" {
   }
 }
 
+// Nor does this. Every report is true, and all of them may have been sent in twice. So may a single
+// one, unless work was repeated too: a fitting, a removal told twice and another fitting are just
+// the reports of a part that was tried twice, so no program could tell.
+test "however often parts move in a day, one that's in the wrong place is frozen and in doubt" {
+  seed = each(0..1000)
+  days = samples.busy_history(seed)
+  var lines = copy days[2].lines
+  if seed % 3 == 1 {
+    lines += days[2].lines
+  } else if seed % 3 == 2 and not lines.is_empty() and Set.of(lines).size == lines.size {
+    lines.push(lines[seed / 3 % lines.size])
+  }
+
+  all = ledger_of(lines)
+  for index, truth in days {
+    sale = Sale.of(all, "N1", day(index + 1))
+    var aboard = Model.of(lines).folders_aboard("N1", truth.slots)
+    aboard[:aircraft("N1")] = "N1"  // The model leaves it out if no report names it.
+    expect sale.paths == aboard or not sale.doubts.is_empty()
+
+    frozen = sale.then.evidence.frozen
+    for part in ["A", "B", "C"] {
+      expect frozen.has(part) or sale.then.assembly.slots.get(part) == truth.slots.get(part)
+    }
+
+    expect frozen.is_empty() or Set.of(lines).size < lines.size
+  }
+}
+
 test "a copy is arranged as the fleet's folders were when that day ended" (
   steps: List<Step>,
   date: Day,

@@ -165,3 +165,26 @@ pub fn true_history(seed: Int) -> History {
 
   history
 }
+
+// Does real work on three parts, each of which may come off and go back several times in a day.
+// Returns the history as it stood after each of three days.
+pub fn busy_history(seed: Int) -> List<History> {
+  var history = History { lines: [], slots: Map() }, days = List<History>()
+  var rng = random.new(u64.wrap(seed))
+  for today in 1..=3 {
+    for _ in 0..rng.below(8) {
+      (part, place) =
+        [("A", "N1/a"), ("A", "N2/a"), ("B", "N1/a"), ("C", "A/c"), ("C", "N1/c")][rng.below(5)]
+      if history.slots.swap_remove(part) is some(from) {
+        history.lines.push("{today} remove {part} {from.holder.label()}/{from.position}")
+      } else if not history.slots.values().has(slot(place)) {
+        history.lines.push("{today} fit {part} {place}")
+        history.slots[part] = slot(place)
+      }
+    }
+
+    days.push(history)
+  }
+
+  days
+}
