@@ -30,8 +30,10 @@ SPEC.md is a short brief, so these were decided here. The owner may want otherwi
 ## Other rules
 - Reports have no time of day, so one day's are taken in whichever order makes them true. A part can
   come off and go back, or be tried and taken off again, on the same day.
-- Two reports of the same event on the same day agree, and count once. So a part that comes off one
-  position twice in a day has to be reported as coming off once.
+- Two reports of the same event on the same day agree, and count once. But a part freezes if one
+  day's reports fit it, remove it and fit it again at one position, or the reverse, since that may
+  be repeated work or a repeated report. Cancel the repeat, or the two that undo each other. A day
+  with as many fittings as removals there leaves the part as it was.
 - Today's date plays no part, so a report dated in the future takes effect at once.
 - A part whose first report is a removal is frozen until its fitting is reported.
 - A frozen part's own parts aren't frozen, and can still be swapped.
@@ -57,7 +59,7 @@ SPEC.md is a short brief, so these were decided here. The owner may want otherwi
   before a report takes it off, or one whose next report takes it off a position aboard where no
   report had it. A fitting and a removal at one position on one day count as neither.
 - A copy also flags a part if a report about it, at a position aboard and by the chosen day, has one
-  revision with two different contents.
+  revision with two different contents, or may be either repeated work or a repeated report.
 - A copy keeps files' dates to the second, and keeps private ones private. It's refused if the
   records have a link, a pipe or a device, if a file changes as it's read, or if its folder exists
   or is inside the fleet.

@@ -58,7 +58,9 @@ parts are frozen or in doubt, or `status` found moves pending. Commands can run 
 
 Reports contradict each other if they put a part in two places or inside itself, put two parts in
 one position, fit a part that's already there or remove one that isn't, or give one revision two
-different contents. The parts involved freeze until a late report or a correction settles it.
+different contents. The parts involved freeze until a late report or a correction settles it. So
+does a part that's fitted, removed and fitted at one position on one day, or the reverse, since one
+of those reports may be a repeat.
 
 ## Folders
 An aircraft is at `aircraft/REGISTRATION`, a fitted part at `POSITION=SERIAL` inside its holder, and

@@ -11,7 +11,13 @@ import ./reports { Action, Event, ReportId }
 // A fitting that no removal has ended yet.
 pub data Stay { part: Serial, slot: Slot, since: time.Date, report: ReportId }
 
-pub type Problem = contested | not_fitted | already_fitted(Stay) | position_taken(Stay) | ring
+pub type Problem =
+  | contested
+  | repeated
+  | not_fitted
+  | already_fitted(Stay)
+  | position_taken(Stay)
+  | ring
 
 pub data Contradiction { entry: Entry, problem: Problem }
 
@@ -21,6 +27,8 @@ pub Contradiction is Shown {
     verb = if event.action is :fit { "fits {event.part} to" } else { "removes {event.part} from" }
     objection = match @problem {
       :contested => "that revision of {@entry.report} has also arrived with other contents"
+      :repeated => "so does another report, and another undoes it that day, "
+        + "so they may be one event or several"
       :not_fitted => "no report has it there"
       :already_fitted(stay) => "{stay.report} has had it at {stay.slot} since {stay.since}"
       :position_taken(stay) => "{stay.report} has had {stay.part} there since {stay.since}"
@@ -187,6 +195,11 @@ fn Evidence.follow(edit self, group: [Entry]) {
     (none, some(_), some(_)) => {}
     (none, none, _) => @freeze(event.part, group[0], :not_fitted)
   }
+
+  // If the move was reported more often than it was undone, it may really have been made again.
+  move: Action = if current is none { :fit } else { :remove }
+  moves = group.filter(entry => entry.event.action == move)
+  if 0 < group.size - moves.size < moves.size { @note_guess(moves[1], :repeated) }
 }
 
 fn Evidence.begin_stay(edit self, entry: Entry) {

@@ -64,10 +64,26 @@ pub fn Model.frozen_after(self, date: Int) -> Set<Serial> {
   var frozen = Set<Serial>()
   for earlier in 1..=date {
     frozen.extend(@involved_on(earlier))
+    frozen.extend(@unclear_on(earlier).map(fact => fact.part))
     frozen.extend(@contested.filter(event => event.date == day(earlier)).map(event => event.part))
   }
 
   frozen
+}
+
+// Returns the facts that would end a day differently if no report of that day were a repeat.
+fn Model.unclear_on(self, date: Int) -> List<Fact> {
+  @facts.filter(fact => {
+    times = Action.all.map(action => {
+      @events.count(it => it == Event { date: day(date), part: fact.part, slot: fact.slot, action })
+    })
+
+    (fittings, removals) = (times[0], times[1])
+    fittings > 0
+      and removals > 0
+      and fittings != removals
+      and (fittings > removals) != @holds_after(fact, date)
+  })
 }
 
 // Returns the parts that a copy has to flag, given the aircraft and the parts that are in it.
@@ -79,6 +95,7 @@ pub fn Model.doubts(self, aboard: Set<Holder>, date: Int) -> Set<Serial> {
   }
 
   for fact in @facts.filter(fact => aboard.has(fact.slot.holder)) {
+    if any earlier in 1..=date { @unclear_on(earlier).has(fact) } { doubts.add(fact.part) }
     for later in date..=9 {
       is_still_reported = every between in date..=later { @holds_after(fact, between) }
       if is_still_reported and frozen_by_day[later].has(fact.part) { doubts.add(fact.part) }
