@@ -15,6 +15,27 @@ SPEC.md is a short brief, so these were decided here. The owner may want otherwi
    program doesn't guess a removal, and the parts thaw when its report arrives.
 4. **Should a frozen part stop a sale copy?** Not now. The copy is made, says which parts are in
    doubt, and the exit code is 1.
+5. **Should a folder that was deleted or renamed stop `add` and `sync`?** Not now, because a run
+   that's cut short leaves missing folders too. If someone renames `left=E1` to `left=E1 (old)`, or
+   `N1` to `N1 sold`, it gets a new empty folder, and a sale copy then lacks its records and exits
+   with 0. Only the `create` line shows it. The alternative is to refuse until someone confirms.
+6. **Should records follow a corrected serial number?** Not now, since the old number may be a real
+   part's. They go to loose/ and have to be moved by hand, or a sale copy lacks them and exits with
+   0. The alternative is to exit with 1 while such a folder has records.
+7. **Can a folder of records be named like a part's?** Not now. While there's a part 2024, any
+   `year=2024` stops every command until it's renamed. Ignoring it would also hide a real second
+   folder, such as `Copy of left=E1`. For the same reason, one fleet can't be kept inside another:
+   the outer one takes the folders of the parts that it knows.
+8. **Is fit, remove, fit on one day a refit, or a repeated report?** The part freezes. Times of day
+   in the reports would settle it. Without them, a refit whose removal is also reported twice looks
+   like two trials, and leaves the part loose with no warning.
+9. **Should a report that looks mistyped be refused?** Not now. One dated 2062 takes effect at once,
+   and a file that's cut off in its last cell is accepted, with `engi` for `engine-1`.
+10. **Who may read a sale copy?** It has each record's own permissions, but the group of whoever made
+    it, and nothing of the folders above. So a record that only a group or a private fleet folder
+    protected may be open to more people. The alternative is a copy that only its maker can read.
+11. **Are there parts with no serial number?** They aren't supported. A stand-in such as NSN is one
+    frozen part, and 100,000 fittings of it made `add` take 18 seconds, which grows as their square.
 
 ## Rules that must always hold
 1. No record is lost, changed or parted from its part, even if the program is killed or the power
@@ -60,6 +81,9 @@ SPEC.md is a short brief, so these were decided here. The owner may want otherwi
   report had it. A fitting and a removal at one position on one day count as neither.
 - A copy also flags a part if a report about it, at a position aboard and by the chosen day, has one
   revision with two different contents, or may be either repeated work or a repeated report.
-- A copy keeps files' dates to the second, and keeps private ones private. It's refused if the
-  records have a link, a pipe or a device, if a file changes as it's read, or if its folder exists
-  or is inside the fleet.
+- A copy keeps files' dates to the second, unless they're centuries away, and keeps private ones
+  private. It's refused if the records have a link, a pipe or a device, if a file changes as it's
+  read, or if its folder exists or is inside the fleet.
+- A copy that's killed leaves a private `.partial-tree-of-NAME` beside its folder, which the next
+  copy to that name removes.
+- Links aren't followed inside the fleet, so a link at `loose/SERIAL` brings in no records.

@@ -66,7 +66,8 @@ of those reports may be a repeat.
 An aircraft is at `aircraft/REGISTRATION`, a fitted part at `POSITION=SERIAL` inside its holder, and
 any other part at `loose/part=SERIAL`. Everything else in those folders is their records. A part's
 folder is known by its name, so keep the `=SERIAL`. To bring in a part's existing records, put them
-in `loose/SERIAL` before its first report is added.
+in `loose/SERIAL` before its first report is added. Don't end the name of a folder of records with
+`=` and a serial number, and don't move or rename an aircraft's folder.
 
 ## What's proved
 The proofs about reports begin once the CSV has been read, and end with the replay's answer to where
@@ -76,31 +77,35 @@ and memory don't run out.
 - The ledger in memory has exactly the reports that it was given, and the same reports give the same
   ledger in any order. The replay reads nothing but that and the chosen day.
 - A part that isn't frozen is where its own reports put it, on any day, and is loose if that's
-  nowhere. Only each report's highest revision counts. Which parts freeze is only tested.
+  nowhere. Only each report's highest revision counts, and a fitting and a removal at one position
+  on one day cancel out, however many there are of each. Which parts freeze is only tested.
 - In the replay, no position holds two parts, no part has two positions, and no part is inside
   itself. A frozen part is never fitted anywhere new.
 - No reports, however wrong, can make the replay panic, so it can always make a sound fitting. That
   it finishes, and how soon, is only tested.
 - The program replaces no file unless it's named reports.csv. Its other changes are to make new
   files and folders, to rename to a free name, and to remove empty folders. `status` changes
-  nothing, and `copy` only makes a new folder.
+  nothing, and `copy` only makes a new folder. That the new reports.csv has all that the old one had
+  is only tested.
 
 ## What's checked as it runs
-- That no part or aircraft has two folders, before anything is recorded, moved or copied.
+- That no part or aircraft has two folders, and that no aircraft's folder has strayed under its own
+  name, before anything is recorded, moved or copied.
 - That a copy is outside the fleet, and that no file changed while it was read. A change that keeps
   both the file's size and its modification time isn't seen.
 
 ## What's only tested
 - Which parts freeze, and when a frozen one gives way, against a slow model with up to twelve parts.
-  The reports of a true history freeze nothing.
+  The reports of a true history freeze nothing, unless an event is repeated within a day.
 - That the folders on disk follow the replay, with one for each part, and that every record ends up
-  in the same place in any order of arrival, on drawn histories. Drawn moves by hand are undone.
+  in the same place in any order of arrival, on drawn histories. Drawn moves by hand are undone
+  or refused, and a folder of records that's named like a part's isn't carried off.
 - A simulated kill, power cut or disk failure at each file operation, and two commands at once, on a
   fleet built by hand.
 - That a sale copy has all of its parts' records and nobody else's, on disk and on drawn histories.
   It appears whole or not at all, even if a record changes at any of its file operations.
-- Which parts a copy flags, against a model of the rule in NOTES.md. If one lost report makes a copy
-  wrong and leaves a contradiction, the copy flags a part. A lost or wrong report that contradicts
-  nothing can't be seen, so an exit code of 0 doesn't rule one out.
+- Which parts a copy flags, against a model of the rule in NOTES.md. If one lost report, or one with
+  two contents, makes a copy wrong and leaves a contradiction, the copy flags a part. A lost or wrong
+  report that contradicts nothing can't be seen, so an exit code of 0 doesn't rule one out.
 - Reading and writing the CSV, and which folders are looked at.
 - Size: with 150,000 parts and 870,000 reports, a command took 4 to 12 seconds, and `copy` 730 MB.
