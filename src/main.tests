@@ -112,6 +112,70 @@ test "an aircraft's folder that was moved by hand stops everything until it's ba
   })
 }
 
+// Everything in the fleet, to show that a command changed nothing.
+fn fleet_state() -> (List<Text>, List<Text>, Text?) {
+  (files_in("f"), folders_in("f"), read_file("f/reports.csv"))
+}
+
+const commands_on_fleet: List<Text> = [
+  "status f",
+  "copy f N1 --on 2026-01-04 --to sale",
+  "sync f",
+  "add f swap.csv",
+]
+
+test "a folder that was renamed stops everything until it's back" with scenarios {
+  with_fleet(() => {
+    (name, from, to) = each(
+      ("E1", "aircraft/N1/left=E1", "aircraft/N1/left=E1 (old)"),
+      ("E1", "aircraft/N1/left=E1", "aircraft/N1/engine"),
+      ("aircraft N1", "aircraft/N1", "aircraft/N1 sold"),
+    )
+    machine.move_by_hand(machine.path_in("f", from), machine.path_in("f", to))
+    before = fleet_state()
+    command = each(commands_on_fleet)
+    expect run_command(command) == failure(
+      "{name} has no folder. Put it back, or run sync --create-missing to give it an empty one"
+    )
+    expect fleet_state() == before and not is_folder("sale")
+
+    machine.move_by_hand(machine.path_in("f", to), machine.path_in("f", from))
+    _ = succeed(command)
+  })
+}
+
+// Begins a fleet by hand, with no init.
+fn with_own_reports(lines: [Text], scene: fn()) {
+  scenarios.run(main, autostart: false, () => {
+    write_reports("f/reports.csv", lines)
+    scene()
+  })
+}
+
+test "sync makes a lost folder anew only when it's asked to" with scenarios {
+  with_own_reports(["5 fit E1 N1/left"], () => {
+    write_file("f/aircraft/N1 sold/airframe.txt", "airframe")
+    write_file("f/aircraft/N1 sold/left=E1/log.txt", "engine")
+    write_reports("move.csv", ["R3.1 6 remove E1 N1/left", "R4.1 7 fit E1 N2/left"])
+    expect run_command("add f move.csv").exit_code == 2
+    expect succeed("sync f --create-missing")
+      == "move aircraft/N1 sold/left=E1 -> loose/part=E1\n"
+        + "create aircraft/N1\n"
+        + "move loose/part=E1 -> aircraft/N1/left=E1\n"
+  })
+}
+
+test "a folder can be renamed ahead of the correction of its name" with scenarios {
+  with_own_reports(["5 fit E1 N1/left"], () => {
+    (folder, correction) =
+      each(("N1/left=E7", "R1.2 5 fit E7 N1/left"), ("N7/left=E1", "R1.2 5 fit E1 N7/left"))
+    write_file("f/aircraft/{folder}/log.txt", "engine")
+    write_reports("fix.csv", [correction])
+    expect succeed("add f fix.csv") == ""
+    expect files_in("f") == ["aircraft/{folder}/log.txt: engine"]
+  })
+}
+
 test "someone's own reports.csv in the fleet doesn't lose its other columns" with scenarios {
   scenarios.run(main, autostart: false, () => {
     text = "report,revision,date,action,part,on_aircraft,on_part,position,{each("remarks", "")}\n"
