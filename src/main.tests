@@ -435,6 +435,138 @@ test "whichever folders are dragged elsewhere, sync puts every record back or ch
   })
 }
 
+// How a folder comes to be missing.
+type Loss = suffix | new_name | deletion
+
+// Returns those of the holders that have no folder with their name on it.
+fn without_folders(holders: Set<Holder>) -> Set<Holder> {
+  owners = Set.of(folders_in("f").filter_map(folder => owner_of(folder).map(it => "{it}")))
+  holders.filter(holder => not owners.has(holder.label()))
+}
+
+fn expect_refusal_for(lost: Set<Holder>, command: Str) {
+  before = fleet_state()
+  refused = run_command(command)
+  expect refused.exit_code == 2 and refused.stdout == "" and fleet_state() == before
+  expect refused.stderr.contains("--create-missing") and not is_folder("sale")
+  words = Set.of(refused.stderr.replace(",", " ").words().map(word => "{word}"))
+  expect Set.of(every_owner().filter(owner => words.has(owner)))
+    == Set.of(lost.map(holder => "{holder.label()}"))
+}
+
+fn every_owner() -> List<Text> { Part.all.map(part => part.serial()) + ["APU", "N1", "N2"] }
+
+// Folders go missing before the last batch, which may correct or cancel the reports that name them.
+fn check_losses(steps: [Step], seed: u64, losses: [(u8, Loss)]) {
+  lines = lines_of(steps) + ["APU.1 1 fit APU N1/tail"]
+  batches = [reports_of(["APU.1 1 fit APU N1/tail"])] + shuffled_batches(lines, seed)
+  earlier = batches[..batches.size - 1]
+  _ = succeed("init f")
+  add_with_records("f", earlier, every_owner())
+  write_file("last.csv", reports.format(batches[earlier.size]))
+  for index, (which, loss) in losses {
+    owned = folders_in("f").filter(it => owner_of(it) is some(owner) and every_owner().has(owner))
+    if owned.is_empty() { break }
+    from = "f/{owned[Int(which) % owned.size]}"
+    to = match loss {
+      :suffix => "{from}-old"
+      :new_name => "{from.cut_last('/').0}/folder{index}"
+      :deletion => "trash{index}"
+    }
+
+    machine.move_by_hand(machine.path_in(".", from), machine.path_in(".", to))
+  }
+
+  recorded = Model.of(earlier.flat_map(batch => batch.map(it => samples.line_of(it)))).holders()
+  lost = without_folders(recorded)
+  if not lost.is_empty() {
+    for command in commands_on_fleet[..3] { expect_refusal_for(lost, command) }
+  }
+
+  named = Model.of(lines).holders()
+  if named.has_any(lost) {
+    expect_refusal_for(named.intersection(lost), "add f last.csv")
+    expect run_command("sync f --create-missing").stderr == ""
+    expect without_folders(recorded).is_empty()
+  }
+
+  expect run_command("add f last.csv").stderr == "" and without_folders(named).is_empty()
+}
+
+test "whichever folders go missing, each is named, and none is made anew unasked" (
+  steps: List<Step>,
+  seed: u64,
+  losses: List<(u8, Loss)>,
+) with scenarios {
+  scenarios.run(main, autostart: false, () => check_losses(steps, seed, losses))
+}
+
+// Takes away each folder that should be there, in turn, to see that it's missed.
+fn expect_each_loss_is_noticed() {
+  recorded = reports.parse(read_file("f/reports.csv") else "").map(it => samples.line_of(it))
+  named = Model.of(recorded).holders().map(holder => "{holder.label()}")
+  for folder in folders_in("f") {
+    if folder.starts_with(".") or not named.has(owner_of(folder) else "") { continue }
+    machine.move_to_trash(machine.path_in("f", folder))
+    refused = run_command("sync f")
+    expect refused.exit_code == 2 and refused.stderr.contains("--create-missing")
+    machine.move_by_hand("trash", machine.path_in("f", folder))
+  }
+}
+
+// Each batch's run is cut short at one of its file operations, and the next batch comes straight
+// after. The fleet has to end up like one that got the same reports in peace.
+fn check_cuts(steps: [Step], seed: u64, cuts: [(u8, Bool); 4]) {
+  _ = succeed("init f")
+  for index, batch in shuffled_batches(lines_of(steps), seed) {
+    (operation, is_power_cut) = cuts[index]
+    write_file("batch.csv", reports.format(batch))
+    (added, _) = sim.pause_at_file_operation(
+      Int(operation) + 1,
+      1m,
+      () => run_command("add f batch.csv"),
+      _ => if is_power_cut { power_loss() } else { scenarios.kill() },
+    )
+
+    expect added.stderr == "" and run_command("status f").stderr == ""
+    expect_each_loss_is_noticed()
+  }
+
+  expect run_command("sync f").stderr == ""
+  _ = succeed("init calm")
+  expect run_command("add calm f/reports.csv").stderr == ""
+  expect folders_in("f") == folders_in("calm")
+}
+
+test "runs that are cut short never need --create-missing, and never hide a loss" (
+  steps: List<Step>,
+  seed: u64,
+  cuts: [(u8, Bool); 4],
+) with scenarios {
+  scenarios.run(main, autostart: false, () => check_cuts(steps, seed, cuts))
+}
+
+test "whatever fails, plain sync finishes the run, and still misses a lost folder" with scenarios {
+  set_time_limit(120s)
+  scenarios.run(main, autostart: false, () => {
+    _ = succeed("init f")
+    add_with_records("f", [reports_of(["1 fit TYPO N1/left"])], [])
+    write_reports("more.csv", ["R1.2 1 fit E1 N2/left", "R2.1 1 fit P E1/pump"])
+    before = fleet_state()
+    _ = simulate(() => run_command("add f more.csv"))
+    expect_each_loss_is_noticed()
+
+    _ = succeed("sync f")
+    power_loss()
+    expect folders_in("f")
+      == if read_file("f/reports.csv") == before.2 {
+        before.1
+      } else {
+        ["aircraft", "aircraft/N2", "aircraft/N2/left=E1", "aircraft/N2/left=E1/pump=P", "loose"]
+      }
+  })
+}
+
 // After the swap, the pump goes to a new engine on a new aircraft.
 fn write_long_batch() {
   write_reports("more.csv", [
