@@ -15,26 +15,22 @@ SPEC.md is a short brief, so these were decided here. The owner may want otherwi
    program doesn't guess a removal, and the parts thaw when its report arrives.
 4. **Should a frozen part stop a sale copy?** Not now. The copy is made, says which parts are in
    doubt, and the exit code is 1.
-5. **Should a folder that was deleted or renamed stop `add` and `sync`?** Not now, because a run
-   that's cut short leaves missing folders too. If someone renames `left=E1` to `left=E1 (old)`, or
-   `N1` to `N1 sold`, it gets a new empty folder, and a sale copy then lacks its records and exits
-   with 0. Only the `create` line shows it. The alternative is to refuse until someone confirms.
-6. **Should records follow a corrected serial number?** Not now, since the old number may be a real
+5. **Should records follow a corrected serial number?** Not now, since the old number may be a real
    part's. They go to loose/ and have to be moved by hand, or a sale copy lacks them and exits with
    0. The alternative is to exit with 1 while such a folder has records.
-7. **Can a folder of records be named like a part's?** Not now. While there's a part 2024, any
+6. **Can a folder of records be named like a part's?** Not now. While there's a part 2024, any
    `year=2024` stops every command until it's renamed. Ignoring it would also hide a real second
    folder, such as `Copy of left=E1`. For the same reason, one fleet can't be kept inside another:
    the outer one takes the folders of the parts that it knows.
-8. **Is fit, remove, fit on one day a refit, or a repeated report?** The part freezes. Times of day
+7. **Is fit, remove, fit on one day a refit, or a repeated report?** The part freezes. Times of day
    in the reports would settle it. Without them, a refit whose removal is also reported twice looks
    like two trials, and leaves the part loose with no warning.
-9. **Should a report that looks mistyped be refused?** Not now. One dated 2062 takes effect at once,
+8. **Should a report that looks mistyped be refused?** Not now. One dated 2062 takes effect at once,
    and a file that's cut off in its last cell is accepted, with `engi` for `engine-1`.
-10. **Who may read a sale copy?** It has each record's own permissions, but the group of whoever made
-    it, and nothing of the folders above. So a record that only a group or a private fleet folder
-    protected may be open to more people. The alternative is a copy that only its maker can read.
-11. **Are there parts with no serial number?** They aren't supported. A stand-in such as NSN is one
+9. **Who may read a sale copy?** It has each record's own permissions, but the group of whoever made
+   it, and nothing of the folders above. So a record that only a group or a private fleet folder
+   protected may be open to more people. The alternative is a copy that only its maker can read.
+10. **Are there parts with no serial number?** They aren't supported. A stand-in such as NSN is one
     frozen part, and 100,000 fittings of it made `add` take 18 seconds, which grows as their square.
 
 ## Rules that must always hold
@@ -47,6 +43,8 @@ SPEC.md is a short brief, so these were decided here. The owner may want otherwi
 5. The same reports give the same tree, in whatever order they arrive.
 6. A sale copy has the parts that were on the aircraft that day, with all their records and nobody
    else's. It appears whole or not at all, and making it changes nothing in the fleet.
+7. A part or an aircraft that has lost its folder never gets an empty one unless the user asks.
+8. Being killed at any moment never makes the program ask for `--create-missing`.
 
 ## Other rules
 - Reports have no time of day, so one day's are taken in whichever order makes them true. A part can
@@ -63,10 +61,15 @@ SPEC.md is a short brief, so these were decided here. The owner may want otherwi
   has other columns.
 - If a part or an aircraft has two folders, or a folder can't be read, nothing is recorded, moved or
   copied until someone mends that. Hidden folders and lost+found at the fleet's top aren't looked at.
-- A part whose folder was deleted, or lost its `=SERIAL`, gets a new empty one at the next `add` or
-  `sync`, which prints a `create` line. Until then, a copy that needs the part is refused.
-- So does an aircraft, unless a folder elsewhere in the fleet has its registration as its name. Then
-  every command is refused, until someone moves that back or makes a new one.
+- A batch excuses a lost folder only if, with the batch, no report that counts names its owner. So
+  one that corrects just a date, or that also fits the old serial number elsewhere, is refused.
+- If an aircraft has lost its folder, and a folder elsewhere in the fleet has its registration as its
+  name, even `--create-missing` is refused, until someone moves that back or makes a new one.
+- New folders are made in `.new-folders` at the fleet's top, and renamed into place, so any group or
+  ACL that they inherit is the top's. A run that's cut short may leave some there. The next `add` or
+  `sync` places or removes them, and until then a copy that needs one is refused.
+- A run that's cut short before it has made all of its new folders has recorded and moved nothing,
+  and has to be given again. That goes for `sync --create-missing` too.
 - A known part's folder is found anywhere in the fleet. A `POSITION=SERIAL` folder that no report
   names goes to loose/ if reports use that position on that holder, and otherwise counts as records.
 - A new part takes a `NAME=SERIAL` folder only if it's directly in loose/, or NAME is a position that

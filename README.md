@@ -43,6 +43,7 @@ cat sale/manifest.csv sale/N101/engine-1=ESN-77/fuel-pump=P-9/log.txt
 | `init FLEET` | Makes a folder for a fleet |
 | `add FLEET FILE...` | Records the reports in FLEET/reports.csv, and moves the folders |
 | `sync FLEET` | Finishes a run that was cut short, and puts back parts' folders that were moved by hand |
+| `sync FLEET --create-missing` | Does that, and gives an empty folder to each part or aircraft that has none |
 | `status FLEET` | Lists the frozen parts and why, and what `sync` would create or move |
 | `copy FLEET AIRCRAFT --on DATE --to NEW` | Copies the aircraft as it stood at the end of that day, with a manifest |
 
@@ -69,6 +70,12 @@ folder is known by its name, so keep the `=SERIAL`. To bring in a part's existin
 in `loose/SERIAL` before its first report is added. Don't end the name of a folder of records with
 `=` and a serial number, and don't move or rename an aircraft's folder.
 
+If a part or an aircraft that the recorded reports name has no folder, `add`, `sync`, `status` and
+`copy` name it and refuse. Put the folder back, or run `sync FLEET --create-missing`, which also
+starts a fleet from a reports.csv of your own. Corrected and canceled reports don't count, so you can
+rename `left=E1` to `left=E7` and then add the correction. A run that was cut short only needs plain
+`sync`, or the next `add`.
+
 ## What's proved
 The proofs about reports begin once the CSV has been read, and end with the replay's answer to where
 each part is. They don't reach the folders or what goes into a sale copy, and they assume that time
@@ -89,8 +96,8 @@ and memory don't run out.
   is only tested.
 
 ## What's checked as it runs
-- That no part or aircraft has two folders, and that no aircraft's folder has strayed under its own
-  name, before anything is recorded, moved or copied.
+- That no part or aircraft has two folders or has lost its one, before anything is recorded, moved or
+  copied. A folder is known only by its name, so one that was emptied by hand isn't noticed.
 - That a copy is outside the fleet, and that no file changed while it was read. A change that keeps
   both the file's size and its modification time isn't seen.
 
@@ -102,6 +109,8 @@ and memory don't run out.
   or refused, and a folder of records that's named like a part's isn't carried off.
 - A simulated kill, power cut or disk failure at each file operation, and two commands at once, on a
   fleet built by hand.
+- That each folder that's renamed or deleted is missed, and that runs which are killed or lose power
+  never need `--create-missing` and never hide a loss, on drawn histories.
 - That a sale copy has all of its parts' records and nobody else's, on disk and on drawn histories.
   It appears whole or not at all, even if a record changes at any of its file operations.
 - Which parts a copy flags, against a model of the rule in NOTES.md. If one lost report, or one with

@@ -22,17 +22,26 @@ pub fn read_reports(path: Path, name: Str) -> List<Report> {
 }
 
 // Records the new reports, if there are any, and moves the folders to match all that are known.
-pub fn update(path: Path, take arrived: List<Report>, edit output: Text) -> Outcome {
+pub fn update(
+  path: Path,
+  take arrived: List<Report>,
+  create_missing: Bool,
+  edit output: Text,
+) -> Outcome {
   opened = fleet.open_to_edit(path)
   var ledger = opened.load()
   has_news = not arrived.is_empty()
+  if has_news { opened.check_columns() }
   expected = layout.current_holders(ledger)
   ledger.add(arrived)
   roster = Roster.of(ledger, expected)
   now = replay.run(ledger, none)
-  steps = plan.steps(now.assembly, roster, opened.survey(roster))
+  survey = opened.survey(roster, allow_lost: create_missing)
+  steps = plan.steps(now.assembly, roster, survey)
 
-  // The reports are saved first, so that `sync` can finish whatever is cut short.
+  // The reports are saved before anything moves, so that `sync` can finish whatever is cut short.
+  // The new folders are made before that, so that a folder can only be missing if it was lost.
+  opened.make_new_folders(roster, survey)
   if has_news { opened.save(ledger) }
   var done = List<Step>()
   opened.apply(steps, edit done) catch e {
@@ -90,7 +99,7 @@ pub fn copy_out(path: Path, name: Str, day: time.Date, to: Path, edit output: Te
 
 fn describe(step: Step) -> Text {
   match step {
-    :create(path) => "create {path}"
+    :create(_, path) => "create {path}"
     :move(from, to) => "move {from} -> {to}"
     :remove_if_empty(path) => "remove empty {path}"
   }

@@ -37,7 +37,7 @@ fn list_items(source: io.Folder, survey: Survey, sale: Sale) -> Deque<Item> {
   var items = Deque<Item>()
   for holder, to in sale.paths {
     from = survey.paths.get(holder)
-      else fail Refusal { message: "{holder} has no folder. Put it back, or run sync" }
+      else fail Refusal { message: "{holder} has no folder yet. Run sync" }
     items.push_back(Item { from, to, is_folder: true })
     for entry in source.walk(from, below => not survey.owners.has("{from}/{below}")) {
       path = "{from}/{entry.name}"

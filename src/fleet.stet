@@ -3,7 +3,7 @@
 import file_trees
 import io
 import system
-import ./layout
+import ./layout { Muddle, Roster, Survey, new_folders }
 import ./ledger { Ledger }
 import ./plan { Step }
 import ./reports
@@ -53,20 +53,21 @@ pub fn parse_file(name: Str, text: Str) -> List<reports.Report> {
   }
 }
 
-pub fn Fleet.save(self, all: Ledger) {
-  // The file may be someone's own, from before `init`, or they may have added notes to it.
+// Fails if `save` would lose something. The file may be someone's own, from before `init`, or they
+// may have added notes to it.
+pub fn Fleet.check_columns(self) {
   if reports.has_other_columns(@folder.read_text(ledger_file)) {
     fail Refusal {
       message: "{@folder.name_of(ledger_file)} has other columns, which would be lost. "
         + "Keep a copy, and take them out",
     }
   }
-
-  @folder.save(ledger_file, reports.format(all.reports))
 }
 
+pub fn Fleet.save(self, all: Ledger) { @folder.save(ledger_file, reports.format(all.reports)) }
+
 // Finds every part's folder. A folder that can't be read is a failure, since it may hold one.
-pub fn Fleet.survey(self, roster: layout.Roster) -> layout.Survey {
+pub fn Fleet.survey(self, roster: Roster, allow_lost: Bool = false) -> Survey {
   var folders = List<Text>()
   file_trees.walk_in(@folder, entry => {
     // What the system keeps at the top of a disk, such as its snapshots, isn't the fleet's. It may
@@ -83,7 +84,36 @@ pub fn Fleet.survey(self, roster: layout.Roster) -> layout.Survey {
     :enter
   })
 
-  layout.Survey.of(folders, roster) catch e { fail Refusal { message: e.message() } }
+  waiting = Set.of(names_in(@folder, new_folders))
+  survey = Survey.of(folders, roster, waiting) catch e { fail Refusal { message: e.message() } }
+  if not allow_lost and not survey.lost.is_empty() {
+    fail Refusal { message: Muddle.lost(survey.lost).message() }
+  }
+
+  survey
+}
+
+// Makes sure that all that the reports name have a folder that will outlast a power cut, even if
+// it's only waiting. One rename puts such a folder in place, so it can't be given out twice.
+pub fn Fleet.make_new_folders(self, roster: Roster, survey: Survey) {
+  is_settled =
+    roster.current.all(holder => roster.expected.has(holder) and survey.paths.has(holder))
+  if is_settled and survey.waiting.is_empty() { return }
+
+  @folder.make_folders(new_folders, durable: false)
+  waiting_room = @folder.subfolder(new_folders)
+  for holder in roster.current {
+    if survey.paths.has(holder) { continue }
+    waiting_room.make_folders(layout.new_name(holder), durable: false)
+  }
+
+  @folder.sync_tree()
+
+  // If someone has brought in a folder meanwhile, the one that's waiting would hide its loss.
+  for holder, _ in survey.paths {
+    name = layout.new_name(holder)
+    if survey.waiting.has(name) { _ = waiting_room.remove_folder_if_empty(name) }
+  }
 }
 
 // Takes the steps in order, and makes them durable. Each one that changed something is added to
@@ -94,16 +124,25 @@ pub fn Fleet.apply(self, steps: [Step], edit done: List<Step>) {
   // Records mustn't move into a folder that a power cut could take away, and a run that was killed
   // may have left some of those.
   var is_synced = false
+
+  // Nor may a new folder, since it would then be lost.
+  var unsynced = Set<Text>()
   for step in steps {
     match step {
-      :create(path) => {
-        (parent, some(name)) = path.cut_last('/') else panic("a part isn't at the fleet's top")
-        @folder.subfolder(parent).make_folders(name, durable: false)
+      :create(holder, path) => {
+        if unsynced.has(parent_of(path)) {
+          @folder.sync_all(Set.of(unsynced.map(it => "{parent_of(it)}") + [new_folders]).keys())
+          unsynced = Set()
+        }
+
+        @folder.rename_new("{new_folders}/{layout.new_name(holder)}", path, durable: false)
+        unsynced.add(path)
         is_synced = false
       }
       :move(from, to) => {
         if not is_synced { @folder.sync_tree() }
         is_synced = true
+        unsynced = Set()
         @folder.rename_new(from, to)
       }
       :remove_if_empty(path) => if not @folder.remove_folder_if_empty(path) { continue }
@@ -113,6 +152,20 @@ pub fn Fleet.apply(self, steps: [Step], edit done: List<Step>) {
   }
 
   @folder.sync_tree()
+
+  // Any that still wait were for reports that were never saved, or have been withdrawn since.
+  for name in names_in(@folder, new_folders) {
+    _ = @folder.remove_folder_if_empty("{new_folders}/{name}", durable: false)
+  }
+
+  _ = @folder.remove_folder_if_empty(new_folders)
+}
+
+fn parent_of(path: Str) -> Str { path.cut_last('/').0 }
+
+// A folder that isn't there has no names in it.
+fn names_in(folder: io.Folder, path: Str) -> List<Text> {
+  folder.list_names(path) catch io.Error { reason: :missing, .. } { [] }
 }
 
 fn make_top_folders(folder: io.Folder) {

@@ -10,6 +10,17 @@ import ./reports { Event }
 pub const aircraft_folder = "aircraft"
 pub const loose_folder = "loose"
 
+// New folders wait here, from before their reports are saved until they're put in place.
+pub const new_folders = ".new-folders"
+
+// The name that a folder has while it waits.
+pub fn new_name(holder: Holder) -> Text {
+  match holder {
+    :aircraft(registration) => "aircraft={registration}"
+    :part(serial) => "part={serial}"
+  }
+}
+
 // Where an aircraft's folder is, or a part's while it's fitted to nothing.
 pub fn home(holder: Holder) -> Text {
   match holder {
@@ -72,13 +83,18 @@ fn add_holders(edit holders: Set<Holder>, event: Event) {
 pub type Survey {
   pub readonly paths: Map<Holder, Text> = Map(),
   pub readonly owners: Map<Text, Holder> = Map(),
+  // The names in `new_folders`, which a run that was cut short has left there.
+  pub readonly waiting: Set<Text>,
+  // Those that should have a folder and still need one, but have none, not even one that's waiting.
+  pub readonly lost: List<Holder> = [],
 }
 
 // Something on the disk that only a person can sort out.
 pub type Muddle =
   | two_folders(holder: Holder, first: Text, second: Text)
   | like_new_part(part: Serial, path: Text)
-  | like_lost_aircraft(aircraft: Holder, path: Text)
+  | lost(holders: List<Holder>)
+  | like_lost_aircraft(aircraft: Holder, path: Text, also_lost: List<Holder>)
 
 pub fn Muddle.message(self) -> Text {
   match self {
@@ -86,14 +102,27 @@ pub fn Muddle.message(self) -> Text {
       "{holder} has two folders, {first} and {second}. Merge them by hand"
     :like_new_part(part, path) => "{path} is named like the folder of the new part {part}. "
       + "If it is, move it to {loose_folder}/{part}, and if not, rename it"
-    :like_lost_aircraft(aircraft, path) => "{aircraft} has lost its folder, and {path} may be it. "
+    :lost(holders) => lost_message(holders)
+    :like_lost_aircraft(
+      aircraft, path, also_lost,
+    ) => "{aircraft} has lost its folder, and {path} may be it. "
       + "If it is, move it to {home(aircraft)}, and if not, make that folder"
+      + if also_lost.is_empty() { "" } else { ". Also, {lost_message(also_lost)}" }
+  }
+}
+
+fn lost_message(holders: [Holder]) -> Text {
+  listed = holders.map(holder => "{holder}").sorted().join(", ")
+  if holders.size == 1 {
+    "{listed} has no folder. Put it back, or run sync --create-missing to give it an empty one"
+  } else {
+    "{listed} have no folders. Put them back, or run sync --create-missing to give them empty ones"
   }
 }
 
 // Finds the parts' and aircraft's folders in a list that has each folder before those in it.
-pub fn Survey.of(folders: [Text], roster: Roster) -> Survey {
-  var survey = Survey {}
+pub fn Survey.of(folders: [Text], roster: Roster, take waiting: Set<Text> = Set()) -> Survey {
+  var survey = Survey { waiting }
   for path in folders {
     holder = survey.owner_of(path, roster) else continue
     if survey.paths.get(holder) is some(first) { fail Muddle.two_folders(holder, first, path) }
@@ -101,15 +130,22 @@ pub fn Survey.of(folders: [Text], roster: Roster) -> Survey {
     survey.owners[path] = holder
   }
 
+  lost = roster.expected.filter(holder => {
+    roster.current.has(holder)
+      and not survey.paths.has(holder)
+      and not survey.waiting.has(new_name(holder))
+  })
+
   // Folders of records are often named after an aircraft, so one that has strayed can't be put back
   // by its name. But a new, empty folder would leave its records behind.
   for path in folders {
     aircraft = Holder.aircraft(parent_and_name(path).1.upper_ascii())
-    if roster.expected.has(aircraft) and not survey.paths.has(aircraft) {
-      fail Muddle.like_lost_aircraft(aircraft, path)
+    if lost.has(aircraft) {
+      fail Muddle.like_lost_aircraft(aircraft, path, lost.keys().filter(other => other != aircraft))
     }
   }
 
+  survey.lost = lost.keys()
   survey
 }
 

@@ -27,6 +27,11 @@ pub fn files_in(top: Str) -> List<Text> {
 
 pub fn is_folder(path: Str) -> Bool { main_host().edit_disk(disk => disk.is_folder(path)) }
 
+pub fn make_folder(path: Str) {
+  write_file("{path}/file", "")
+  remove_file("{path}/file")
+}
+
 pub fn path_in(top: Path, below: Str) -> Path { top.inside(below) else panic("not a path") }
 
 pub fn move_by_hand(from: Path, to: Path) {

@@ -13,9 +13,13 @@ import ./fleet { Refusal }
 type Command =
   | init(fleet: cli.File)  // make a folder for a fleet
   | add(fleet: cli.File, reports: Files)  // record CSV files of reports, and move the folders
-  | sync(fleet: cli.File)  // move the folders to match the recorded reports
+  | sync(fleet: cli.File, SyncOptions)  // move the folders to match the recorded reports
   | status(fleet: cli.File)  // list the frozen parts, and what sync would do
   | copy_out(fleet: cli.File, aircraft: Text, CopyOptions)  // copy an aircraft as it stood on a day
+
+data SyncOptions {
+  create_missing: Bool,  // give an empty folder to each part or aircraft that has none
+}
 
 data CopyOptions {
   on: time.Date,  // the day, as 2026-03-31
@@ -25,6 +29,7 @@ data CopyOptions {
 type Files = List<cli.File> where it.size > 0, "name at least one file"
 
 Command is cli.Cli { copy_out as "copy" }
+SyncOptions is cli.Cli { create_missing as "--create-missing" }
 CopyOptions is cli.Cli { on as "--on DATE", to as "--to FOLDER" }
 
 // Nothing here can delete a record or write over one. The only file that's ever replaced is the
@@ -35,6 +40,7 @@ claim never uses files except [
   io.Folder.open_to_edit,
   io.Folder.lock,
   io.Folder.sync,
+  io.Folder.sync_all,
   io.Folder.sync_tree,
   io.Folder.make_folders,
   io.Folder.rename_new,
@@ -55,9 +61,10 @@ fn run(command: Command, edit output: Text) -> Outcome {
     }
     :add(folder, files) => {
       arrived = files.flat_map(file => commands.read_reports(file.path(), file.text()))
-      commands.update(folder.path(), arrived, edit output)
+      commands.update(folder.path(), arrived, create_missing: false, edit output)
     }
-    :sync(folder) => commands.update(folder.path(), [], edit output)
+    :sync(folder, options) =>
+      commands.update(folder.path(), [], options.create_missing, edit output)
     :status(folder) => commands.status(folder.path(), edit output)
     :copy_out(folder, aircraft, options) =>
       commands.copy_out(folder.path(), aircraft, options.on, options.to.path(), edit output)

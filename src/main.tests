@@ -1,10 +1,12 @@
 // These tests run the real main on a simulated machine.
 import csv
+import random
 import server/scenarios {
   CommandResult, check_concurrent, main_host, power_loss, read_file, read_file_bytes, remove_file,
   run_command, write_file,
 }
 import sim
+import ./layout
 import ./machine {
   add_with_records, after_swap, before_swap, files_in, folders_in, is_folder, owner_of, records_at,
   set_up_fleet, shuffled_batches, succeed, write_records, write_reports,
@@ -141,6 +143,35 @@ test "a folder that was renamed stops everything until it's back" with scenarios
 
     machine.move_by_hand(machine.path_in("f", to), machine.path_in("f", from))
     _ = succeed(command)
+  })
+}
+
+test "every missing folder is named, even if an aircraft's may have strayed" with scenarios {
+  with_fleet(() => {
+    machine.move_to_trash("f/aircraft/N1")
+    expect run_command("status f") == failure(
+      "E1, P, aircraft N1 have no folders. "
+        + "Put them back, or run sync --create-missing to give them empty ones"
+    )
+
+    write_file("f/attic/N1/log", "n1")
+    expect run_command(each("sync f", "sync f --create-missing")) == failure(
+      "aircraft N1 has lost its folder, and attic/N1 may be it. "
+        + "If it is, move it to aircraft/N1, and if not, make that folder. "
+        + "Also, E1, P have no folders. "
+        + "Put them back, or run sync --create-missing to give them empty ones"
+    )
+  })
+}
+
+test "a correction doesn't excuse a lost folder that the reports still need" with scenarios {
+  with_fleet(() => {
+    machine.move_to_trash("f/aircraft/N2/left=E2")
+    write_reports(
+      "fix.csv",
+      each(["R3.2 2 fit E2 N2/left", "X.1 cancel"], ["R3.2 cancel", "X.1 1 fit E2 N2/left"]),
+    )
+    expect_refusal_for(Set.of([Holder.part("E2")]), "add f fix.csv")
   })
 }
 
@@ -450,8 +481,8 @@ fn expect_refusal_for(lost: Set<Holder>, command: Str) {
   expect refused.exit_code == 2 and refused.stdout == "" and fleet_state() == before
   expect refused.stderr.contains("--create-missing") and not is_folder("sale")
   words = Set.of(refused.stderr.replace(",", " ").words().map(word => "{word}"))
-  expect Set.of(every_owner().filter(owner => words.has(owner)))
-    == Set.of(lost.map(holder => "{holder.label()}"))
+  owners = Set.of(lost.map(holder => "{holder.label()}"))
+  expect words.has_all(owners) and every_owner().all(owner => words.has(owner) == owners.has(owner))
 }
 
 fn every_owner() -> List<Text> { Part.all.map(part => part.serial()) + ["APU", "N1", "N2"] }
@@ -514,15 +545,18 @@ fn expect_each_loss_is_noticed() {
   }
 }
 
+// A small batch takes some 330 file operations.
+type Operation = Int where 1 <= it <= 450
+
 // Each batch's run is cut short at one of its file operations, and the next batch comes straight
 // after. The fleet has to end up like one that got the same reports in peace.
-fn check_cuts(steps: [Step], seed: u64, cuts: [(u8, Bool); 4]) {
+fn check_cuts(steps: [Step], seed: u64, cuts: [(Operation, Bool)]) {
   _ = succeed("init f")
   for index, batch in shuffled_batches(lines_of(steps), seed) {
     (operation, is_power_cut) = cuts[index]
     write_file("batch.csv", reports.format(batch))
     (added, _) = sim.pause_at_file_operation(
-      Int(operation) + 1,
+      operation,
       1m,
       () => run_command("add f batch.csv"),
       _ => if is_power_cut { power_loss() } else { scenarios.kill() },
@@ -541,9 +575,18 @@ fn check_cuts(steps: [Step], seed: u64, cuts: [(u8, Bool); 4]) {
 test "runs that are cut short never need --create-missing, and never hide a loss" (
   steps: List<Step>,
   seed: u64,
-  cuts: [(u8, Bool); 4],
+  cuts: [(Operation, Bool); 4],
 ) with scenarios {
   scenarios.run(main, autostart: false, () => check_cuts(steps, seed, cuts))
+}
+
+test "runs that are cut short are finished in histories that are nearly right" with scenarios {
+  scenarios.run(main, autostart: false, () => {
+    seed = each(0..150)
+    var rng = random.new(u64(seed))
+    cuts: List<(Operation, Bool)> = List.filled_by(4, _ => (rng.below(450) + 1, rng.below(2) == 0))
+    check_cuts(nearly_right(seed), u64(seed), cuts)
+  })
 }
 
 test "whatever fails, plain sync finishes the run, and still misses a lost folder" with scenarios {
@@ -554,16 +597,50 @@ test "whatever fails, plain sync finishes the run, and still misses a lost folde
     write_reports("more.csv", ["R1.2 1 fit E1 N2/left", "R2.1 1 fit P E1/pump"])
     before = fleet_state()
     _ = simulate(() => run_command("add f more.csv"))
-    expect_each_loss_is_noticed()
+    made: List<Text> = ["aircraft/N2", "aircraft/N2/left=E1", "aircraft/N2/left=E1/pump=P"]
+
+    // Each run loses one folder at most, since a later power cut could undo a move by hand.
+    if made.get(each(0..=3)) is some(folder) and is_folder("f/{folder}") {
+      machine.move_to_trash(machine.path_in("f", folder))
+      expect run_command("sync f").stderr.contains("--create-missing")
+      return
+    }
 
     _ = succeed("sync f")
     power_loss()
+    is_saved = read_file("f/reports.csv") != before.2
+    expect folders_in("f") == if is_saved { ["aircraft"] + made + ["loose"] } else { before.1 }
+  })
+}
+
+test "once sync --create-missing has made a folder, plain sync finishes it" with scenarios {
+  with_own_reports(["1 fit E1 N1/left", "1 fit P E1/pump"], () => {
+    _ = simulate(() => run_command("sync f --create-missing"))
+    if not is_folder("f/aircraft") { _ = succeed("sync f --create-missing") }
+    _ = succeed("sync f")
     expect folders_in("f")
-      == if read_file("f/reports.csv") == before.2 {
-        before.1
-      } else {
-        ["aircraft", "aircraft/N2", "aircraft/N2/left=E1", "aircraft/N2/left=E1/pump=P", "loose"]
-      }
+      == ["aircraft", "aircraft/N1", "aircraft/N1/left=E1", "aircraft/N1/left=E1/pump=P", "loose"]
+  })
+}
+
+test "a folder that a killed run made doesn't hide the loss of one that's brought in"
+    with scenarios {
+  scenarios.run(main, autostart: false, () => {
+    _ = succeed("init f")
+    write_reports("first.csv", ["1 fit E1 N1/left"])
+    machine.make_folder("f/{layout.new_folders}/part=E1")  // As a run that was killed leaves it.
+    write_file("f/loose/part=E1/log", "e1")
+    operation = each(1..=400)
+    (_, killed) = sim.pause_at_file_operation(
+      operation,
+      1m,
+      () => run_command("add f first.csv"),
+      _ => scenarios.kill(),
+    )
+    expect operation < 400 or killed is none  // So no operation was left out.
+    expect_each_loss_is_noticed()
+    _ = succeed("sync f")
+    expect not is_folder("f/{layout.new_folders}")
   })
 }
 
@@ -662,9 +739,16 @@ fn check_copies(steps: [Step], seed: u64, is_behind: Bool) {
   if is_behind { _ = batches.pop() }
   _ = succeed("init f")
   add_with_records("f", batches, Part.all.map(part => part.serial()) + ["APU", "N1", "N2"])
-  if is_behind { write_file("f/reports.csv", reports.format(all.reports)) }
+  if is_behind {
+    for holder in without_folders(slow.holders()) {
+      machine.make_folder("f/{layout.new_folders}/{layout.new_name(holder)}")
+    }
+
+    write_file("f/reports.csv", reports.format(all.reports))
+  }
+
   fleet_before = (files_in("f"), folders_in("f"), read_file("f/reports.csv"))
-  in_fleet = folders_in("f")
+  in_fleet = folders_in("f").filter(folder => not folder.starts_with("."))
 
   for date in 1..=9 {
     sale = "sale{date}"
@@ -713,15 +797,15 @@ test "a copy names the parts that are in doubt" with scenarios {
   })
 }
 
-test "a part whose folder was lost stops a copy, until sync gives it a new one" with scenarios {
+test "a part whose folder was lost stops any copy, until it's given a new one" with scenarios {
   with_fleet(() => {
     machine.move_to_trash("f/aircraft/N1/left=E1/pump=P")
-    expect run_command("copy f N1 --on 2026-01-04 --to sale")
-      == failure("P has no folder. Put it back, or run sync")
+    expect run_command("copy f {each("N1", "N2")} --on 2026-01-04 --to sale") == failure(
+      "P has no folder. Put it back, or run sync --create-missing to give it an empty one"
+    )
     expect not is_folder("sale")
-    _ = succeed("copy f N2 --on 2026-01-04 --to other")
 
-    expect succeed("sync f") == "create aircraft/N1/left=E1/pump=P\n"
+    expect succeed("sync f --create-missing") == "create aircraft/N1/left=E1/pump=P\n"
     _ = succeed("copy f N1 --on 2026-01-04 --to sale")
     expect records_in("sale") == sale_before_swap[1..]
   })

@@ -7,7 +7,7 @@ import ./layout { Roster, Survey }
 import ./names { Holder }
 
 pub type Step =
-  | create(path: Text)
+  | create(holder: Holder, path: Text)  // puts a folder from layout.new_folders in its place
   | move(from: Text, to: Text)
   | remove_if_empty(path: Text)  // for a name that only corrected or canceled reports have
 
@@ -31,19 +31,21 @@ fn take_off(assembly: Assembly, survey: Survey) -> List<Step> {
 // Fills the positions from the outermost in, so that each holder has reached its place. At each
 // depth the new folders come first, which lets one sync cover them all.
 fn put_on(assembly: Assembly, roster: Roster, survey: Survey) -> List<Step> {
-  var arrivals = List<(Text, Text?)>()
+  var arrivals = List<(Text, Step)>()
   for holder in roster.current {
     if not survey.paths.has(holder) {
-      arrivals.push((layout.path_of(assembly, holder), none))
+      to = layout.path_of(assembly, holder)
+      arrivals.push((to, :create(holder, to)))
     } else if holder is :part(part)
         and assembly.slots.has(part)
         and not is_fitted_rightly(holder, assembly, survey) {
-      arrivals.push((layout.path_of(assembly, holder), layout.home(holder)))
+      to = layout.path_of(assembly, holder)
+      arrivals.push((to, :move(layout.home(holder), to)))
     }
   }
 
-  arrivals.sort_by(((to, from)) => (depth(to), from is not none, to[..]))
-  arrivals.map(((to, from)) => if from is some(home) { Step.move(home, to) } else { :create(to) })
+  arrivals.sort_by(((to, step)) => (depth(to), step is :move(_, _), to[..]))
+  arrivals.map(((_, step)) => step)
 }
 
 fn tidy(roster: Roster, survey: Survey) -> List<Step> {

@@ -11,7 +11,7 @@ test "an engine's parts travel with it" {
   lines: List<Text> = ["1 fit E N1/a", "1 fit P E/p", "2 remove E N1/a", "2 fit E N2/b"]
   expect plan_for(lines, ["aircraft/N1", "aircraft/N1/a=E", "aircraft/N1/a=E/p=P"]) == [
     :move("aircraft/N1/a=E", "loose/part=E"),
-    :create("aircraft/N2"),
+    :create(:aircraft("N2"), "aircraft/N2"),
     :move("loose/part=E", "aircraft/N2/b=E"),
   ]
 }
@@ -19,7 +19,7 @@ test "an engine's parts travel with it" {
 test "a name that was a mistake loses its empty folder" {
   expect plan_for(["1 fit X N1/a", "R1.2 1 fit E N1/a"], ["aircraft/N1", "aircraft/N1/a=X"]) == [
     :move("aircraft/N1/a=X", "loose/part=X"),
-    :create("aircraft/N1/a=E"),
+    :create(:part("E"), "aircraft/N1/a=E"),
     :remove_if_empty("loose/part=X"),
   ]
 }
@@ -28,12 +28,12 @@ fn parent(path: Str) -> Str { path.cut_last('/').0 }
 
 // Takes a step on a list of folders, and fails the test where a disk would refuse it.
 fn take_step(edit folders: List<Text>, step: Step) {
-  if step is :create(to) | :move(_, to) {
+  if step is :create(_, to) | :move(_, to) {
     expect not folders.has(to) and (folders.has(parent(to)) or not parent(to).contains("/"))
   }
 
   match step {
-    :create(path) => folders.push(path)
+    :create(_, path) => folders.push(path)
     :move(from, to) => {
       expect folders.has(from) and not to.starts_with("{from}/")
       for edit path in folders {

@@ -62,6 +62,8 @@ mv "$pump" lost
 expect_exit 2 copy fleet N101 --on 2026-02-28 --to refused
 grep -q 'P-9 has no folder' err
 [ ! -e refused ]
+expect_exit 2 sync fleet
+grep -q -e --create-missing err
 
 echo "A folder that was put back in the wrong place is found."
 mv lost fleet/aircraft/N101/somewhere=P-9
