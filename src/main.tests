@@ -338,6 +338,57 @@ test "status lists what's pending and what's frozen, and changes nothing" with s
   })
 }
 
+test "records that a corrected serial number left behind are flagged until they're moved"
+    with scenarios {
+  with_own_reports(["5 fit E1 N1/left"], () => {
+    write_file("f/aircraft/N1/left=E1/log.txt", "engine")
+    write_reports("fix.csv", ["R1.2 5 fit E7 N1/left"])
+    warning = "left behind loose/part=E1: R1 now names E7\n"
+    expect run_command("add f fix.csv") == CommandResult {
+      exit_code: 1,
+      stdout: "move aircraft/N1/left=E1 -> loose/part=E1\ncreate aircraft/N1/left=E7\n{warning}",
+    }
+
+    expect run_command(each("sync f", "status f"))
+      == CommandResult { exit_code: 1, stdout: warning }
+    doubt = "R1 once named E1, and loose/part=E1 isn't empty"
+    expect run_command("copy f N1 --on 2026-03-01 --to sale") == CommandResult {
+      exit_code: 1,
+      stdout: "copied N1 as it stood on 2026-03-01, with 1 part\nin doubt E7 (copied): {doubt}\n",
+    }
+
+    expect csv.rows(read_file("sale/manifest.csv") else "", ',')[1].join("|")
+      == "N1/left=E7|E7|2026-01-05|R1|{doubt}"
+
+    machine.move_by_hand("f/loose/part=E1/log.txt", "f/aircraft/N1/left=E7/log.txt")
+    expect succeed("status f") == ""
+    _ = succeed("copy f N1 --on 2026-03-01 --to second")
+    expect succeed("sync f") == "remove empty loose/part=E1\n"
+  })
+}
+
+test "a part is left behind with just a part in it, but not if another report fits it"
+    with scenarios {
+  lines: List<Text> = [
+    "R1.1 5 fit E1 N1/left",
+    "R1.2 5 fit E7 N1/left",
+    "R2.1 5 fit P1 E1/pump",
+    "R5.1 6 fit A1 N1/tail",
+    "R5.2 6 fit A2 N1/tail",
+    "R6.1 7 fit A1 N2/tail",
+  ]
+  with_own_reports(lines, () => {
+    for folder in [
+      "aircraft/N1/left=E7", "loose/part=E1/pump=P1", "aircraft/N1/tail=A2", "aircraft/N2/tail=A1",
+    ] {
+      write_file("f/{folder}/log.txt", folder)
+    }
+
+    expect run_command("status f")
+      == CommandResult { exit_code: 1, stdout: "left behind loose/part=E1: R1 now names E7\n" }
+  })
+}
+
 // Runs a history on two fleets, in order and shuffled. The `brought` parts have records from the
 // start, and the others that the reports end up naming get theirs on the way.
 fn check_order_of_arrival(steps: [Step], seed: u64, brought: Set<Part>) {
