@@ -141,8 +141,8 @@ pub fn add_with_records(fleet: Str, batches: [List<Report>], take owners: List<T
   for batch in batches {
     write_file("batch.csv", reports.format(batch))
     added = run_command("add {fleet} batch.csv")
-    expect added.stderr == ""
-      and added.exit_code == if added.stdout.contains("frozen") { 1 } else { 0 }
+    has_warning = added.stdout.contains("frozen") or added.stdout.contains("left behind")
+    expect added.stderr == "" and added.exit_code == if has_warning { 1 } else { 0 }
     for folder in folders_in(fleet) {
       owner = owner_of(folder) else continue
       index = owners.find(owner) else continue

@@ -12,9 +12,10 @@ import ./machine {
   set_up_fleet, shuffled_batches, succeed, write_records, write_reports,
 }
 import ./model { Model }
-import ./names { Holder }
+import ./names { Holder, Serial }
 import ./replay
 import ./reports
+import ./sale { Sale }
 import ./samples { Part, Step, day, ledger_of, lines_of, nearly_right, reports_of }
 
 fn with_fleet(scene: fn()) {
@@ -809,7 +810,11 @@ fn check_copies(steps: [Step], seed: u64, is_behind: Bool) {
       expect is_behind and copied.exit_code == 2 and copied.stderr.contains("has no folder")
       expect not is_folder(sale)
     } else {
-      doubts = slow.doubts(Set.of(aboard.keys()), date)
+      var doubts = slow.doubts(Set.of(aboard.keys()), date)
+      for (_, _, now) in left_behind(lines) {
+        if aboard.has(:part(now)) { doubts.add(now) }
+      }
+
       expect copied.stderr == "" and copied.exit_code == if doubts.is_empty() { 0 } else { 1 }
       check_copy(sale, aboard, doubts)
     }
@@ -830,6 +835,80 @@ test "a copy has just its parts' records in histories that are nearly right" wit
   scenarios.run(main, autostart: false, () => {
     seed = each(0..60)
     check_copies(nearly_right(seed), u64(seed), is_behind: seed % 3 == 0)
+  })
+}
+
+// Returns the changes of serial number whose old part has something in its folder.
+fn left_behind(lines: [Text]) -> List<(Text, Serial, Serial)> {
+  paths = folders_in("f") + files_in("f")
+  model.serial_changes(lines).filter(((_, was, _)) => paths.any(path => path.contains("={was}/")))
+}
+
+fn expect_warnings(ran: CommandResult, lines: [Text]) {
+  var by_part = left_behind(lines).sorted_by(((_, was, _)) => was[..])
+  by_part.dedup_by(((_, was, _)) => was[..])
+  warnings = by_part.map(((id, was, now)) => "left behind loose/part={was}: {id} now names {now}\n")
+  expect ran.stdout.ends_with(warnings.join(""))
+    and ran.stdout.count("left behind") == warnings.size
+
+  frozen = Model.of(lines).frozen_after(9)
+  expect ran.stdout.count("frozen ") == frozen.size and ran.stderr == ""
+  expect ran.exit_code == if warnings.is_empty() and frozen.is_empty() { 0 } else { 1 }
+}
+
+test "just the parts that are left behind are flagged, each for its first reason" with scenarios {
+  scenarios.run(main, autostart: false, () => {
+    seed = each(0..300)
+    lines = ["APU.1 1 fit APU N1/tail"] + samples.much_revised(seed)
+    (earlier, last) = (lines[..lines.size - 2], lines[lines.size - 2..])
+    _ = succeed("init f")
+    owners: List<Text> = if seed % 2 == 0 { ["A", "B", "C", "D", "E10", "E9"] } else { ["A", "E9"] }
+    add_with_records("f", reports_of(earlier).chunks(1).map(batch => copy batch), owners)
+    write_reports("last.csv", last)
+    for command in ["add f last.csv", "sync f", "status f"] {
+      expect_warnings(run_command(command), lines)
+    }
+
+    // A reason that the reports alone give comes first.
+    copied = run_command("copy f N1 --on {day(2)} --to sale")
+    by_reports = Sale.of(ledger_of(lines), "N1", day(2))
+    var reasons = Map.of(by_reports.doubts, ((part, reason)) => (part, "{reason}"))
+    for (id, was, now) in left_behind(lines) {
+      if by_reports.paths.has(:part(now)) and not reasons.has(now) {
+        reasons[now] = "{id} once named {was}, and loose/part={was} isn't empty"
+      }
+    }
+
+    expect copied.stdout.lines()[1..].map(line => "{line}") == reasons.keys().sorted().map(part => {
+      place = if by_reports.paths.has(:part(part)) { "copied" } else { "left out" }
+      "in doubt {part} ({place}): {reasons[part]}"
+    })
+
+    expect copied.exit_code == if reasons.is_empty() { 0 } else { 1 }
+    rows = csv.rows(read_file("sale/manifest.csv") else "", ',')[1..].filter(row => row[4] != "")
+    expect Map.of(rows, row => (row[1], row[4])) == reasons
+  })
+}
+
+// This doesn't use the rule. Every report of a true history had one serial number wrong, and that
+// part's records were filed under it.
+test "a copy that lacks a part's records after a correction never passes as sound" with scenarios {
+  scenarios.run(main, autostart: false, () => {
+    seed = each(0..40)
+    truth = samples.true_history(seed).lines + ["1 fit APU N1/tail"]
+    part = "P{seed % 12}"
+    mistyped = truth.map(line => line.replace(" {part} ", " TYPO ").replace(" {part}/", " TYPO/"))
+    corrections = reports_of(truth).map(report => reports.Report { ..report, revision: 2 })
+    _ = succeed("init f")
+    add_with_records("f", [reports_of(mistyped)], ["TYPO"])
+    add_with_records("f", [corrections], [])
+    for date in 1..=9 {
+      sale = "sale{date}"
+      copied = run_command("copy f N1 --on {day(date)} --to {sale}")
+      is_aboard = folders_in(sale).any(folder => owner_of(folder) == part)
+      expect copied.exit_code == if is_aboard { 1 } else { 0 }
+      expect copied.stdout.contains("in doubt {part} ") == is_aboard
+    }
   })
 }
 

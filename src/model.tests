@@ -23,6 +23,28 @@ pub fn Model.holders(self) -> Set<Holder> {
   Set.of(@facts.map(fact => Holder.part(fact.part)) + @facts.map(fact => fact.slot.holder))
 }
 
+// Returns each report, old serial number and new one that leave a part behind if its folder has
+// anything in it, in text order.
+pub fn serial_changes(lines: [Text]) -> List<(Text, Serial, Serial)> {
+  arrived = reports_of(lines)
+  latest = arrived.filter(a => not arrived.any(b => b.id == a.id and b.revision > a.revision))
+  var changes = List<(Text, Serial, Serial)>()
+  for earlier in arrived {
+    for highest in latest {
+      if earlier.id == highest.id
+          and earlier.revision < highest.revision
+          and earlier.event is some(was)
+          and highest.event is some(now)
+          and was.part != now.part
+          and not latest.any(report => report.event?.part == was.part) {
+        changes.push((earlier.id, was.part, now.part))
+      }
+    }
+  }
+
+  changes.sorted()
+}
+
 // Returns the path that README.md gives a folder, if the parts are in these slots.
 pub fn folder_of(holder: Holder, slots: Map<Serial, Slot>) -> Text {
   match holder {

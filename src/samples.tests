@@ -135,6 +135,21 @@ pub fn nearly_right(seed: Int) -> List<Step> {
   })
 }
 
+// Returns a few reports that are often revised, to other parts too, and sometimes in two ways at
+// once. R10 comes before R9 as text.
+pub fn much_revised(seed: Int) -> List<Text> {
+  var rng = random.new(u64.wrap(seed))
+  serials: List<Text> = ["A", "B", "C", "D", "E10", "E9"]
+  List.filled_by(3 + seed % 8, _ => {
+    number = rng.below(3) + 9
+    report = "R{number}.{rng.below(4) + 1}"
+    action = if rng.below(6) == 0 { "remove" } else { "fit" }
+    on = if rng.below(4) == 0 { serials[rng.below(6)] } else { "N1" }
+    event = "{rng.below(3) + 1} {action} {serials[rng.below(6)]} {on}/p{number}"
+    "{report} {if rng.below(8) == 0 { "cancel" } else { event }}"
+  })
+}
+
 // The reports of some work, and where it left the parts.
 pub data History { lines: List<Text>, slots: Map<Serial, Slot> }
 
