@@ -15,23 +15,20 @@ SPEC.md is a short brief, so these were decided here. The owner may want otherwi
    program doesn't guess a removal, and the parts thaw when its report arrives.
 4. **Should a frozen part stop a sale copy?** Not now. The copy is made, says which parts are in
    doubt, and the exit code is 1.
-5. **Should records follow a corrected serial number?** Not now, since the old number may be a real
-   part's. They go to loose/ and have to be moved by hand, or a sale copy lacks them and exits with
-   0. The alternative is to exit with 1 while such a folder has records.
-6. **Can a folder of records be named like a part's?** Not now. While there's a part 2024, any
+5. **Can a folder of records be named like a part's?** Not now. While there's a part 2024, any
    `year=2024` stops every command until it's renamed. Ignoring it would also hide a real second
    folder, such as `Copy of left=E1`. For the same reason, one fleet can't be kept inside another:
    the outer one takes the folders of the parts that it knows.
-7. **Is fit, remove, fit on one day a refit, or a repeated report?** The part freezes. Times of day
+6. **Is fit, remove, fit on one day a refit, or a repeated report?** The part freezes. Times of day
    in the reports would settle it. Without them, a refit whose removal is also reported twice looks
    like two trials, and leaves the part loose with no warning.
-8. **Should a report that looks mistyped be refused?** Not now. One dated 2062 takes effect at once,
+7. **Should a report that looks mistyped be refused?** Not now. One dated 2062 takes effect at once,
    and a file that's cut off in its last cell is accepted, with `engi` for `engine-1`.
-9. **Who may read a sale copy?** It has each record's own permissions, but the group of whoever made
+8. **Who may read a sale copy?** It has each record's own permissions, but the group of whoever made
    it, and nothing of the folders above. So a record that only a group or a private fleet folder
    protected may be open to more people. The alternative is a copy that only its maker can read.
-10. **Are there parts with no serial number?** They aren't supported. A stand-in such as NSN is one
-    frozen part, and 100,000 fittings of it made `add` take 18 seconds, which grows as their square.
+9. **Are there parts with no serial number?** They aren't supported. A stand-in such as NSN is one
+   frozen part, and 100,000 fittings of it made `add` take 18 seconds, which grows as their square.
 
 ## Rules that must always hold
 1. No record is lost, changed or parted from its part, even if the program is killed or the power
@@ -77,6 +74,11 @@ SPEC.md is a short brief, so these were decided here. The owner may want otherwi
   corrected or canceled reports name the part, such a folder counts as records.
 - A part that only corrected or canceled reports name goes to loose/. Its folder, or such an
   aircraft's, is removed once it's empty.
+- Parts that are left behind are listed after the frozen ones, in order of serial number. A line
+  gives the first reason that fits, in text order by report and then by serial number, but a part
+  that the reports put in doubt keeps that reason. Every version of a disputed revision counts.
+- While moves are pending, `status` and `copy` go by what a left-behind folder has in it now, and
+  name it by the place that `sync` will give it, as for a frozen part.
 - A part passes through loose/ when it moves, and may be left there by a run that's cut short.
 - A copy flags the frozen parts that are aboard or are reported aboard. It also flags a part whose
   missing removal or fitting could have been before the chosen day: one that's aboard and freezes

@@ -44,11 +44,12 @@ cat sale/manifest.csv sale/N101/engine-1=ESN-77/fuel-pump=P-9/log.txt
 | `add FLEET FILE...` | Records the reports in FLEET/reports.csv, and moves the folders |
 | `sync FLEET` | Finishes a run that was cut short, and puts back parts' folders that were moved by hand |
 | `sync FLEET --create-missing` | Does that, and gives an empty folder to each part or aircraft that has none |
-| `status FLEET` | Lists the frozen parts and why, and what `sync` would create or move |
+| `status FLEET` | Lists the parts that are frozen or left behind and why, and what `sync` would create or move |
 | `copy FLEET AIRCRAFT --on DATE --to NEW` | Copies the aircraft as it stood at the end of that day, with a manifest |
 
 The exit code is 0 if all is in order, and 2 for a failure. It's 1 if the command did its work, but
-parts are frozen or in doubt, or `status` found moves pending. Commands can run at the same time.
+parts are frozen, left behind or in doubt, or `status` found moves pending. Commands can run at the
+same time.
 
 ## Reports
 - `action` is `fit`, `remove` or `cancel`. A fitting or a removal fills in either `on_aircraft` or
@@ -75,6 +76,20 @@ If a part or an aircraft that the recorded reports name has no folder, `add`, `s
 starts a fleet from a reports.csv of your own. Corrected and canceled reports don't count, so you can
 rename `left=E1` to `left=E7` and then add the correction. A run that was cut short only needs plain
 `sync`, or the next `add`.
+
+## Corrected serial numbers
+Records don't follow a corrected serial number, since the old one may be a real part's. A part is
+*left behind* if a report once fitted or removed it and now fits or removes another, no report's
+highest revision fits or removes it, and its folder has anything in it, even another part's folder.
+`add`, `sync` and `status` list it, and a copy flags the new part if that's aboard:
+
+    left behind loose/part=E1: R1 now names E7
+    in doubt E7 (copied): R1 once named E1, and loose/part=E1 isn't empty
+
+Nothing freezes, and the warnings end once the folder is empty. Move the records by hand, and correct
+the reports of any parts that are fitted to the old number. Nothing is noticed if the old number is
+fitted or removed by another report, if the report was canceled and sent under a new name, or if it's
+the registration that was corrected.
 
 ## What's proved
 The proofs about reports begin once the CSV has been read, and end with the replay's answer to where
@@ -116,5 +131,7 @@ and memory don't run out.
 - Which parts a copy flags, against a model of the rule in NOTES.md. If one lost report, or one with
   two contents, makes a copy wrong and leaves a contradiction, the copy flags a part. A lost or wrong
   report that contradicts nothing can't be seen, so an exit code of 0 doesn't rule one out.
+- Which parts are left behind, against a model of the rule. If one serial number was wrong throughout
+  a true history and is then corrected, every copy with that part aboard flags it.
 - Reading and writing the CSV, and which folders are looked at.
 - Size: with 150,000 parts and 870,000 reports, a command took 4 to 12 seconds, and `copy` 730 MB.

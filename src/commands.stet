@@ -5,8 +5,10 @@ import io
 import printf
 import time
 import ./copying
-import ./fleet { Refusal }
-import ./layout { Roster }
+import ./corrections { LeftBehind }
+import ./fleet { Fleet, Refusal }
+import ./layout { Roster, Survey }
+import ./ledger { Ledger }
 import ./plan { Step }
 import ./replay { Replay }
 import ./reports { Report }
@@ -50,10 +52,13 @@ pub fn update(
   }
 
   for step in done { add_line(edit output, describe(step)) }
-  list_frozen(now, edit output)
+
+  // A part that no report fits is in loose/ by now.
+  left = corrections.left_behind(ledger, part => opened.has_contents(layout.home(:part(part))))
+  list_warnings(now, left, edit output)
 }
 
-// Lists what `sync` would create or move, and the frozen parts.
+// Lists what `sync` would create or move, and the parts that are frozen or left behind.
 pub fn status(path: Path, edit output: Text) -> Outcome {
   claim never uses files except [files.read, fleet.open_to_read]
 
@@ -61,10 +66,11 @@ pub fn status(path: Path, edit output: Text) -> Outcome {
   ledger = opened.load()
   roster = Roster.of(ledger)
   now = replay.run(ledger, none)
-  pending = plan.steps(now.assembly, roster, opened.survey(roster))
-    .filter(step => step is not :remove_if_empty(_))
+  survey = opened.survey(roster)
+  left = left_behind(opened, ledger, survey)
+  pending = plan.steps(now.assembly, roster, survey).filter(step => step is not :remove_if_empty(_))
   for step in pending { add_line(edit output, "pending: {describe(step)}") }
-  outcome = list_frozen(now, edit output)
+  outcome = list_warnings(now, left, edit output)
   if pending.is_empty() { outcome } else { :needs_attention }
 }
 
@@ -85,16 +91,23 @@ pub fn copy_out(path: Path, name: Str, day: time.Date, to: Path, edit output: Te
     fail Refusal { message: "no report names aircraft {aircraft}" }
   }
 
-  sale = Sale.of(ledger, aircraft, day)
-  copying.save(opened.folder, opened.survey(roster), sale, to)
+  survey = opened.survey(roster)
+  sale = Sale.of(ledger, aircraft, day, left_behind(opened, ledger, survey))
+  copying.save(opened.folder, survey, sale, to)
   parts = (sale.paths.size - 1).with_noun("part", "parts")
   add_line(edit output, "copied {aircraft} as it stood on {day}, with {parts}")
-  for (part, contradiction) in sale.doubts {
+  for (part, reason) in sale.doubts {
     place = if sale.paths.has(:part(part)) { "copied" } else { "left out" }
-    add_line(edit output, "in doubt {part} ({place}): {contradiction}")
+    add_line(edit output, "in doubt {part} ({place}): {reason}")
   }
 
   if sale.doubts.is_empty() { :in_order } else { :needs_attention }
+}
+
+fn left_behind(opened: Fleet, ledger: Ledger, survey: Survey) -> LeftBehind {
+  corrections.left_behind(ledger, part => {
+    survey.paths.get(:part(part)) is some(path) and opened.has_contents(path)
+  })
 }
 
 fn describe(step: Step) -> Text {
@@ -105,13 +118,21 @@ fn describe(step: Step) -> Text {
   }
 }
 
-fn list_frozen(now: Replay, edit output: Text) -> Outcome {
+fn list_warnings(now: Replay, left: LeftBehind, edit output: Text) -> Outcome {
   for part in now.evidence.frozen.keys().sorted() {
     path = layout.path_of(now.assembly, :part(part))
     add_line(edit output, "frozen {path}: {now.evidence.frozen[part]}")
   }
 
-  if now.evidence.frozen.is_empty() { :in_order } else { :needs_attention }
+  for part in left.parts.keys().sorted() {
+    add_line(edit output, "left behind {layout.home(:part(part))}: {left.parts[part]}")
+  }
+
+  if now.evidence.frozen.is_empty() and left.parts.is_empty() {
+    :in_order
+  } else {
+    :needs_attention
+  }
 }
 
 // A path may have a name in it that anyone chose, so control characters are escaped.

@@ -93,6 +93,11 @@ pub fn Fleet.survey(self, roster: Roster, allow_lost: Bool = false) -> Survey {
   survey
 }
 
+// Whether there's a folder at `path` with anything in it.
+pub fn Fleet.has_contents(self, path: Str) -> Bool {
+  @folder.stat(path)?.kind is some(:folder) and not @folder.list_names(path).is_empty()
+}
+
 // Makes sure that all that the reports name have a folder that will outlast a power cut, even if
 // it's only waiting. One rename puts such a folder in place, so it can't be given out twice.
 pub fn Fleet.make_new_folders(self, roster: Roster, survey: Survey) {

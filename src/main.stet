@@ -14,7 +14,7 @@ type Command =
   | init(fleet: cli.File)  // make a folder for a fleet
   | add(fleet: cli.File, reports: Files)  // record CSV files of reports, and move the folders
   | sync(fleet: cli.File, SyncOptions)  // move the folders to match the recorded reports
-  | status(fleet: cli.File)  // list the frozen parts, and what sync would do
+  | status(fleet: cli.File)  // list what needs attention, and what sync would do
   | copy_out(fleet: cli.File, aircraft: Text, CopyOptions)  // copy an aircraft as it stood on a day
 
 data SyncOptions {

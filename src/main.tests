@@ -61,7 +61,7 @@ test "a fitting that comes before its removal freezes the part until that arrive
 test "a corrected serial number keeps its folder only if it has records" with scenarios {
   with_fleet(() => {
     write_reports("fix.csv", ["R2.2 1 fit Q E1/pump"])
-    _ = succeed("add f fix.csv")
+    expect run_command("add f fix.csv").exit_code == 1
     expect read_file("f/loose/part=P/log") == "p" and is_folder("f/aircraft/N1/left=E1/pump=Q")
 
     write_reports("fix.csv", ["R2.3 1 fit P E1/pump"])
@@ -872,7 +872,7 @@ test "just the parts that are left behind are flagged, each for its first reason
     // A reason that the reports alone give comes first.
     copied = run_command("copy f N1 --on {day(2)} --to sale")
     by_reports = Sale.of(ledger_of(lines), "N1", day(2))
-    var reasons = Map.of(by_reports.doubts, ((part, reason)) => (part, "{reason}"))
+    var reasons = Map.of_pairs(by_reports.doubts)
     for (id, was, now) in left_behind(lines) {
       if by_reports.paths.has(:part(now)) and not reasons.has(now) {
         reasons[now] = "{id} once named {was}, and loose/part={was} isn't empty"

@@ -1,6 +1,7 @@
 // Which parts belong in a sale copy, and how sure the reports are of each.
 import csv
 import time
+import ./corrections { LeftBehind }
 import ./evidence { Contradiction, Evidence }
 import ./layout
 import ./ledger { Entry, Ledger }
@@ -11,11 +12,16 @@ pub type Sale {
   then: Replay,
   // The aircraft and each part aboard, with its path in the copy. Holders come before their parts.
   pub readonly paths: Map<Holder, Text>,
-  // The parts that may be wrongly in the copy, or wrongly left out.
-  pub readonly doubts: List<(Serial, Contradiction)>,
+  // The parts that may be wrongly in the copy, wrongly left out or short of records, and why.
+  pub readonly doubts: List<(Serial, Text)>,
 }
 
-pub fn Sale.of(ledger: Ledger, aircraft: Registration, day: time.Date) -> Sale {
+pub fn Sale.of(
+  ledger: Ledger,
+  aircraft: Registration,
+  day: time.Date,
+  left: LeftBehind = LeftBehind {},
+) -> Sale {
   then = replay.run(ledger, day)
   paths = paths_aboard(then, aircraft)
   frozen = replay.run(ledger, none).evidence.frozen
@@ -25,18 +31,21 @@ pub fn Sale.of(ledger: Ledger, aircraft: Registration, day: time.Date) -> Sale {
   guesses = then.evidence.guesses
     .filter(guess => paths.has(guess.entry.event.slot.holder))
     .group_by(guess => guess.entry.event.part)
-  var doubts = List<(Serial, Contradiction)>()
+  var doubts = Map<Serial, Text>()
   for part, first in frozen {
     changes = next_changes(later.get(part) else [])
     if doubt_about(part, first, changes, paths, then.evidence) is some(reason) {
-      doubts.push((part, reason))
+      doubts[part] = "{reason}"
     } else if guesses.get(part) is some(aboard) {
-      doubts.push((part, aboard[0]))
+      doubts[part] = "{aboard[0]}"
     }
   }
 
-  doubts.sort_by(((part, _)) => part[..])
-  Sale { then, paths, doubts }
+  for part, reason in left.successors {
+    if paths.has(:part(part)) and not doubts.has(part) { doubts[part] = reason }
+  }
+
+  Sale { then, paths, doubts: doubts.map((part, reason) => (part, reason)).sorted() }
 }
 
 fn paths_aboard(then: Replay, aircraft: Registration) -> Map<Holder, Text> {
@@ -112,7 +121,7 @@ fn doubt_about(
 pub fn Sale.manifest(self) -> Text {
   var writer = csv.Writer.for_people(',', line_ending: :lf)
   writer.write_row(["folder", "part", "fitted", "report", "doubt"])
-  doubts = Map.of(@doubts, ((part, contradiction)) => (part, "{contradiction}"))
+  doubts = Map.of_pairs(@doubts)
   for entry in @paths.entry_list().sorted_by(entry => entry.value[..]) {
     :part(part) = entry.key else continue
 

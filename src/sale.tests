@@ -53,7 +53,7 @@ test "a lost fitting casts doubt, whatever else is wrong with the part" {
 
   // The reason that's given is the one that concerns this aircraft.
   sale = Sale.of(ledger_of(["1 remove A N2/a", "5 remove A N1/a"]), "N1", day(3))
-  expect "{sale.doubts[0].1}".starts_with("R2 removes A from a on aircraft N1")
+  expect sale.doubts[0].1.starts_with("R2 removes A from a on aircraft N1")
 }
 
 test "a fitting and a removal on one day don't show where the part was before" {

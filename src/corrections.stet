@@ -1,0 +1,57 @@
+// Finds the records that a corrected serial number may have parted from their part. They aren't
+// moved, since the old number may be a real part's.
+import ./layout
+import ./ledger { Ledger }
+import ./names { Serial }
+import ./reports { Report }
+
+// Each part has the first of its reasons in text order, by report and then by serial number.
+pub data LeftBehind {
+  parts: Map<Serial, Text> = Map(),
+  // The parts that the corrections name instead, whose records those may be.
+  successors: Map<Serial, Text> = Map(),
+}
+
+// `has_contents` says whether a part's folder has anything in it.
+pub fn left_behind<E>(ledger: Ledger, has_contents: fn(Serial) -> Bool fails E) -> LeftBehind {
+  by_report = ledger.reports.chunks_by(report => report.id[..])
+  revised =
+    by_report.filter(revisions => revisions[0].revision < revisions[revisions.size - 1].revision)
+  var abandoned = Set.of(revised.flat_map(revisions => parts_in(split(revisions).0)))
+  for revisions in by_report {
+    for report in split(revisions).1 {
+      if report.event is some(event) { _ = abandoned.swap_remove(event.part) }
+    }
+  }
+
+  stranded = abandoned.filter(part => has_contents(part))
+  var found = LeftBehind {}
+  for revisions in revised {
+    (earlier, highest) = split(revisions)
+    (was, now) = (parts_in(earlier).filter(part => stranded.has(part)), parts_in(highest))
+    if was.is_empty() or now.is_empty() { continue }
+
+    (id, folder) = (revisions[0].id, layout.home(:part(was[0])))
+    for part in was {
+      _ = found.parts.get_or_insert(part, "{id} now names {now[0]}")
+    }
+
+    for part in now {
+      _ = found.successors.get_or_insert(part, "{id} once named {was[0]}, and {folder} isn't empty")
+    }
+  }
+
+  found
+}
+
+// Splits one report's revisions into the earlier ones and the versions of the highest.
+fn split(revisions: [Report]) -> ([Report], [Report]) {
+  highest = revisions[revisions.size - 1].revision
+  at = revisions.partition_point(report => report.revision < highest)
+  (revisions[..at], revisions[at..])
+}
+
+// Returns the parts that are fitted or removed, in text order.
+fn parts_in(reports: [Report]) -> List<Serial> {
+  reports.filter_map(report => report.event?.part).sorted()
+}
