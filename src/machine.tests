@@ -56,13 +56,15 @@ pub fn set_mode(path: Path, mode: Int) {
   })
 }
 
-pub fn is_private(path: Path) -> Bool {
+pub fn mode_of(path: Path) -> Int? {
   main_host().edit_disk(disk => {
     with Fs, Disk, FileInfo, FileControl = edit disk {
-      file_details.metadata(path, false) is some(details) and (details.mode & 0o077) == 0
+      file_details.metadata(path, false).map(details => details.mode & 0o7777)
     }
   })
 }
+
+pub fn is_private(path: Path) -> Bool { mode_of(path) is some(mode) and (mode & 0o077) == 0 }
 
 // Two aircraft, each with an engine and a record in every folder, and the reports of a later swap.
 pub fn set_up_fleet() {

@@ -951,6 +951,14 @@ test "a private folder stays private in a copy" with scenarios {
   })
 }
 
+test "a copy of a private fleet is private" with scenarios {
+  with_fleet(() => {
+    machine.set_mode("f", 0o700)
+    _ = succeed("copy f N1 --on 2026-01-04 --to sale")
+    expect machine.mode_of("sale") == 0o700
+  })
+}
+
 test "a copy that can't be right isn't made" with scenarios {
   with_fleet(() => {
     expect run_command("copy f N9 --on 2026-01-04 --to sale")
