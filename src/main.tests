@@ -959,6 +959,36 @@ test "a copy of a private fleet is private" with scenarios {
   })
 }
 
+test "at no moment can anyone else enter a copy, and what's in it keeps its modes" with scenarios {
+  set_time_limit(120s)
+  with_fleet(() => {
+    machine.set_mode("f", each(0o700, 0o777))
+    umask = each(0, 0o022, 0o077)
+    main_host().edit_disk(disk => { disk.default_umask = umask })
+
+    // Each copy is looked at before one of its file operations, and again when it's done.
+    var operation = 0
+    loop {
+      operation += 1
+      outbox = "out{operation}"
+      machine.make_folder(outbox)
+      (copied, looked) = sim.pause_at_file_operation(
+        operation,
+        1m,
+        () => run_command("copy f N1 --on 2026-01-04 --to {outbox}/sale"),
+        _ => for folder in folders_in(outbox).filter(folder => not folder.contains("/")) {
+          expect machine.mode_of("./{outbox}/{folder}") == 0o700
+        },
+      )
+
+      expect copied.exit_code == 0 and machine.mode_of("./{outbox}/sale") == 0o700
+      expect machine.mode_of("./{outbox}/sale/N1/left=E1") == 0o777 - umask
+      expect machine.mode_of("./{outbox}/sale/manifest.csv") == (0o666 & ~umask)
+      if looked is none { break }
+    }
+  })
+}
+
 test "a copy that can't be right isn't made" with scenarios {
   with_fleet(() => {
     expect run_command("copy f N9 --on 2026-01-04 --to sale")
@@ -985,6 +1015,7 @@ test "whatever fails, a copy is whole or absent" with scenarios {
 
     expect records_in("sale") == sale_before_swap
     expect (read_file("sale/manifest.csv") else "").lines().size == 3
+    expect machine.mode_of("sale") == 0o700
     expect files_in("f") == before_swap
   })
 }

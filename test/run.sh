@@ -46,6 +46,7 @@ pump=fleet/aircraft/N202/engine-2=ESN-77/fuel-pump=P-9
 echo "A copy has the same bytes and dates, and a private record stays private."
 expect_exit 0 copy fleet N101 --on 2026-02-28 --to sale
 diff -r before sale/N101
+[ "$(stat -c %a sale) $(stat -c %a sale/N101)" = "700 755" ]
 private=engine-1=ESN-77/fuel-pump=P-9/private
 [ "$(stat -c '%a %Y' "sale/N101/$private")" = "$(stat -c '%a %Y' "before/$private")" ]
 
