@@ -1,7 +1,7 @@
 # Notes
 
 ## Open questions
-SPEC.md is a short brief, so these were decided here. The owner may want otherwise.
+None is open. SPEC.md is a short brief, so these were decided here, and the owner has let them stand.
 
 1. **Does a sale copy leave out records written after the chosen day?** Not now. The day chooses
    which parts are copied and where they sit, and each brings all the records that it has today.
@@ -24,10 +24,7 @@ SPEC.md is a short brief, so these were decided here. The owner may want otherwi
    like two trials, and leaves the part loose with no warning.
 7. **Should a report that looks mistyped be refused?** Not now. One dated 2062 takes effect at once,
    and a file that's cut off in its last cell is accepted, with `engi` for `engine-1`.
-8. **Who may read a sale copy?** It has each record's own permissions, but the group of whoever made
-   it, and nothing of the folders above. So a record that only a group or a private fleet folder
-   protected may be open to more people. The alternative is a copy that only its maker can read.
-9. **Are there parts with no serial number?** They aren't supported. A stand-in such as NSN is one
+8. **Are there parts with no serial number?** They aren't supported. A stand-in such as NSN is one
    frozen part, and 100,000 fittings of it made `add` take 18 seconds, which grows as their square.
 
 ## Rules that must always hold
@@ -42,6 +39,7 @@ SPEC.md is a short brief, so these were decided here. The owner may want otherwi
    else's. It appears whole or not at all, and making it changes nothing in the fleet.
 7. A part or an aircraft that has lost its folder never gets an empty one unless the user asks.
 8. Being killed at any moment never makes the program ask for `--create-missing`.
+9. A copy's top folder has mode 700 from the moment it appears.
 
 ## Other rules
 - Reports have no time of day, so one day's are taken in whichever order makes them true. A part can
@@ -89,6 +87,8 @@ SPEC.md is a short brief, so these were decided here. The owner may want otherwi
 - A copy keeps files' dates to the second, unless they're centuries away, and keeps private ones
   private. It's refused if the records have a link, a pipe or a device, if a file changes as it's
   read, or if its folder exists or is inside the fleet.
+- Inside a copy, files and folders have the usual mode for new ones, less the umask, even where a
+  default ACL would allow more. They have the group of any new file, and not the original's.
 - A copy that's killed leaves a private `.partial-tree-of-NAME` beside its folder, which the next
   copy to that name removes.
 - Links aren't followed inside the fleet, so a link at `loose/SERIAL` brings in no records.

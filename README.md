@@ -45,7 +45,7 @@ cat sale/manifest.csv sale/N101/engine-1=ESN-77/fuel-pump=P-9/log.txt
 | `sync FLEET` | Finishes a run that was cut short, and puts back parts' folders that were moved by hand |
 | `sync FLEET --create-missing` | Does that, and gives an empty folder to each part or aircraft that has none |
 | `status FLEET` | Lists the parts that are frozen or left behind and why, and what `sync` would create or move |
-| `copy FLEET AIRCRAFT --on DATE --to NEW` | Copies the aircraft as it stood at the end of that day, with a manifest |
+| `copy FLEET AIRCRAFT --on DATE --to NEW` | Copies the aircraft as it stood at the end of that day, with a manifest, to a folder of mode 700 |
 
 The exit code is 0 if all is in order, and 2 for a failure. It's 1 if the command did its work, but
 parts are frozen, left behind or in doubt, or `status` found moves pending. Commands can run at the
@@ -127,7 +127,8 @@ and memory don't run out.
 - That each folder that's renamed or deleted is missed, and that runs which are killed or lose power
   never need `--create-missing` and never hide a loss, on drawn histories.
 - That a sale copy has all of its parts' records and nobody else's, on disk and on drawn histories.
-  It appears whole or not at all, even if a record changes at any of its file operations.
+  It appears whole or not at all, even if a record changes at any of its file operations, and its
+  folder has mode 700 at each of them.
 - Which parts a copy flags, against a model of the rule in NOTES.md. If one lost report, or one with
   two contents, makes a copy wrong and leaves a contradiction, the copy flags a part. A lost or wrong
   report that contradicts nothing can't be seen, so an exit code of 0 doesn't rule one out.

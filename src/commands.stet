@@ -76,7 +76,7 @@ pub fn status(path: Path, edit output: Text) -> Outcome {
 
 // Copies out an aircraft as it stood when `day` ended.
 pub fn copy_out(path: Path, name: Str, day: time.Date, to: Path, edit output: Text) -> Outcome {
-  claim never uses files except [files.read, fleet.open_to_read, file_trees.save_tree]
+  claim never uses files except [files.read, fleet.open_to_read, file_trees.save_tree_preserving]
 
   // A copy inside the fleet would give each of its parts a second folder.
   if io.is_within(to, path) {

@@ -3,7 +3,7 @@ import file_details
 import file_trees
 import io
 import system { EntryMetadata, UnpackStep }
-import unix
+import unix { ProcessControl }
 import ./fleet { Refusal }
 import ./layout { Survey }
 import ./sale { Sale }
@@ -14,19 +14,24 @@ const chunk_bytes = 1 << 20
 // A file or a folder, with its path in the fleet and its path in the copy.
 data Item { from: Text, to: Text, is_folder: Bool }
 
-// Makes the new folder `to`, which appears whole or not at all.
+// Makes the new folder `to`, which appears whole or not at all, and which only its owner can enter.
 pub fn save(source: io.Folder, survey: Survey, sale: Sale, to: Path) {
-  var copier = Copier { manifest: sale.manifest(), items: list_items(source, survey, sale) }
+  // Everything is made private, whatever the user's umask. That stays so for the top folder, while
+  // each entry inside it is then given its own mode.
+  umask = ProcessControl.umask(0o077)
+  var copier = Copier { manifest: sale.manifest(), items: list_items(source, survey, sale), umask }
+
   options = system.TreeOptions {
     max_total_bytes: Size.largest(),
     max_entries: Size.largest(),
     max_name_bytes: Size.largest(),
     max_depth: Size.largest(),
     allow_control_chars: true,
-    mode: 0o666,
+    mode: 0o600,  // which is 0o700 for a folder
   }
 
-  _ = file_trees.save_tree(to, options, none, keep_times: true, (_, edit bytes) => {
+  keep = file_trees.Preserve { times: true, modes: true }
+  _ = file_trees.save_tree_preserving(to, options, keep, none, (_, edit bytes) => {
     copier.next_step(source, edit bytes)
   })
 }
@@ -61,13 +66,13 @@ fn list_items(source: io.Folder, survey: Survey, sale: Sale) -> Deque<Item> {
   items
 }
 
-type Copier { manifest: Text?, items: Deque<Item>, reading: Reading? = none }
+type Copier { manifest: Text?, items: Deque<Item>, umask: Int, reading: Reading? = none }
 type Reading { file: io.File, at_start: io.Stat, copied: Size = 0 }
 
 fn Copier.next_step(edit self, source: io.Folder, edit bytes: List<u8>) -> UnpackStep {
   if @manifest.take() is some(text) {
     bytes.extend(text)
-    return :file(manifest_file, EntryMetadata {})
+    return :file(manifest_file, EntryMetadata { mode: 0o666 & ~@umask })
   }
 
   if edit @reading is some(reading) and reading.add_chunk(edit bytes) { return :bytes }
@@ -76,7 +81,7 @@ fn Copier.next_step(edit self, source: io.Folder, edit bytes: List<u8>) -> Unpac
   if item.is_folder {
     details =
       file_details.metadata_in(source, item.from) else fail source.error(item.from, :missing)
-    return :folder(item.to, kept(details))
+    return :folder(item.to, kept(details, 0o777 & ~@umask))
   }
 
   // The mode and the date come from the open file, since its name may be another's by now.
@@ -84,11 +89,16 @@ fn Copier.next_step(edit self, source: io.Folder, edit bytes: List<u8>) -> Unpac
   at_start = file.stat()
   details = file_details.metadata_of(file)
   @reading = Reading { file, at_start }
-  :file(item.to, kept(details))
+  :file(item.to, kept(details, 0o666 & ~@umask))
 }
 
-fn kept(details: unix.Metadata) -> EntryMetadata {
-  EntryMetadata { mode: details.mode & 0o777, modified: details.modified.seconds }
+// A copy has the mode of any new file or folder, except that a group or others who can't read the
+// original get no more than they have there.
+fn kept(details: unix.Metadata, new_mode: Int) -> EntryMetadata {
+  var allowed = details.mode | 0o700
+  if (allowed & 0o040) != 0 { allowed |= 0o070 }
+  if (allowed & 0o004) != 0 { allowed |= 0o007 }
+  EntryMetadata { mode: new_mode & allowed, modified: details.modified.seconds }
 }
 
 // Returns false at the end of the file. It fails if someone wrote to the file meanwhile.

@@ -47,11 +47,15 @@ claim never uses files except [
   io.Folder.save_new,
   io.Folder.remove_folder_if_empty,
   io.Folder.save,
-  file_trees.save_tree,
+  file_trees.save_tree_preserving,
 ]
 
 claim before io.Folder.save(_, name, _, _, _) { name == "reports.csv" }
-claim before file_trees.save_tree(_, options, _, _, _) { not options.replace_target }
+
+// A copy is a new folder that's asked to be private, and has no links in it.
+claim before file_trees.save_tree_preserving(_, options, _, _, _) {
+  not options.replace_target and options.mode == 0o600 and options.special_files is :reject
+}
 
 fn run(command: Command, edit output: Text) -> Outcome {
   match command {

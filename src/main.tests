@@ -951,6 +951,23 @@ test "a private folder stays private in a copy" with scenarios {
   })
 }
 
+test "a group or others get no more in a copy if they can't read the original" with scenarios {
+  with_fleet(() => {
+    (original, of_file, of_folder) = each(
+      (0o444, 0o666, 0o777),
+      (0o740, 0o660, 0o770),
+      (0o704, 0o606, 0o707),
+      (0o731, 0o620, 0o731),
+    )
+    main_host().edit_disk(disk => { disk.default_umask = 0 })
+    machine.set_mode("f/aircraft/N1/log", original)
+    machine.set_mode("f/aircraft/N1/left=E1", original | 0o100)
+    _ = succeed("copy f N1 --on 2026-01-04 --to sale")
+    expect machine.mode_of("sale/N1/log") == of_file
+    expect machine.mode_of("sale/N1/left=E1") == of_folder
+  })
+}
+
 test "a copy of a private fleet is private" with scenarios {
   with_fleet(() => {
     machine.set_mode("f", 0o700)

@@ -50,6 +50,12 @@ diff -r before sale/N101
 private=engine-1=ESN-77/fuel-pump=P-9/private
 [ "$(stat -c '%a %Y' "sale/N101/$private")" = "$(stat -c '%a %Y' "before/$private")" ]
 
+echo "A copy's own folder has mode 700 under any umask."
+for mask in 000 277; do
+  (umask $mask; expect_exit 0 copy fleet N101 --on 2026-02-28 --to "sale$mask")
+  [ "$(stat -c %a "sale$mask")" = 700 ]
+done
+
 echo "A link or a pipe among the records stops a copy, and so does a lost folder."
 ln -s ../../../../reports.csv "$pump/link"
 expect_exit 2 copy fleet N101 --on 2026-02-28 --to refused
