@@ -74,8 +74,8 @@ in `loose/SERIAL` before its first report is added. Don't end the name of a fold
 If a part or an aircraft that the recorded reports name has no folder, `add`, `sync`, `status` and
 `copy` name it and refuse. Put the folder back, or run `sync FLEET --create-missing`, which also
 starts a fleet from a reports.csv of your own. Corrected and canceled reports don't count, so you can
-rename `left=E1` to `left=E7` and then add the correction. A run that was cut short only needs plain
-`sync`, or the next `add`.
+rename `left=E1` to `left=E7` and then add the correction. Once a run has recorded or moved anything,
+plain `sync` or the next `add` finishes it, however it was cut short.
 
 ## Corrected serial numbers
 Records don't follow a corrected serial number, since the old one may be a real part's. A part is
@@ -109,6 +109,8 @@ and memory don't run out.
   files and folders, to rename to a free name, and to remove empty folders. `status` changes
   nothing, and `copy` only makes a new folder. That the new reports.csv has all that the old one had
   is only tested.
+- Reports are only saved after the step that makes their new folders has succeeded. That it makes
+  the right ones, and that they outlast a power cut, is only tested.
 
 ## What's checked as it runs
 - That no part or aircraft has two folders or has lost its one, before anything is recorded, moved or
@@ -135,4 +137,4 @@ and memory don't run out.
 - Which parts are left behind, against a model of the rule. If one serial number was wrong throughout
   a true history and is then corrected, every copy with that part aboard flags it.
 - Reading and writing the CSV, and which folders are looked at.
-- Size: with 150,000 parts and 870,000 reports, a command took 4 to 12 seconds, and `copy` 730 MB.
+- Size: with 150,000 parts and 870,000 reports, a command took 4 to 15 seconds, and `copy` 730 MB.

@@ -52,6 +52,11 @@ claim never uses files except [
 
 claim before io.Folder.save(_, name, _, _, _) { name == "reports.csv" }
 
+// Reports are only saved once the old file has been checked, and their new folders have been made.
+claim before fleet.Fleet.save(_, _) {
+  fleet.Fleet.check_columns returned _ and fleet.Fleet.make_new_folders returned _
+}
+
 // A copy is a new folder that's asked to be private, and has no links in it.
 claim before file_trees.save_tree_preserving(_, options, _, _, _) {
   not options.replace_target and options.mode == 0o600 and options.special_files is :reject

@@ -184,6 +184,16 @@ fn with_own_reports(lines: [Text], scene: fn()) {
   })
 }
 
+test "a renamed folder isn't sold with an aircraft that its part has left" with scenarios {
+  with_own_reports(["5 fit E1 N1/left", "6 remove E1 N1/left"], () => {
+    write_file("f/aircraft/N1/{each("engine", "left=E1 (old)")}/log.txt", "engine")
+    expect_refusal_for(
+      Set.of([Holder.part("E1")]),
+      each("copy f N1 --on 2026-03-01 --to sale", "sync f"),
+    )
+  })
+}
+
 test "sync makes a lost folder anew only when it's asked to" with scenarios {
   with_own_reports(["5 fit E1 N1/left"], () => {
     write_file("f/aircraft/N1 sold/airframe.txt", "airframe")
