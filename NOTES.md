@@ -1,18 +1,33 @@
 # Notes
 
 ## Open questions
-None is open. SPEC.md is a short brief, so these were decided here, and the owner has let them stand.
+The ticket on inspections left these open, so they were decided here.
+
+- **Does an inspection undo a fitting and a removal at one position on its own day?** No. The two
+  count as neither, as they do for copies, so the inspection is believed whatever it found.
+- **Does a disputed report still put its part in doubt once its position has been inspected?** No,
+  since the inspection overrules it. The part stays frozen, and is flagged if it's aboard.
+- **Does a disputed inspection cast doubt on earlier days?** Yes. If it's the next report about a
+  part, and sees it in a position aboard where no report had it, the copy flags the part. It never
+  lifts a doubt.
+- **Does seeing a part in its place clear the days before?** No, only that day. If the part freezes
+  or is found gone afterward, with no removal, copies of all the other days still flag it.
+- **Can an inspection change an earlier copy by reusing a report's number?** Yes, as any report can.
+  It then corrects that report or disputes its revision, and it's the loss of that report that shows.
+
+SPEC.md is a short brief, so these were decided here too, and the owner has let them stand.
 
 1. **Does a sale copy leave out records written after the chosen day?** Not now. The day chooses
    which parts are copied and where they sit, and each brings all the records that it has today.
    Files have no trustworthy date, so someone should look through a copy before it goes to a buyer.
 2. **Where does a frozen part stay?** Where the reports had it on the day before its first
    contradiction, and not wherever its folder happened to be, which would depend on the order of
-   arrival. It gives way, and goes to loose/, only when its own reports have since taken it off and
-   a part that isn't frozen needs the place. Otherwise one bad report would freeze every part that
-   used the position later.
+   arrival. Unless an inspection moves it, it gives way, and goes to loose/, only when its own
+   reports have since taken it off and a part that isn't frozen needs the place. Otherwise one bad
+   report would freeze every part that used the position later.
 3. **Is a second fitting without a removal a swap, or a contradiction?** A contradiction. The
-   program doesn't guess a removal, and the parts thaw when its report arrives.
+   program doesn't guess a removal, and the parts thaw when its report arrives, or each when
+   it's seen.
 4. **Should a frozen part stop a sale copy?** Not now. The copy is made, says which parts are in
    doubt, and the exit code is 1.
 5. **Can a folder of records be named like a part's?** Not now. While there's a part 2024, any
@@ -33,13 +48,16 @@ None is open. SPEC.md is a short brief, so these were decided here, and the owne
 2. Each part has exactly one folder, and it's inside the folder of whatever the part is fitted to.
 3. No position holds two parts at once, and no part ends up inside itself.
 4. Contradictory reports freeze only the parts involved. Every other part is where its own reports
-   put it.
+   put it, unless an inspection has since found its position without it.
 5. The same reports give the same tree, in whatever order they arrive.
 6. A sale copy has the parts that were on the aircraft that day, with all their records and nobody
    else's. It appears whole or not at all, and making it changes nothing in the fleet.
 7. A part or an aircraft that has lost its folder never gets an empty one unless the user asks.
 8. Being killed at any moment never makes the program ask for `--create-missing`.
 9. A copy's top folder has mode 700 from the moment it appears.
+10. At the end of its day, a part is where an undisputed inspection saw it, and isn't frozen,
+    whatever the earlier reports say and whenever they arrive.
+11. An inspection never changes which parts are in a copy of an earlier day.
 
 ## Other rules
 - Reports have no time of day, so one day's are taken in whichever order makes them true. A part can
@@ -49,8 +67,16 @@ None is open. SPEC.md is a short brief, so these were decided here, and the owne
   be repeated work or a repeated report. Cancel the repeat, or the two that undo each other. A day
   with as many fittings as removals there leaves the part as it was.
 - Today's date plays no part, so a report dated in the future takes effect at once.
-- A part whose first report is a removal is frozen until its fitting is reported.
+- A part whose first report is a removal is frozen until its fitting is reported, or it's seen.
 - A frozen part's own parts aren't frozen, and can still be swapped.
+- An inspection comes after its day's fittings and removals. If those freeze a part, it keeps that
+  reason, and a freeze that the inspection ends that evening still casts doubt on earlier days.
+- Whether an inspection puts a part inside itself goes by the reports and by that day's other
+  undisputed inspections, and not by where a frozen part was left. Each one on the ring is disputed.
+- A part that several disputed inspections freeze has the first pair that any of them is in, in text
+  order. A pair may be an inspection and the fitting or removal that it would undo. Every version of
+  a disputed revision can clash with another report.
+- Of inspections that agree, the first in text order is the one that's named.
 - A batch with a bad line is refused whole. Other columns are allowed, but aren't kept, and a
   `cancel` needs only its report and revision. So `add` is refused while the fleet's own reports.csv
   has other columns.
@@ -81,9 +107,15 @@ None is open. SPEC.md is a short brief, so these were decided here, and the owne
 - A copy flags the frozen parts that are aboard or are reported aboard. It also flags a part whose
   missing removal or fitting could have been before the chosen day: one that's aboard and freezes
   before a report takes it off, or one whose next report takes it off a position aboard where no
-  report had it. A fitting and a removal at one position on one day count as neither.
+  report had it. A fitting and a removal at one position on one day count as neither. An undisputed
+  inspection counts as a report here. A freeze counts unless it has ended by the chosen day.
 - A copy also flags a part if a report about it, at a position aboard and by the chosen day, has one
-  revision with two different contents, or may be either repeated work or a repeated report.
+  revision with two different contents, may be either repeated work or a repeated report, or is a
+  disputed inspection. That ends once an undisputed inspection settles the part or the position.
+- A copy also flags a part that's aboard if a later inspection takes it from its position before a
+  removal does, and one whose next report sees it in a position aboard where no report had it.
+- A part that's seen on the chosen day is only flagged for records that were left behind, and no
+  part is flagged on account of a position that's inspected that day. Disputed ones don't count.
 - A copy keeps files' dates to the second, unless they're centuries away, and keeps private ones
   private. It's refused if the records have a link, a pipe or a device, if a file changes as it's
   read, or if its folder exists or is inside the fleet.
