@@ -1,7 +1,7 @@
 // Finds the records that a corrected serial number may have parted from their part. They aren't
 // moved, since the old number may be a real part's.
 import ./layout
-import ./ledger { Ledger }
+import ./ledger { Ledger, split }
 import ./names { Serial }
 import ./reports { Report }
 
@@ -20,7 +20,7 @@ pub fn left_behind<E>(ledger: Ledger, has_contents: fn(Serial) -> Bool fails E) 
   var abandoned = Set.of(revised.flat_map(revisions => parts_in(split(revisions).0)))
   for revisions in by_report {
     for report in split(revisions).1 {
-      if report.event is some(event) { _ = abandoned.swap_remove(event.part) }
+      if report.part() is some(part) { _ = abandoned.swap_remove(part) }
     }
   }
 
@@ -44,14 +44,7 @@ pub fn left_behind<E>(ledger: Ledger, has_contents: fn(Serial) -> Bool fails E) 
   found
 }
 
-// Splits one report's revisions into the earlier ones and the versions of the highest.
-fn split(revisions: [Report]) -> ([Report], [Report]) {
-  highest = revisions[revisions.size - 1].revision
-  at = revisions.partition_point(report => report.revision < highest)
-  (revisions[..at], revisions[at..])
-}
-
-// Returns the parts that are fitted or removed, in text order.
+// Returns the parts that are fitted, removed or seen, in text order.
 fn parts_in(reports: [Report]) -> List<Serial> {
-  reports.filter_map(report => report.event?.part).sorted()
+  reports.filter_map(report => report.part().map(part => Text(part))).sorted()
 }

@@ -5,7 +5,6 @@
 import ./assembly { Assembly }
 import ./ledger { Ledger }
 import ./names { Holder, Position, Serial, Slot }
-import ./reports { Event }
 
 pub const aircraft_folder = "aircraft"
 pub const loose_folder = "loose"
@@ -46,7 +45,7 @@ pub fn path_of(assembly: Assembly, holder: Holder) -> Text {
 
 // What the reports name.
 pub data Roster {
-  current: Set<Holder>,  // by an event that hasn't been corrected or canceled
+  current: Set<Holder>,  // by a report that hasn't been corrected or canceled
   ever: Set<Holder>,
   slots: Set<Slot>,
   positions: Set<Position>,
@@ -58,9 +57,8 @@ pub data Roster {
 pub fn Roster.of(ledger: Ledger, take expected: Set<Holder>? = none) -> Roster {
   var ever = Set<Holder>(), slots = Set<Slot>()
   for report in ledger.reports {
-    event = report.event else continue
-    add_holders(edit ever, event)
-    slots.add(event.slot)
+    add_holders(edit ever, report.part(), report.slot())
+    if report.slot() is some(slot) { slots.add(slot) }
   }
 
   current = current_holders(ledger)
@@ -70,13 +68,20 @@ pub fn Roster.of(ledger: Ledger, take expected: Set<Holder>? = none) -> Roster {
 
 pub fn current_holders(ledger: Ledger) -> Set<Holder> {
   var holders = Set<Holder>()
-  for entry in ledger.entries() { add_holders(edit holders, entry.event) }
+  for entry in ledger.entries() {
+    add_holders(edit holders, entry.event.part, entry.event.slot)
+  }
+
+  for inspection in ledger.inspections() {
+    add_holders(edit holders, inspection.finding.part, inspection.finding.slot)
+  }
+
   holders
 }
 
-fn add_holders(edit holders: Set<Holder>, event: Event) {
-  holders.add(:part(event.part))
-  holders.add(event.slot.holder)
+fn add_holders(edit holders: Set<Holder>, part: Str?, slot: read Slot?) {
+  if part is some(serial) { holders.add(:part(serial)) }
+  if slot is some(place) { holders.add(place.holder) }
 }
 
 // Where the folders are now.

@@ -1,6 +1,6 @@
 // Every report that has ever arrived, in a form that forgets the order of arrival. All else is
 // worked out from a Ledger, so nothing else can depend on that order.
-import ./reports { Event, Report, ReportId }
+import ./reports { Content, Event, Finding, Report, ReportId }
 
 pub type Ledger { pub readonly reports: List<Report> = [] }
   claim @reports.strictly_sorted((a, b) => sort_key(a) < sort_key(b))
@@ -8,6 +8,9 @@ pub type Ledger { pub readonly reports: List<Report> = [] }
 // An event from the highest revision of its report. It's contested if that revision has also
 // arrived with other contents.
 pub data Entry { report: ReportId, event: Event, is_contested: Bool }
+
+// The same for a finding.
+pub data Inspection { report: ReportId, finding: Finding, is_contested: Bool }
 
 pub fn Ledger.new() -> Ledger { Ledger {} }
 
@@ -33,7 +36,9 @@ pub proof fn same_reports_give_same_ledger(a: Ledger, b: Ledger) {
 
 // Whether an event is in a report that no higher revision has corrected or canceled.
 pub spec fn Ledger.says(self, event: Event) -> Bool {
-  any report in @reports { report.event == event and is_latest(report, @reports) }
+  any report in @reports {
+    report.content == Content.event(event) and is_latest(report, @reports)
+  }
 }
 
 spec fn is_latest(report: Report, all: [Report]) -> Bool {
@@ -62,15 +67,14 @@ pub fn Ledger.entries(self) -> List<Entry> {
       }
     }
 
-    highest = revisions[revisions.size - 1].revision
-    versions = revisions.filter(report => report.revision == highest)
+    versions = split(revisions).1
     spec earlier = entries
     for index, version in versions {
       invariant every entry in entries { @says(entry.event) }
       invariant every entry in earlier { entries.has(entry) }
       invariant every report in versions[..index] { is_entered(report, entries) }
 
-      event = version.event else continue
+      :event(event) = version.content else continue
       entries.push(Entry { report: version.id, event, is_contested: versions.size > 1 })
     }
   }
@@ -79,10 +83,32 @@ pub fn Ledger.entries(self) -> List<Entry> {
   entries
 }
 
+// Returns the inspections that haven't been corrected or canceled, by date and then in text order.
+pub fn Ledger.inspections(self) -> List<Inspection> {
+  var inspections = List<Inspection>()
+  for revisions in @reports.chunks_by(id_of) {
+    versions = split(revisions).1
+    for version in versions {
+      :finding(finding) = version.content else continue
+      inspections.push(Inspection { report: version.id, finding, is_contested: versions.size > 1 })
+    }
+  }
+
+  inspections.sort_by(inspection => inspection.finding.date)
+  inspections
+}
+
+// Splits one report's revisions into the earlier ones and the versions of the highest.
+pub fn split(revisions: [Report]) -> ([Report], [Report]) {
+  highest = revisions[revisions.size - 1].revision
+  at = revisions.partition_point(report => report.revision < highest)
+  (revisions[..at], revisions[at..])
+}
+
 fn id_of(report: Report) -> Str { report.id }
 
 spec fn is_entered(report: Report, entries: [Entry]) -> Bool {
-  if report.event is some(event) { has_event(entries, event) } else { true }
+  if report.content is :event(event) { has_event(entries, event) } else { true }
 }
 
 // Each run has all of one report's revisions, with the highest last.
@@ -117,15 +143,17 @@ proof fn runs_have_every_revision(all: [Report]) {
 
 // Two reports have the same key only if they're the same in every field.
 fn sort_key(report: Report) -> (Str, Int, Int, Int, Str, Bool, Str, Str) {
-  event = report.event else return (report.id, report.revision, -1, 0, "", false, "", "")
-  (
-    report.id,
-    report.revision,
-    Int(event.action),
-    event.date.day_number(),
-    event.part,
-    event.slot.holder is :part(_),
-    event.slot.holder.label(),
-    event.slot.position,
-  )
+  (kind, day) = match report.content {
+    :cancel => (-1, 0)
+    :event(event) => (Int(event.action), event.date.day_number())
+    :finding(finding) => {
+      kind = if finding.part is none { 2 } else if finding.slot is none { 3 } else { 4 }
+      (kind, finding.date.day_number())
+    }
+  }
+
+  part = report.part() else ""
+  slot = report.slot() else return (report.id, report.revision, kind, day, part, false, "", "")
+  is_on_part = slot.holder is :part(_)
+  (report.id, report.revision, kind, day, part, is_on_part, slot.holder.label(), slot.position)
 }

@@ -25,6 +25,15 @@ test "a revision is contested only if it arrives with two different contents" {
   expect entries_of(["1 fit A N1/a", "R1.1 1 fit B N1/a", "R1.2 1 fit B N1/a"]) == ["R1 B"]
 }
 
+test "inspections are corrected, canceled and contested like other reports" {
+  inspections = ledger_of([
+    "9 seen A N1/a", "2 empty N1/b", "2 fit C N1/c", "2 seen D loose", "2 seen E N1/e",
+    "R3.2 2 seen C N1/c", "R4.2 cancel", "R5.1 2 fit E N1/e",
+  ]).inspections()
+  expect inspections.map(it => "{it.report}{if it.is_contested { "?" } else { "" }}")
+    == ["R2", "R3", "R5?", "R1"]
+}
+
 test "the order of arrival leaves no trace" (arrivals: List<Report>, seed: u64) {
   var at_once = Ledger.new(), one_by_one = Ledger.new(), rng = random.new(seed)
   at_once.add(arrivals)

@@ -400,6 +400,50 @@ test "a part is left behind with just a part in it, but not if another report fi
   })
 }
 
+test "what an inspection names gets its folder, until it's canceled" with scenarios {
+  with_fleet(() => {
+    write_reports("look.csv", [
+      "I1.1 3 seen S loose",
+      "I2.1 3 empty N3/left",
+      "I3.1 3 empty X/pump",
+    ])
+    expect succeed("add f look.csv")
+      == "create aircraft/N3\ncreate loose/part=S\ncreate loose/part=X\n"
+    expect succeed("status f") == ""
+
+    write_reports("look.csv", ["I1.2 cancel"])
+    expect succeed("add f look.csv") == "remove empty loose/part=S\n"
+  })
+}
+
+test "a bad inspection refuses the whole batch" with scenarios {
+  with_fleet(() => {
+    before = fleet_state()
+    write_file(
+      "look.csv",
+      reports.format([]) + "I1,1,2026-03-01,seen,E2,N1,,right\nI2,1,2026-03-01,empty,E1,N1,,left\n",
+    )
+    expect run_command("add f look.csv")
+      == failure("look.csv: line 3: part has to be left blank when the action is empty")
+    expect fleet_state() == before
+  })
+}
+
+test "a corrected inspection can leave a part behind, and seeing the part ends that"
+    with scenarios {
+  with_own_reports(["I1.1 5 seen E1 loose"], () => {
+    write_file("f/loose/part=E1/log.txt", "spare")
+    write_reports("fix.csv", ["I1.2 5 seen E7 loose"])
+    expect run_command("add f fix.csv") == CommandResult {
+      exit_code: 1,
+      stdout: "create loose/part=E7\nleft behind loose/part=E1: I1 now names E7\n",
+    }
+
+    write_reports("look.csv", ["I2.1 6 seen E1 loose"])
+    expect succeed("add f look.csv") == ""
+  })
+}
+
 // Runs a history on two fleets, in order and shuffled. The `brought` parts have records from the
 // start, and the others that the reports end up naming get theirs on the way.
 fn check_order_of_arrival(steps: [Step], seed: u64, brought: Set<Part>) {

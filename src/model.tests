@@ -1,7 +1,7 @@
 // A slow model of the rules, for the histories in samples.tests. It compares every report with
 // every other, keeps nothing from day to day, and calls none of the program's functions.
 import ./names { Holder, Serial, Slot }
-import ./reports { Action, Event }
+import ./reports { Action, Event, Report }
 import ./samples { day, reports_of }
 
 // That a part is in a slot.
@@ -12,10 +12,18 @@ pub data Model { events: List<Event>, contested: List<Event>, facts: List<Fact> 
 pub fn Model.of(lines: [Text]) -> Model {
   arrived = reports_of(lines)
   latest = arrived.filter(a => not arrived.any(b => b.id == a.id and b.revision > a.revision))
-  events = latest.filter_map(report => report.event)
-  contested = latest.filter(a => latest.any(b => b.id == a.id and b != a)).filter_map(a => a.event)
+  events = latest.filter_map(event_in)
+  contested = latest.filter(a => latest.any(b => b.id == a.id and b != a)).filter_map(event_in)
   facts = Set.of(events.map(event => Fact { part: event.part, slot: event.slot })).keys()
   Model { events, contested, facts }
+}
+
+fn event_in(report: Report) -> Event? {
+  if report.content is :event(event) { event } else { none }
+}
+
+fn part_in(report: Report) -> Serial? {
+  if report.content is :finding(finding) { finding.part } else { event_in(report)?.part }
 }
 
 // Returns the parts and the aircraft that have to have a folder.
@@ -33,11 +41,11 @@ pub fn serial_changes(lines: [Text]) -> List<(Text, Serial, Serial)> {
     for highest in latest {
       if earlier.id == highest.id
           and earlier.revision < highest.revision
-          and earlier.event is some(was)
-          and highest.event is some(now)
-          and was.part != now.part
-          and not latest.any(report => report.event?.part == was.part) {
-        changes.push((earlier.id, was.part, now.part))
+          and part_in(earlier) is some(was)
+          and part_in(highest) is some(now)
+          and was != now
+          and not latest.any(report => part_in(report) == was) {
+        changes.push((earlier.id, was, now))
       }
     }
   }

@@ -100,7 +100,10 @@ test "the model agrees on a larger fleet, with long rings" {
 
 test "a report dated in the future takes effect at once" {
   var report = samples.reports_of(["1 fit A N1/a"])[0], all = Ledger.new()
-  if edit report.event is some(event) { event.date = time.Date { year: 9999, month: 12, day: 31 } }
+  if edit report.content is :event(event) {
+    event.date = time.Date { year: 9999, month: 12, day: 31 }
+  }
+
   all.add([report])
   expect run(all, none).assembly.slots.has("A")
 }

@@ -1,4 +1,4 @@
-// Reports of fittings and removals, and the CSV that they're written in.
+// Reports of fittings, removals and inspections, and the CSV that they're written in.
 import csv
 import time
 import ./names { Holder, Serial, Slot }
@@ -9,8 +9,32 @@ pub type Action = fit | remove
 // What a report says happened.
 pub data Event { date: time.Date, part: Serial, slot: Slot, action: Action }
 
-// One revision of a report. A revision with no event cancels the report.
-pub data Report { id: ReportId, revision: Int, event: Event? }
+// What an inspection says was so when its day ended. With no part, the slot was empty, and with no
+// slot, the part was fitted to nothing.
+pub data Finding { date: time.Date, part: Serial?, slot: Slot? }
+  where part is not none or slot is not none
+
+pub type Content = event(Event) | finding(Finding) | cancel
+
+// One revision of a report.
+pub data Report { id: ReportId, revision: Int, content: Content }
+
+// Returns the part that's fitted, removed or seen.
+pub fn Report.part(self) -> Str? {
+  match @content {
+    :event(event) => event.part
+    :finding(finding) => try finding.part
+    :cancel => none
+  }
+}
+
+pub fn Report.slot(self) -> read Slot? {
+  match @content {
+    :event(event) => event.slot
+    :finding(finding) => try finding.slot
+    :cancel => none
+  }
+}
 
 pub data BadLine { line: Int, problem: Text }
 
@@ -53,14 +77,41 @@ fn read_report(row: csv.Reader) -> Report {
     fail bad_line(row, "revision has to be a whole number from 1 up")
   }
 
-  word = cell(row, "action").lower_ascii()
-  if word == "cancel" { return Report { id, revision, event: none } }
-  action = Action.from_name(word) else fail bad_line(row, "action has to be fit, remove or cancel")
-  date = time.Date.parse(cell(row, "date"))
+  Report { id, revision, content: read_content(row) }
+}
+
+fn read_content(row: csv.Reader) -> Content {
+  match cell(row, "action").lower_ascii() {
+    "cancel" => :cancel
+    "seen" => {
+      (date, part) = (read_date(row), read_part(row))
+      is_loose = ["on_aircraft", "on_part", "position"].all(column => cell(row, column).is_empty())
+      :finding(Finding { date, part, slot: if is_loose { none } else { read_slot(row) } })
+    }
+    "empty" => {
+      if not cell(row, "part").is_empty() {
+        fail bad_line(row, "part has to be left blank when the action is empty")
+      }
+
+      :finding(Finding { date: read_date(row), part: none, slot: read_slot(row) })
+    }
+    word => {
+      action = Action.from_name(word)
+        else fail bad_line(row, "action has to be fit, remove, seen, empty or cancel")
+      :event(Event { date: read_date(row), part: read_part(row), slot: read_slot(row), action })
+    }
+  }
+}
+
+fn read_date(row: csv.Reader) -> time.Date {
+  time.Date.parse(cell(row, "date"))
     else fail bad_line(row, "date has to be a real day, written as 2026-03-31")
-  part = read_name(row, "part").upper_ascii()
-  slot = Slot { holder: read_holder(row), position: read_name(row, "position").lower_ascii() }
-  Report { id, revision, event: Event { date, part, slot, action } }
+}
+
+fn read_part(row: csv.Reader) -> Serial { read_name(row, "part").upper_ascii() }
+
+fn read_slot(row: csv.Reader) -> Slot {
+  Slot { holder: read_holder(row), position: read_name(row, "position").lower_ascii() }
 }
 
 fn read_holder(row: csv.Reader) -> Holder {
@@ -92,20 +143,18 @@ pub fn format(reports: [Report]) -> Text {
 }
 
 fn cells(report: Report) -> List<Text> {
-  event = report.event else return [report.id, "{report.revision}", "", "cancel", "", "", "", ""]
-  (on_aircraft, on_part) = match event.slot.holder {
-    :aircraft(registration) => (registration, "")
-    :part(serial) => ("", serial)
+  (date, action) = match report.content {
+    :event(event) => ("{event.date}", event.action.name)
+    :finding(finding) => ("{finding.date}", if finding.part is none { "empty" } else { "seen" })
+    :cancel => ("", "cancel")
   }
 
-  [
-    report.id,
-    "{report.revision}",
-    "{event.date}",
-    event.action.name,
-    event.part,
-    on_aircraft,
-    on_part,
-    event.slot.position,
-  ]
+  (on_aircraft, on_part, position) = match report.slot() {
+    some(Slot { holder: :aircraft(registration), position }) => (registration, "", position)
+    some(Slot { holder: :part(serial), position }) => ("", serial, position)
+    none => ("", "", "")
+  }
+
+  part = report.part() else ""
+  [report.id, "{report.revision}", date, action, part, on_aircraft, on_part, position]
 }

@@ -18,6 +18,12 @@ test "a spreadsheet's file is read, whatever its case, spaces and other columns"
       + "R3,2,,cancel,,,,\n"
 }
 
+test "inspections are written as they're read" {
+  rows = "I1,1,2026-03-01,seen,E2,N1,,left\nI2,1,2026-03-01,seen,P,,E2,pump\n"
+    + "I3,1,2026-03-01,seen,E1,,,\nI4,1,2026-03-01,empty,,N1,,tail\nI5,1,2026-03-01,empty,,,E2,fan\n"
+  expect format(parse(header + each(rows, rows.upper_ascii(), rows.lower_ascii()))) == header + rows
+}
+
 test "a bad line is named" {
   (row, problem) = each(
     (",1,2026-01-05,fit,P,N1,,a", "report has to be 1 to 127"),
@@ -31,6 +37,19 @@ test "a bad line is named" {
     ("R,1,2026-01-05,fit,P,,,a", "exactly one of"),
     ("R,1,2026-01-05,fit,P,N1,,a=b", "position has to be"),
     ("R,1,2026-01-05,fit", ""),
+    ("R,1,2026-01-05,fit,P,,,", "exactly one of"),
+    ("I,1,,seen,P,,,", "date has to be"),
+    ("I,1,2026-01-05,seen,,N1,,a", "part has to be"),
+    ("I,1,2026-01-05,seen,,,,", "part has to be"),
+    ("I,1,2026-01-05,seen,P,N1,,", "position has to be"),
+    ("I,1,2026-01-05,seen,P,,E,", "position has to be"),
+    ("I,1,2026-01-05,seen,P,,,a", "exactly one of"),
+    ("I,1,2026-01-05,seen,P,N1,E,a", "exactly one of"),
+    ("I,1,,empty,,N1,,a", "date has to be"),
+    ("I,1,2026-01-05,empty,P,N1,,a", "part has to be left blank"),
+    ("I,1,2026-01-05,empty,,,,", "exactly one of"),
+    ("I,1,2026-01-05,empty,,N1,E,a", "exactly one of"),
+    ("I,1,2026-01-05,empty,,N1,,", "position has to be"),
   )
   expect problem_in("{header}R0,1,,cancel,,,,\n{row}\n").starts_with("3: {problem}")
 }

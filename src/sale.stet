@@ -67,7 +67,7 @@ fn paths_aboard(then: Replay, aircraft: Registration) -> Map<Holder, Text> {
 fn entries_about(frozen: Map<Serial, Contradiction>, ledger: Ledger) -> List<Entry> {
   var ids = Set<Text>(), relevant = Ledger.new()
   for report in ledger.reports {
-    if report.event is some(event) and frozen.has(event.part) { ids.add(report.id) }
+    if report.part() is some(part) and frozen.has(part) { ids.add(report.id) }
   }
 
   relevant.add(ledger.reports.filter(report => ids.has(report.id)))

@@ -3,7 +3,7 @@ import random
 import time
 import ./ledger { Ledger }
 import ./names { Holder, Serial, Slot }
-import ./reports { Action, Event, Report }
+import ./reports { Action, Content, Event, Finding, Report }
 
 pub fn day(number: Int) -> time.Date { time.Date.of(2026, 1, number) else panic("not a day") }
 
@@ -20,15 +20,16 @@ pub fn slot(text: Str) -> Slot {
 
 // Reads lines such as "5 fit A N1/left", where 5 is the day. The reports are R1, R2 and so on,
 // unless a line names an earlier one and a revision, as in "R1.2 6 fit A N1/left" or "R1.2 cancel".
+// An inspection is "5 seen A N1/left", "5 seen A loose" or "5 empty N1/left".
 pub fn reports_of(lines: [Text]) -> List<Report> {
   var found = List<Report>()
   for index, line in lines {
     words = line.words().list()
     found.push(
       if words[0].cut('.') is (id, some(revision)) {
-        Report { id, revision: number(revision), event: event_of(words[1..]) }
+        Report { id, revision: number(revision), content: content_of(words[1..]) }
       } else {
-        Report { id: "R{index + 1}", revision: 1, event: event_of(words) }
+        Report { id: "R{index + 1}", revision: 1, content: content_of(words) }
       }
     )
   }
@@ -38,9 +39,14 @@ pub fn reports_of(lines: [Text]) -> List<Report> {
 
 // Writes a report as a line for `reports_of`.
 pub fn line_of(report: Report) -> Text {
-  event = report.event else return "{report.id}.{report.revision} cancel"
-  place = "{event.slot.holder.label()}/{event.slot.position}"
-  "{report.id}.{report.revision} {event.date.day} {event.action.name} {event.part} {place}"
+  part = report.part() else ""
+  place = report.slot().map(it => "{it.holder.label()}/{it.position}") else "loose"
+  "{report.id}.{report.revision} " + match report.content {
+    :event(event) => "{event.date.day} {event.action.name} {part} {place}"
+    :finding(finding) if finding.part is none => "{finding.date.day} empty {place}"
+    :finding(finding) => "{finding.date.day} seen {part} {place}"
+    :cancel => "cancel"
+  }
 }
 
 pub fn ledger_of(lines: [Text]) -> Ledger {
@@ -49,11 +55,19 @@ pub fn ledger_of(lines: [Text]) -> Ledger {
   all
 }
 
-fn event_of(words: [Str]) -> Event? {
-  if words == ["cancel"] { return none }
-  [date, word, part, place] = words else panic("not an event")
-  action = Action.from_name(word) else panic("not an action")
-  Event { date: day(number(date)), part, slot: slot(place), action }
+fn content_of(words: [Str]) -> Content {
+  if words == ["cancel"] { return :cancel }
+  date = day(number(words[0]))
+  match words[1..] {
+    ["empty", place] => :finding(Finding { date, part: none, slot: slot(place) })
+    ["seen", part, "loose"] => :finding(Finding { date, part, slot: none })
+    ["seen", part, place] => :finding(Finding { date, part, slot: slot(place) })
+    [word, part, place] => {
+      action = Action.from_name(word) else panic("not an action")
+      :event(Event { date, part, slot: slot(place), action })
+    }
+    else => panic("not a report")
+  }
 }
 
 fn number(text: Str) -> Int { text.to_int() else panic("not a number") }
