@@ -4,6 +4,7 @@
 part proofs/evidence
 
 import time
+import ./disputes { Dispute, Inspected, Verdict }
 import ./ledger { Entry }
 import ./names { Holder, Serial, Slot, links }
 import ./reports { Action, Event, ReportId }
@@ -19,25 +20,43 @@ pub type Problem =
   | position_taken(Stay)
   | ring
 
-pub data Contradiction { entry: Entry, problem: Problem }
+pub type Contradiction = work(Entry, Problem) | inspection(Dispute)
+
+pub fn Contradiction.date(self) -> time.Date {
+  match self {
+    :work(entry, _) => entry.event.date
+    :inspection(dispute) => dispute.inspection.finding.date
+  }
+}
 
 pub Contradiction is Shown {
   fn text(self) -> Text {
-    event = @entry.event
-    verb = if event.action is :fit { "fits {event.part} to" } else { "removes {event.part} from" }
-    objection = match @problem {
-      :contested => "that revision of {@entry.report} has also arrived with other contents"
-      :repeated => "so does another report, and another undoes it that day, "
-        + "so they may be one event or several"
-      :not_fitted => "no report has it there"
-      :already_fitted(stay) => "{stay.report} has had it at {stay.slot} since {stay.since}"
-      :position_taken(stay) => "{stay.report} has had {stay.part} there since {stay.since}"
-      :ring => "that has it inside itself"
+    match self {
+      :work(entry, problem) => describe(entry, problem)
+      :inspection(dispute) => "{dispute}"
     }
-
-    "{@entry.report} {verb} {event.slot} on {event.date}, but {objection}"
   }
 }
+
+fn describe(entry: Entry, problem: Problem) -> Text {
+  event = entry.event
+  verb = if event.action is :fit { "fits {event.part} to" } else { "removes {event.part} from" }
+  objection = match problem {
+    :contested => "that revision of {entry.report} has also arrived with other contents"
+    :repeated => "so does another report, and another undoes it that day, "
+      + "so they may be one event or several"
+    :not_fitted => "no report has it there"
+    :already_fitted(stay) => "{stay.report} has had it at {stay.slot} since {stay.since}"
+    :position_taken(stay) => "{stay.report} has had {stay.part} there since {stay.since}"
+    :ring => "that has it inside itself"
+  }
+
+  "{entry.report} {verb} {event.slot} on {event.date}, but {objection}"
+}
+
+// A report that could be taken another way, so that whether its part is in its slot is only a
+// guess.
+pub data Guess { part: Serial, slot: Slot, reason: Contradiction }
 
 pub type Evidence {
   // Both list the same stays, oldest first.
@@ -45,8 +64,7 @@ pub type Evidence {
   by_slot: Map<Slot, List<Stay>> = Map(),
   // Each frozen part, with the first contradiction that involved it.
   pub readonly frozen: Map<Serial, Contradiction> = Map(),
-  // The entries that could be taken another way, so that the stays at their slots are only a guess.
-  pub readonly guesses: List<Contradiction> = [],
+  pub readonly guesses: List<Guess> = [],
 }
   claim every part, stays in @by_part {
     every stay in stays {
@@ -190,10 +208,10 @@ fn Evidence.follow(edit self, group: [Entry]) {
       @end_stay(stay)
       if fitting is some(entry) { @begin_stay(entry) }
     }
-    (some(stay), _, none) => @freeze(event.part, group[0], :already_fitted(stay))
+    (some(stay), _, none) => @freeze(event.part, :work(group[0], :already_fitted(stay)))
     (none, some(entry), none) => @begin_stay(entry)
     (none, some(_), some(_)) => {}
-    (none, none, _) => @freeze(event.part, group[0], :not_fitted)
+    (none, none, _) => @freeze(event.part, :work(group[0], :not_fitted))
   }
 
   // If the move was reported more often than it was undone, it may really have been made again.
@@ -225,7 +243,7 @@ fn Evidence.find_clashes(edit self, entry: Entry) {
 
   elsewhere =
     @stays_of(event.part).first_where(stay => stay.slot != event.slot and presence.overlaps(stay))
-  if copy elsewhere is some(stay) { @freeze(event.part, entry, :already_fitted(stay)) }
+  if copy elsewhere is some(stay) { @freeze(event.part, :work(entry, :already_fitted(stay))) }
 
   prove presence.lasts == @has_stay(event.part, event.slot)
   prove @frozen.has(event.part) or every stay in @stays_of(event.part) {
@@ -237,8 +255,8 @@ fn Evidence.find_clashes(edit self, entry: Entry) {
     stay => stay.part != event.part and presence.overlaps(stay)
   )
   if copy rival is some(stay) {
-    @freeze(event.part, entry, :position_taken(stay))
-    @freeze(stay.part, entry, :position_taken(stay))
+    @freeze(event.part, :work(entry, :position_taken(stay)))
+    @freeze(stay.part, :work(entry, :position_taken(stay)))
   }
 
   prove every other: Serial {
@@ -254,7 +272,7 @@ fn Evidence.find_clashes(edit self, entry: Entry) {
     for part in ring {
       invariant @is_checked(event) or _rest.has(event.part)
 
-      @freeze(part, entry, :ring)
+      @freeze(part, :work(entry, :ring))
     }
   }
 }
@@ -315,11 +333,37 @@ fn Evidence.ring_through(self, part: Serial, holder: Serial, presence: Presence)
   ring
 }
 
-fn Evidence.note_guess(edit self, entry: Entry, problem: Problem) {
-  @guesses.push(Contradiction { entry, problem })
-  @freeze(entry.event.part, entry, problem)
+// Freezes the part that each disputed inspection names, and those that the reports have in its
+// slot, unless an undisputed one sees them.
+pub fn Evidence.add_disputes(edit self, verdict: Verdict) {
+  seen = Inspected.of(verdict.undisputed).parts
+  var disputed_slots = Set<Slot>()
+  for dispute in verdict.disputes {
+    (finding, reason) = (dispute.inspection.finding, Contradiction.inspection(dispute))
+    if finding.part is some(part) and not seen.has(part) {
+      @freeze(part, reason)
+      if finding.slot is some(slot) { @guesses.push(Guess { part, slot, reason }) }
+    }
+
+    slot = finding.slot else continue
+    if disputed_slots.has(slot) { continue }
+    disputed_slots.add(slot)
+    for part in @parts_at(slot) {
+      if not seen.has(part) { @freeze(part, reason) }
+    }
+  }
 }
 
-fn Evidence.freeze(edit self, part: Serial, entry: Entry, problem: Problem) {
-  if not @frozen.has(part) { @frozen[part] = Contradiction { entry, problem } }
+fn Evidence.parts_at(self, slot: Slot) -> List<Serial> {
+  (@by_slot.get(slot) else []).map(stay => stay.part)
+}
+
+fn Evidence.note_guess(edit self, entry: Entry, problem: Problem) {
+  reason = Contradiction.work(entry, problem)
+  @guesses.push(Guess { part: entry.event.part, slot: entry.event.slot, reason })
+  @freeze(entry.event.part, reason)
+}
+
+fn Evidence.freeze(edit self, part: Serial, take reason: Contradiction) {
+  if not @frozen.has(part) { @frozen[part] = reason }
 }

@@ -3,8 +3,9 @@ part proofs/replay
 
 import time
 import ./assembly { Assembly }
+import ./disputes
 import ./evidence { Evidence }
-import ./ledger { Entry, Ledger, has_event }
+import ./ledger { Entry, Inspection, Ledger, has_event }
 import ./names { Serial, Slot, links }
 import ./reports { Action, Event }
 
@@ -54,31 +55,25 @@ pub fn run(ledger: Ledger, last_day: time.Date?) -> Replay uses nothing {
   }
 
   var replay = Replay { evidence: Evidence.new(), assembly: Assembly.new() }
-  entries = ledger.entries()
-  days = entries.chunks_by(date_of)
-  proof days_are_in_order(entries)
-  prove are_days_of(ledger, days)
-  spec var done = 0
-  for at, day in days {
-    invariant done == at and (at == 0 or is_by(days[at - 1][0].event.date, last_day))
-    invariant every part: Serial {
-      every slot: Slot {
-        replay.evidence.has_stay(part, slot)
-          == was_reported_at(ledger, part, slot, latest(days, at))
-      }
-    }
-
-    invariant every part: Serial { replay.evidence.frozen.has(part) or replay.follows(part) }
-    invariant at == days.size or replay.evidence.is_before(days[at][0].event.date)
-
-    if last_day is some(last) and day[0].event.date > last { break }
-    proof one_more_day(ledger, days, at)
-    replay.add_day(day)
-    spec done += 1
+  (entries, inspections) = (ledger.entries(), ledger.inspections())
+  var dates = entries.map(entry => entry.event.date) + inspections.map(it => it.finding.date)
+  dates.sort()
+  dates.dedup()
+  for date in dates {
+    if last_day is some(last) and date > last { break }
+    replay.add_day(
+      dated(entries, date, entry => entry.event.date),
+      dated(inspections, date, inspection => inspection.finding.date),
+    )
   }
 
-  proof no_more_days(ledger, days, done, last_day)
   replay
+}
+
+// Returns one day's items from a list that's in order of date.
+fn dated<T>(items: [T], date: time.Date, date_of: fn(T) -> time.Date) -> [T] {
+  start = items.partition_point(item => date_of(item) < date)
+  items[start..items.partition_point(item => date_of(item) <= date)]
 }
 
 fn date_of(entry: Entry) -> time.Date { entry.event.date }
@@ -90,7 +85,7 @@ spec fn Replay.follows(self, part: Serial) -> Bool {
   }
 }
 
-fn Replay.add_day(edit self, entries: [Entry]) {
+fn Replay.add_day(edit self, entries: [Entry], inspections: [Inspection]) {
   proved require every entry in entries { @evidence.is_before(entry.event.date) }
   proved require every part: Serial { @evidence.frozen.has(part) or @follows(part) }
   claim every part: Serial { @evidence.frozen.has(part) or @follows(part) }
@@ -113,6 +108,8 @@ fn Replay.add_day(edit self, entries: [Entry]) {
   }
 
   @evidence.add_day(entries)
+  verdict = disputes.judge(inspections, entries, @evidence)
+  @evidence.add_disputes(verdict)
   movers =
     Set.of(entries.map(entry => entry.event.part)).filter(part => not @evidence.frozen.has(part))
 

@@ -14,6 +14,13 @@ pub data Event { date: time.Date, part: Serial, slot: Slot, action: Action }
 pub data Finding { date: time.Date, part: Serial?, slot: Slot? }
   where part is not none or slot is not none
 
+pub Finding is Shown {
+  fn text(self) -> Text {
+    part = @part else "nothing"
+    if @slot is some(slot) { "{part} at {slot}" } else { "{part} fitted to nothing" }
+  }
+}
+
 pub type Content = event(Event) | finding(Finding) | cancel
 
 // One revision of a report.

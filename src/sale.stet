@@ -29,15 +29,15 @@ pub fn Sale.of(
     .filter(entry => entry.event.date > day)
     .group_by(entry => entry.event.part)
   guesses = then.evidence.guesses
-    .filter(guess => paths.has(guess.entry.event.slot.holder))
-    .group_by(guess => guess.entry.event.part)
+    .filter(guess => paths.has(guess.slot.holder))
+    .group_by(guess => guess.part)
   var doubts = Map<Serial, Text>()
   for part, first in frozen {
     changes = next_changes(later.get(part) else [])
     if doubt_about(part, first, changes, paths, then.evidence) is some(reason) {
       doubts[part] = "{reason}"
     } else if guesses.get(part) is some(aboard) {
-      doubts[part] = "{aboard[0]}"
+      doubts[part] = "{aboard[0].reason}"
     }
   }
 
@@ -104,7 +104,7 @@ fn doubt_about(
   seems_aboard =
     paths.has(:part(part)) or then.stays_of(part).any(stay => paths.has(stay.slot.holder))
   leaves_first = removals.any(entry => {
-    then.stay_at(part, entry.event.slot) is not none and entry.event.date <= first.entry.event.date
+    then.stay_at(part, entry.event.slot) is not none and entry.event.date <= first.date()
   })
 
   if seems_aboard and not leaves_first { return first }
@@ -114,7 +114,7 @@ fn doubt_about(
     paths.has(entry.event.slot.holder) and then.stay_at(part, entry.event.slot) is none
   })
 
-  Contradiction { entry, problem: :not_fitted }
+  :work(entry, :not_fitted)
 }
 
 // Lists the parts aboard in order of path, and then any that are in doubt and were left out.
