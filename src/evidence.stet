@@ -5,12 +5,13 @@ part proofs/evidence
 
 import time
 import ./disputes { Dispute, Inspected, Verdict }
-import ./ledger { Entry }
+import ./ledger { Entry, Inspection }
 import ./names { Holder, Serial, Slot, links }
 import ./reports { Action, Event, ReportId }
 
-// A fitting that no removal has ended yet.
-pub data Stay { part: Serial, slot: Slot, since: time.Date, report: ReportId }
+// A part's time in a slot, which nothing has ended yet. An inspection began it if it has no
+// fitting.
+pub data Stay { part: Serial, slot: Slot, since: time.Date, report: ReportId, has_fitting: Bool }
 
 pub type Problem =
   | contested
@@ -62,7 +63,7 @@ pub type Evidence {
   // Both list the same stays, oldest first.
   by_part: Map<Serial, List<Stay>> = Map(),
   by_slot: Map<Slot, List<Stay>> = Map(),
-  // Each frozen part, with the first contradiction that involved it.
+  // Each frozen part, with the first contradiction that involved it since it was last seen.
   pub readonly frozen: Map<Serial, Contradiction> = Map(),
   pub readonly guesses: List<Guess> = [],
 }
@@ -76,6 +77,8 @@ pub fn Evidence.new() -> Evidence { Evidence {} }
 
 // Returns the places where the reports have this part. Only a frozen part has more than one.
 pub fn Evidence.stays_of(self, part: Serial) -> [Stay] { @by_part.get(part) else [] }
+
+fn Evidence.stays_at(self, slot: Slot) -> [Stay] { @by_slot.get(slot) else [] }
 
 pub fn Evidence.stay_at(self, part: Serial, slot: Slot) -> read Stay? {
   @stays_of(part).first_where(stay => stay.slot == slot)
@@ -206,10 +209,10 @@ fn Evidence.follow(edit self, group: [Entry]) {
   match (current, fitting, removal) {
     (some(stay), _, some(_)) => {
       @end_stay(stay)
-      if fitting is some(entry) { @begin_stay(entry) }
+      if fitting is some(entry) { @begin_stay(stay_from(entry)) }
     }
     (some(stay), _, none) => @freeze(event.part, :work(group[0], :already_fitted(stay)))
-    (none, some(entry), none) => @begin_stay(entry)
+    (none, some(entry), none) => @begin_stay(stay_from(entry))
     (none, some(_), some(_)) => {}
     (none, none, _) => @freeze(event.part, :work(group[0], :not_fitted))
   }
@@ -220,9 +223,12 @@ fn Evidence.follow(edit self, group: [Entry]) {
   if 0 < group.size - moves.size < moves.size { @note_guess(moves[1], :repeated) }
 }
 
-fn Evidence.begin_stay(edit self, entry: Entry) {
-  event = entry.event
-  stay = Stay { part: event.part, slot: event.slot, since: event.date, report: entry.report }
+fn stay_from(fitting: Entry) -> Stay {
+  Event { date, part, slot, .. } = fitting.event
+  Stay { part, slot, since: date, report: fitting.report, has_fitting: true }
+}
+
+fn Evidence.begin_stay(edit self, stay: Stay) {
   @by_part.get_or_insert(stay.part, []).push(stay)
   @by_slot.get_or_insert(stay.slot, []).push(stay)
 }
@@ -251,9 +257,8 @@ fn Evidence.find_clashes(edit self, entry: Entry) {
   }
 
   // The oldest rival is enough. Any other began today and gets its own turn, or is frozen already.
-  rival = (@by_slot.get(event.slot) else []).first_where(
-    stay => stay.part != event.part and presence.overlaps(stay)
-  )
+  rival =
+    @stays_at(event.slot).first_where(stay => stay.part != event.part and presence.overlaps(stay))
   if copy rival is some(stay) {
     @freeze(event.part, :work(entry, :position_taken(stay)))
     @freeze(stay.part, :work(entry, :position_taken(stay)))
@@ -348,14 +353,46 @@ pub fn Evidence.add_disputes(edit self, verdict: Verdict) {
     slot = finding.slot else continue
     if disputed_slots.has(slot) { continue }
     disputed_slots.add(slot)
-    for part in @parts_at(slot) {
-      if not seen.has(part) { @freeze(part, reason) }
+    for stay in copy @stays_at(slot) {
+      if not seen.has(stay.part) { @freeze(stay.part, reason) }
     }
   }
 }
 
-fn Evidence.parts_at(self, slot: Slot) -> List<Serial> {
-  (@by_slot.get(slot) else []).map(stay => stay.part)
+// Takes one day's undisputed inspections over all that was reported of their parts and their slots.
+pub fn Evidence.settle(edit self, inspections: [Inspection]) {
+  for inspection in inspections { @overrule(inspection) }
+
+  inspected = Inspected.of(inspections)
+  @guesses.retain(
+    guess => not inspected.parts.has(guess.part) and not inspected.slots.has(guess.slot)
+  )
+}
+
+fn Evidence.overrule(edit self, inspection: Inspection) {
+  finding = inspection.finding
+  if finding.slot is some(slot) {
+    for stay in copy @stays_at(slot) {
+      if stay.part != finding.part { @end_stay(stay) }
+    }
+  }
+
+  part = finding.part else return
+  for stay in copy @stays_of(part) {
+    if stay.slot != finding.slot { @end_stay(stay) }
+  }
+
+  if finding.slot is some(slot) and @stay_at(part, slot) is none {
+    @begin_stay(Stay {
+      part,
+      slot,
+      since: finding.date,
+      report: inspection.report,
+      has_fitting: false,
+    })
+  }
+
+  _ = @frozen.swap_remove(part)
 }
 
 fn Evidence.note_guess(edit self, entry: Entry, problem: Problem) {

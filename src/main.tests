@@ -444,6 +444,71 @@ test "a corrected inspection can leave a part behind, and seeing the part ends t
   })
 }
 
+const header = "report,revision,date,action,part,on_aircraft,on_part,position\n"
+
+// Begins a fleet by hand from rows of CSV, with a record in each of the folders.
+fn with_own_rows(rows: [Text], folders: [Text], scene: fn()) {
+  scenarios.run(main, autostart: false, () => {
+    write_rows("f/reports.csv", rows)
+    for folder in folders { write_file("f/{folder}/log.txt", folder) }
+    scene()
+  })
+}
+
+fn write_rows(name: Str, rows: [Text]) { write_file(name, "{header}{rows.join("\n")}\n") }
+
+fn needs_attention(lines: [Text]) -> CommandResult {
+  CommandResult { exit_code: 1, stdout: "{lines.join("\n")}\n" }
+}
+
+test "inspections end a freeze, and the reports carry on from there" with scenarios {
+  rows: List<Text> = [
+    "R1,1,2026-01-05,fit,E1,N1,,left",
+    "R2,1,2026-01-05,fit,P1,,E1,pump",
+    "R3,1,2026-02-01,fit,E2,N1,,left",
+  ]
+  with_own_rows(rows, ["aircraft/N1/left=E1/pump=P1", "loose/part=E2"], () => {
+    reason = "R3 fits E2 to left on aircraft N1 on 2026-02-01, "
+      + "but R1 has had E1 there since 2026-01-05"
+    write_rows("look.csv", ["I1,1,2026-03-01,seen,E2,N1,,left"])
+    expect run_command("add f look.csv") == needs_attention([
+      "move aircraft/N1/left=E1 -> loose/part=E1",
+      "move loose/part=E2 -> aircraft/N1/left=E2",
+      "frozen loose/part=E1: {reason}",
+    ])
+
+    write_rows("shop.csv", ["I2,1,2026-03-02,seen,E1,,,", "R4,1,2026-04-01,fit,E1,N2,,right"])
+    expect succeed("add f shop.csv")
+      == "create aircraft/N2\nmove loose/part=E1 -> aircraft/N2/right=E1\n"
+    expect read_file("f/aircraft/N2/right=E1/pump=P1/log.txt") == "aircraft/N1/left=E1/pump=P1"
+  })
+}
+
+test "inspections that disagree freeze their parts, and move nothing" with scenarios {
+  with_own_rows(["R1,1,2026-01-05,fit,E1,N1,,left"], ["aircraft/N1/left=E1"], () => {
+    write_rows("look.csv", ["I2,1,2026-03-01,seen,E3,N1,,left", "I1,1,2026-03-01,seen,E2,N1,,left"])
+    expect run_command("add f look.csv") == needs_attention([
+      "create loose/part=E2",
+      "create loose/part=E3",
+      "frozen aircraft/N1/left=E1: I1 and I2 disagree about 2026-03-01",
+      "frozen loose/part=E2: I1 and I2 disagree about 2026-03-01",
+      "frozen loose/part=E3: I1 and I2 disagree about 2026-03-01",
+    ])
+  })
+}
+
+test "inspections account for a real spare, and for a part that was bought fitted" with scenarios {
+  rows: List<Text> = [
+    "R1,1,2026-01-05,fit,E1,N1,,left",
+    "R1,2,2026-01-05,fit,E7,N1,,left",
+    "R5,1,2026-02-01,remove,B1,N1,,tail",
+  ]
+  with_own_rows(rows, ["aircraft/N1/left=E7", "loose/part=E1", "loose/part=B1"], () => {
+    write_rows("look.csv", ["I1,1,2026-03-01,seen,E1,,,", "I2,1,2026-01-10,seen,B1,N1,,tail"])
+    expect succeed("add f look.csv") == ""
+  })
+}
+
 // Runs a history on two fleets, in order and shuffled. The `brought` parts have records from the
 // start, and the others that the reports end up naming get theirs on the way.
 fn check_order_of_arrival(steps: [Step], seed: u64, brought: Set<Part>) {

@@ -3,7 +3,7 @@ part proofs/replay
 
 import time
 import ./assembly { Assembly }
-import ./disputes
+import ./disputes { Inspected }
 import ./evidence { Evidence }
 import ./ledger { Entry, Inspection, Ledger, has_event }
 import ./names { Serial, Slot, links }
@@ -150,6 +150,23 @@ fn Replay.add_day(edit self, entries: [Entry], inspections: [Inspection]) {
 
     slot = copy @evidence.stays_of(part).first()?.slot else continue
     @place(part, slot)
+  }
+
+  if not verdict.undisputed.is_empty() { @settle(verdict.undisputed) }
+}
+
+// Empties each slot that one day's undisputed inspections look at, and puts each part that they see
+// where they see it.
+fn Replay.settle(edit self, inspections: [Inspection]) {
+  @evidence.settle(inspections)
+  inspected = Inspected.of(inspections)
+  for slot in inspected.slots {
+    if copy @assembly.occupants.get(slot) is some(occupant) { @assembly.remove(occupant) }
+  }
+
+  for part, _ in inspected.parts { @assembly.remove(part) }
+  for part, place in inspected.parts {
+    if place is some(slot) { @place(part, slot) }
   }
 }
 

@@ -39,6 +39,48 @@ test "a frozen part that was taken off gives way to a sound fitting" {
   expect standing(["1 fit A B/a", "2 fit A N2/a", "3 remove A B/a", "4 fit B A/a"]) == "B A/a"
 }
 
+test "a part that's seen goes there with its own parts, and any other goes loose with its own" {
+  lines: List<Text> = ["1 fit E N1/a", "1 fit P E/p", "1 fit F N2/a", "1 fit Q F/p"]
+  expect standing(lines + ["3 seen E N2/a"]) == "E N2/a, P E/p, Q F/p"
+  expect standing(lines + ["3 seen E N2/a"], 2) == standing(lines)
+  expect standing(lines + [each("3 seen E loose", "3 empty N1/a")]) == "F N2/a, P E/p, Q F/p"
+  expect standing(lines + ["3 seen E N2/a", "3 seen F N1/a"]) == "E N2/a, F N1/a, P E/p, Q F/p"
+  expect standing(lines + ["3 seen E P/e", "3 seen P N1/a"]) == "E P/e, F N2/a, P N1/a, Q F/p"
+}
+
+test "a part that's seen thaws, but not its own parts, or one that it displaces" {
+  lines: List<Text> = [
+    "1 fit A N1/a", "1 fit P B/p", "2 fit B N1/a", "2 remove P N2/p", "3 seen B N1/a",
+  ]
+  expect standing(lines, 2) == "A* N1/a, P* B/p"
+  expect standing(lines) == "B N1/a, P* B/p"
+  expect run(ledger_of(lines), none).evidence.frozen.keys().sorted() == ["A", "P"]
+}
+
+test "later reports carry on from an inspection, and can freeze the part again" {
+  lines: List<Text> = ["1 fit A N1/a", "2 fit A N2/a", "3 seen A N1/b"]
+  expect standing(lines + ["4 remove A N1/b", "4 fit A N2/b", "4 fit B N2/a"]) == "A N2/b, B N2/a"
+  expect standing(lines + [each("4 remove A N1/a", "4 fit A N2/a")]) == "A* N1/b"
+  expect "{run(ledger_of(lines + ["4 fit A N2/a"]), none).evidence.frozen["A"]}".ends_with(
+    "but R3 has had it at b on aircraft N1 since 2026-01-03"
+  )
+}
+
+test "an inspection clears its position of frozen parts, and of the reports that put them there" {
+  expect standing(["1 fit A N1/a", "2 fit A N2/a", "3 remove A N1/a", "4 empty N1/a"]) == ""
+  expect standing(["1 fit A N1/a", "2 fit A N2/a", "3 empty N2/a", "4 fit B N2/a"])
+    == "A* N1/a, B N2/a"
+}
+
+test "a frozen part that was taken off gives way to one that's seen on it" {
+  expect standing(["1 fit A B/a", "2 fit A N2/a", "3 remove A B/a", "4 seen B A/a"]) == "B A/a"
+}
+
+test "a disputed inspection settles nothing, and keeps its parts where they were the day before" {
+  expect standing(["1 fit A N1/a", "2 seen B N1/a", "2 empty N1/a"]) == "A* N1/a"
+  expect standing(["1 fit A N1/a", "2 remove A N1/a", "2 fit A N2/a", "2 empty N2/a"]) == "A* N1/a"
+}
+
 fn check_against_model(lines: [Text]) {
   all = ledger_of(lines)
   slow = Model.of(lines)

@@ -127,7 +127,7 @@ pub fn Sale.manifest(self) -> Text {
 
     // A frozen part that its reports have taken off has no fitting to show.
     (fitted, report) = match @then.evidence.stay_at(part, @then.assembly.slots[part]) {
-      some(stay) => ("{stay.since}", stay.report)
+      some(stay) => (if stay.has_fitting { "{stay.since}" } else { "" }, stay.report)
       none => ("", "")
     }
 

@@ -27,6 +27,21 @@ test "the manifest shows no fitting for a frozen part that its reports have take
   expect csv.rows(Sale.of(all, "N1", day(3)).manifest(), ',')[1][..4].join("|") == "N1/a=A|A||"
 }
 
+test "the manifest names the inspection that put a part in its place, and no date of fitting" {
+  all = ledger_of([
+    "1 fit A N1/a",
+    "2 seen A N1/a",
+    "I9.1 2 seen B N1/b",
+    "I10.1 2 seen B N1/b",
+    "3 seen B N1/b",
+    "1 fit C N1/c",
+    "2 fit D N1/c",
+    "3 seen D N1/c",
+  ])
+  expect csv.rows(Sale.of(all, "N1", day(3)).manifest(), ',')[1..].map(row => row.join("|"))
+    == ["N1/a=A|A|2026-01-01|R1|", "N1/b=B|B||I10|", "N1/c=D|D|2026-01-02|R7|"]
+}
+
 test "another aircraft's contradictions cast no doubt" {
   expect doubts_on(9, ["1 fit A N1/a", "1 fit B N2/a", "2 fit C N2/a", "3 remove D N2/b"]) == ""
 }
