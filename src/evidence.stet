@@ -59,6 +59,9 @@ fn describe(entry: Entry, problem: Problem) -> Text {
 // guess.
 pub data Guess { part: Serial, slot: Slot, reason: Contradiction }
 
+// A freeze that an inspection has ended.
+data Thaw { part: Serial, date: time.Date, reason: Contradiction }
+
 pub type Evidence {
   // Both list the same stays, oldest first.
   by_part: Map<Serial, List<Stay>> = Map(),
@@ -66,6 +69,9 @@ pub type Evidence {
   // Each frozen part, with the first contradiction that involved it since it was last seen.
   pub readonly frozen: Map<Serial, Contradiction> = Map(),
   pub readonly guesses: List<Guess> = [],
+  // Both are in order of date.
+  pub readonly undisputed: List<Inspection> = [],
+  thaws: List<Thaw> = [],
 }
   claim every part, stays in @by_part {
     every stay in stays {
@@ -82,6 +88,16 @@ fn Evidence.stays_at(self, slot: Slot) -> [Stay] { @by_slot.get(slot) else [] }
 
 pub fn Evidence.stay_at(self, part: Serial, slot: Slot) -> read Stay? {
   @stays_of(part).first_where(stay => stay.slot == slot)
+}
+
+// Returns each part with its first freeze that hadn't ended by `day`, and may have begun after it.
+pub fn Evidence.freezes_beyond(self, day: time.Date) -> Map<Serial, Contradiction> {
+  var freezes = @frozen
+  for thaw in reverse @thaws {
+    if thaw.date > day { freezes[thaw.part] = thaw.reason }
+  }
+
+  freezes
 }
 
 pub spec fn Evidence.has_stay(self, part: Serial, slot: Slot) -> Bool {
@@ -362,6 +378,7 @@ pub fn Evidence.add_disputes(edit self, verdict: Verdict) {
 // Takes one day's undisputed inspections over all that was reported of their parts and their slots.
 pub fn Evidence.settle(edit self, inspections: [Inspection]) {
   for inspection in inspections { @overrule(inspection) }
+  @undisputed.extend(inspections)
 
   inspected = Inspected.of(inspections)
   @guesses.retain(
@@ -392,7 +409,9 @@ fn Evidence.overrule(edit self, inspection: Inspection) {
     })
   }
 
-  _ = @frozen.swap_remove(part)
+  if @frozen.swap_remove(part) is some(reason) {
+    @thaws.push(Thaw { part, date: finding.date, reason })
+  }
 }
 
 fn Evidence.note_guess(edit self, entry: Entry, problem: Problem) {

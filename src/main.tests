@@ -481,6 +481,14 @@ test "inspections end a freeze, and the reports carry on from there" with scenar
     expect succeed("add f shop.csv")
       == "create aircraft/N2\nmove loose/part=E1 -> aircraft/N2/right=E1\n"
     expect read_file("f/aircraft/N2/right=E1/pump=P1/log.txt") == "aircraft/N1/left=E1/pump=P1"
+
+    expect run_command("copy f N1 --on 2026-02-15 --to before") == needs_attention([
+      "copied N1 as it stood on 2026-02-15, with 2 parts",
+      "in doubt E1 (copied): {reason}",
+      "in doubt E2 (left out): {reason}",
+    ])
+    expect succeed("copy f N1 --on 2026-03-01 --to after")
+      == "copied N1 as it stood on 2026-03-01, with 1 part\n"
   })
 }
 

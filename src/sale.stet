@@ -2,10 +2,11 @@
 import csv
 import time
 import ./corrections { LeftBehind }
+import ./disputes { Inspected }
 import ./evidence { Contradiction, Evidence }
 import ./layout
 import ./ledger { Entry, Ledger }
-import ./names { Holder, Registration, Serial }
+import ./names { Holder, Registration, Serial, Slot }
 import ./replay { Replay }
 
 pub type Sale {
@@ -24,7 +25,8 @@ pub fn Sale.of(
 ) -> Sale {
   then = replay.run(ledger, day)
   paths = paths_aboard(then, aircraft)
-  frozen = replay.run(ledger, none).evidence.frozen
+  settled = Inspected.of(then.evidence.undisputed.filter(it => it.finding.date == day))
+  frozen = replay.run(ledger, none).evidence.freezes_beyond(day)
   later = entries_about(frozen, ledger)
     .filter(entry => entry.event.date > day)
     .group_by(entry => entry.event.part)
@@ -33,8 +35,9 @@ pub fn Sale.of(
     .group_by(guess => guess.part)
   var doubts = Map<Serial, Text>()
   for part, first in frozen {
+    if settled.parts.has(part) { continue }
     changes = next_changes(later.get(part) else [])
-    if doubt_about(part, first, changes, paths, then.evidence) is some(reason) {
+    if doubt_about(part, first, changes, paths, settled.slots, then.evidence) is some(reason) {
       doubts[part] = "{reason}"
     } else if guesses.get(part) is some(aboard) {
       doubts[part] = "{aboard[0].reason}"
@@ -96,6 +99,7 @@ fn doubt_about(
   first: Contradiction,
   changes: [Entry],
   paths: Map<Holder, Text>,
+  settled: Set<Slot>,
   then: Evidence,
 ) -> Contradiction? {
   removals = changes.filter(entry => entry.event.action is :remove)
@@ -111,7 +115,9 @@ fn doubt_about(
 
   // If it next comes off a slot that no report has it in, the fitting may be missing from any day.
   entry = try removals.first_where(entry => {
-    paths.has(entry.event.slot.holder) and then.stay_at(part, entry.event.slot) is none
+    paths.has(entry.event.slot.holder)
+      and not settled.has(entry.event.slot)
+      and then.stay_at(part, entry.event.slot) is none
   })
 
   :work(entry, :not_fitted)

@@ -92,6 +92,50 @@ test "a removal that has also arrived with other contents casts doubt on the par
   expect doubts_on(1, lines) == ""
 }
 
+// Lists the parts in doubt on N1, each with the report that its reason begins with.
+fn reasons_on(date: Int, lines: [Text]) -> Text {
+  Sale.of(ledger_of(lines), "N1", day(date)).doubts
+    .map(((part, reason)) => "{part} {reason.cut(' ').0}")
+    .join(", ")
+}
+
+test "a freeze casts doubt until the day that it ends, and the next one has its own reason" {
+  lines: List<Text> = ["1 fit A N1/a", "3 fit A N2/a", "5 seen A N1/a"]
+  expect reasons_on(each(1, 3, 4), lines) == "A R2"
+  expect reasons_on(each(5, 6), lines) == ""
+
+  twice = lines + ["7 fit A N2/b", "8 seen A N1/a"]
+  expect List.filled_by(5, index => reasons_on(index + 4, twice))
+    == ["A R2", "", "A R4", "A R4", ""]
+}
+
+test "a freeze that ends on the day that it began still casts doubt on earlier days" {
+  expect reasons_on(3, ["1 fit A N1/a", "5 fit A N2/a", "5 seen A N2/a"]) == "A R2"
+  expect reasons_on(3, ["5 remove A N1/a", "5 seen A loose"]) == "A R1"
+}
+
+test "a disputed inspection casts doubt on its part, until its part or its position is settled" {
+  lines: List<Text> = ["1 fit A N1/a", "3 seen B N1/a", "3 seen C N1/a"]
+  expect doubts_on(each(3, 9), lines) == "A+ B C"
+  expect doubts_on(each(5, 9), lines + ["5 seen B loose"]) == "A+ C"
+  expect doubts_on(9, lines + ["5 seen B loose", "6 remove B N2/a"]) == "A+ C"
+  expect doubts_on(4, lines + ["5 seen B N1/a"]) == "A+ B C"
+  expect doubts_on(each(5, 9), lines + [each("5 seen B N1/a", "5 empty N1/a")]) == ""
+}
+
+test "an inspection on the chosen day settles its part and its position, whatever comes later" {
+  lines: List<Text> = ["1 fit A N1/a", "5 fit A N2/a", "5 remove B N1/a", "5 remove C N1/c"]
+  expect doubts_on(3, lines + ["2 seen A N1/a"]) == "A+ B C"
+  expect doubts_on(3, lines + ["3 seen A N1/a"]) == "C"
+  expect doubts_on(3, lines + [each("3 seen C loose", "3 empty N1/c")]) == "A+ B"
+  expect doubts_on(3, lines + ["3 seen A N1/a", "R5.1 cancel"]) == "A+ B C"
+}
+
+test "a part that's seen on the chosen day is still flagged if its records were left behind" {
+  left = LeftBehind { successors: Map.of_pairs([("A", "left behind")]) }
+  expect Sale.of(ledger_of(["3 seen A N1/a"]), "N1", day(3), left).doubts == [("A", "left behind")]
+}
+
 fn check_doubts(steps: [Step]) {
   lines = lines_of(steps)
   all = ledger_of(lines)
