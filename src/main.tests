@@ -492,6 +492,29 @@ test "inspections end a freeze, and the reports carry on from there" with scenar
   })
 }
 
+test "a copy flags the parts that a later inspection shows to have moved" with scenarios {
+  rows: List<Text> = [
+    "I1,1,2026-03-01,seen,E2,N1,,left",
+    "I2,1,2026-03-01,empty,,N1,,tail",
+    "I3,1,2026-03-01,seen,G1,N1,,nose",
+    "R1,1,2026-01-05,fit,E1,N1,,left",
+    "R2,1,2026-01-05,fit,A1,N1,,tail",
+    "R3,1,2026-01-05,fit,G1,N1,,nose",
+  ]
+  folders: List<Text> = [
+    "aircraft/N1/left=E2", "aircraft/N1/nose=G1", "loose/part=E1", "loose/part=A1",
+  ]
+  with_own_rows(rows, folders, () => {
+    moved = "shows on 2026-03-01 that it has moved, and no report says when"
+    expect run_command("copy f N1 --on 2026-02-01 --to sale") == needs_attention([
+      "copied N1 as it stood on 2026-02-01, with 3 parts",
+      "in doubt A1 (copied): I2 {moved}",
+      "in doubt E1 (copied): I1 {moved}",
+      "in doubt E2 (left out): I1 {moved}",
+    ])
+  })
+}
+
 test "inspections that disagree freeze their parts, and move nothing" with scenarios {
   with_own_rows(["R1,1,2026-01-05,fit,E1,N1,,left"], ["aircraft/N1/left=E1"], () => {
     write_rows("look.csv", ["I2,1,2026-03-01,seen,E3,N1,,left", "I1,1,2026-03-01,seen,E2,N1,,left"])

@@ -3,18 +3,21 @@ import csv
 import time
 import ./corrections { LeftBehind }
 import ./disputes { Inspected }
-import ./evidence { Contradiction, Evidence }
+import ./evidence { Contradiction }
 import ./layout
-import ./ledger { Entry, Ledger }
+import ./ledger { Entry, Inspection, Ledger }
 import ./names { Holder, Registration, Serial, Slot }
 import ./replay { Replay }
+import ./reports { Finding }
 
 pub type Sale {
   then: Replay,
+  // What the undisputed inspections of the day itself looked at.
+  settled: Inspected,
   // The aircraft and each part aboard, with its path in the copy. Holders come before their parts.
   pub readonly paths: Map<Holder, Text>,
   // The parts that may be wrongly in the copy, wrongly left out or short of records, and why.
-  pub readonly doubts: List<(Serial, Text)>,
+  pub readonly doubts: List<(Serial, Text)> = [],
 }
 
 pub fn Sale.of(
@@ -26,29 +29,96 @@ pub fn Sale.of(
   then = replay.run(ledger, day)
   paths = paths_aboard(then, aircraft)
   settled = Inspected.of(then.evidence.undisputed.filter(it => it.finding.date == day))
-  frozen = replay.run(ledger, none).evidence.freezes_beyond(day)
-  later = entries_about(frozen, ledger)
+  var sale = Sale { then, settled, paths }
+  var doubts = sale.reported_doubts(ledger, day)
+  for part, reason in left.successors {
+    if sale.paths.has(:part(part)) and not doubts.has(part) { doubts[part] = reason }
+  }
+
+  sale.doubts = doubts.map((part, reason) => (part, reason)).sorted()
+  sale
+}
+
+// Returns the parts that the reports put in doubt, each with its reason.
+fn Sale.reported_doubts(self, ledger: Ledger, day: time.Date) -> Map<Serial, Text> {
+  now = replay.run(ledger, none).evidence
+  frozen = now.freezes_beyond(day)
+  looks =
+    @looks_at(ledger.inspections().filter(it => it.finding.date > day), Set.of(now.undisputed))
+  suspects = Set.of(frozen.keys() + looks.moved.keys()).filter(part => not @settled.parts.has(part))
+  later = entries_about(suspects, ledger)
     .filter(entry => entry.event.date > day)
     .group_by(entry => entry.event.part)
-  guesses = then.evidence.guesses
-    .filter(guess => paths.has(guess.slot.holder))
+  guesses = @then.evidence.guesses
+    .filter(guess => @paths.has(guess.slot.holder))
     .group_by(guess => guess.part)
   var doubts = Map<Serial, Text>()
-  for part, first in frozen {
-    if settled.parts.has(part) { continue }
+  for part in suspects {
     changes = next_changes(later.get(part) else [])
-    if doubt_about(part, first, changes, paths, settled.slots, then.evidence) is some(reason) {
+    if frozen.get(part) is some(first)
+        and @doubt_about(part, first, changes, looks) is some(reason) {
       doubts[part] = "{reason}"
     } else if guesses.get(part) is some(aboard) {
       doubts[part] = "{aboard[0].reason}"
+    } else if looks.moved.get(part) is some(look)
+        and changes.all(entry => look.finding.date < entry.event.date) {
+      doubts[part] =
+        "{look.report} shows on {look.finding.date} that it has moved, and no report says when"
     }
   }
 
-  for part, reason in left.successors {
-    if paths.has(:part(part)) and not doubts.has(part) { doubts[part] = reason }
+  doubts
+}
+
+// What the inspections after the day of the sale say of each part.
+data Looks {
+  // The first that takes it from its place aboard, or sees it in a place aboard that it didn't
+  // have.
+  moved: Map<Serial, Inspection> = Map(),
+  // When an undisputed one first sees it.
+  seen: Map<Serial, time.Date> = Map(),
+}
+
+// A disputed inspection moves nothing and accounts for nothing, but what it saw aboard may be true.
+fn Sale.looks_at(self, later: [Inspection], undisputed: Set<Inspection>) -> Looks {
+  var looks = Looks {}
+  for inspection in later {
+    finding = inspection.finding
+    if (finding.part, finding.slot) is (some(part), some(slot))
+        and not looks.seen.has(part)
+        and @may_lack(part, slot) {
+      _ = looks.moved.get_or_insert(part, inspection)
+    }
+
+    if not undisputed.has(inspection) { continue }
+    for part in @taken_off_by(finding) { _ = looks.moved.get_or_insert(part, inspection) }
+    if finding.part is some(part) { _ = looks.seen.get_or_insert(part, finding.date) }
   }
 
-  Sale { then, paths, doubts: doubts.map((part, reason) => (part, reason)).sorted() }
+  looks
+}
+
+// Returns the parts aboard that can't be in their places if a finding is right.
+fn Sale.taken_off_by(self, finding: Finding) -> List<Serial> {
+  var parts = List<Serial>()
+  if finding.part is some(part) and @then.assembly.slots.get(part) != finding.slot {
+    parts.push(part)
+  }
+
+  if finding.slot is some(slot)
+      and @then.assembly.occupants.get(slot) is some(occupant)
+      and occupant != finding.part {
+    parts.push(occupant)
+  }
+
+  parts.filter(part => @paths.has(:part(part)))
+}
+
+// Whether the copy may lack a part that turns up in this slot later, with no fitting.
+fn Sale.may_lack(self, part: Serial, slot: Slot) -> Bool {
+  @paths.has(slot.holder)
+    and not @settled.slots.has(slot)
+    and @then.evidence.stay_at(part, slot) is none
 }
 
 fn paths_aboard(then: Replay, aircraft: Registration) -> Map<Holder, Text> {
@@ -65,12 +135,12 @@ fn paths_aboard(then: Replay, aircraft: Registration) -> Map<Holder, Text> {
   paths
 }
 
-// Returns the entries of each report that has ever named a frozen part. That's far quicker than
+// Returns the entries of each report that has ever named one of the parts. That's far quicker than
 // sorting the whole ledger's.
-fn entries_about(frozen: Map<Serial, Contradiction>, ledger: Ledger) -> List<Entry> {
+fn entries_about(parts: Set<Serial>, ledger: Ledger) -> List<Entry> {
   var ids = Set<Text>(), relevant = Ledger.new()
   for report in ledger.reports {
-    if report.part() is some(part) and frozen.has(part) { ids.add(report.id) }
+    if report.part() is some(part) and parts.has(part) { ids.add(report.id) }
   }
 
   relevant.add(ledger.reports.filter(report => ids.has(report.id)))
@@ -94,32 +164,30 @@ fn next_changes(entries: [Entry]) -> List<Entry> {
 
 // Says why a part may be wrongly in the copy, or wrongly left out. `first` is what froze it, before
 // or after the day of the sale, and `changes` are its next ones after that day.
-fn doubt_about(
+fn Sale.doubt_about(
+  self,
   part: Serial,
   first: Contradiction,
   changes: [Entry],
-  paths: Map<Holder, Text>,
-  settled: Set<Slot>,
-  then: Evidence,
+  looks: Looks,
 ) -> Contradiction? {
+  then = @then.evidence
   removals = changes.filter(entry => entry.event.action is :remove)
 
   // If it freezes before it's taken off, a removal may be missing from any day since its fitting.
+  // An inspection comes after anything else on its day.
   seems_aboard =
-    paths.has(:part(part)) or then.stays_of(part).any(stay => paths.has(stay.slot.holder))
-  leaves_first = removals.any(entry => {
-    then.stay_at(part, entry.event.slot) is not none and entry.event.date <= first.date()
-  })
+    @paths.has(:part(part)) or then.stays_of(part).any(stay => @paths.has(stay.slot.holder))
+  leaves_first = looks.moved.get(part) is some(look) and look.finding.date < first.date()
+    or removals.any(entry => {
+      then.stay_at(part, entry.event.slot) is not none and entry.event.date <= first.date()
+    })
 
   if seems_aboard and not leaves_first { return first }
 
   // If it next comes off a slot that no report has it in, the fitting may be missing from any day.
-  entry = try removals.first_where(entry => {
-    paths.has(entry.event.slot.holder)
-      and not settled.has(entry.event.slot)
-      and then.stay_at(part, entry.event.slot) is none
-  })
-
+  entry = try removals.first_where(entry => @may_lack(part, entry.event.slot))
+  if looks.seen.get(part) is some(date) and date < entry.event.date { return none }
   :work(entry, :not_fitted)
 }
 

@@ -136,6 +136,53 @@ test "a part that's seen on the chosen day is still flagged if its records were 
   expect Sale.of(ledger_of(["3 seen A N1/a"]), "N1", day(3), left).doubts == [("A", "left behind")]
 }
 
+test "a part aboard is flagged if an inspection takes it off before a removal does" {
+  look = each("5 empty N1/a", "5 seen A loose", "5 seen A N2/a")
+  expect reasons_on(3, ["1 fit A N1/a", look, "1 fit P A/p"]) == "A R2"
+  expect reasons_on(3, ["1 fit A N1/a", look, "4 remove A N1/a", "4 fit A N1/a"]) == "A R2"
+  expect reasons_on(3, ["1 fit A N1/a", look, "4 seen A N1/a"]) == "A R2"
+  expect reasons_on(3, ["1 fit A N1/a", look, "6 remove A {each("N1/a", "N2/b")}"]) == "A R2"
+  expect reasons_on(3, ["1 fit A N1/a", look, "{each(4, 5)} remove A N1/a"]) == ""
+  expect reasons_on(3, ["1 fit A N1/a", look, "3 seen A N1/a"]) == ""
+  expect reasons_on(3, ["4 fit A N1/a", look]) == ""
+}
+
+test "a part is flagged if its next report sees it aboard, where no report had it" {
+  expect doubts_on(3, ["5 seen A N1/a"]) == "A"
+  expect doubts_on(3, ["1 fit E N1/a", "1 fit A N2/a", "4 empty N2/a", "5 seen A E/p"]) == "A"
+  expect reasons_on(3, ["5 seen A N1/a", "6 remove A N1/a", "7 remove A N2/a"]) == "A R1"
+  expect doubts_on(3, [
+    "5 seen A N1/a",
+    each("1 fit A N1/a", "4 fit A N1/a", "5 fit A N1/a", "4 seen A loose", "3 empty N1/a"),
+  ]) == ""
+  expect doubts_on(3, ["1 fit A N2/a", "5 remove A N2/a", "5 seen A N1/a"]) == ""
+}
+
+test "a lost fitting casts no doubt on the days before the part was seen elsewhere" {
+  expect doubts_on(3, ["4 seen A loose", "5 remove A N1/a"]) == ""
+}
+
+test "a later inspection that's disputed can raise a doubt, but can't lift one" {
+  expect doubts_on(3, ["5 seen A N1/a", "5 seen B N1/a"]) == "A B"
+  expect doubts_on(3, ["4 seen A loose", "4 seen A N2/a", "5 remove A N1/a"]) == "A"
+  expect reasons_on(3, ["4 seen A loose", "4 seen A N2/a", "5 seen A N1/a"]) == "A R3"
+  expect doubts_on(3, ["1 fit A N1/a", "5 empty N1/a", "R2.1 cancel"]) == "A+"
+}
+
+test "the earliest inspection is named, and then the first in text order" {
+  lines: List<Text> = [
+    "1 fit A N1/a",
+    "I1.1 6 seen A loose",
+    "I9.1 5 empty N1/a",
+    "I10.1 5 seen A N1/b",
+  ]
+  expect reasons_on(3, lines) == "A I10"
+  expect reasons_on(3, lines + ["H.1 5 empty N1/a"]) == "A H"
+
+  left = LeftBehind { successors: Map.of_pairs([("A", "left behind")]) }
+  expect Sale.of(ledger_of(lines), "N1", day(3), left).doubts[0].1.starts_with("I10 shows")
+}
+
 fn check_doubts(steps: [Step]) {
   lines = lines_of(steps)
   all = ledger_of(lines)
