@@ -583,6 +583,13 @@ test "the order of arrival doesn't matter in histories that are nearly right" wi
   })
 }
 
+test "the order of arrival doesn't matter in histories with many inspections" with scenarios {
+  scenarios.run(main, autostart: false, () => {
+    seed = each(0..60)
+    check_order_of_arrival(samples.much_inspected(seed), u64(seed), Set.of(Part.all[..seed % 5]))
+  })
+}
+
 // What a folder of records may be called, by chance.
 type LookAlike = year(Part) | serial(Part) | registration
 
@@ -985,6 +992,13 @@ test "a copy has just its parts' records in histories that are nearly right" wit
   scenarios.run(main, autostart: false, () => {
     seed = each(0..60)
     check_copies(nearly_right(seed), u64(seed), is_behind: seed % 3 == 0)
+  })
+}
+
+test "a copy has just its parts' records in histories with many inspections" with scenarios {
+  scenarios.run(main, autostart: false, () => {
+    seed = each(0..36)
+    check_copies(samples.much_inspected(seed), u64(seed), is_behind: seed % 5 == 1)
   })
 }
 

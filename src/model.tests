@@ -1,22 +1,96 @@
 // A slow model of the rules, for the histories in samples.tests. It compares every report with
-// every other, keeps nothing from day to day, and calls none of the program's functions.
+// every other, keeps nothing from day to day but which inspections it believes, and calls none of
+// the program's functions.
 import ./names { Holder, Serial, Slot }
-import ./reports { Action, Event, Report }
+import ./reports { Action, Event, Finding, Report }
 import ./samples { day, reports_of }
 
 // That a part is in a slot.
 pub data Fact { part: Serial, slot: Slot }
 
-pub data Model { events: List<Event>, contested: List<Event>, facts: List<Fact> }
+pub data Model {
+  events: List<Event>,
+  contested: List<Event>,
+  facts: List<Fact>,
+  believed: List<Finding> = [],
+  disputed: List<Finding> = [],
+}
 
 pub fn Model.of(lines: [Text]) -> Model {
   arrived = reports_of(lines)
   latest = arrived.filter(a => not arrived.any(b => b.id == a.id and b.revision > a.revision))
-  events = latest.filter_map(event_in)
-  contested = latest.filter(a => latest.any(b => b.id == a.id and b != a)).filter_map(event_in)
-  facts = Set.of(events.map(event => Fact { part: event.part, slot: event.slot })).keys()
-  Model { events, contested, facts }
+  contested = latest.filter(a => latest.any(b => b.id == a.id and b != a))
+  (events, findings) = (latest.filter_map(event_in), latest.filter_map(finding_in))
+  facts = Set.of(
+    events.map(event => Fact { part: event.part, slot: event.slot }) + findings.filter_map(fact_in)
+  ).keys()
+  var model = Model { events, contested: contested.filter_map(event_in), facts }
+  for date in 1..=9 {
+    today = latest.filter(report => finding_in(report)?.date == day(date))
+    all = today.filter_map(finding_in)
+    var believed = today
+      .filter(report => not contested.has(report))
+      .filter_map(finding_in)
+      .filter(it => not all.any(other => contradicts(it, other)) and not model.undoes(it, date))
+    loop {
+      at_end =
+        facts.filter(fact => holds_despite(believed, fact, model.holds_after_work(fact, date)))
+      sound = believed.filter(it => {
+        not (fact_in(it) is some(fact) and enclosing(at_end, fact.slot.holder).has(fact.part))
+      })
+
+      if sound == believed { break }
+      believed = sound
+    }
+
+    model.believed += believed
+    model.disputed += today
+      .filter(report => contested.has(report) or not believed.any(it => finding_in(report) == it))
+      .filter_map(finding_in)
+  }
+
+  model
 }
+
+fn contradicts(a: Finding, b: Finding) -> Bool {
+  fact_in(a) is some(fact) and rules_out(b, fact)
+    or fact_in(b) is some(other) and rules_out(a, other)
+}
+
+fn rules_out(finding: Finding, fact: Fact) -> Bool {
+  (finding.part == fact.part) != (finding.slot == fact.slot)
+}
+
+fn Model.undoes(self, finding: Finding, date: Int) -> Bool {
+  @facts.any(fact => {
+    @changes(fact, :fit, date) and rules_out(finding, fact)
+      or @changes(fact, :remove, date) and fact_in(finding) == fact
+  })
+}
+
+// Whether a fact holds after some findings, given whether it `held` before.
+fn holds_despite(findings: [Finding], fact: Fact, held: Bool) -> Bool {
+  findings.any(it => it.part == fact.part and it.slot == fact.slot)
+    or held and not findings.any(it => rules_out(it, fact))
+}
+
+pub fn Model.believed_on(self, date: Int) -> List<Finding> {
+  @believed.filter(finding => finding.date.day == date)
+}
+
+fn Model.is_seen(self, part: Serial, date: Int) -> Bool {
+  @believed_on(date).any(finding => finding.part == part)
+}
+
+pub fn Model.is_inspected(self, slot: Slot, date: Int) -> Bool {
+  @believed_on(date).any(finding => finding.slot == slot)
+}
+
+fn finding_in(report: Report) -> Finding? {
+  if report.content is :finding(finding) { finding } else { none }
+}
+
+fn fact_in(finding: Finding) -> Fact? { Fact { part: try finding.part, slot: try finding.slot } }
 
 fn event_in(report: Report) -> Event? {
   if report.content is :event(event) { event } else { none }
@@ -28,7 +102,10 @@ fn part_in(report: Report) -> Serial? {
 
 // Returns the parts and the aircraft that have to have a folder.
 pub fn Model.holders(self) -> Set<Holder> {
-  Set.of(@facts.map(fact => Holder.part(fact.part)) + @facts.map(fact => fact.slot.holder))
+  findings = @believed + @disputed
+  parts = @facts.map(fact => fact.part) + findings.filter_map(finding => finding.part)
+  slots = @facts.map(fact => fact.slot) + findings.filter_map(finding => finding.slot)
+  Set.of(parts.map(part => Holder.part(part)) + slots.map(slot => slot.holder))
 }
 
 // Returns each report, old serial number and new one that leave a part behind if its folder has
@@ -81,7 +158,11 @@ fn Model.is_reported(self, fact: Fact, action: Action, date: Int) -> Bool {
 }
 
 pub fn Model.holds_after(self, fact: Fact, date: Int) -> Bool {
-  if date == 0 { return false }
+  date > 0 and holds_despite(@believed_on(date), fact, @holds_after_work(fact, date))
+}
+
+// The same, but before that day's inspections.
+fn Model.holds_after_work(self, fact: Fact, date: Int) -> Bool {
   fitted = @is_reported(fact, :fit, date)
   if fitted == @is_reported(fact, :remove, date) { @holds_after(fact, date - 1) } else { fitted }
 }
@@ -93,12 +174,34 @@ pub fn Model.facts_after(self, date: Int) -> List<Fact> {
 pub fn Model.frozen_after(self, date: Int) -> Set<Serial> {
   var frozen = Set<Serial>()
   for earlier in 1..=date {
-    frozen.extend(@involved_on(earlier))
-    frozen.extend(@unclear_on(earlier).map(fact => fact.part))
-    frozen.extend(@contested.filter(event => event.date == day(earlier)).map(event => event.part))
+    frozen.extend(@freezes_on(earlier))
+    frozen.retain(part => not @is_seen(part, earlier))
   }
 
   frozen
+}
+
+// Returns the parts that a day's reports freeze, even if they're seen when it ends.
+fn Model.freezes_on(self, date: Int) -> List<Serial> {
+  var in_dispute = List<Serial>()
+  for finding in @disputed.filter(finding => finding.date == day(date)) {
+    if finding.part is some(part) { in_dispute.push(part) }
+    for fact in @facts {
+      if fact.slot == finding.slot and @holds_after_work(fact, date) { in_dispute.push(fact.part) }
+    }
+  }
+
+  @involved_on(date)
+    + @unclear_on(date).map(fact => fact.part)
+    + @contested.filter(event => event.date == day(date)).map(event => event.part)
+    + in_dispute.filter(part => not @is_seen(part, date))
+}
+
+// Returns the facts that a day's disputed or unclear reports are about.
+fn Model.guesses_on(self, date: Int) -> List<Fact> {
+  @unclear_on(date)
+    + @contested.filter(it => it.date == day(date)).map(it => Fact { part: it.part, slot: it.slot })
+    + @disputed.filter(it => it.date == day(date)).filter_map(fact_in)
 }
 
 // Returns the facts that would end a day differently if no report of that day were a repeat.
@@ -112,33 +215,52 @@ fn Model.unclear_on(self, date: Int) -> List<Fact> {
     fittings > 0
       and removals > 0
       and fittings != removals
-      and (fittings > removals) != @holds_after(fact, date)
+      and (fittings > removals) != @holds_after_work(fact, date)
   })
 }
 
 // Returns the parts that a copy has to flag, given the aircraft and the parts that are in it.
 pub fn Model.doubts(self, aboard: Set<Holder>, date: Int) -> Set<Serial> {
-  frozen_by_day = List.filled_by(10, last => @frozen_after(last))
-  var doubts = frozen_by_day[date].filter(part => aboard.has(:part(part)))
-  for event in @contested {
-    if event.date <= day(date) and aboard.has(event.slot.holder) { doubts.add(event.part) }
+  // A freeze that ends after `date` counts as if it hadn't.
+  var frozen = @frozen_after(date)
+  var doubts = frozen.filter(part => aboard.has(:part(part)))
+  for earlier in 1..=date {
+    for fact in @guesses_on(earlier) {
+      is_overruled = any since in earlier..=date {
+        @is_seen(fact.part, since) or @is_inspected(fact.slot, since)
+      }
+
+      if aboard.has(fact.slot.holder) and not is_overruled { doubts.add(fact.part) }
+    }
   }
 
-  for fact in @facts.filter(fact => aboard.has(fact.slot.holder)) {
-    if any earlier in 1..=date { @unclear_on(earlier).has(fact) } { doubts.add(fact.part) }
-    for later in date..=9 {
-      is_still_reported = every between in date..=later { @holds_after(fact, between) }
-      if is_still_reported and frozen_by_day[later].has(fact.part) { doubts.add(fact.part) }
-    }
+  facts = @facts.filter(fact => aboard.has(fact.slot.holder) and not @is_inspected(fact.slot, date))
+  for fact in facts {
+    if @holds_after(fact, date) and frozen.has(fact.part) { doubts.add(fact.part) }
+  }
 
-    for later in date + 1..=9 {
+  for later in date + 1..=9 {
+    frozen.extend(@freezes_on(later))
+    for fact in facts {
+      is_still_reported = @holds_after_work(fact, later)
+        and every between in date..later { @holds_after(fact, between) }
+      if is_still_reported and (frozen.has(fact.part) or not @holds_after(fact, later)) {
+        doubts.add(fact.part)
+      }
+
       lacks_fitting = @changes(fact, :remove, later) and not @holds_after(fact, later - 1)
-      has_news = any between in date + 1..later { @has_change(fact.part, between) }
-      if lacks_fitting and not has_news { doubts.add(fact.part) }
+      turns_up = (@believed + @disputed).any(it => it.date == day(later) and fact_in(it) == fact)
+        and not @holds_after(fact, date)
+        and not @has_change(fact.part, later)
+      if (lacks_fitting or turns_up) and every between in date + 1..later {
+        not @has_change(fact.part, between) and not @is_seen(fact.part, between)
+      } {
+        doubts.add(fact.part)
+      }
     }
   }
 
-  doubts
+  doubts.filter(part => not @is_seen(part, date))
 }
 
 // Whether a fitting or a removal is reported on a day, and isn't undone on that day.
@@ -151,7 +273,7 @@ fn Model.has_change(self, part: Serial, date: Int) -> Bool {
 }
 
 fn Model.involved_on(self, date: Int) -> List<Serial> {
-  at_end = @facts_after(date)
+  at_end = @facts.filter(fact => @holds_after_work(fact, date))
   all_day = @facts_after(date - 1).filter(fact => not @is_reported(fact, :remove, date))
   var parts = at_end.flat_map(fact => parts_at_odds(fact, at_end))
   for fact in @facts {

@@ -91,14 +91,30 @@ fn check_against_model(lines: [Text]) {
     frozen = slow.frozen_after(date)
     expect Set.of(replay.evidence.frozen.keys()) == frozen
 
+    for finding in slow.believed_on(date) {
+      if finding.part is some(part) {
+        expect slots.get(part) == finding.slot and not frozen.has(part)
+      }
+
+      if finding.slot is some(slot) { expect replay.assembly.occupants.get(slot) == finding.part }
+    }
+
     for part in Set.of(slow.facts.map(fact => fact.part) + slots.keys()) {
       if not frozen.has(part) {
         reported = slow.facts_after(date).first_where(fact => fact.part == part)
         expect slots.get(part) == reported?.slot
       } else if slots.get(part) != before.get(part) {
-        // A frozen part only ever gives way, after its removal, to a part that's fitted that day.
+        // Unless its place is inspected, a frozen part only ever gives way, after its removal, to a
+        // part that's fitted that day, or to one that it was inside and that's seen inside it.
         slot = before.get(part) else panic("a frozen part was fitted")
         expect not slots.has(part) and not slow.holds_after(Fact { part, slot }, date)
+        is_seen_inside = slow.believed_on(date).any(finding => {
+          finding.part is some(seen)
+            and slot.holder is :part(_)
+            and replay.assembly.enclosing(:part(seen)).has(part)
+        })
+
+        if slow.is_inspected(slot, date) or is_seen_inside { continue }
         expect slow.events.any(event => {
           event.date == day(date)
             and event.action is :fit
@@ -120,6 +136,10 @@ test "the same parts freeze as in a slow model, and the rest follow their report
 
 test "the model agrees on histories that are nearly right" {
   check_against_model(lines_of(nearly_right(each(0..300))))
+}
+
+test "the model agrees on histories with many inspections" {
+  check_against_model(lines_of(samples.much_inspected(each(0..600))))
 }
 
 // The proofs would pass if every part froze, so this checks the other side, without the model.

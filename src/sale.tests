@@ -200,6 +200,10 @@ test "the doubts agree with the model on histories that are nearly right" {
   check_doubts(nearly_right(each(0..300)))
 }
 
+test "the doubts agree with the model on histories with many inspections" {
+  check_doubts(samples.much_inspected(each(0..600)))
+}
+
 fn sound_history(seed: Int) -> List<Text> {
   var lines = lines_of(nearly_right(seed).filter(step => step is not :stray(_, _, _, _)))
   while not Model.of(lines).frozen_after(9).is_empty() { _ = lines.pop() }

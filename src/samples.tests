@@ -84,6 +84,18 @@ pub type Step =
   | stray(Day, Action, Part, Place)       // a report that's probably wrong
   | lose(u8)                              // an earlier report is canceled
   | revise(u8, Day, Action, Part, Place)  // or corrected, perhaps in two ways at once
+  | inspect(Day, Sight)
+  | reinspect(u8, Day, Sight)  // an earlier report is corrected to an inspection
+
+pub type Sight = at(Part, Place) | loose(Part) | empty(Place)
+
+fn Sight.words(self) -> Text {
+  match self {
+    :at(part, place) => "seen {part.serial()} {place.slot_text()}"
+    :loose(part) => "seen {part.serial()} loose"
+    :empty(place) => "empty {place.slot_text()}"
+  }
+}
 
 pub fn Part.serial(self) -> Text { @name.upper_ascii() }
 
@@ -122,6 +134,8 @@ pub fn lines_of(steps: [Step]) -> List<Text> {
       :lose(index) => lines.push("R{index % 8 + 1}.2 cancel")
       :revise(index, date, action, part, place) =>
         lines.push("R{index % 8 + 1}.2 {date} {action.name} {part.serial()} {place.slot_text()}")
+      :inspect(date, sight) => lines.push("{date} {sight.words()}")
+      :reinspect(index, date, sight) => lines.push("R{index % 8 + 1}.2 {date} {sight.words()}")
     }
   }
 
@@ -132,19 +146,42 @@ pub fn lines_of(steps: [Step]) -> List<Text> {
 pub fn nearly_right(seed: Int) -> List<Step> {
   var rng = random.new(u64.wrap(seed))
   List.filled_by(14, _ => {
-    part = Part.all[rng.below(4)]
-    place: Place = match rng.below(7) {
-      0 => :left
-      1 => :right
-      2 => :other_aircraft
-      other => :on(Part.all[other - 3])
-    }
-
+    (part, place) = (Part.all[rng.below(4)], draw_place(edit rng))
     match rng.below(12) {
       0 => Step.stray(rng.below(9) + 1, Action.all[rng.below(2)], part, place)
       1..=4 => Step.take_off(part)
       _ if place == :on(part) => Step.next_day
       else => Step.move(part, place)
+    }
+  })
+}
+
+fn draw_place(edit rng: random.Rng) -> Place {
+  match rng.below(7) {
+    0 => :left
+    1 => :right
+    2 => :other_aircraft
+    other => :on(Part.all[other - 3])
+  }
+}
+
+// A history that's nearly right, with up to twelve inspections that may say anything. For some
+// seeds they're crowded into a few days.
+pub fn much_inspected(seed: Int) -> List<Step> {
+  var rng = random.new(u64.wrap(seed) +% 1000)
+  nearly_right(seed) + List.filled_by(seed % 12 + 1, _ => {
+    (part, place) = (Part.all[rng.below(4)], draw_place(edit rng))
+    date: Day = if seed % 5 == 0 { rng.below(3) * 3 + 2 } else { rng.below(9) + 1 }
+    sight: Sight = match rng.below(5) {
+      0 => :loose(part)
+      1 => :empty(place)
+      else => :at(part, place)
+    }
+
+    if rng.below(6) == 0 {
+      Step.reinspect(u8(rng.below(2)), date, sight)
+    } else {
+      :inspect(date, sight)
     }
   })
 }
