@@ -1022,8 +1022,14 @@ fn expect_warnings(ran: CommandResult, lines: [Text]) {
 
 test "just the parts that are left behind are flagged, each for its first reason" with scenarios {
   scenarios.run(main, autostart: false, () => {
-    seed = each(0..300)
-    lines = ["APU.1 1 fit APU N1/tail"] + samples.much_revised(seed)
+    seed = each(0..400)
+    var lines = ["APU.1 1 fit APU N1/tail"] + samples.much_revised(seed)
+    for index in 1..lines.size {
+      if seed >= 300 and (seed + index) % 3 > 0 {
+        lines[index] = lines[index].replace("fit", "seen")
+      }
+    }
+
     (earlier, last) = (lines[..lines.size - 2], lines[lines.size - 2..])
     _ = succeed("init f")
     owners: List<Text> = if seed % 2 == 0 { ["A", "B", "C", "D", "E10", "E9"] } else { ["A", "E9"] }

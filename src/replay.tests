@@ -160,6 +160,33 @@ test "the model agrees on a larger fleet, with long rings" {
   check_against_model(lines)
 }
 
+test "the model agrees on a larger fleet, with inspections that make and break long rings" {
+  seed = each(0..200)
+  var lines = true_history(seed).lines, rng = random.new(u64(seed))
+  for _ in 0..=seed % 10 {
+    lines.push(
+      "{seed % 9 + 1} seen P{rng.below(12)} P{rng.below(12)}/{["a", "spare"][rng.below(2)]}"
+    )
+  }
+
+  check_against_model(lines)
+}
+
+// This doesn't use the model. The earlier reports may say anything, and arrive after the
+// inspection.
+test "a part is where an inspection saw it, whatever the earlier reports say" (
+  steps: List<Step>,
+  part: samples.Part,
+) {
+  place = each("N1/left", "N2/left", "SPARE/mount", "loose")
+  var all = ledger_of(["I.1 10 seen {part.serial()} {place}"])
+  all.add(samples.reports_of(lines_of(steps)))
+  replay = run(all, day(10))
+  expect not replay.evidence.frozen.has(part.serial())
+  expect replay.assembly.slots.get(part.serial())
+    == if place == "loose" { none } else { samples.slot(place) }
+}
+
 test "a report dated in the future takes effect at once" {
   var report = samples.reports_of(["1 fit A N1/a"])[0], all = Ledger.new()
   if edit report.content is :event(event) {

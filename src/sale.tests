@@ -1,5 +1,6 @@
+import random
 import ./model { Model }
-import ./samples { Day, Part, Step, day, ledger_of, lines_of, nearly_right }
+import ./samples { Day, Part, Sight, Step, day, ledger_of, lines_of, nearly_right, reports_of }
 
 // Lists the parts in doubt on N1, with a + on each one that's in the copy.
 fn doubts_on(date: Int, lines: [Text]) -> Text {
@@ -273,6 +274,89 @@ test "however often parts move in a day, one that's in the wrong place is frozen
     }
 
     expect frozen.is_empty() or Set.of(lines).size < lines.size
+  }
+}
+
+// Nor do these. The lines keep their numbers, so that taking some out renames none.
+fn numbered(lines: [Text]) -> List<Text> {
+  reports_of(lines).map(report => samples.line_of(report))
+}
+
+fn check_earlier_copies(steps: [Step], sights: [(Day, Sight)]) {
+  lines = numbered(lines_of(steps))
+  looks = lines_of(sights.map(((date, sight)) => Step.inspect(date, sight)))
+  for date in 1..=8 {
+    var with_later = copy lines
+    for index, look in looks {
+      if sights[index].0 > date { with_later.push("I{index / 2}.1 {look}") }
+    }
+
+    expect Sale.of(ledger_of(with_later), "N1", day(date)).paths
+      == Sale.of(ledger_of(lines), "N1", day(date)).paths
+  }
+}
+
+test "an inspection never changes which parts are in a copy of an earlier day" (
+  steps: List<Step>,
+  seed: u16,
+  sights: List<(Day, Sight)>,
+) {
+  check_earlier_copies(steps, sights)
+  check_earlier_copies(nearly_right(seed), sights)
+}
+
+// Returns the reports of a true history, and the copy of N1 that each of its days should give.
+fn true_sales(seed: Int) -> (List<Text>, List<Sale>) {
+  lines = numbered(samples.true_history(seed).lines)
+  (lines, List.filled_by(9, index => Sale.of(ledger_of(lines), "N1", day(index + 1))))
+}
+
+test "true inspections of a true history change no copy, and raise no doubt" {
+  (lines, truths) = true_sales(each(0..40))
+  var all = lines
+  for index, truth in truths {
+    all += samples.true_inspections(truth.then.assembly.slots, index + 1)
+  }
+
+  known = ledger_of(all)
+  for index, truth in truths {
+    sale = Sale.of(known, "N1", day(index + 1))
+    expect sale.manifest() == truth.manifest() and sale.doubts.is_empty()
+  }
+}
+
+test "however many earlier reports were lost, inspecting everything makes the copies right" {
+  seed = each(0..200)
+  (lines, truths) = true_sales(seed)
+  var rng = random.new(u64(seed))
+  date = seed % 9 + 1
+  kept = lines.filter(line => (line.words().get(1)?.to_int() else 0) >= date or rng.below(3) > 0)
+  inspections = samples.true_inspections(truths[date - 1].then.assembly.slots, date)
+  known = ledger_of(kept + inspections)
+  for later in date..=9 {
+    sale = Sale.of(known, "N1", day(later))
+    expect sale.paths == truths[later - 1].paths and sale.doubts.is_empty()
+  }
+}
+
+test "true inspections never let a wrong copy pass as sound, if it was flagged without them" {
+  seed = each(0..150)
+  (lines, truths) = true_sales(seed)
+  var rng = random.new(u64(seed))
+  for _ in 0..4 {
+    lost = lines[rng.below(lines.size)]
+    kept = lines.filter(line => line != lost)
+    var inspected = copy kept
+    for index, truth in truths {
+      inspected += samples.true_inspections(truth.then.assembly.slots, index + 1)
+        .filter(_ => rng.below(8) == 0)
+    }
+
+    for index, truth in truths {
+      if Sale.of(ledger_of(kept), "N1", day(index + 1)).doubts.is_empty() { continue }
+      sale = Sale.of(ledger_of(inspected), "N1", day(index + 1))
+      expect sale.paths == truth.paths or not sale.doubts.is_empty()
+    }
   }
 }
 

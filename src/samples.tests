@@ -232,6 +232,20 @@ pub fn true_history(seed: Int) -> History {
   history
 }
 
+// Returns what an inspector would find on a day, of each of twelve parts and each position that
+// `true_history` uses.
+pub fn true_inspections(slots: Map<Serial, Slot>, date: Int) -> List<Text> {
+  parts = List.filled_by(12, number => "P{number}")
+  places = (parts + ["N1", "N2"]).flat_map(on => ["{on}/a", "{on}/b"])
+  seen = parts.map(part => {
+    place = slots.get(part).map(it => "{it.holder.label()}/{it.position}") else "loose"
+    "I{date}-{part}.1 {date} seen {part} {place}"
+  })
+
+  empty = places.filter(place => not slots.values().has(slot(place)))
+  seen + empty.map(place => "I{date}-{place.replace("/", "")}.1 {date} empty {place}")
+}
+
 // Does real work on three parts, each of which may come off and go back several times in a day.
 // Returns the history as it stood after each of three days.
 pub fn busy_history(seed: Int) -> List<History> {
