@@ -106,6 +106,20 @@ assert os.listdir("fleet/loose") == []
 run("copy", "fleet", "N0", "--on", day(SALE_DAY), "--to", "sale")
 assert records_below("sale") == sold
 
+# Some reports are withdrawn, as if they'd been lost, and then every part is inspected on one day.
+write("lost.csv", [f"{row.split(',')[0]},2,,cancel,,,,\n" for row in later[:100]])
+assert "frozen" in run("add", "fleet", "lost.csv", code=1)
+first_count = len(rows)
+for part in places:
+    report(DAYS, "seen", part)
+write("inspections.csv", rows[first_count:])
+assert "frozen" not in run("add", "fleet", "inspections.csv")
+assert records_below("fleet/aircraft") == {path_of(part): part for part in places}
+run("copy", "fleet", "N0", "--on", day(DAYS), "--to", "inspected")
+assert records_below("inspected") == {
+    path_of(part): part for part in places if path_of(part).startswith("N0/")
+}
+
 # A chain of parts whose path is longer than the 4,095 bytes that Linux takes in one call.
 rows, places = [], {}
 for number in range(200):
