@@ -1,7 +1,9 @@
 // Decides which of one day's inspections are believed.
+part proofs/disputes
+
 import ./evidence { Evidence }
 import ./ledger { Entry, Inspection }
-import ./names { Holder, Serial, Slot }
+import ./names { Holder, Serial, Slot, links }
 import ./reports { Finding, ReportId }
 
 pub type Objection = clash(first: ReportId, second: ReportId) | contested | ring
@@ -23,13 +25,32 @@ pub Dispute is Shown {
 // The disputes begin with the clashes, in text order.
 pub data Verdict { undisputed: List<Inspection> = [], disputes: List<Dispute> = [] }
 
+// Whether no two inspections put a part in two places, or find different things in one slot.
+pub spec fn agree(inspections: [Inspection]) -> Bool {
+  every a in inspections {
+    every b in inspections { not contradicts(a.finding, b.finding) }
+  }
+}
+
+spec fn contradicts(a: Finding, b: Finding) -> Bool {
+  a.part is not none and a.part == b.part and a.slot != b.slot
+    or a.slot is not none and a.slot == b.slot and a.part != b.part
+}
+
 // `entries` are the fittings and removals of the same day, which `evidence` already has.
 pub fn judge(inspections: [Inspection], entries: [Entry], evidence: Evidence) -> Verdict {
+  claim every inspection in result.undisputed { inspections.has(inspection) }
+  claim agree(result.undisputed) and evidence.has_no_ring_after(result.undisputed)
+
   if inspections.is_empty() { return Verdict {} }
 
   testimony = Testimony.of(inspections, entries)
   var undisputed = List<Inspection>(), disputes = List<Dispute>()
   for inspection in inspections {
+    invariant every a in undisputed {
+      inspections.has(a) and every b in inspections { not contradicts(a.finding, b.finding) }
+    }
+
     if testimony.first_rival(inspection) is some(rival) {
       objection = Objection.clash(min(inspection.report, rival), max(inspection.report, rival))
       disputes.push(Dispute { inspection, objection })
@@ -43,8 +64,11 @@ pub fn judge(inspections: [Inspection], entries: [Entry], evidence: Evidence) ->
   // One inspection can break the ring that another would make, so they're tried together. Doubting
   // one leaves its part where it was, which can make a new ring.
   loop {
+    invariant agree(undisputed) and every inspection in undisputed { inspections.has(inspection) }
+
     inspected = Inspected.of(undisputed)
     on_rings = undisputed.filter(inspection => inspected.makes_ring(inspection.finding, evidence))
+    proof chains_are_the_same(inspected, undisputed, evidence)
     if on_rings.is_empty() { break }
     undisputed.retain(inspection => not inspected.makes_ring(inspection.finding, evidence))
     for inspection in on_rings { disputes.push(Dispute { inspection, objection: :ring }) }
@@ -70,26 +94,24 @@ data Testimony {
 }
 
 fn Testimony.of(inspections: [Inspection], entries: [Entry]) -> Testimony {
+  claim every inspection in inspections { result.has(inspection.finding) }
+
   var statements = inspections.map(it => Statement { report: it.report, finding: it.finding })
   var removals = Map<(Serial?, Slot?), List<Entry>>()
   for (part, slot), group in entries.group_by(entry => (entry.event.part, entry.event.slot)) {
+    invariant every inspection in inspections { states(statements, inspection.finding) }
+
     // A fitting and a removal at one slot could have come in either order, so they say nothing.
     if group.all(entry => entry.event.action is :remove) {
       removals[(part, slot)] = group
     } else if group.all(entry => entry.event.action is :fit) {
       finding = Finding { date: group[0].event.date, part, slot }
-      for entry in group { statements.push(Statement { report: entry.report, finding }) }
+      statements += group.map(entry => Statement { report: entry.report, finding })
     }
   }
 
-  // Of those that agree, only the first is ever named, or the second if the first is the asker.
   statements.sort_by(statement => statement.report[..])
-  var told = Map<Finding, Int>(), distinct = List<Statement>()
-  for statement in statements {
-    told.increment(statement.finding)
-    if told[statement.finding] <= 2 { distinct.push(statement) }
-  }
-
+  distinct = without_repeats(statements)
   Testimony {
     by_part: distinct.group_by(statement => statement.finding.part),
     by_slot: distinct.group_by(statement => statement.finding.slot),
@@ -97,8 +119,31 @@ fn Testimony.of(inspections: [Inspection], entries: [Entry]) -> Testimony {
   }
 }
 
+// Of statements that agree, only the first is ever named, or the second if the first is the
+// asker's.
+fn without_repeats(statements: [Statement]) -> List<Statement> {
+  claim every statement in statements { states(result, statement.finding) }
+
+  var told = Map<Finding, Int>(), kept = List<Statement>()
+  for at, statement in statements {
+    invariant every finding, _ in told { states(kept, finding) }
+    invariant every earlier in statements[..at] { told.has(earlier.finding) }
+
+    times = told.get(statement.finding) else 0
+    if times >= 2 { continue }
+    told[statement.finding] = times + 1
+    kept.push(statement)
+  }
+
+  kept
+}
+
 // Returns the first report in text order that can't be right if this inspection is.
 fn Testimony.first_rival(self, inspection: Inspection) -> ReportId? {
+  claim if result is none and not inspection.is_contested {
+    every other: Finding { not (@has(other) and contradicts(inspection.finding, other)) }
+  }
+
   finding = inspection.finding
   var rivals = List<ReportId>()
   if finding.part is not none {
@@ -134,8 +179,12 @@ fn is_own_version(inspection: Inspection, report: ReportId) -> Bool {
 pub data Inspected { parts: Map<Serial, Slot?>, slots: Set<Slot> }
 
 pub fn Inspected.of(inspections: [Inspection]) -> Inspected {
+  claim result.lists(inspections)
+
   var parts = Map<Serial, Slot?>(), slots = Set<Slot>()
-  for inspection in inspections {
+  for at, inspection in inspections {
+    invariant Inspected { parts, slots }.lists(inspections[..at])
+
     if inspection.finding.part is some(part) { parts[part] = inspection.finding.slot }
     if inspection.finding.slot is some(slot) { slots.add(slot) }
   }
@@ -145,13 +194,32 @@ pub fn Inspected.of(inspections: [Inspection]) -> Inspected {
 
 // Whether the finding's part would be inside itself, if all of these inspections were believed.
 fn Inspected.makes_ring(self, finding: Finding, evidence: Evidence) -> Bool {
+  claim if not result and finding.part is some(part) and finding.slot is some(slot) {
+    every chain: List<Serial> {
+      not (links(chain, slot.holder, part) and @is_chain(chain, evidence))
+    }
+  }
+
   (some(part), some(slot)) = (finding.part, finding.slot) else return false
   var reached = Set<Serial>(), waiting: List<Holder> = [slot.holder]
   while waiting.pop() is some(holder) {
+    invariant is_found(slot.holder, reached, waiting)
+    invariant every inner in reached {
+      every next: Holder {
+        not @is_on(inner, next, evidence) or is_found(next, reached, waiting)
+      }
+    }
+
     :part(outer) = holder else continue
     if reached.has(outer) { continue }
     reached.add(outer)
     waiting.extend(@holders_of(outer, evidence))
+  }
+
+  prove every chain: List<Serial> {
+    if links(chain, slot.holder, part) and @is_chain(chain, evidence) { reached.has(part) }
+  } by {
+    prove every i in 0..chain.size { reached.has(chain[i]) }
   }
 
   reached.has(part)
@@ -159,6 +227,8 @@ fn Inspected.makes_ring(self, finding: Finding, evidence: Evidence) -> Bool {
 
 // Returns what the reports would have a part on, if all of these inspections were believed.
 fn Inspected.holders_of(self, part: Serial, evidence: Evidence) -> List<Holder> {
+  claim every holder: Holder { not @is_on(part, holder, evidence) or result.has(holder) }
+
   match @parts.get(part) {
     some(some(slot)) => [slot.holder]
     some(none) => []

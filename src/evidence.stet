@@ -7,7 +7,7 @@ import time
 import ./disputes { Dispute, Inspected, Verdict }
 import ./ledger { Entry, Inspection }
 import ./names { Holder, Serial, Slot, links }
-import ./reports { Action, Event, ReportId }
+import ./reports { Action, Event, Finding, ReportId }
 
 // A part's time in a slot, which nothing has ended yet. An inspection began it if it has no
 // fitting.
@@ -79,6 +79,10 @@ pub type Evidence {
     }
   }
 
+  claim every slot, stays in @by_slot {
+    every stay in stays { stay.slot == slot and @by_part.has(stay.part) }
+  }
+
 pub fn Evidence.new() -> Evidence { Evidence {} }
 
 // Returns the places where the reports have this part. Only a frozen part has more than one.
@@ -131,6 +135,39 @@ pub spec fn Evidence.is_chain(self, chain: [Serial]) -> Bool {
   }
 }
 
+// Whether a part is in a slot after some inspections, given whether it `was_there` before.
+pub spec fn is_left_by(
+  inspections: [Inspection],
+  part: Serial,
+  slot: Slot,
+  was_there: Bool,
+) -> Bool {
+  (was_there or any inspection in inspections { inspection.finding.sees(part, slot) })
+    and every inspection in inspections { not inspection.finding.rules_out(part, slot) }
+}
+
+// Whether no part that these inspections see would be inside itself afterward.
+pub spec fn Evidence.has_no_ring_after(self, inspections: [Inspection]) -> Bool {
+  every inspection in inspections {
+    if inspection.finding.part is some(part) and inspection.finding.slot is some(slot) {
+      every chain: List<Serial> {
+        not (links(chain, slot.holder, part) and @is_chain_after(inspections, chain))
+      }
+    } else {
+      true
+    }
+  }
+}
+
+pub spec fn Evidence.is_chain_after(self, inspections: [Inspection], chain: [Serial]) -> Bool {
+  every i in 1..chain.size {
+    any slot: Slot {
+      slot.holder == Holder.part(chain[i])
+        and is_left_by(inspections, chain[i - 1], slot, @has_stay(chain[i - 1], slot))
+    }
+  }
+}
+
 // Whether every stay began before this day.
 pub spec fn Evidence.is_before(self, day: time.Date) -> Bool {
   every part: Serial {
@@ -148,6 +185,7 @@ pub fn Evidence.add_day(edit self, entries: [Entry]) {
   }
 
   claim every part, _ in old @frozen { @frozen.has(part) }
+  claim identical(@undisputed, old @undisputed)
 
   // No contradiction is missed.
   claim every entry in entries {
@@ -357,6 +395,10 @@ fn Evidence.ring_through(self, part: Serial, holder: Serial, presence: Presence)
 // Freezes the part that each disputed inspection names, and those that the reports have in its
 // slot, unless an undisputed one sees them.
 pub fn Evidence.add_disputes(edit self, verdict: Verdict) {
+  claim every part, _ in old @frozen { @frozen.has(part) }
+  claim every chain: List<Serial> { @is_chain(chain) == (old self).is_chain(chain) }
+  claim identical(self, Evidence { ..old self, frozen: @frozen, guesses: @guesses })
+
   seen = Inspected.of(verdict.undisputed).parts
   var disputed_slots = Set<Slot>()
   for dispute in verdict.disputes {
@@ -377,7 +419,16 @@ pub fn Evidence.add_disputes(edit self, verdict: Verdict) {
 
 // Takes one day's undisputed inspections over all that was reported of their parts and their slots.
 pub fn Evidence.settle(edit self, inspections: [Inspection]) {
-  for inspection in inspections { @overrule(inspection) }
+  proved require disputes.agree(inspections)
+  claim @undisputed == old @undisputed + inspections
+  claim @follows_from(old self, inspections)
+
+  for at, inspection in inspections {
+    invariant @follows_from(old self, inspections[..at])
+
+    @overrule(inspection)
+  }
+
   @undisputed.extend(inspections)
 
   inspected = Inspected.of(inspections)
@@ -387,18 +438,27 @@ pub fn Evidence.settle(edit self, inspections: [Inspection]) {
 }
 
 fn Evidence.overrule(edit self, inspection: Inspection) {
-  finding = inspection.finding
-  if finding.slot is some(slot) {
-    for stay in copy @stays_at(slot) {
-      if stay.part != finding.part { @end_stay(stay) }
+  claim every part: Serial {
+    every slot: Slot {
+      @has_stay(part, slot)
+        == (inspection.finding.sees(part, slot)
+          or (old self).has_stay(part, slot) and not inspection.finding.rules_out(part, slot))
     }
   }
 
-  part = finding.part else return
-  for stay in copy @stays_of(part) {
-    if stay.slot != finding.slot { @end_stay(stay) }
+  claim every part: Serial {
+    @frozen.has(part) == ((old @frozen).has(part) and inspection.finding.part != part)
   }
 
+  claim every part: Serial {
+    every stay in @stays_of(part) {
+      (old self).stays_of(part).has(stay) or stay.since == inspection.finding.date
+    }
+  }
+
+  finding = inspection.finding
+  @end_stays(@stays_against(finding))
+  part = finding.part else return
   if finding.slot is some(slot) and @stay_at(part, slot) is none {
     @begin_stay(Stay {
       part,
@@ -411,6 +471,40 @@ fn Evidence.overrule(edit self, inspection: Inspection) {
 
   if @frozen.swap_remove(part) is some(reason) {
     @thaws.push(Thaw { part, date: finding.date, reason })
+  }
+}
+
+// Returns the stays that a finding rules out.
+fn Evidence.stays_against(self, finding: Finding) -> List<Stay> {
+  claim every stay in result {
+    finding.rules_out(stay.part, stay.slot) and @by_part.has(stay.part) and @by_slot.has(stay.slot)
+  }
+
+  claim every part: Serial {
+    every stay in @stays_of(part) { not finding.rules_out(part, stay.slot) or result.has(stay) }
+  }
+
+  var stays = List<Stay>()
+  if finding.slot is some(slot) {
+    stays += @stays_at(slot).filter(it => it.part != finding.part)
+  }
+
+  if finding.part is some(part) {
+    stays += @stays_of(part).filter(it => it.slot != finding.slot)
+  }
+
+  stays
+}
+
+fn Evidence.end_stays(edit self, stays: [Stay]) {
+  proved require every stay in stays { @by_part.has(stay.part) and @by_slot.has(stay.slot) }
+  claim @lacks_just(old self, stays)
+
+  for at, stay in stays {
+    invariant every other in stays { @by_part.has(other.part) and @by_slot.has(other.slot) }
+    invariant @lacks_just(old self, stays[..at])
+
+    @end_stay(stay)
   }
 }
 

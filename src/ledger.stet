@@ -1,5 +1,6 @@
 // Every report that has ever arrived, in a form that forgets the order of arrival. All else is
 // worked out from a Ledger, so nothing else can depend on that order.
+import ./names { Slot }
 import ./reports { Content, Event, Finding, Report, ReportId }
 
 pub type Ledger { pub readonly reports: List<Report> = [] }
@@ -20,6 +21,10 @@ pub fn Ledger.add(edit self, take arrived: List<Report>) {
     @reports.has(report) == ((old @reports).has(report) or (old arrived).has(report))
   }
 
+  prove every a: Report {
+    every b: Report { sort_key(a) != sort_key(b) or a == b }
+  }
+
   var all = @reports + arrived
   all.sort_by(report => sort_key(report))
   all.dedup()
@@ -38,6 +43,13 @@ pub proof fn same_reports_give_same_ledger(a: Ledger, b: Ledger) {
 pub spec fn Ledger.says(self, event: Event) -> Bool {
   any report in @reports {
     report.content == Content.event(event) and is_latest(report, @reports)
+  }
+}
+
+// The same for a finding.
+pub spec fn Ledger.finds(self, finding: Finding) -> Bool {
+  any report in @reports {
+    report.content == Content.finding(finding) and is_latest(report, @reports)
   }
 }
 
@@ -85,10 +97,20 @@ pub fn Ledger.entries(self) -> List<Entry> {
 
 // Returns the inspections that haven't been corrected or canceled, by date and then in text order.
 pub fn Ledger.inspections(self) -> List<Inspection> {
+  claim every inspection in result { @finds(inspection.finding) }
+  claim every j in 0..result.size {
+    every i in 0..j { result[i].finding.date <= result[j].finding.date }
+  }
+
   var inspections = List<Inspection>()
+  proof runs_have_every_revision(@reports)
   for revisions in @reports.chunks_by(id_of) {
+    invariant every inspection in inspections { @finds(inspection.finding) }
+
     versions = split(revisions).1
     for version in versions {
+      invariant every inspection in inspections { @finds(inspection.finding) }
+
       :finding(finding) = version.content else continue
       inspections.push(Inspection { report: version.id, finding, is_contested: versions.size > 1 })
     }
@@ -100,9 +122,22 @@ pub fn Ledger.inspections(self) -> List<Inspection> {
 
 // Splits one report's revisions into the earlier ones and the versions of the highest.
 pub fn split(revisions: [Report]) -> ([Report], [Report]) {
+  claim if is_rising(revisions) {
+    every report: Report {
+      result.1.has(report)
+        == (revisions.has(report) and report.revision == revisions[revisions.size - 1].revision)
+    }
+  }
+
   highest = revisions[revisions.size - 1].revision
   at = revisions.partition_point(report => report.revision < highest)
   (revisions[..at], revisions[at..])
+}
+
+spec fn is_rising(revisions: [Report]) -> Bool {
+  every j in 0..revisions.size {
+    every i in 0..j { revisions[i].revision <= revisions[j].revision }
+  }
 }
 
 fn id_of(report: Report) -> Str { report.id }
@@ -124,6 +159,7 @@ proof fn runs_have_every_revision(all: [Report]) {
     }
   }
 
+  claim every run in all.chunks_by(id_of) { is_rising(run) }
   decreases all.size
 
   if all.chunks_by(id_of).first() is some(run) {
@@ -137,23 +173,29 @@ proof fn runs_have_every_revision(all: [Report]) {
       is_latest(report, all) == (report.revision == run[run.size - 1].revision)
     }
 
+    prove is_rising(run)
     runs_have_every_revision(rest)
   }
 }
 
 // Two reports have the same key only if they're the same in every field.
-fn sort_key(report: Report) -> (Str, Int, Int, Int, Str, Bool, Str, Str) {
-  (kind, day) = match report.content {
-    :cancel => (-1, 0)
-    :event(event) => (Int(event.action), event.date.day_number())
+fn sort_key(report: Report) -> (Str, Int, Int, Int, Str, (Int, Str, Str)) {
+  (id, revision) = (report.id[..], report.revision)
+  match report.content {
+    :cancel => (id, revision, -1, 0, "", (0, "", ""))
+    :event(event) =>
+      (id, revision, Int(event.action), event.date.day_number(), event.part, slot_key(event.slot))
     :finding(finding) => {
-      kind = if finding.part is none { 2 } else if finding.slot is none { 3 } else { 4 }
-      (kind, finding.date.day_number())
+      (kind, part) = if finding.part is some(serial) { (2, serial[..]) } else { (3, "") }
+      place = if finding.slot is some(slot) { slot_key(slot) } else { (0, "", "") }
+      (id, revision, kind, finding.date.day_number(), part, place)
     }
   }
+}
 
-  part = report.part() else ""
-  slot = report.slot() else return (report.id, report.revision, kind, day, part, false, "", "")
-  is_on_part = slot.holder is :part(_)
-  (report.id, report.revision, kind, day, part, is_on_part, slot.holder.label(), slot.position)
+fn slot_key(slot: Slot) -> (Int, Str, Str) {
+  match slot.holder {
+    :aircraft(registration) => (1, registration, slot.position)
+    :part(serial) => (2, serial, slot.position)
+  }
 }

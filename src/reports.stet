@@ -14,6 +14,13 @@ pub data Event { date: time.Date, part: Serial, slot: Slot, action: Action }
 pub data Finding { date: time.Date, part: Serial?, slot: Slot? }
   where part is not none or slot is not none
 
+pub spec fn Finding.sees(self, part: Serial, slot: Slot) -> Bool { @part == part and @slot == slot }
+
+// Whether it has the part anywhere else, or has the slot without the part.
+pub spec fn Finding.rules_out(self, part: Serial, slot: Slot) -> Bool {
+  (@part == part) != (@slot == slot)
+}
+
 pub Finding is Shown {
   fn text(self) -> Text {
     part = @part else "nothing"

@@ -49,3 +49,32 @@ spec fn leads_within(stays: [Stay], reached: Map<Serial, List<Serial>>) -> Bool 
     if stay.slot.holder is :part(outer) { reached.has(outer) } else { true }
   }
 }
+
+// Whether this is what some inspections that agree make of what was known `earlier`.
+pub spec fn Evidence.follows_from(self, earlier: Evidence, inspections: [Inspection]) -> Bool {
+  (every part: Serial {
+    every slot: Slot {
+      @has_stay(part, slot) == is_left_by(inspections, part, slot, earlier.has_stay(part, slot))
+    }
+  })
+    and (every part: Serial {
+      @frozen.has(part)
+        == (earlier.frozen.has(part) and every it in inspections { it.finding.part != part })
+    })
+    and every part: Serial {
+      every stay in @stays_of(part) {
+        earlier.stays_of(part).has(stay) or any it in inspections { stay.since == it.finding.date }
+      }
+    }
+}
+
+// Whether this has all the stays that there were `earlier`, but for those that have `ended`.
+spec fn Evidence.lacks_just(self, earlier: Evidence, ended: [Stay]) -> Bool {
+  every part: Serial {
+    every stay: Stay {
+      @stays_of(part).has(stay)
+        == (earlier.stays_of(part).has(stay)
+          and every other in ended { other.part != part or other.slot != stay.slot })
+    }
+  }
+}

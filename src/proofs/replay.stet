@@ -4,96 +4,118 @@ part of replay
 // `done` is the last day that has been replayed, or none before the first.
 spec fn is_done(date: time.Date, done: time.Date?) -> Bool { done is some(last) and date <= last }
 
-spec fn was_reported_at(ledger: Ledger, part: Serial, slot: Slot, done: time.Date?) -> Bool {
-  done is not none and is_reported_at(ledger, part, slot, done)
+spec fn was_reported_at(
+  ledger: Ledger,
+  believed: [Inspection],
+  part: Serial,
+  slot: Slot,
+  done: time.Date?,
+) -> Bool {
+  done is not none and is_reported_at(ledger, believed, part, slot, done)
 }
 
-// Each run of entries is one whole day, and is later than the run before it.
-proof fn days_are_in_order(entries: [Entry]) {
-  require every j in 0..entries.size {
-    every i in 0..j { entries[i].event.date <= entries[j].event.date }
-  }
-
-  claim every entry in entries {
-    any day in entries.chunks_by(date_of) { day.has(entry) }
-  }
-
-  claim every day in entries.chunks_by(date_of) {
-    every entry in day { entries.has(entry) and entry.event.date == day[0].event.date }
-  }
-
-  claim entries.chunks_by(date_of)
-    .strictly_sorted((a, b) => a.size > 0 and b.size > 0 and a[0].event.date < b[0].event.date)
-  decreases entries.size
-
-  if entries.chunks_by(date_of).first() is some(day) {
-    rest = entries[day.size..]
-    prove identical(entries.chunks_by(date_of), [day] + rest.chunks_by(date_of))
-    prove identical(day, entries[..day.size])
-    prove every entry in day { entry.event.date == entries[0].event.date }
-    prove rest.size == 0 or rest[0].event.date != entries[0].event.date
-    days_are_in_order(rest)
-  }
-}
-
-spec fn are_days_of(ledger: Ledger, days: [List<Entry>]) -> Bool {
-  (every day in days {
-    day.size > 0 and every entry in day { entry.event.date == day[0].event.date }
-  })
-    and (every j in 0..days.size {
-      every i in 0..j { days[i][0].event.date < days[j][0].event.date }
-    })
-    and every event: Event {
-      ledger.says(event) == any day in days { has_event(day, event) }
-    }
-}
-
-// The date of the last of the first `count` days.
-spec fn latest(days: [List<Entry>], count: Int) -> time.Date? {
-  days.get(count - 1)?.first()?.event.date
+spec fn are_days_of(ledger: Ledger, dates: [time.Date]) -> Bool {
+  (every j in 0..dates.size {
+    every i in 0..j { dates[i] < dates[j] }
+  }) and every event: Event { not ledger.says(event) or dates.has(event.date) }
 }
 
 // Going through the days one at a time gives the same answer as looking at them all.
-proof fn one_more_day(ledger: Ledger, days: [List<Entry>], at: Int) {
-  require are_days_of(ledger, days), 0 <= at < days.size
+proof fn one_more_day(
+  ledger: Ledger,
+  dates: [time.Date],
+  at: Int,
+  work: [Entry],
+  earlier: [Inspection],
+  believed: [Inspection],
+) {
+  require are_days_of(ledger, dates), 0 <= at < dates.size
+  require every event: Event {
+    has_event(work, event) == (ledger.says(event) and event.date == dates[at])
+  }
+
+  require every it in earlier { is_done(it.finding.date, dates.get(at - 1)) }
+  require every it in believed { it.finding.date == dates[at] }
   claim every part: Serial {
     every slot: Slot {
-      was_reported_at(ledger, part, slot, latest(days, at + 1)) == evidence.is_there_after(
-        days[at],
+      was_reported_at(ledger, earlier + believed, part, slot, dates[at]) == evidence.is_left_by(
+        believed,
         part,
         slot,
-        was_reported_at(ledger, part, slot, latest(days, at)),
+        evidence.is_there_after(
+          work,
+          part,
+          slot,
+          was_reported_at(ledger, earlier, part, slot, dates.get(at - 1)),
+        ),
       )
     }
   }
 
-  today = days[at][0].event.date
-  prove latest(days, at + 1) == today
-  prove not is_done(today, latest(days, at))
+  today = dates[at]
+  prove not is_done(today, dates.get(at - 1))
   prove every event: Event {
-    if ledger.says(event) { is_done(event.date, latest(days, at)) or today <= event.date }
-  }
-
-  prove every event: Event {
-    has_event(days[at], event) == (ledger.says(event) and event.date == today)
+    if ledger.says(event) {
+      is_done(event.date, dates.get(at - 1)) or today <= event.date
+    }
   }
 }
 
 // Days with no reports change nothing.
-proof fn no_more_days(ledger: Ledger, days: [List<Entry>], count: Int, last_day: time.Date?) {
-  require are_days_of(ledger, days), 0 <= count <= days.size
-  require count == 0 or is_by(days[count - 1][0].event.date, last_day)
-  require count == days.size or not is_by(days[count][0].event.date, last_day)
+proof fn no_more_days(
+  ledger: Ledger,
+  believed: [Inspection],
+  dates: [time.Date],
+  count: Int,
+  last_day: time.Date?,
+) {
+  require are_days_of(ledger, dates), 0 <= count <= dates.size
+  require count == 0 or is_by(dates[count - 1], last_day)
+  require count == dates.size or not is_by(dates[count], last_day)
+  require every it in believed { is_done(it.finding.date, dates.get(count - 1)) }
   claim every part: Serial {
     every slot: Slot {
-      is_reported_at(ledger, part, slot, last_day)
-        == was_reported_at(ledger, part, slot, latest(days, count))
+      is_reported_at(ledger, believed, part, slot, last_day)
+        == was_reported_at(ledger, believed, part, slot, dates.get(count - 1))
     }
   }
 
   prove every event: Event {
     if ledger.says(event) {
-      is_done(event.date, latest(days, count)) == is_by(event.date, last_day)
+      is_done(event.date, dates.get(count - 1)) == is_by(event.date, last_day)
     }
+  }
+}
+
+// Once the inspections are believed, each part that they see has just that stay, and can be fitted.
+proof fn seen_parts_are_undisputed(
+  before: Evidence,
+  after: Evidence,
+  inspections: [Inspection],
+  inspected: Inspected,
+) {
+  require disputes.agree(inspections), before.has_no_ring_after(inspections)
+  require after.follows_from(before, inspections), inspected.lists(inspections)
+  claim every part: Serial {
+    after.frozen.has(part) == (before.frozen.has(part) and not inspected.parts.has(part))
+  }
+
+  claim every part: Serial {
+    every slot: Slot {
+      after.has_stay(part, slot)
+        == if inspected.parts.get(part) is some(place) {
+          place == slot
+        } else {
+          before.has_stay(part, slot) and not inspected.slots.has(slot)
+        }
+    }
+  }
+
+  claim every part, place in inspected.parts {
+    if place is some(slot) { after.is_undisputed(part, slot) } else { true }
+  }
+
+  prove every chain: List<Serial> {
+    not after.is_chain(chain) or before.is_chain_after(inspections, chain)
   }
 }
