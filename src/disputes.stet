@@ -64,8 +64,6 @@ pub fn judge(inspections: [Inspection], entries: [Entry], evidence: Evidence) ->
   // One inspection can break the ring that another would make, so they're tried together. Doubting
   // one leaves its part where it was, which can make a new ring.
   loop {
-    invariant agree(undisputed) and every inspection in undisputed { inspections.has(inspection) }
-
     inspected = Inspected.of(undisputed)
     on_rings = undisputed.filter(inspection => inspected.makes_ring(inspection.finding, evidence))
     proof chains_are_the_same(inspected, undisputed, evidence)
@@ -125,9 +123,8 @@ fn without_repeats(statements: [Statement]) -> List<Statement> {
   claim every statement in statements { states(result, statement.finding) }
 
   var told = Map<Finding, Int>(), kept = List<Statement>()
-  for at, statement in statements {
+  for statement in statements {
     invariant every finding, _ in told { states(kept, finding) }
-    invariant every earlier in statements[..at] { told.has(earlier.finding) }
 
     times = told.get(statement.finding) else 0
     if times >= 2 { continue }

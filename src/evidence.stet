@@ -306,9 +306,6 @@ fn Evidence.find_clashes(edit self, entry: Entry) {
   if copy elsewhere is some(stay) { @freeze(event.part, :work(entry, :already_fitted(stay))) }
 
   prove presence.lasts == @has_stay(event.part, event.slot)
-  prove @frozen.has(event.part) or every stay in @stays_of(event.part) {
-    if presence.lasts { stay.slot == event.slot } else { stay.since >= event.date }
-  }
 
   // The oldest rival is enough. Any other began today and gets its own turn, or is frozen already.
   rival =

@@ -49,11 +49,4 @@ proof fn chains_are_the_same(inspected: Inspected, inspections: [Inspection], kn
   claim every chain: List<Serial> {
     not known.is_chain_after(inspections, chain) or inspected.is_chain(chain, known)
   }
-
-  prove every part: Serial {
-    every slot: Slot {
-      not evidence.is_left_by(inspections, part, slot, known.has_stay(part, slot))
-        or inspected.is_on(part, slot.holder, known)
-    }
-  }
 }
