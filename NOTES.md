@@ -13,7 +13,8 @@ The ticket on inspections left these open, so they were decided here.
 - **Does seeing a part in its place clear the days before?** No, only that day. If the part freezes
   or is found gone afterward, with no removal, copies of all the other days still flag it.
 - **Can an inspection change an earlier copy by reusing a report's number?** Yes, as any report can.
-  It then corrects that report or disputes its revision, and it's the loss of that report that shows.
+  It then corrects that report or disputes its revision, and it's the loss of that report that
+  shows.
 
 SPEC.md is a short brief, so these were decided here too, and the owner has let them stand.
 

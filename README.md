@@ -1,8 +1,8 @@
 # records
 
 Keeps each aircraft part's records inside the folder of whatever it's fitted to. Give it reports of
-fittings and removals in any order, and it replays them by date and moves the folders to match. For
-a sale, it copies out one aircraft as it stood on a chosen day. It runs on Linux.
+fittings, removals and inspections in any order, and it replays them by date and moves the folders
+to match. For a sale, it copies out one aircraft as it stood on a chosen day. It runs on Linux.
 
 Build it with `stet release -o out/records`, and put out/ on your PATH.
 
@@ -52,17 +52,63 @@ parts are frozen, left behind or in doubt, or `status` found moves pending. Comm
 same time.
 
 ## Reports
-- `action` is `fit`, `remove` or `cancel`. A fitting or a removal fills in either `on_aircraft` or
-  `on_part`.
+- `action` is `fit`, `remove`, `seen`, `empty` or `cancel`. A position's holder goes in either
+  `on_aircraft` or `on_part`.
 - To correct a report, send it again with a higher `revision`. To withdraw it, do that with `cancel`.
 - Names are printable ASCII, up to 127 characters, with no `/` or `=` and no dot at the start. Their
   case doesn't matter.
 
 Reports contradict each other if they put a part in two places or inside itself, put two parts in
 one position, fit a part that's already there or remove one that isn't, or give one revision two
-different contents. The parts involved freeze until a late report or a correction settles it. So
-does a part that's fitted, removed and fitted at one position on one day, or the reverse, since one
-of those reports may be a repeat.
+different contents. The parts involved freeze until a late report, a correction or an inspection
+settles it. So does a part that's fitted, removed and fitted at one position on one day, or the
+reverse, since one of those reports may be a repeat.
+
+## Inspections
+If a lost report never turns up, go and look. `seen` says that a part was in a position, or with no
+holder and no position, that it was fitted to nothing. `empty` has a holder and a position but no
+part, and says that nothing was there. This carries on from the example above:
+
+```sh
+# A new pump is fitted, and the old one's removal is lost. Both freeze.
+cat > april.csv <<END
+report,revision,date,action,part,on_aircraft,on_part,position
+R5,1,2026-04-01,fit,P-10,,ESN-77,fuel-pump
+END
+records add fleet april.csv
+
+# Someone finds the new one on the engine, and the old one on a shelf. Both thaw.
+cat > look.csv <<END
+report,revision,date,action,part,on_aircraft,on_part,position
+I1,1,2026-05-01,seen,P-10,,ESN-77,fuel-pump
+I2,1,2026-05-01,seen,P-9,,,
+END
+records add fleet look.csv
+cat fleet/loose/part=P-9/log.txt
+```
+
+An inspection speaks of the end of its day, and overrules all earlier reports about its part and its
+position. The part goes there with its own parts, and thaws, though they don't. Any other part in
+that position goes to loose/, and neither freezes nor thaws. Later reports carry on from there.
+
+**An inspection is believed even if it's wrong.** One with a mistyped serial number or position
+moves folders and ends a freeze, and a copy of its day won't flag the part. Correct or cancel it
+like any other report.
+
+It's only *disputed* if another of that day contradicts it, if it would undo that day's fitting or
+removal, if it would put a part inside itself, or if its revision has two contents. It then settles
+nothing, and freezes the part that it names and any that the reports have in its position, unless an
+undisputed inspection sees them that day:
+
+    frozen loose/part=E2: I1 and I2 disagree about 2026-03-01
+
+An inspection doesn't say when a part moved. So copies of earlier days keep their parts and the
+doubts of a freeze that hadn't ended, and flag a part that turned out to have left or come aboard:
+
+    in doubt E1 (copied): I1 shows on 2026-03-01 that it has moved, and no report says when
+
+An undisputed inspection on the day of the copy settles its part and its position. In the manifest,
+a part that only an inspection put in its place has that as its `report`, and an empty `fitted`.
 
 ## Folders
 An aircraft is at `aircraft/REGISTRATION`, a fitted part at `POSITION=SERIAL` inside its holder, and
@@ -79,17 +125,17 @@ plain `sync` or the next `add` finishes it, however it was cut short.
 
 ## Corrected serial numbers
 Records don't follow a corrected serial number, since the old one may be a real part's. A part is
-*left behind* if a report once fitted or removed it and now fits or removes another, no report's
-highest revision fits or removes it, and its folder has anything in it, even another part's folder.
+*left behind* if a report once fitted, removed or saw it and now names another, no report's highest
+revision fits, removes or sees it, and its folder has anything in it, even another part's folder.
 `add`, `sync` and `status` list it, and a copy flags the new part if that's aboard:
 
     left behind loose/part=E1: R1 now names E7
     in doubt E7 (copied): R1 once named E1, and loose/part=E1 isn't empty
 
 Nothing freezes, and the warnings end once the folder is empty. Move the records by hand, and correct
-the reports of any parts that are fitted to the old number. Nothing is noticed if the old number is
-fitted or removed by another report, if the report was canceled and sent under a new name, or if it's
-the registration that was corrected.
+the reports of any parts that are fitted to the old number. If that's a real spare, report it as
+`seen`. Nothing is noticed if the old number is fitted, removed or seen by another report, if the
+report was canceled and sent under a new name, or if it's the registration that was corrected.
 
 ## What's proved
 The proofs about reports begin once the CSV has been read, and end with the replay's answer to where
@@ -98,11 +144,14 @@ and memory don't run out.
 
 - The ledger in memory has exactly the reports that it was given, and the same reports give the same
   ledger in any order. The replay reads nothing but that and the chosen day.
-- A part that isn't frozen is where its own reports put it, on any day, and is loose if that's
-  nowhere. Only each report's highest revision counts, and a fitting and a removal at one position
-  on one day cancel out, however many there are of each. Which parts freeze is only tested.
+- A part that isn't frozen is where its own reports and the undisputed inspections put it, on any
+  day, and is loose if that's nowhere. Only each report's highest revision counts, and a fitting and
+  a removal at one position on one day cancel out, however many there are of each. Which parts
+  freeze is only tested.
+- At the end of its day, a part is where an undisputed inspection saw it, and isn't frozen, and the
+  position has nothing else in it. Which inspections count as undisputed is only tested.
 - In the replay, no position holds two parts, no part has two positions, and no part is inside
-  itself. A frozen part is never fitted anywhere new.
+  itself. A part is never fitted anywhere new while it's frozen.
 - No reports, however wrong, can make the replay panic, so it can always make a sound fitting. That
   it finishes, and how soon, is only tested.
 - The program replaces no file unless it's named reports.csv. Its other changes are to make new
@@ -119,8 +168,12 @@ and memory don't run out.
   both the file's size and its modification time isn't seen.
 
 ## What's only tested
-- Which parts freeze, and when a frozen one gives way, against a slow model with up to twelve parts.
-  The reports of a true history freeze nothing, unless an event is repeated within a day.
+- Which inspections are disputed, which parts freeze, and when a frozen one gives way, against a
+  slow model with up to twelve parts. The reports of a true history freeze nothing, unless an event
+  is repeated within a day. Which report a reason names is only tested on examples.
+- That adding inspections never changes which parts are in a copy of an earlier day, on drawn
+  histories. True inspections raise no doubt about a true history, and hide none that a wrong copy
+  needs. However many earlier reports were lost, inspecting everything makes later copies right.
 - That the folders on disk follow the replay, with one for each part, and that every record ends up
   in the same place in any order of arrival, on drawn histories. Drawn moves by hand are undone
   or refused, and a folder of records that's named like a part's isn't carried off.
@@ -137,4 +190,5 @@ and memory don't run out.
 - Which parts are left behind, against a model of the rule. If one serial number was wrong throughout
   a true history and is then corrected, every copy with that part aboard flags it.
 - Reading and writing the CSV, and which folders are looked at.
-- Size: with 150,000 parts and 870,000 reports, a command took 4 to 15 seconds, and `copy` 730 MB.
+- Size: with 150,000 parts and 870,000 reports, a command took 3 to 15 seconds, and `copy` 750 MB.
+  With an inspection of every part as well, `copy` took 930 MB.

@@ -20,7 +20,8 @@ test "a spreadsheet's file is read, whatever its case, spaces and other columns"
 
 test "inspections are written as they're read" {
   rows = "I1,1,2026-03-01,seen,E2,N1,,left\nI2,1,2026-03-01,seen,P,,E2,pump\n"
-    + "I3,1,2026-03-01,seen,E1,,,\nI4,1,2026-03-01,empty,,N1,,tail\nI5,1,2026-03-01,empty,,,E2,fan\n"
+    + "I3,1,2026-03-01,seen,E1,,,\nI4,1,2026-03-01,empty,,N1,,tail\n"
+    + "I5,1,2026-03-01,empty,,,E2,fan\n"
   expect format(parse(header + each(rows, rows.upper_ascii(), rows.lower_ascii()))) == header + rows
 }
 

@@ -72,8 +72,7 @@ fn Sale.reported_doubts(self, ledger: Ledger, day: time.Date) -> Map<Serial, Tex
 
 // What the inspections after the day of the sale say of each part.
 data Looks {
-  // The first that takes it from its place aboard, or sees it in a place aboard that it didn't
-  // have.
+  // The first that takes it from its place aboard, or sees it aboard where no report had it.
   moved: Map<Serial, Inspection> = Map(),
   // When an undisputed one first sees it.
   seen: Map<Serial, time.Date> = Map(),
