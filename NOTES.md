@@ -1,7 +1,19 @@
 # Notes
 
 ## Open questions
-The ticket on inspections left these open, so they were decided here.
+The ticket on refiling left these open, so they were decided here.
+
+- **What if NEW's folder already has something with a record's name?** The whole refiling is
+  refused, even for two folders or two equal files. Nothing is replaced, merged or renamed.
+- **What if parts are still fitted to OLD?** Their folders aren't OLD's records, so they stay. The
+  records move, if there are any, and OLD is left behind until those parts' reports are corrected.
+- **What if a record would pass for a part's folder once it's in NEW's?** The refiling is refused,
+  since the record wouldn't stay with NEW or be in its copies. That's a folder such as `pump=X`, if
+  reports use `pump` on NEW, or a file with the very name that they give a part's folder there.
+- **What if OLD was corrected to two different parts?** Either can be NEW. It gets all the records,
+  and copies then flag neither, so move the other's share by hand first.
+
+The ticket on inspections left these open, and the owner has let them stand.
 
 - **Does an inspection undo a fitting and a removal at one position on its own day?** No. The two
   count as neither, as they do for copies, so the inspection is believed whatever it found.
@@ -59,6 +71,8 @@ SPEC.md is a short brief, so these were decided here too, and the owner has let 
 10. At the end of its day, a part is where an undisputed inspection saw it, and isn't frozen,
     whatever the earlier reports say and whenever they arrive.
 11. An inspection never changes which parts are in a copy of an earlier day.
+12. Records that were refiled go wherever the new part goes, and are in its sale copies.
+13. A refiling that's refused changes nothing.
 
 ## Other rules
 - Reports have no time of day, so one day's are taken in whichever order makes them true. A part can
@@ -104,6 +118,14 @@ SPEC.md is a short brief, so these were decided here too, and the owner has let 
   that the reports put in doubt keeps that reason. Every version of a disputed revision counts.
 - While moves are pending, `status` and `copy` go by what a left-behind folder has in it now, and
   name it by the place that `sync` will give it, as for a frozen part.
+- For `refile`, a report names the part that it fits, removes or sees, and not that part's holder.
+  Any report will do, and not just the one that a `left behind` line gives.
+- `refile` removes no folder but OLD's, and keeps even that while a report that counts has OLD as a
+  holder.
+- If a refiling fails partway, what it has moved is put back, and it prints a line only for what
+  can't be. One that's killed leaves each record in one of the two folders. Run it again, or run
+  `sync` if OLD's is already empty.
+- A refiled record keeps its own mode, but is no longer shielded by the mode of OLD's folder.
 - A part passes through loose/ when it moves, and may be left there by a run that's cut short.
 - A copy flags the frozen parts that are aboard or are reported aboard. It also flags a part whose
   missing removal or fitting could have been before the chosen day: one that's aboard and freezes
