@@ -9,7 +9,9 @@ import ./corrections { LeftBehind }
 import ./fleet { Fleet, Refusal }
 import ./layout { Roster, Survey }
 import ./ledger { Ledger }
+import ./names { Serial }
 import ./plan { Step }
+import ./refiling { Refiling }
 import ./replay { Replay }
 import ./reports { Report }
 import ./sale { Sale }
@@ -72,6 +74,36 @@ pub fn status(path: Path, edit output: Text) -> Outcome {
   for step in pending { add_line(edit output, "pending: {describe(step)}") }
   outcome = list_warnings(now, left, edit output)
   if pending.is_empty() { outcome } else { :needs_attention }
+}
+
+// Moves the records that a corrected serial number left behind to the part that took its place.
+pub fn refile(path: Path, old_part: Serial, new_part: Serial, edit output: Text) -> Outcome {
+  opened = fleet.open_to_edit(path)
+  ledger = opened.load()
+  roster = Roster.of(ledger)
+  now = replay.run(ledger, none)
+  survey = opened.survey(roster)
+  steps = plan.steps(now.assembly, roster, survey)
+  if steps.any(step => step is not :remove_if_empty(_)) {
+    fail Refusal {
+      message: "{old_part} can't be refiled while there are folders to create or move. Run sync",
+    }
+  }
+
+  if not left_behind(opened, ledger, survey).parts.has(old_part) {
+    fail Refusal { message: "{old_part} isn't left behind" }
+  }
+
+  if not corrections.is_corrected(ledger, old_part, new_part) {
+    fail Refusal { message: "no report that once named {old_part} now names {new_part}" }
+  }
+
+  (from, to) = (layout.home(:part(old_part)), layout.path_of(now.assembly, :part(new_part)))
+  planned = Refiling.of(from, to, opened.folder.list(from), survey)
+  var done = List<Step>()
+  opened.refile(planned, may_remove: steps.has(:remove_if_empty(from)), edit done)
+  for step in done { add_line(edit output, describe(step)) }
+  list_warnings(now, left_behind(opened, ledger, survey), edit output)
 }
 
 // Copies out an aircraft as it stood when `day` ended.

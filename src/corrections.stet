@@ -1,5 +1,5 @@
-// Finds the records that a corrected serial number may have parted from their part. They aren't
-// moved, since the old number may be a real part's.
+// Finds the records that a corrected serial number may have parted from their part. They're only
+// moved if the user asks, since the old number may be a real part's.
 import ./layout
 import ./ledger { Ledger, split }
 import ./names { Serial }
@@ -42,6 +42,14 @@ pub fn left_behind<E>(ledger: Ledger, has_contents: fn(Serial) -> Bool fails E) 
   }
 
   found
+}
+
+// Whether a report that once named `was` now names `now`.
+pub fn is_corrected(ledger: Ledger, was: Serial, now: Serial) -> Bool {
+  ledger.reports.chunks_by(report => report.id[..]).any(revisions => {
+    (earlier, highest) = split(revisions)
+    parts_in(earlier).has(was) and parts_in(highest).has(now)
+  })
 }
 
 // Returns the parts that are fitted, removed or seen, in text order.

@@ -6,6 +6,7 @@ import system
 import ./layout { Muddle, Roster, Survey, new_folders }
 import ./ledger { Ledger }
 import ./plan { Step }
+import ./refiling { Refiling }
 import ./reports
 
 const ledger_file = "reports.csv"
@@ -164,6 +165,23 @@ pub fn Fleet.apply(self, steps: [Step], edit done: List<Step>) {
   }
 
   _ = @folder.remove_folder_if_empty(new_folders)
+}
+
+// Moves the records, and then removes their old folder if it's empty and `may_remove`. Each change
+// is added to `done`.
+pub fn Fleet.refile(self, planned: Refiling, may_remove: Bool, edit done: List<Step>) {
+  // As in `apply`, records mustn't move into a folder that a power cut could take away.
+  @folder.sync_tree()
+  for name in planned.records {
+    (from, to) = ("{planned.from}/{name}", "{planned.to}/{name}")
+    @folder.rename_new(from, to, durable: false)
+    done.push(:move(from, to))
+  }
+
+  @folder.sync_all([planned.to, planned.from])
+  if may_remove and @folder.remove_folder_if_empty(planned.from) {
+    done.push(:remove_if_empty(planned.from))
+  }
 }
 
 fn parent_of(path: Str) -> Str { path.cut_last('/').0 }

@@ -15,6 +15,7 @@ type Command =
   | add(fleet: cli.File, reports: Files)  // record CSV files of reports, and move the folders
   | sync(fleet: cli.File, SyncOptions)  // move the folders to match the recorded reports
   | status(fleet: cli.File)  // list what needs attention, and what sync would do
+  | refile(fleet: cli.File, old: Text, new: Text)  // move a corrected serial number's records
   | copy_out(fleet: cli.File, aircraft: Text, CopyOptions)  // copy an aircraft as it stood on a day
 
 data SyncOptions {
@@ -75,6 +76,8 @@ fn run(command: Command, edit output: Text) -> Outcome {
     :sync(folder, options) =>
       commands.update(folder.path(), [], options.create_missing, edit output)
     :status(folder) => commands.status(folder.path(), edit output)
+    :refile(folder, was, now) =>
+      commands.refile(folder.path(), was.upper_ascii(), now.upper_ascii(), edit output)
     :copy_out(folder, aircraft, options) =>
       commands.copy_out(folder.path(), aircraft, options.on, options.to.path(), edit output)
   }

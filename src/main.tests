@@ -1259,3 +1259,147 @@ test "a record that changes during a copy is copied whole, or the copy is refuse
     expect refusals > 0 or change is :replace_privately
   })
 }
+
+test "the records of two corrected serial numbers are refiled, and are then in a copy"
+    with scenarios {
+  scenarios.run(main, autostart: false, () => {
+    _ = succeed("init f")
+    write_rows("a.csv", ["R1,1,2026-01-05,fit,E1,N1,,left", "R2,1,2026-01-05,fit,P1,,E1,pump"])
+    expect succeed("add f a.csv")
+      == "create aircraft/N1\ncreate aircraft/N1/left=E1\ncreate aircraft/N1/left=E1/pump=P1\n"
+    write_file("f/aircraft/N1/left=E1/log.txt", "overhauled")
+    write_file("f/aircraft/N1/left=E1/certs/release.txt", "released")
+    write_file("f/aircraft/N1/left=E1/certs/test-run.txt", "passed")
+    write_file("f/aircraft/N1/left=E1/pump=P1/tag.txt", "serviceable")
+    write_rows("b.csv", ["R1,2,2026-01-05,fit,E7,N1,,left", "R2,2,2026-01-05,fit,P7,,E7,pump"])
+    expect run_command("add f b.csv") == needs_attention([
+      "move aircraft/N1/left=E1/pump=P1 -> loose/part=P1",
+      "move aircraft/N1/left=E1 -> loose/part=E1",
+      "create aircraft/N1/left=E7",
+      "create aircraft/N1/left=E7/pump=P7",
+      "left behind loose/part=E1: R1 now names E7",
+      "left behind loose/part=P1: R2 now names P7",
+    ])
+
+    ledger = read_file("f/reports.csv")
+    expect_refused("refile f E1 P7", "no report that once named E1 now names P7")
+    expect run_command("refile f E1 E7") == needs_attention([
+      "move loose/part=E1/certs -> aircraft/N1/left=E7/certs",
+      "move loose/part=E1/log.txt -> aircraft/N1/left=E7/log.txt",
+      "remove empty loose/part=E1",
+      "left behind loose/part=P1: R2 now names P7",
+    ])
+    expect_refused("refile f E1 E7", "E1 isn't left behind")
+    expect succeed("refile f p1 p7")
+      == "move loose/part=P1/tag.txt -> aircraft/N1/left=E7/pump=P7/tag.txt\n"
+        + "remove empty loose/part=P1\n"
+    expect read_file("f/reports.csv") == ledger
+
+    expect succeed("copy f N1 --on 2026-02-01 --to sale")
+      == "copied N1 as it stood on 2026-02-01, with 2 parts\n"
+    expect records_in("sale") == [
+      "N1/left=E7/certs/release.txt: released",
+      "N1/left=E7/certs/test-run.txt: passed",
+      "N1/left=E7/log.txt: overhauled",
+      "N1/left=E7/pump=P7/tag.txt: serviceable",
+    ]
+  })
+}
+
+fn expect_refused(command: Str, message: Str) {
+  before = fleet_state()
+  expect run_command(command) == failure(message)
+  expect fleet_state() == before
+}
+
+// E1 has been corrected to E7, and is left behind with a folder and a file. `lines` are any other
+// reports.
+fn with_correction(lines: [Text], scene: fn()) {
+  scenarios.run(main, autostart: false, () => {
+    _ = succeed("init f")
+    add_with_records("f", [reports_of(["R1.1 1 fit E1 N1/left"])], [])
+    write_file("f/aircraft/N1/left=E1/certs/release", "released")
+    write_file("f/aircraft/N1/left=E1/log", "overhauled")
+    add_with_records("f", [reports_of(["R1.2 1 fit E7 N1/left"] + lines)], [])
+    scene()
+  })
+}
+
+const refiling_moves = "move loose/part=E1/certs -> aircraft/N1/left=E7/certs\n"
+  + "move loose/part=E1/log -> aircraft/N1/left=E7/log\n"
+
+const after_refiling: List<Text> = [
+  "aircraft/N1/left=E7/certs/release: released",
+  "aircraft/N1/left=E7/log: overhauled",
+]
+
+test "a part that's still fitted to the old number isn't refiled with its records" with scenarios {
+  with_correction(["R2.1 1 fit P E1/pump"], () => {
+    write_file("f/loose/part=E1/pump=P/log", "p")
+    warning = "left behind loose/part=E1: R1 now names E7\n"
+    expect run_command("refile f E1 E7")
+      == CommandResult { exit_code: 1, stdout: refiling_moves + warning }
+    expect run_command("refile f E1 E7") == CommandResult { exit_code: 1, stdout: warning }
+    expect files_in("f") == after_refiling + ["loose/part=E1/pump=P/log: p"]
+  })
+}
+
+test "refiling keeps an empty folder that the reports still need" with scenarios {
+  with_correction(
+    each(["R2.1 1 fit P E1/pump", "R3.1 2 remove P E1/pump"], ["I1.1 2 empty E1/pump"]),
+    () => {
+      expect succeed("refile f E1 E7") == refiling_moves
+      expect is_folder("f/loose/part=E1") and succeed("sync f") == ""
+    },
+  )
+}
+
+test "refiling leaves other empty folders to sync, and lists what's frozen" with scenarios {
+  with_correction(["R2.1 1 fit X N1/apu", "R2.2 cancel", "R3.1 2 remove E7 N1/right"], () => {
+    machine.make_folder("f/loose/part=X")
+    expect run_command("refile f E1 E7") == CommandResult {
+      exit_code: 1,
+      stdout: "{refiling_moves}remove empty loose/part=E1\nfrozen aircraft/N1/left=E7: R3 removes "
+        + "E7 from right on aircraft N1 on 2026-01-02, but no report has it there\n",
+    }
+
+    expect is_folder("f/loose/part=X")
+  })
+}
+
+test "refiling is refused while sync has folders to create or move" with scenarios {
+  with_correction([], () => {
+    (from, to) = each(
+      ("aircraft/N1/left=E7", ".new-folders/part=E7"),
+      ("aircraft/N1/left=E7", "loose/part=E7"),
+      ("loose/part=E1", "loose/e1"),
+    )
+    machine.make_folder("f/{layout.new_folders}")
+    machine.move_by_hand(machine.path_in("f", from), machine.path_in("f", to))
+    expect_refused(
+      "refile f E1 E7",
+      "E1 can't be refiled while there are folders to create or move. Run sync",
+    )
+
+    expect run_command("sync f").exit_code == 1
+    _ = succeed("refile f E1 E7")
+    expect files_in("f") == after_refiling
+  })
+}
+
+test "refiling is refused wherever status is, for the same reason" with scenarios {
+  with_correction(["R2.1 1 fit A N2/apu"], () => {
+    match each(0..5) {
+      0 => machine.move_to_trash("f/aircraft/N2/apu=A")
+      1 => machine.make_folder("f/loose/part=A")
+      2 => machine.set_mode("f/aircraft/N2", 0)
+      3 => write_file("f/reports.csv", "report\n")
+      else => remove_file("f/reports.csv")
+    }
+
+    before = fleet_state()
+    refused = run_command("status f")
+    expect refused.exit_code == 2 and run_command("refile f E1 E7") == refused
+    expect fleet_state() == before
+  })
+}
