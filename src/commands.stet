@@ -100,6 +100,12 @@ pub fn refile(path: Path, old_part: Serial, new_part: Serial, edit output: Text)
 
   (from, to) = (layout.home(:part(old_part)), layout.path_of(now.assembly, :part(new_part)))
   planned = Refiling.of(from, to, opened.folder.list(from), survey)
+  taken = Set.of(opened.folder.list_names(to))
+  part_names = layout.fitted_names(ledger, :part(new_part))
+  if planned.obstacle(taken, part_names, survey, roster) is some(message) {
+    fail Refusal { message }
+  }
+
   var done = List<Step>()
   opened.refile(planned, may_remove: steps.has(:remove_if_empty(from)), edit done)
   for step in done { add_line(edit output, describe(step)) }

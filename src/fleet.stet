@@ -172,8 +172,8 @@ pub fn Fleet.apply(self, steps: [Step], edit done: List<Step>) {
 pub fn Fleet.refile(self, planned: Refiling, may_remove: Bool, edit done: List<Step>) {
   // As in `apply`, records mustn't move into a folder that a power cut could take away.
   @folder.sync_tree()
-  for name in planned.records {
-    (from, to) = ("{planned.from}/{name}", "{planned.to}/{name}")
+  for record in planned.records {
+    (from, to) = ("{planned.from}/{record.name}", "{planned.to}/{record.name}")
     @folder.rename_new(from, to, durable: false)
     done.push(:move(from, to))
   }

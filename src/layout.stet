@@ -30,6 +30,18 @@ pub fn home(holder: Holder) -> Text {
 
 pub fn fitted_name(part: Serial, slot: Slot) -> Text { "{slot.position}={part}" }
 
+// Returns the name of each folder that a report has put in a holder's, on any day.
+pub fn fitted_names(ledger: Ledger, holder: Holder) -> Set<Text> {
+  var found = Set<Text>()
+  for report in ledger.reports {
+    if report.part() is some(part) and report.slot() is some(slot) and slot.holder == holder {
+      found.add(fitted_name(part, slot))
+    }
+  }
+
+  found
+}
+
 // Returns the path that a folder should have.
 pub fn path_of(assembly: Assembly, holder: Holder) -> Text {
   var outermost = holder, steps = List<Text>()
@@ -152,6 +164,12 @@ pub fn Survey.of(folders: [Text], roster: Roster, take waiting: Set<Text> = Set(
 
   survey.lost = lost.keys()
   survey
+}
+
+// Whether a folder at `path` would be taken for anything but records.
+pub fn Survey.would_own(self, path: Str, roster: Roster) -> Bool {
+  owner = @owner_of(path, roster) catch _ { return true }
+  owner is not none
 }
 
 // Returns none for an ordinary folder of records.

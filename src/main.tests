@@ -1403,3 +1403,44 @@ test "refiling is refused wherever status is, for the same reason" with scenario
     expect fleet_state() == before
   })
 }
+
+test "a name that's in both folders refuses the whole refiling" with scenarios {
+  with_correction([], () => {
+    (theirs, names) = each(
+      (["log"], "log"),
+      (["log/page"], "log"),
+      (["certs/other"], "certs"),
+      (["certs", "log"], "certs, log"),
+    )
+    for name in theirs { write_file("f/aircraft/N1/left=E7/{name}", "overhauled") }
+    expect_refused(
+      "refile f E1 E7",
+      "loose/part=E1 and aircraft/N1/left=E7 both have {names}. Rename or merge them by hand",
+    )
+  })
+}
+
+const pump_on_new_part: List<Text> = ["R2.1 1 fit P E7/pump", "R3.1 3 remove P E7/pump"]
+
+test "a record that would pass for a part's folder refuses the whole refiling" with scenarios {
+  with_correction(pump_on_new_part, () => {
+    record = each("pump=X/page", "Pump=manual/page", "pump=P")
+    write_file("f/loose/part=E1/{record}", "e1")
+    expect_refused(
+      "refile f E1 E7",
+      "loose/part=E1/{record.cut('/').0} would be named like a part's folder in "
+        + "aircraft/N1/left=E7. Rename it",
+    )
+  })
+}
+
+test "any other record is refiled and sold, whatever it's called" with scenarios {
+  with_correction(pump_on_new_part, () => {
+    record = each("year=2024/page", "scans/pump=X/page", "pump=X", "seal=P", "P/page", ".hidden")
+    write_file("f/loose/part=E1/{record}", "e1")
+    _ = succeed("refile f E1 E7")
+    expect succeed("sync f") == ""
+    _ = succeed("copy f N1 --on 2026-01-02 --to sale")
+    expect read_file("sale/N1/left=E7/{record}") == "e1"
+  })
+}
