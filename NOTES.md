@@ -124,7 +124,8 @@ SPEC.md is a short brief, so these were decided here too, and the owner has let 
   holder.
 - If a refiling fails partway, what it has moved is put back, and it prints a line only for what
   can't be. One that's killed leaves each record in one of the two folders. Run it again, or run
-  `sync` if OLD's is already empty.
+  `sync` if OLD's is already empty. A power cut can leave a file in both, and `refile` is then
+  refused until someone deletes the one in OLD's.
 - A refiled record keeps its own mode, but is no longer shielded by the mode of OLD's folder.
 - A part passes through loose/ when it moves, and may be left there by a run that's cut short.
 - A copy flags the frozen parts that are aboard or are reported aboard. It also flags a part whose

@@ -107,7 +107,15 @@ pub fn refile(path: Path, old_part: Serial, new_part: Serial, edit output: Text)
   }
 
   var done = List<Step>()
-  opened.refile(planned, may_remove: steps.has(:remove_if_empty(from)), edit done)
+  opened.refile(planned, may_remove: steps.has(:remove_if_empty(from)), edit done) catch e {
+    opened.put_back(planned, edit done) catch undoing {
+      for step in done { add_line(edit output, describe(step)) }
+      fail Refusal { message: "{e.unquoted()}. Undoing the moves failed too: {undoing.unquoted()}" }
+    }
+
+    fail e
+  }
+
   for step in done { add_line(edit output, describe(step)) }
   list_warnings(now, left_behind(opened, ledger, survey), edit output)
 }

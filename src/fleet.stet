@@ -168,7 +168,7 @@ pub fn Fleet.apply(self, steps: [Step], edit done: List<Step>) {
 }
 
 // Moves the records, and then removes their old folder if it's empty and `may_remove`. Each change
-// is added to `done`.
+// is added to `done`, even if a later one fails.
 pub fn Fleet.refile(self, planned: Refiling, may_remove: Bool, edit done: List<Step>) {
   // As in `apply`, records mustn't move into a folder that a power cut could take away.
   @folder.sync_tree()
@@ -182,6 +182,16 @@ pub fn Fleet.refile(self, planned: Refiling, may_remove: Bool, edit done: List<S
   if may_remove and @folder.remove_folder_if_empty(planned.from) {
     done.push(:remove_if_empty(planned.from))
   }
+}
+
+// Undoes the moves of a refiling that failed, and leaves in `done` any that it can't.
+pub fn Fleet.put_back(self, planned: Refiling, edit done: List<Step>) {
+  while done.last() is some(:move(from, to)) {
+    @folder.rename_new(to, from, durable: false)
+    _ = done.pop()
+  }
+
+  @folder.sync_all([planned.from, planned.to])
 }
 
 fn parent_of(path: Str) -> Str { path.cut_last('/').0 }

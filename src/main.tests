@@ -1444,3 +1444,102 @@ test "any other record is refiled and sold, whatever it's called" with scenarios
     expect read_file("sale/N1/left=E7/{record}") == "e1"
   })
 }
+
+test "a refiling that's stopped partway puts back what it has moved" with scenarios {
+  with_correction([], () => {
+    write_file("f/loose/part=E1/scans/page", "e1")
+    locked = machine.path_in("f", each("loose/part=E1/scans", "aircraft/N1/left=E7", "loose"))
+    machine.set_mode(locked, 0o555)
+    before = fleet_state()
+    refused = run_command("refile f E1 E7")
+    expect refused.exit_code == 2 and refused.stdout == ""
+    expect refused.stderr.ends_with("access is denied\n") and fleet_state() == before
+
+    machine.set_mode(locked, 0o755)
+    _ = succeed("refile f E1 E7")
+    expect files_in("f") == after_refiling + ["aircraft/N1/left=E7/scans/page: e1"]
+  })
+}
+
+test "whichever calls fail, a refiling prints just the moves that it leaves done" with scenarios {
+  with_correction([], () => {
+    before = files_in("f")
+    calls = each(0..=200)
+    main_host().edit_disk(disk => { disk.failing_calls = [calls] + each([], [0], [6], [12]) })
+    ran = run_command("refile f E1 E7")
+    unmet = main_host().edit_disk(disk => replace(edit disk.failing_calls, []))
+    expect ran.exit_code == if ran.stderr == "" { 0 } else { 2 }
+
+    moved = ran.stdout.count("move loose")
+    expect ran.stdout.starts_with(refiling_moves.lines()[..moved].join("\n"))
+    expect files_in("f") == after_refiling[..moved] + before[moved..]
+    expect calls < 200 or unmet.first() is some(left) and left > 0  // So no call was left out.
+  })
+}
+
+// Each record has to be in one of the two folders, and a copy has to say if it lacks any.
+fn expect_refiling_can_be_finished() {
+  // Until this, a power cut can still undo the moves of a run that was killed.
+  expect run_command("sync f").stderr == ""
+
+  // A power cut can leave a file that was moving with both names. The program deletes no file.
+  if read_file("f/loose/part=E1/log") is some(text)
+      and read_file("f/aircraft/N1/left=E7/log") == text {
+    expect_refused(
+      "refile f E1 E7",
+      "loose/part=E1 and aircraft/N1/left=E7 both have log. Rename or merge them by hand",
+    )
+    remove_file("f/loose/part=E1/log")
+    expect run_command("sync f").stderr == ""
+  }
+
+  records = files_in("f").map(line => line.replace("loose/part=E1", "aircraft/N1/left=E7"))
+  expect records.sorted() == after_refiling
+
+  is_moved = files_in("f") == after_refiling
+  copied = run_command("copy f N1 --on 2026-01-04 --to sale")
+  expect copied.exit_code == if is_moved { 0 } else { 1 }
+
+  if not is_moved { _ = succeed("refile f E1 E7") }
+  power_loss()
+  expect files_in("f") == after_refiling and not is_folder("f/loose/part=E1")
+}
+
+test "whatever fails, a refiling loses no record, and can be finished" with scenarios {
+  set_time_limit(120s)
+  with_correction([], () => {
+    first = simulate(() => run_command("refile f E1 E7"))
+    if each(false, true) { power_loss() }
+    if first.exit_code == 0 {
+      expect files_in("f") == after_refiling and not is_folder("f/loose/part=E1")
+    }
+
+    expect_refiling_can_be_finished()
+  })
+}
+
+test "whatever fails in the sync after a refiling is killed, no record is lost" with scenarios {
+  set_time_limit(120s)
+  with_correction([], () => {
+    // A run that's killed after its last move leaves this, with nothing synced.
+    for name in ["certs", "log"] {
+      machine.move_by_hand("f/loose/part=E1/{name}", "f/aircraft/N1/left=E7/{name}")
+    }
+
+    _ = simulate(() => run_command("sync f"))
+    expect_refiling_can_be_finished()
+  })
+}
+
+test "a refiling and another command at once act as if one ran after the other" with scenarios {
+  set_time_limit(120s)
+  with_correction([], () => {
+    write_reports("move.csv", ["T1.1 5 remove E7 N1/left"])
+    (first, second) = each(
+      ("refile f E1 E7", "refile f E1 E7"),
+      ("refile f E1 E7", "add f move.csv"),
+      ("refile f E1 E7", "copy f N1 --on 2026-01-04 --to sale"),
+    )
+    check_concurrent(first, second)
+  })
+}
