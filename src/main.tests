@@ -1543,3 +1543,73 @@ test "a refiling and another command at once act as if one ran after the other" 
     check_concurrent(first, second)
   })
 }
+
+const revised_serials: List<Text> = ["A", "B", "C", "D", "E10", "E9"]
+
+// Returns the part or the aircraft whose folder each record is in, by the record's text.
+fn keepers(top: Str) -> Map<Text, Text> {
+  Map.of(files_in(top).filter(line => not line.starts_with("manifest.csv")), line => {
+    (path, some(text)) = line.cut_text(": ") else panic("not a record")
+    owner = path.split('/').list().reversed().filter_map(name => name.cut('=').1).first()
+    ("{text}", "{owner else "nobody"}")
+  })
+}
+
+// Adds the reports one at a time. Each part gets two records of its own, when its folder appears.
+fn add_with_distinct_records(lines: [Text]) {
+  var owners = Set.of(revised_serials)
+  for report in reports_of(lines) {
+    add_with_records("f", [[report]], [])
+    for folder in folders_in("f") {
+      owner = owner_of(folder) else continue
+      if not owners.has(owner) { continue }
+      _ = owners.swap_remove(owner)
+      write_file("f/{folder}/log of {owner}", "{owner}'s log")
+      write_file("f/{folder}/scans of {owner}/page", "{owner}'s page")
+    }
+  }
+}
+
+test "on drawn histories, just the right refilings are done, and the records follow the new part"
+    with scenarios {
+  set_time_limit(120s)
+  scenarios.run(main, autostart: false, () => {
+    seed = each(0..100)
+    lines = ["APU.1 1 fit APU N1/tail"] + samples.much_revised(seed)
+    _ = succeed("init f")
+    add_with_distinct_records(lines)
+    ledger = read_file("f/reports.csv")
+    var expected = keepers("f"), receivers = Set<Text>()
+    for was in revised_serials {
+      for now in revised_serials {
+        is_allowed = left_behind(lines).any(change => change.1 == was and change.2 == now)
+        before = fleet_state()
+        ran = run_command("refile f {was.lower_ascii()} {now}")
+        if not is_allowed {
+          expect ran.exit_code == 2 and ran.stdout == "" and ran.stderr.contains(" {was} ")
+          expect fleet_state() == before
+          continue
+        }
+
+        moving = expected.filter((_, keeper) => keeper == was).keys()
+        for record in moving { expected[record] = now }
+        receivers.add(now)
+        expect ran.stdout.count(" -> ") == moving.size and keepers("f") == expected
+        expect_warnings(ran, lines)
+      }
+    }
+
+    // The reports are as they were, and sync has nothing to add.
+    refiled = fleet_state()
+    expect run_command("sync f").stderr == "" and fleet_state() == refiled and refiled.2 == ledger
+
+    // Each new part then turns up on another aircraft, which is sold.
+    for part in receivers {
+      add_with_records("f", [reports_of(["I{part}.1 9 seen {part} N{part}/sold"])], [])
+      expect run_command("copy f N{part} --on {day(9)} --to sale{part}").stderr == ""
+      expect keepers("f") == expected
+      expect keepers("sale{part}").filter((_, keeper) => keeper == part)
+        == expected.filter((_, keeper) => keeper == part)
+    }
+  })
+}
