@@ -78,6 +78,28 @@ pub fn status(path: Path, edit output: Text) -> Outcome {
 
 // Moves the records that a corrected serial number left behind to the part that took its place.
 pub fn refile(path: Path, old_part: Serial, new_part: Serial, edit output: Text) -> Outcome {
+  // It saves no report, and makes no file or folder.
+  claim never uses files except [
+    files.read,
+    fleet.open_to_edit,
+    io.Folder.rename_new,
+    io.Folder.remove_folder_if_empty,
+    io.Folder.sync_all,
+    io.Folder.sync_tree,
+  ]
+
+  // No record moves until the correction has been found, and nothing stands in the way.
+  claim before io.Folder.rename_new(_, _, _, _, _) {
+    corrections.is_corrected(_, old_part, new_part) returned true
+      and Refiling.obstacle returned none
+  }
+
+  // A refusal changes nothing, unless it's the one that says that moves couldn't be undone.
+  claim if fails Refusal {
+    (io.Folder.rename_new never called and io.Folder.remove_folder_if_empty never called)
+      or Fleet.put_back failed _
+  }
+
   opened = fleet.open_to_edit(path)
   ledger = opened.load()
   roster = Roster.of(ledger)

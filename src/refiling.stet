@@ -7,6 +7,11 @@ pub data Refiling { from: Text, to: Text, records: List<io.Entry> }
 
 // `entries` is what `from` has in it. The folders of parts that are fitted there stay.
 pub fn Refiling.of(from: Str, to: Str, entries: [io.Entry], survey: Survey) -> Refiling {
+  claim every entry: io.Entry {
+    result.records.has(entry)
+      == (entries.has(entry) and not survey.owners.has("{from}/{entry.name}"))
+  }
+
   records = entries.filter(entry => not survey.owners.has("{from}/{entry.name}"))
   Refiling { from, to, records }
 }
@@ -20,6 +25,12 @@ pub fn Refiling.obstacle(
   survey: Survey,
   roster: Roster,
 ) -> Text? {
+  claim if result is none {
+    every record in @records {
+      not taken.has(record.name) and not part_names.has(record.name)
+    }
+  }
+
   clashes = @records.map(record => record.name).filter(name => taken.has(name))
   if not clashes.is_empty() {
     return "{@from} and {@to} both have {clashes.join(", ")}. Rename or merge them by hand"
