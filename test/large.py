@@ -120,6 +120,21 @@ assert records_below("inspected") == {
     path_of(part): part for part in places if path_of(part).startswith("N0/")
 }
 
+# A part with 500 records for each aircraft gets its serial number corrected, and is refiled.
+fitting = f"X,{{}},{day(DAYS + 1)},fit,{{}},,S0,extra\n"
+write("typo.csv", [fitting.format(1, "TYPO")])
+run("add", "fleet", "typo.csv")
+pages = sorted(f"page {number}" for number in range(500 * AIRCRAFT))
+for page in pages:
+    open(f"fleet/aircraft/{path_of('S0')}/extra=TYPO/{page}", "w").close()
+write("fix.csv", [fitting.format(2, "RIGHT")])
+run("add", "fleet", "fix.csv", code=1)
+right = f"aircraft/{path_of('S0')}/extra=RIGHT"
+assert run("refile", "fleet", "TYPO", "RIGHT").splitlines() == [
+    f"move loose/part=TYPO/{page} -> {right}/{page}" for page in pages
+] + ["remove empty loose/part=TYPO"]
+assert sorted(os.listdir(f"fleet/{right}")) == pages
+
 # A chain of parts whose path is longer than the 4,095 bytes that Linux takes in one call.
 rows, places = [], {}
 for number in range(200):
@@ -134,4 +149,9 @@ run("init", "deep")
 run("add", "deep", "deep.csv")
 assert len(run("add", "deep", "moved.csv").splitlines()) == 2
 assert "200 parts" in run("copy", "deep", "N0", "--on", day(0), "--to", "deep-sale")
+os.mkdir("deep/loose/TYPO")
+open("deep/loose/TYPO/log", "w").close()
+write("fix.csv", [f"X,{n},{day(2)},fit,{part},,S199,end\n" for n, part in ((1, "TYPO"), (2, "END"))])
+run("add", "deep", "fix.csv", code=1)
+assert "/end=END/log\n" in run("refile", "deep", "TYPO", "END")
 subprocess.run(["rm", "-r", "deep", "deep-sale"], check=True)

@@ -89,3 +89,22 @@ expect_exit 0 sync fleet
 ln -s fleet/loose shortcut
 expect_exit 2 copy fleet N101 --on 2026-02-28 --to shortcut/sale
 grep -q 'outside the fleet' err
+
+echo "Records of every kind are refiled as they are, and a link isn't followed."
+printf '%s\nR2,2,2026-01-05,fit,P-10,,ESN-77,fuel-pump\n' "$header" > fix.csv
+expect_exit 1 add fleet fix.csv
+old=fleet/loose/part=P-9
+pump=fleet/aircraft/N202/engine-2=ESN-77/fuel-pump=P-10
+mkfifo "$old/fifo"
+ln -s ../../../outside "$old/link"
+describe() { (cd "$1" && stat -c '%n %i %a %Y %F' -- *); }
+describe "$old" > records
+ln -s nowhere "$pump/scan"
+expect_exit 2 refile fleet P-9 P-10
+grep -q 'both have scan' err
+describe "$old" | cmp - records
+rm "$pump/scan"
+expect_exit 0 refile fleet P-9 P-10
+describe "$pump" | cmp - records
+[ "$(wc -l < out)" = 9 ]
+[ ! -e "$old" ]
