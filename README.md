@@ -45,6 +45,7 @@ cat sale/manifest.csv sale/N101/engine-1=ESN-77/fuel-pump=P-9/log.txt
 | `sync FLEET` | Finishes a run that was cut short, and puts back parts' folders that were moved by hand |
 | `sync FLEET --create-missing` | Does that, and gives an empty folder to each part or aircraft that has none |
 | `status FLEET` | Lists the parts that are frozen or left behind and why, and what `sync` would create or move |
+| `refile FLEET OLD NEW` | Moves the records that a corrected serial number left behind into the new part's folder |
 | `copy FLEET AIRCRAFT --on DATE --to NEW` | Copies the aircraft as it stood at the end of that day, with a manifest, to a folder of mode 700 |
 
 The exit code is 0 if all is in order, and 2 for a failure. It's 1 if the command did its work, but
@@ -124,18 +125,35 @@ rename `left=E1` to `left=E7` and then add the correction. Once a run has record
 plain `sync` or the next `add` finishes it, however it was cut short.
 
 ## Corrected serial numbers
-Records don't follow a corrected serial number, since the old one may be a real part's. A part is
+A correction alone moves no records, since the old serial number may be a real part's. A part is
 *left behind* if a report once fitted, removed or saw it and now names another, no report's highest
 revision fits, removes or sees it, and its folder has anything in it, even another part's folder.
-`add`, `sync` and `status` list it, and a copy flags the new part if that's aboard:
+`add`, `sync`, `refile` and `status` list it, and a copy flags the new part if that's aboard:
 
     left behind loose/part=E1: R1 now names E7
     in doubt E7 (copied): R1 once named E1, and loose/part=E1 isn't empty
 
-Nothing freezes, and the warnings end once the folder is empty. Move the records by hand, and correct
-the reports of any parts that are fitted to the old number. If that's a real spare, report it as
-`seen`. Nothing is noticed if the old number is fitted, removed or seen by another report, if the
-report was canceled and sent under a new name, or if it's the registration that was corrected.
+Nothing freezes, and the warnings end once the folder is empty. If the old number is a real spare's,
+report it as `seen`. Otherwise move its records with `records refile fleet E1 E7`:
+
+    move loose/part=E1/certs -> aircraft/N1/left=E7/certs
+    move loose/part=E1/log.txt -> aircraft/N1/left=E7/log.txt
+    remove empty loose/part=E1
+
+Parts that are fitted to the old number stay there, so correct their reports too. A refiling is
+refused, and changes nothing, if:
+
+- OLD isn't left behind, or no report that once named it now names NEW.
+- `sync` has folders to create or move, or `status` would refuse.
+- NEW's folder already has something with a record's name, or a record would pass for a part's folder
+  there. Nothing is replaced or merged, so rename it first.
+
+If a record can't be moved, the others are put back. If the run is killed, give it again, or run
+`sync` if the old folder is already empty.
+
+Nothing is noticed if the old number is fitted, removed or seen by another report, if the report was
+canceled and sent under a new name, or if it's the registration that was corrected. `refile` then
+refuses too.
 
 ## What's proved
 The proofs about reports begin once the CSV has been read, and end with the replay's answer to where
@@ -160,6 +178,9 @@ and memory don't run out.
   is only tested.
 - Reports are only saved after the step that makes their new folders has succeeded. That it makes
   the right ones, and that they outlast a power cut, is only tested.
+- `refile` saves no report, and makes no file or folder. Its own refusals come before it has moved or
+  removed anything. That it refuses the right refilings, and that it puts the records back when the
+  disk stops it partway, is only tested.
 
 ## What's checked as it runs
 - That no part or aircraft has two folders or has lost its one, before anything is recorded, moved or
@@ -189,6 +210,10 @@ and memory don't run out.
   report that contradicts nothing can't be seen, so an exit code of 0 doesn't rule one out.
 - Which parts are left behind, against a model of the rule. If one serial number was wrong throughout
   a true history and is then corrected, every copy with that part aboard flags it.
+- That just the right refilings are done, and that the records then go with the new part and are in
+  its copy, on drawn histories. No record is lost to a simulated kill, power cut or disk failure,
+  though a power cut can leave a file in both folders.
 - Reading and writing the CSV, and which folders are looked at.
 - Size: with 150,000 parts and 870,000 reports, a command took 3 to 15 seconds, and `copy` 750 MB.
-  With an inspection of every part as well, `copy` took 930 MB.
+  With an inspection of every part as well, `copy` took 930 MB. Refiling 150,000 records there took
+  6 seconds.
