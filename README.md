@@ -156,31 +156,38 @@ canceled and sent under a new name, or if it's the registration that was correct
 refuses too.
 
 ## What's proved
-The proofs about reports begin once the CSV has been read, and end with the replay's answer to where
-each part is. They don't reach the folders or what goes into a sale copy, and they assume that time
-and memory don't run out.
+The *replay* works out from the reports where each part is on a given day. These rules are proved of
+its answer, as long as time and memory don't run out:
 
-- The ledger in memory has exactly the reports that it was given, and the same reports give the same
-  ledger in any order. The replay reads nothing but that and the chosen day.
+- It's given every report that was read, and no others. The same reports give the same answer, in
+  whatever order they arrive.
 - A part that isn't frozen is where its own reports and the undisputed inspections put it, on any
   day, and is loose if that's nowhere. Only each report's highest revision counts, and a fitting and
-  a removal at one position on one day cancel out, however many there are of each. Which parts
-  freeze is only tested.
+  a removal at one position on one day cancel out, however many there are of each.
 - At the end of its day, a part is where an undisputed inspection saw it, and isn't frozen, and the
-  position has nothing else in it. Which inspections count as undisputed is only tested.
-- In the replay, no position holds two parts, no part has two positions, and no part is inside
-  itself. A part is never fitted anywhere new while it's frozen.
-- No reports, however wrong, can make the replay panic, so it can always make a sound fitting. That
-  it finishes, and how soon, is only tested.
-- The program replaces no file unless it's named reports.csv. Its other changes are to make new
-  files and folders, to rename to a free name, and to remove empty folders. `status` changes
-  nothing, and `copy` only makes a new folder. That the new reports.csv has all that the old one had
-  is only tested.
-- Reports are only saved after the step that makes their new folders has succeeded. That it makes
-  the right ones, and that they outlast a power cut, is only tested.
-- `refile` saves no report, and makes no file or folder. Its own refusals come before it has moved or
-  removed anything. That it refuses the right refilings, and that it puts the records back when the
-  disk stops it partway, is only tested.
+  position has nothing else in it.
+- No position holds two parts, no part has two positions, and no part is inside itself. A part is
+  never fitted anywhere new while it's frozen.
+- No reports, however wrong, can crash the replay.
+
+Which parts freeze, which inspections count as undisputed, and how long the replay takes are only
+tested. So are reading and writing reports.csv, and that the folders and sale copies match the
+replay's answer.
+
+These rules are proved of what the program does on disk:
+
+- It deletes no record, and overwrites no file unless it's named reports.csv. Otherwise it only
+  makes new files and folders, renames to a free name, and removes empty folders.
+- `status` changes nothing. `copy` only makes a new folder, and clears away what a killed copy to
+  that name left.
+- `add` makes new folders before it saves the reports, and saves none if that fails.
+- `refile` saves no report, and makes no file or folder. When it refuses, it has moved and removed
+  nothing. That doesn't cover a run that fails on a disk error.
+
+Those limit the kinds of change, and don't show that a change is the right one. It's only tested
+that records go to the right folder, that the right folders are made, that a new reports.csv has all
+that the old one had, and that all this outlasts a power cut. It's also only tested that `refile`
+refuses when it should, and puts the records back if one can't be moved.
 
 ## What's checked as it runs
 - That no part or aircraft has two folders or has lost its one, before anything is recorded, moved or
