@@ -159,8 +159,8 @@ refuses too.
 The *replay* works out from the reports where each part is on a given day. These rules are proved of
 its answer, as long as time and memory don't run out:
 
-- It's given every report that was read, and no others. The same reports give the same answer, in
-  whatever order they arrive.
+- The same reports give the same answer, in whatever order they arrive. Merging a new batch with the
+  old reports loses none, and makes none up.
 - A part that isn't frozen is where its own reports and the undisputed inspections put it, on any
   day, and is loose if that's nowhere. Only each report's highest revision counts, and a fitting and
   a removal at one position on one day cancel out, however many there are of each.
