@@ -1613,3 +1613,29 @@ test "on drawn histories, just the right refilings are done, and the records fol
     }
   })
 }
+
+test "a pump that's still reported on the old number is flagged until its reports are corrected"
+    with scenarios {
+  rows: List<Text> = [
+    "R1,1,2026-01-05,fit,E1,N1,,left",
+    "R1,2,2026-01-05,fit,E7,N1,,left",
+    "R2,1,2026-01-05,fit,P1,,E1,pump",
+    "R3,1,2026-03-01,remove,P1,,E1,pump",
+  ]
+  with_own_rows(rows, ["loose/part=E1", "loose/part=P1"], () => {
+    write_file("f/aircraft/N1/left=E7/note.txt", "serial corrected")
+    warning = "left behind loose/part=E1: R1 now names E7, and R2 still names E1"
+    expect run_command("refile f E1 E7")
+      == needs_attention(["move loose/part=E1/log.txt -> aircraft/N1/left=E7/log.txt", warning])
+    expect run_command(each("status f", "sync f", "refile f E1 E7")) == needs_attention([warning])
+    expect run_command("copy f N1 --on 2026-02-01 --to before") == needs_attention([
+      "copied N1 as it stood on 2026-02-01, with 1 part",
+      "in doubt E7 (copied): R1 once named E1, and R2 still does",
+    ])
+
+    write_rows("b.csv", ["R2,2,2026-01-05,fit,P1,,E7,pump", "R3,2,2026-03-01,remove,P1,,E7,pump"])
+    expect succeed("add f b.csv") == "remove empty loose/part=E1\n"
+    expect succeed("copy f N1 --on 2026-02-01 --to after")
+      == "copied N1 as it stood on 2026-02-01, with 2 parts\n"
+  })
+}
