@@ -1002,16 +1002,29 @@ test "a copy has just its parts' records in histories with many inspections" wit
   })
 }
 
-// Returns the changes of serial number whose old part has something in its folder.
+fn has_contents(part: Serial) -> Bool {
+  (folders_in("f") + files_in("f")).any(path => path.contains("={part}/"))
+}
+
+// Returns the changes of serial number whose old part has something in its folder, or is a holder.
 fn left_behind(lines: [Text]) -> List<(Text, Serial, Serial)> {
-  paths = folders_in("f") + files_in("f")
-  model.serial_changes(lines).filter(((_, was, _)) => paths.any(path => path.contains("={was}/")))
+  model.serial_changes(lines)
+    .filter(((_, was, _)) => has_contents(was) or model.first_on(was, lines) is not none)
+}
+
+// Returns the report that a warning has to give, if it's all that leaves a part behind.
+fn still_naming(part: Serial, lines: [Text]) -> Text? {
+  if has_contents(part) { none } else { model.first_on(part, lines) }
 }
 
 fn expect_warnings(ran: CommandResult, lines: [Text]) {
   var by_part = left_behind(lines).sorted_by(((_, was, _)) => was[..])
   by_part.dedup_by(((_, was, _)) => was[..])
-  warnings = by_part.map(((id, was, now)) => "left behind loose/part={was}: {id} now names {now}\n")
+  warnings = by_part.map(((id, was, now)) => {
+    ending = still_naming(was, lines).map(other => ", and {other} still names {was}") else ""
+    "left behind loose/part={was}: {id} now names {now}{ending}\n"
+  })
+
   expect ran.stdout.ends_with(warnings.join(""))
     and ran.stdout.count("left behind") == warnings.size
 
@@ -1045,7 +1058,9 @@ test "just the parts that are left behind are flagged, each for its first reason
     var reasons = Map.of_pairs(by_reports.doubts)
     for (id, was, now) in left_behind(lines) {
       if by_reports.paths.has(:part(now)) and not reasons.has(now) {
-        reasons[now] = "{id} once named {was}, and loose/part={was} isn't empty"
+        ending = still_naming(was, lines).map(other => "{other} still does")
+          else "loose/part={was} isn't empty"
+        reasons[now] = "{id} once named {was}, and {ending}"
       }
     }
 
@@ -1078,6 +1093,32 @@ test "a copy that lacks a part's records after a correction never passes as soun
       is_aboard = folders_in(sale).any(folder => owner_of(folder) == part)
       expect copied.exit_code == if is_aboard { 1 } else { 0 }
       expect copied.stdout.contains("in doubt {part} ") == is_aboard
+    }
+  })
+}
+
+// Nor does this. Only the part's own reports are corrected, and not those of the parts on it. Its
+// records, if it has any, are then refiled.
+test "a copy that lacks a part after a correction never passes as sound" with scenarios {
+  scenarios.run(main, autostart: false, () => {
+    seed = each(0..40)
+    truth = samples.true_history(seed).lines + ["1 fit APU N1/tail"]
+    part = "P{seed % 12}"
+    half_right = truth.map(line => line.replace(" {part}/", " TYPO/"))
+    mistyped = half_right.map(line => line.replace(" {part} ", " TYPO "))
+    corrections = reports_of(half_right).map(report => reports.Report { ..report, revision: 2 })
+    _ = succeed("init f")
+    add_with_records("f", [reports_of(mistyped)], if seed % 2 == 0 { ["TYPO"] } else { [] })
+    add_with_records("f", [corrections], [])
+    _ = run_command("refile f TYPO {part}")
+    for date in 1..=9 {
+      sale = "sale{date}"
+      copied = run_command("copy f N1 --on {day(date)} --to {sale}")
+      aboard = Sale.of(ledger_of(truth), "N1", day(date)).paths
+      is_whole = aboard.values().all(path => is_folder("{sale}/{path}"))
+      expect is_whole or copied.exit_code == 1
+      expect copied.stdout.contains("in doubt {part} ")
+        == (aboard.has(:part(part)) and half_right != truth)
     }
   })
 }

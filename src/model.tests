@@ -109,7 +109,7 @@ pub fn Model.holders(self) -> Set<Holder> {
 }
 
 // Returns each report, old serial number and new one that leave a part behind if its folder has
-// anything in it, in text order.
+// anything in it or it's still a holder, in text order.
 pub fn serial_changes(lines: [Text]) -> List<(Text, Serial, Serial)> {
   arrived = reports_of(lines)
   latest = arrived.filter(a => not arrived.any(b => b.id == a.id and b.revision > a.revision))
@@ -128,6 +128,16 @@ pub fn serial_changes(lines: [Text]) -> List<(Text, Serial, Serial)> {
   }
 
   changes.sorted()
+}
+
+// Returns the first report in text order that counts, and has a part as its holder.
+pub fn first_on(part: Serial, lines: [Text]) -> Text? {
+  arrived = reports_of(lines)
+  arrived
+    .filter(a => not arrived.any(b => b.id == a.id and b.revision > a.revision))
+    .filter(it => (event_in(it)?.slot else finding_in(it)?.slot)?.holder == Holder.part(part))
+    .map(report => report.id)
+    .min()
 }
 
 // Returns the path that README.md gives a folder, if the parts are in these slots.
