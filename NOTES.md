@@ -1,6 +1,11 @@
 # Notes
 
 ## Open questions
+The ticket on wrong sale copies left these open, so they were decided here.
+
+- **Is a part left behind as a holder if another report fits, removes or sees it?** No. The ticket
+  keeps the other conditions, so it's then a real part, and those reported on it count as its own.
+
 The ticket on refiling left these open, so they were decided here.
 
 - **What if NEW's folder already has something with a record's name?** The whole refiling is
@@ -73,6 +78,8 @@ SPEC.md is a short brief, so these were decided here too, and the owner has let 
 11. An inspection never changes which parts are in a copy of an earlier day.
 12. Records that were refiled go wherever the new part goes, and are in its sale copies.
 13. A refiling that's refused changes nothing.
+14. While a correction leaves parts reported on the old serial number, a copy with the new one
+    aboard says so.
 
 ## Other rules
 - Reports have no time of day, so one day's are taken in whichever order makes them true. A part can
@@ -116,6 +123,8 @@ SPEC.md is a short brief, so these were decided here too, and the owner has let 
 - Parts that are left behind are listed after the frozen ones, in order of serial number. A line
   gives the first reason that fits, in text order by report and then by serial number, but a part
   that the reports put in doubt keeps that reason. Every version of a disputed revision counts.
+- Any report that counts keeps its holder left behind, even a removal or an `empty`, and whatever
+  the day of the copy. The first in text order is named, and only if the holder's folder is empty.
 - While moves are pending, `status` and `copy` go by what a left-behind folder has in it now, and
   name it by the place that `sync` will give it, as for a frozen part.
 - For `refile`, a report names the part that it fits, removes or sees, and not that part's holder.
@@ -138,7 +147,7 @@ SPEC.md is a short brief, so these were decided here too, and the owner has let 
   disputed inspection. That ends once an undisputed inspection settles the part or the position.
 - A copy also flags a part that's aboard if a later inspection takes it from its position before a
   removal does, and one whose next report sees it in a position aboard where no report had it.
-- A part that's seen on the chosen day is only flagged for records that were left behind, and no
+- A part that's seen on the chosen day is only flagged on account of one that's left behind, and no
   part is flagged on account of a position that's inspected that day. Disputed ones don't count.
 - A copy keeps files' dates to the second, unless they're centuries away, and keeps private ones
   private. It's refused if the records have a link, a pipe or a device, if a file changes as it's

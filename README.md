@@ -133,15 +133,21 @@ revision fits, removes or sees it, and its folder has anything in it, even anoth
     left behind loose/part=E1: R1 now names E7
     in doubt E7 (copied): R1 once named E1, and loose/part=E1 isn't empty
 
-Nothing freezes, and the warnings end once the folder is empty. If the old number is a real spare's,
-report it as `seen`. Otherwise move its records with `records refile fleet E1 E7`:
+Nothing freezes. If the old number is a real spare's, report it as `seen`. Otherwise move its
+records with `records refile fleet E1 E7`:
 
     move loose/part=E1/certs -> aircraft/N1/left=E7/certs
     move loose/part=E1/log.txt -> aircraft/N1/left=E7/log.txt
     remove empty loose/part=E1
 
-Parts that are fitted to the old number stay there, so correct their reports too. A refiling is
-refused, and changes nothing, if:
+Parts that are reported on the old number don't go with the new one, so correct their reports too.
+Even with an empty folder, the old number is left behind while a report that counts has it as its
+holder:
+
+    left behind loose/part=E1: R1 now names E7, and R2 still names E1
+    in doubt E7 (copied): R1 once named E1, and R2 still does
+
+A refiling is refused, and changes nothing, if:
 
 - OLD isn't left behind, or no report that once named it now names NEW.
 - `sync` has folders to create or move, or `status` would refuse.
@@ -216,7 +222,8 @@ refuses when it should, and puts the records back if one can't be moved.
   two contents, makes a copy wrong and leaves a contradiction, the copy flags a part. A lost or wrong
   report that contradicts nothing can't be seen, so an exit code of 0 doesn't rule one out.
 - Which parts are left behind, against a model of the rule. If one serial number was wrong throughout
-  a true history and is then corrected, every copy with that part aboard flags it.
+  a true history and is then corrected, every copy with that part aboard flags it, until its records
+  are refiled and the reports of the parts on it are corrected too.
 - That just the right refilings are done, and that the records then go with the new part and are in
   its copy, on drawn histories. No record is lost to a simulated kill, power cut or disk failure,
   though a power cut can leave a file in both folders.

@@ -1,14 +1,14 @@
-// Finds the records that a corrected serial number may have parted from their part. They're only
-// moved if the user asks, since the old number may be a real part's.
+// Finds the records and the parts that a corrected serial number may have parted from their part.
+// Records are only moved if the user asks, since the old number may be a real part's.
 import ./layout
 import ./ledger { Ledger, split }
 import ./names { Serial }
-import ./reports { Report }
+import ./reports { Report, ReportId }
 
 // Each part has the first of its reasons in text order, by report and then by serial number.
 pub data LeftBehind {
   parts: Map<Serial, Text> = Map(),
-  // The parts that the corrections name instead, whose records those may be.
+  // The parts that the corrections name instead, whose records or parts those may be.
   successors: Map<Serial, Text> = Map(),
 }
 
@@ -24,24 +24,43 @@ pub fn left_behind<E>(ledger: Ledger, has_contents: fn(Serial) -> Bool fails E) 
     }
   }
 
-  stranded = abandoned.filter(part => has_contents(part))
+  with_contents = abandoned.filter(part => has_contents(part))
+  still_named = first_reports_on(abandoned.difference(with_contents), by_report)
   var found = LeftBehind {}
   for revisions in revised {
     (earlier, highest) = split(revisions)
-    (was, now) = (parts_in(earlier).filter(part => stranded.has(part)), parts_in(highest))
+    was = parts_in(earlier).filter(part => with_contents.has(part) or still_named.has(part))
+    now = parts_in(highest)
     if was.is_empty() or now.is_empty() { continue }
 
-    (id, folder) = (revisions[0].id, layout.home(:part(was[0])))
+    id = revisions[0].id
     for part in was {
-      _ = found.parts.get_or_insert(part, "{id} now names {now[0]}")
+      ending = still_named.get(part).map(other => ", and {other} still names {part}") else ""
+      _ = found.parts.get_or_insert(part, "{id} now names {now[0]}{ending}")
     }
 
+    remains = still_named.get(was[0]).map(other => "{other} still does")
+      else "{layout.home(:part(was[0]))} isn't empty"
     for part in now {
-      _ = found.successors.get_or_insert(part, "{id} once named {was[0]}, and {folder} isn't empty")
+      _ = found.successors.get_or_insert(part, "{id} once named {was[0]}, and {remains}")
     }
   }
 
   found
+}
+
+// Returns those of the parts that a report that counts has as its holder, each with the first such.
+fn first_reports_on(parts: Set<Serial>, by_report: [[Report]]) -> Map<Serial, ReportId> {
+  var first = Map<Serial, ReportId>()
+  for revisions in by_report {
+    for report in split(revisions).1 {
+      if report.slot()?.holder is some(:part(part)) and parts.has(part) {
+        _ = first.get_or_insert(part, report.id)
+      }
+    }
+  }
+
+  first
 }
 
 // Whether a report that once named `was` now names `now`.

@@ -1386,13 +1386,15 @@ test "a part that's still fitted to the old number isn't refiled with its record
 }
 
 test "refiling keeps an empty folder that the reports still need" with scenarios {
-  with_correction(
-    each(["R2.1 1 fit P E1/pump", "R3.1 2 remove P E1/pump"], ["I1.1 2 empty E1/pump"]),
-    () => {
-      expect succeed("refile f E1 E7") == refiling_moves
-      expect is_folder("f/loose/part=E1") and succeed("sync f") == ""
-    },
-  )
+  lines: List<Text> =
+    each(["R9.1 1 fit P E1/pump", "R10.1 2 remove P E1/pump"], ["R10.1 2 empty E1/pump"])
+  with_correction(lines, () => {
+    warning = "left behind loose/part=E1: R1 now names E7, and R10 still names E1\n"
+    expect run_command("refile f E1 E7")
+      == CommandResult { exit_code: 1, stdout: refiling_moves + warning }
+    expect is_folder("f/loose/part=E1")
+    expect run_command("sync f") == CommandResult { exit_code: 1, stdout: warning }
+  })
 }
 
 test "refiling leaves other empty folders to sync, and lists what's frozen" with scenarios {
