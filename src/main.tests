@@ -1682,3 +1682,28 @@ test "a pump that's still reported on the old number is flagged until its report
       == "copied N1 as it stood on 2026-02-01, with 2 parts\n"
   })
 }
+
+test "the records of a number that stood for two parts have to be divided by hand" with scenarios {
+  rows: List<Text> = [
+    "R1,1,2026-01-05,fit,E1,N1,,left",
+    "R1,2,2026-01-05,fit,E7,N1,,left",
+    "R2,1,2026-01-05,fit,E1,N2,,left",
+    "R2,2,2026-01-05,fit,E8,N2,,left",
+  ]
+  with_own_rows(rows, ["aircraft/N1/left=E7", "aircraft/N2/left=E8"], () => {
+    write_file("f/loose/part=E1/first-log.txt", "on N1")
+    write_file("f/loose/part=E1/second-log.txt", "on N2")
+    expect_refused(
+      "refile f E1 {each("E7", "E8", "E9")}",
+      "the reports that once named E1 now name E7, E8. Divide its records by hand",
+    )
+    expect run_command("copy f N2 --on 2026-02-01 --to sale") == needs_attention([
+      "copied N2 as it stood on 2026-02-01, with 1 part",
+      "in doubt E8 (copied): R2 once named E1, and loose/part=E1 isn't empty",
+    ])
+
+    machine.move_by_hand("f/loose/part=E1/first-log.txt", "f/aircraft/N1/left=E7/first-log.txt")
+    machine.move_by_hand("f/loose/part=E1/second-log.txt", "f/aircraft/N2/left=E8/second-log.txt")
+    expect succeed("sync f") == "remove empty loose/part=E1\n"
+  })
+}
