@@ -1625,11 +1625,12 @@ test "on drawn histories, just the right refilings are done, and the records fol
     var expected = keepers("f"), receivers = Set<Text>()
     for was in revised_serials {
       for now in revised_serials {
-        is_allowed = left_behind(lines).any(change => change.1 == was and change.2 == now)
+        named = Set.of(left_behind(lines).filter(change => change.1 == was).map(it => it.2))
         before = fleet_state()
         ran = run_command("refile f {was.lower_ascii()} {now}")
-        if not is_allowed {
+        if named != Set.of([now]) {
           expect ran.exit_code == 2 and ran.stdout == "" and ran.stderr.contains(" {was} ")
+          expect named.size < 2 or ran.stderr.contains(" {named.keys().sorted().join(", ")}.")
           expect fleet_state() == before
           continue
         }
@@ -1653,6 +1654,33 @@ test "on drawn histories, just the right refilings are done, and the records fol
       expect keepers("f") == expected
       expect keepers("sale{part}").filter((_, keeper) => keeper == part)
         == expected.filter((_, keeper) => keeper == part)
+    }
+  })
+}
+
+// This doesn't use the rule. Each engine's log says whose it really is. Some of the engines were
+// reported under one wrong number, and every refiling is tried after each of the corrections.
+test "no refiling gives a part another's records, or lets it be sold without its own unflagged"
+    with scenarios {
+  scenarios.run(main, autostart: false, () => {
+    mistyped = List.filled_by(each(1..=3), index => index + 1)
+    action = each("fit", "seen")
+    order = if each(false, true) { mistyped } else { mistyped.reversed() }
+    _ = succeed("init f")
+    for n in mistyped { write_file("f/loose/TYPO/log{n}", "E{n}") }
+    add_with_records("f", [reports_of(mistyped.map(n => "R{n}.1 1 {action} TYPO N{n}/left"))], [])
+    for corrected in order {
+      correction = "R{corrected}.2 1 {action} E{corrected} N{corrected}/left"
+      add_with_records("f", [reports_of([correction])], [])
+      for n in order { _ = run_command("refile f TYPO E{n}") }
+      expect keepers("f").all((owner, keeper) => keeper == owner or keeper == "TYPO")
+    }
+
+    for n in mistyped {
+      copied = run_command("copy f N{n} --on {day(2)} --to sale{n}")
+      is_right = records_in("sale{n}") == ["N{n}/left=E{n}/log{n}: E{n}"]
+      expect copied.exit_code == if is_right { 0 } else { 1 }
+      expect is_right or mistyped.size > 1
     }
   })
 }
