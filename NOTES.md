@@ -6,7 +6,7 @@ The ticket on wrong sale copies left these open, so they were decided here.
 - **Is a part left behind as a holder if another report fits, removes or sees it?** No. The ticket
   keeps the other conditions, so it's then a real part, and those reported on it count as its own.
 
-The ticket on refiling left these open, so they were decided here.
+The ticket on refiling left these open, and the owner has let them stand.
 
 - **What if NEW's folder already has something with a record's name?** The whole refiling is
   refused, even for two folders or two equal files. Nothing is replaced, merged or renamed.
@@ -15,8 +15,6 @@ The ticket on refiling left these open, so they were decided here.
 - **What if a record would pass for a part's folder once it's in NEW's?** The refiling is refused,
   since the record wouldn't stay with NEW or be in its copies. That's a folder such as `pump=X`, if
   reports use `pump` on NEW, or a file with the very name that they give a part's folder there.
-- **What if OLD was corrected to two different parts?** Either can be NEW. It gets all the records,
-  and copies then flag neither, so move the other's share by hand first.
 
 The ticket on inspections left these open, and the owner has let them stand.
 
@@ -128,7 +126,8 @@ SPEC.md is a short brief, so these were decided here too, and the owner has let 
 - While moves are pending, `status` and `copy` go by what a left-behind folder has in it now, and
   name it by the place that `sync` will give it, as for a frozen part.
 - For `refile`, a report names the part that it fits, removes or sees, and not that part's holder.
-  Any report will do, and not just the one that a `left behind` line gives.
+  Every report counts, and not just the one that a `left behind` line gives. So does each version of
+  a disputed revision, but a report that's now canceled names no part.
 - `refile` removes no folder but OLD's, and keeps even that while a report that counts has OLD as a
   holder.
 - If a refiling fails partway, what it has moved is put back, and it prints a line only for what

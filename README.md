@@ -150,6 +150,8 @@ holder:
 A refiling is refused, and changes nothing, if:
 
 - OLD isn't left behind, or no report that once named it now names NEW.
+- The reports that once named OLD now name more than one part. Only you can tell whose each record
+  is, so divide them by hand among those parts' folders, and then run `sync`.
 - `sync` has folders to create or move, or `status` would refuse.
 - NEW's folder already has something with a record's name, or a record would pass for a part's folder
   there. Nothing is replaced or merged, so rename it first.

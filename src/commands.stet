@@ -88,10 +88,11 @@ pub fn refile(path: Path, old_part: Serial, new_part: Serial, edit output: Text)
     io.Folder.sync_tree,
   ]
 
-  // No record moves until the correction has been found, and nothing stands in the way.
+  // No record moves unless the corrections name just the new part, and nothing stands in the way.
   claim before io.Folder.rename_new(_, _, _, _, _) {
-    corrections.is_corrected(_, old_part, new_part) returned true
-      and Refiling.obstacle returned none
+    (any corrections.successors_of(_, was) returned parts {
+      was == old_part and parts == [new_part]
+    }) and Refiling.obstacle returned none
   }
 
   // A refusal changes nothing, unless it's the one that says that moves couldn't be undone.
@@ -116,7 +117,15 @@ pub fn refile(path: Path, old_part: Serial, new_part: Serial, edit output: Text)
     fail Refusal { message: "{old_part} isn't left behind" }
   }
 
-  if not corrections.is_corrected(ledger, old_part, new_part) {
+  successors = corrections.successors_of(ledger, old_part)
+  if successors.size > 1 {
+    fail Refusal {
+      message: "the reports that once named {old_part} now name {successors.join(", ")}. "
+        + "Divide its records by hand",
+    }
+  }
+
+  if successors != [new_part] {
     fail Refusal { message: "no report that once named {old_part} now names {new_part}" }
   }
 

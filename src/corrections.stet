@@ -63,12 +63,15 @@ fn first_reports_on(parts: Set<Serial>, by_report: [[Report]]) -> Map<Serial, Re
   first
 }
 
-// Whether a report that once named `was` now names `now`.
-pub fn is_corrected(ledger: Ledger, was: Serial, now: Serial) -> Bool {
-  ledger.reports.chunks_by(report => report.id[..]).any(revisions => {
+// Returns the parts that the reports that once named `was` now name, in text order.
+pub fn successors_of(ledger: Ledger, was: Serial) -> List<Serial> {
+  var successors = Set<Serial>()
+  for revisions in ledger.reports.chunks_by(report => report.id[..]) {
     (earlier, highest) = split(revisions)
-    parts_in(earlier).has(was) and parts_in(highest).has(now)
-  })
+    if parts_in(earlier).has(was) { successors.extend(parts_in(highest)) }
+  }
+
+  successors.keys().sorted()
 }
 
 // Returns the parts that are fitted, removed or seen, in text order.
