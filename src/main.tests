@@ -1735,3 +1735,26 @@ test "the records of a number that stood for two parts have to be divided by han
     expect succeed("sync f") == "remove empty loose/part=E1\n"
   })
 }
+
+fn lost_reports_message(folder: Str) -> Text {
+  "f has no reports.csv, but has the part's folder {folder}. Put reports.csv back"
+}
+
+test "a fleet that has lost its reports.csv is told to put it back, and init refuses it"
+    with scenarios {
+  scenarios.run(main, autostart: false, () => {
+    write_file("f/aircraft/N2/left=E1/log.txt", "overhauled")
+    write_file("f/loose/part=P1/tag.txt", "serviceable")
+    write_reports("swap.csv", ["1 fit A N2/apu"])
+    command = each(["init f", "sync f --create-missing", "refile f E1 E7"] + commands_on_fleet)
+    expect_refused(command, lost_reports_message("aircraft/N2/left=E1"))
+  })
+}
+
+test "records that are waiting to be brought in don't stop init" with scenarios {
+  scenarios.run(main, autostart: false, () => {
+    write_file("f/aircraft/N1/manuals/airframe.txt", "airframe")
+    write_file("f/loose/E1/year=2024/log.txt", "overhauled")
+    expect succeed("init f") == "" and succeed("status f") == ""
+  })
+}
