@@ -1758,3 +1758,61 @@ test "records that are waiting to be brought in don't stop init" with scenarios 
     expect succeed("init f") == "" and succeed("status f") == ""
   })
 }
+
+test "only a folder with = in its name, in loose/ or in an aircraft's, stops init" with scenarios {
+  scenarios.run(main, autostart: false, () => {
+    (paths, first) = each(
+      ("loose/part=B/log loose/=/log", "loose/="),
+      ("aircraft/N1/year=2024/log loose/part=A/log", "aircraft/N1/year=2024"),
+      ("aircraft/N1/a=A/log aircraft/N1-B/z=Z/log aircraft/N10/a=B/log", "aircraft/N1-B/z=Z"),
+      ("loose/a=file aircraft/N1/a=file aircraft/a=file", ""),
+      ("aircraft/a=A/log aircraft/N1/scans/a=A/log attic/a=A/log a=A/log", ""),
+    )
+    for path in paths.words() { write_file("f/{path}", "kept") }
+    if first == "" {
+      expect_refused("status f", "f has no reports.csv, so it isn't a fleet (see init)")
+      expect succeed("init f") == ""
+    } else {
+      expect_refused(each("status f", "init f"), lost_reports_message(first))
+    }
+  })
+}
+
+// This doesn't use the rule, and it ends with the way to start again that README.md gives.
+test "no command makes a fleet that has lost its reports look in order, until they're back" (
+  steps: List<Step>,
+  seed: u64,
+) with scenarios {
+  scenarios.run(main, autostart: false, () => {
+    lines = lines_of(steps) + ["APU.1 1 fit APU N1/tail"]
+    _ = succeed("init f")
+    add_with_records("f", shuffled_batches(lines, seed), every_owner())
+    write_reports("swap.csv", lines)
+    (before, in_order) = (fleet_state(), run_command("status f"))
+    remove_file("f/reports.csv")
+    lost = fleet_state()
+    for command in ["init f", "sync f --create-missing", "refile f A B"] + commands_on_fleet {
+      refused = run_command(command)
+      expect refused.exit_code == 2 and not refused.stderr.contains("init")
+      expect fleet_state() == lost and not is_folder("sale")
+    }
+
+    _ = succeed("init spare")
+    expect run_command("add spare swap.csv").stderr == ""
+    machine.move_by_hand("spare/reports.csv", "f/reports.csv")
+    expect run_command("status f") == in_order and fleet_state() == before
+  })
+}
+
+test "a read that fails never lets init hide a lost reports.csv" with scenarios {
+  scenarios.run(main, autostart: false, () => {
+    write_file("f/{each("aircraft/N1/left=E1", "loose/part=E1")}/log", "e1")
+    before = fleet_state()
+    calls = each(0..=40)
+    main_host().edit_disk(disk => { disk.failing_calls = [calls] })
+    expect run_command("init f").exit_code == 2
+    unmet = main_host().edit_disk(disk => replace(edit disk.failing_calls, []))
+    expect fleet_state() == before
+    expect calls < 40 or not unmet.is_empty()  // So no call was left out.
+  })
+}
