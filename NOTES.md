@@ -5,6 +5,8 @@ The ticket on wrong sale copies left these open, so they were decided here.
 
 - **Is a part left behind as a holder if another report fits, removes or sees it?** No. The ticket
   keeps the other conditions, so it's then a real part, and those reported on it count as its own.
+- **What if a fleet loses its reports.csv while no part has a folder in loose/ or on an aircraft?**
+  It can't be told from records that are waiting to be brought in, so `init` accepts it.
 
 The ticket on refiling left these open, and the owner has let them stand.
 
@@ -78,6 +80,7 @@ SPEC.md is a short brief, so these were decided here too, and the owner has let 
 13. A refiling that's refused changes nothing.
 14. While a correction leaves parts reported on the old serial number, a copy with the new one
     aboard says so.
+15. `init` never makes a fleet that has lost its reports look in order.
 
 ## Other rules
 - Reports have no time of day, so one day's are taken in whichever order makes them true. A part can
@@ -102,6 +105,8 @@ SPEC.md is a short brief, so these were decided here too, and the owner has let 
   has other columns.
 - If a part or an aircraft has two folders, or a folder can't be read, nothing is recorded, moved or
   copied until someone mends that. Hidden folders and lost+found at the fleet's top aren't looked at.
+- With no reports.csv, any folder directly in aircraft/ counts as an aircraft's. The folder that's
+  named is the first by its whole path. `init` also refuses if it can't look in one of them.
 - A batch excuses a lost folder only if, with the batch, no report that counts names its owner. So
   one that corrects just a date, or that also fits the old serial number elsewhere, is refused.
 - If an aircraft has lost its folder, and a folder elsewhere in the fleet has its registration as its

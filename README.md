@@ -124,6 +124,25 @@ starts a fleet from a reports.csv of your own. Corrected and canceled reports do
 rename `left=E1` to `left=E7` and then add the correction. Once a run has recorded or moved anything,
 plain `sync` or the next `add` finishes it, however it was cut short.
 
+## If reports.csv is lost
+Put it back, from a backup if you have one. Until then every command refuses the fleet, even `init`,
+if a folder with `=` in its name is directly in loose/ or in an aircraft's folder. If that's only a
+folder of records in a new fleet, rename it.
+
+To start again from the original report files, add all of them to a spare fleet, corrections and
+inspections too, and take its reports.csv:
+
+```sh
+records init spare
+records add spare january.csv march.csv late.csv april.csv look.csv
+cp spare/reports.csv fleet/
+rm -r spare
+records status fleet
+```
+
+If `status` lists moves as pending, a file may be missing, so look for it before you `add` or `sync`.
+But a clean `status` doesn't show that you have them all.
+
 ## Corrected serial numbers
 A correction alone moves no records, since the old serial number may be a real part's. A part is
 *left behind* if a report once fitted, removed or saw it and now names another, no report's highest
@@ -229,6 +248,8 @@ refuses when it should, and puts the records back if one can't be moved.
 - That just the right refilings are done, and that the records then go with the new part and are in
   its copy, on drawn histories. No record is lost to a simulated kill, power cut or disk failure,
   though a power cut can leave a file in both folders.
+- That every command refuses a fleet that has lost its reports.csv, and that starting again from the
+  original reports restores it, on drawn histories.
 - Reading and writing the CSV, and which folders are looked at.
 - Size: with 150,000 parts and 870,000 reports, a command took 3 to 15 seconds, and `copy` 750 MB.
   With an inspection of every part as well, `copy` took 930 MB. Refiling 150,000 records there took

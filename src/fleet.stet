@@ -21,9 +21,26 @@ pub type Fleet { pub readonly folder: io.Folder, lock: io.Lock }
 pub fn create(path: Path) {
   folder = io.Folder.open_or_create(path)
   _lock = folder.lock()
+  is_new = not folder.exists(ledger_file)
+  if is_new { check_has_no_parts(folder) }
   make_top_folders(folder)
-  if not folder.exists(ledger_file) { folder.save_new(ledger_file, reports.format([])) }
+  if is_new { folder.save_new(ledger_file, reports.format([])) }
   folder.sync()
+}
+
+// Fails if a folder with no ledger is a fleet that has lost it. With an empty one, its parts'
+// folders would pass for records.
+fn check_has_no_parts(folder: io.Folder) {
+  places = subfolders(folder, layout.aircraft_folder) + [layout.loose_folder]
+  parts = places.flat_map(place => {
+    subfolders(folder, place).filter(path => path[place.size..].contains("="))
+  })
+
+  first = parts.min() else return
+  fail Refusal {
+    message: "{folder.name} has no {ledger_file}, but has the part's folder {first}. "
+      + "Put {ledger_file} back",
+  }
 }
 
 pub fn open_to_edit(path: Path) -> Fleet {
@@ -40,6 +57,7 @@ pub fn open_to_read(path: Path) -> Fleet {
 
 pub fn Fleet.load(self) -> Ledger {
   text = @folder.read_text(ledger_file) catch io.Error { reason: :missing, .. } {
+    check_has_no_parts(@folder)
     fail Refusal { message: "{@folder.name} has no {ledger_file}, so it isn't a fleet (see init)" }
   }
 
@@ -199,6 +217,12 @@ fn parent_of(path: Str) -> Str { path.cut_last('/').0 }
 // A folder that isn't there has no names in it.
 fn names_in(folder: io.Folder, path: Str) -> List<Text> {
   folder.list_names(path) catch io.Error { reason: :missing, .. } { [] }
+}
+
+// Returns the paths of the folders that are directly in `path`, if that's a folder.
+fn subfolders(folder: io.Folder, path: Str) -> List<Text> {
+  if folder.stat(path)?.kind is not some(:folder) { return [] }
+  folder.list(path).filter(entry => entry.stat.kind is :folder).map(entry => "{path}/{entry.name}")
 }
 
 fn make_top_folders(folder: io.Folder) {
