@@ -1816,3 +1816,60 @@ test "a read that fails never lets init hide a lost reports.csv" with scenarios 
     expect calls < 40 or not unmet.is_empty()  // So no call was left out.
   })
 }
+
+// What a buyer gets: what the command printed, and all that's in the folder that it saves to.
+data Delivery { ran: CommandResult, files: List<Text>, folders: List<Text> }
+
+fn copy_to(outbox: Str) -> CommandResult {
+  run_command("copy f N1 --on {day(4)} --to {outbox}/sale")
+}
+
+fn delivery(ran: CommandResult, outbox: Str) -> Delivery {
+  Delivery { ran, files: files_in(outbox), folders: folders_in(outbox) }
+}
+
+fn calm_delivery(outbox: Str) -> Delivery {
+  machine.make_folder(outbox)
+  delivery(copy_to(outbox), outbox)
+}
+
+const most_copy_operations = 300
+
+// Copies N1 while someone does `work`, just before one of the copy's file operations.
+fn disturbed_delivery(operation: Int, work: concurrent fn()) -> Delivery {
+  machine.make_folder("out")
+  (ran, worked) = sim.pause_at_file_operation(operation, 1m, () => copy_to("out"), _ => work())
+  expect operation < most_copy_operations or worked is none  // So no operation is left out.
+  delivery(ran, "out")
+}
+
+fn Delivery.is_refused(self) -> Bool {
+  @ran.exit_code == 2 and @ran.stdout == "" and @ran.stderr != "" and @files + @folders == []
+}
+
+fn move_in_fleet(from: Str, to: Str) {
+  machine.move_by_hand(machine.path_in("f", from), machine.path_in("f", to))
+}
+
+test "another aircraft's part that's dragged in during a copy isn't sold" with scenarios {
+  with_fleet(() => {
+    made = disturbed_delivery(
+      each(1..=most_copy_operations),
+      () => move_in_fleet("aircraft/N2/left=E2", "aircraft/N1/left=E2"),
+    )
+    expect made.is_refused()
+      or made.ran.exit_code == 0 and records_in("out/sale") == sale_before_swap
+  })
+}
+
+test "a record that's moved up from its engine during a copy is sold just once" with scenarios {
+  with_fleet(() => {
+    write_file("f/aircraft/N1/left=E1/log.txt", "overhauled")
+    made = disturbed_delivery(
+      each(1..=most_copy_operations),
+      () => move_in_fleet("aircraft/N1/left=E1/log.txt", "aircraft/N1/log.txt"),
+    )
+    expect made.is_refused()
+      or made.ran.exit_code == 0 and made.files.count(it => it.ends_with("overhauled")) == 1
+  })
+}
