@@ -1833,7 +1833,7 @@ fn calm_delivery(outbox: Str) -> Delivery {
   delivery(copy_to(outbox), outbox)
 }
 
-const most_copy_operations = 300
+const most_copy_operations = 400
 
 // Copies N1 while someone does `work`, just before one of the copy's file operations.
 fn disturbed_delivery(operation: Int, work: concurrent fn()) -> Delivery {
@@ -1871,5 +1871,106 @@ test "a record that's moved up from its engine during a copy is sold just once" 
     )
     expect made.is_refused()
       or made.ran.exit_code == 0 and made.files.count(it => it.ends_with("overhauled")) == 1
+  })
+}
+
+// N1 is sold as it stood before the swap, so E1 is copied from N2's folder, and E2 isn't copied
+// from N1's. N0 is looked at before them, and N3 after. G, H and J are corrected serial numbers,
+// and records were left behind for the last two.
+fn with_busy_fleet(scene: fn()) {
+  with_fleet(() => {
+    write_reports("more.csv", [
+      "A.1 1 fit A N0/apu",
+      "B.1 1 fit B N3/apu",
+      "G.1 1 fit G0 N1/nose",
+      "G.2 1 fit G N1/nose",
+      "H.1 1 fit H0 N1/tail",
+      "H.2 1 fit H N1/tail",
+      "J.1 1 fit J0 N3/tail",
+      "J.2 1 fit J N3/tail",
+    ])
+    _ = succeed("add f swap.csv more.csv")
+    for folder in [
+      "aircraft/N0/apu=A", "aircraft/N0/notes", "aircraft/N1/nose=G", "aircraft/N3/apu=B",
+      "aircraft/N3/notes", "loose/part=H0", "loose/part=J0",
+    ] {
+      write_file("f/{folder}/log", folder)
+    }
+
+    for folder in ["loose/part=G0", "spares"] { machine.make_folder("f/{folder}") }
+    scene()
+  })
+}
+
+// This doesn't use the rule. A copy that's made has to be the one that the fleet gave just before
+// the move, or the one that it gives afterward.
+test "whatever is moved during a copy, it's right, or is refused and leaves nothing"
+    with scenarios {
+  set_time_limit(120s)
+  with_busy_fleet(() => {
+    (from, to) = each(
+      // Other parts come in, or lose their names.
+      ("aircraft/N0/apu=A", "aircraft/N1/apu=A"),
+      ("aircraft/N3/apu=B", "aircraft/N2/left=E1/scans/apu=B"),
+      ("aircraft/N0/apu=A", "aircraft/N1/old apu"),
+      ("aircraft/N1/left=E2", "aircraft/N1/engine"),
+      // The copy's own parts move.
+      ("aircraft/N2/left=E1", "aircraft/N0/left=E1"),
+      ("aircraft/N2/left=E1/pump=P", "aircraft/N1/pump=P"),
+      // Records move within the copy, out of it, and over one of its own.
+      ("aircraft/N2/left=E1/scans/log", "aircraft/N1/page"),
+      ("aircraft/N1/log", "aircraft/N2/left=E1/scans/page"),
+      ("aircraft/N1/nose=G/log", "loose/part=G0/log"),
+      ("aircraft/N2/left=E1/scans/log", "aircraft/N1/log"),
+      // So do folders of records.
+      ("aircraft/N2/left=E1/scans", "aircraft/N2/left=E1/archive"),
+      ("aircraft/N2/left=E1/scans", "aircraft/N1/scans"),
+      // Records that were left behind move.
+      ("loose/part=H0/log", "aircraft/N1/tail=H/log"),
+      ("loose/part=H0", "spares/tail=H0"),
+    )
+    before = calm_delivery("before")
+    made = disturbed_delivery(each(1..=most_copy_operations), () => move_in_fleet(from, to))
+    expect before.ran.exit_code == 1
+    expect made.is_refused() or made == before or made == calm_delivery("after")
+  })
+}
+
+test "two folders of records that trade names during a copy aren't mixed" with scenarios {
+  with_fleet(() => {
+    for name in ["a", "b"] {
+      for page in ["1", "2"] { write_file("f/aircraft/N1/{name}/{page}", name) }
+    }
+
+    machine.set_mode("f/aircraft/N1/a", 0o700)
+    made = disturbed_delivery(each(1..=most_copy_operations), () => {
+      for (from, to) in [("a", "c"), ("b", "a"), ("c", "b")] {
+        move_in_fleet("aircraft/N1/{from}", "aircraft/N1/{to}")
+      }
+    })
+
+    if made.is_refused() { return }
+    for name in ["a", "b"] {
+      first = read_file("out/sale/N1/{name}/1")
+      expect first == read_file("out/sale/N1/{name}/2")
+      expect machine.is_private("out/sale/N1/{name}") == (first == "a")
+    }
+  })
+}
+
+test "work on records that a copy doesn't take never stops it" with scenarios {
+  set_time_limit(120s)
+  with_busy_fleet(() => {
+    (from, to) = each(
+      ("aircraft/N0/notes/log", "aircraft/N2/log"),
+      ("aircraft/N1/left=E2/log", "aircraft/N1/left=E2/page"),
+      ("aircraft/N3/notes", "aircraft/N0/archive"),
+      ("aircraft/N0/apu=A", "aircraft/N3/spare=A"),
+      ("aircraft/N3/apu=B", "aircraft/N0/spare=B"),
+      ("loose/part=J0", "spares/old"),
+    )
+    before = calm_delivery("before")
+    made = disturbed_delivery(each(1..=most_copy_operations), () => move_in_fleet(from, to))
+    expect made == before
   })
 }
