@@ -7,6 +7,11 @@ The ticket on wrong sale copies left these open, so they were decided here.
   keeps the other conditions, so it's then a real part, and those reported on it count as its own.
 - **What if a fleet loses its reports.csv while no part has a folder in loose/ or on an aircraft?**
   It can't be told from records that are waiting to be brought in, so `init` accepts it.
+- **Is a move that comes just after `copy` starts a move during the copy?** Not until the copy has
+  looked at the folders concerned. Before that it's like any earlier move, so a record that's put in
+  an aircraft's folder then is that aircraft's.
+- **Can moving a part that isn't copied stop a copy?** Yes, if it goes into or out of a folder that
+  is copied, since that looks like any other change to the folder.
 
 The ticket on refiling left these open, and the owner has let them stand.
 
@@ -69,7 +74,8 @@ SPEC.md is a short brief, so these were decided here too, and the owner has let 
    put it, unless an inspection has since found its position without it.
 5. The same reports give the same tree, in whatever order they arrive.
 6. A sale copy has the parts that were on the aircraft that day, with all their records and nobody
-   else's. It appears whole or not at all, and making it changes nothing in the fleet.
+   else's, even if someone moves things while it's made. It appears whole or not at all, and making
+   it changes nothing in the fleet.
 7. A part or an aircraft that has lost its folder never gets an empty one unless the user asks.
 8. Being killed at any moment never makes the program ask for `--create-missing`.
 9. A copy's top folder has mode 700 from the moment it appears.
@@ -156,6 +162,8 @@ SPEC.md is a short brief, so these were decided here too, and the owner has let 
 - A copy keeps files' dates to the second, unless they're centuries away, and keeps private ones
   private. It's refused if the records have a link, a pipe or a device, if a file changes as it's
   read, or if its folder exists or is inside the fleet.
+- A copy is also refused if a file is replaced before it's read, as many editors do to save it, or if
+  a folder's mode or owner changes before it's listed.
 - Inside a copy, files and folders have the usual mode for new ones, less the umask, even where a
   default ACL would allow more. They have the group of any new file, and not the original's.
 - A copy that's killed leaves a private `.partial-tree-of-NAME` beside its folder, which the next

@@ -124,6 +124,24 @@ starts a fleet from a reports.csv of your own. Corrected and canceled reports do
 rename `left=E1` to `left=E7` and then add the correction. Once a run has recorded or moved anything,
 plain `sync` or the next `add` finishes it, however it was cut short.
 
+## Moves by hand during a copy
+A copy has the records as they stood at one moment of its run. If someone adds, removes, renames or
+moves something in a folder that it takes, it's still right for that moment, or it's refused and
+leaves nothing. Work anywhere else doesn't stop it.
+
+    records: fleet/aircraft/N101 changed while it was being copied. Try again
+
+These are the limits:
+
+- A move that's made before the copy first looks at the folders concerned is like one made before the
+  command. A part is still known by its folder's name, but a record belongs to the folder that it's in.
+- A change to a folder is seen by its change time. It can be missed if it comes within one tick of the
+  disk's clock after the one before, which is a few milliseconds, or 2 seconds on FAT. A network disk
+  that caches those times can hide it for longer.
+- If a left-behind part's own folder is moved while the fleet is searched, its warning can be missed.
+- If other parts' folders are moved over and over, one can seem lost or doubled in two searches
+  running. The copy is then refused.
+
 ## If reports.csv is lost
 Put it back, from a backup if you have one. Until then every command refuses the fleet, even `init`,
 if a folder with `=` in its name is directly in loose/ or in an aircraft's folder. If that's only a
@@ -221,6 +239,8 @@ refuses when it should, and puts the records back if one can't be moved.
   copied. A folder is known only by its name, so one that was emptied by hand isn't noticed.
 - That a copy is outside the fleet, and that no file changed while it was read. A change that keeps
   both the file's size and its modification time isn't seen.
+- That no folder that a copy takes has changed between the search of the fleet and its listing, and
+  that each file is still the one that was listed.
 
 ## What's only tested
 - Which inspections are disputed, which parts freeze, and when a frozen one gives way, against a
@@ -239,6 +259,8 @@ refuses when it should, and puts the records back if one can't be moved.
 - That a sale copy has all of its parts' records and nobody else's, on disk and on drawn histories.
   It appears whole or not at all, even if a record changes at any of its file operations, and its
   folder has mode 700 at each of them.
+- That a copy is right or refused if a part, a record or a folder of records is moved at any of its
+  file operations, and that moves elsewhere make no difference, on a fleet built by hand.
 - Which parts a copy flags, against a model of the rule in NOTES.md. If one lost report, or one with
   two contents, makes a copy wrong and leaves a contradiction, the copy flags a part. A lost or wrong
   report that contradicts nothing can't be seen, so an exit code of 0 doesn't rule one out.

@@ -168,9 +168,13 @@ pub fn copy_out(path: Path, name: Str, day: time.Date, to: Path, edit output: Te
     fail Refusal { message: "no report names aircraft {aircraft}" }
   }
 
-  survey = opened.survey(roster)
-  sale = Sale.of(ledger, aircraft, day, left_behind(opened, ledger, survey))
-  copying.save(opened.folder, survey, sale, to)
+  (survey, left) = survey_for_copy(opened, ledger, roster)
+  sale = Sale.of(ledger, aircraft, day, left)
+  copying.save(opened.folder, survey, sale, to) catch io.Error(failure) {
+    if failure.reason is not :missing | :not_folder | :changed { fail failure }
+    fail Refusal { message: "{failure.path} changed while it was being copied. Try again" }
+  }
+
   parts = (sale.paths.size - 1).with_noun("part", "parts")
   add_line(edit output, "copied {aircraft} as it stood on {day}, with {parts}")
   for (part, reason) in sale.doubts {
@@ -179,6 +183,33 @@ pub fn copy_out(path: Path, name: Str, day: time.Date, to: Path, edit output: Te
   }
 
   if sale.doubts.is_empty() { :in_order } else { :needs_attention }
+}
+
+// A folder that's moved meanwhile can be met twice or not at all, even if the copy doesn't take it.
+// So a failure only stands if the next try ends the same way.
+fn survey_for_copy(opened: Fleet, ledger: Ledger, roster: Roster) -> (Survey, LeftBehind) {
+  var last_failure: Text? = none
+  loop {
+    {
+      survey = opened.survey(roster)
+
+      // A folder that has gone since the survey mustn't pass for an empty one.
+      left = corrections.left_behind(ledger, part => {
+        survey.paths.get(:part(part)) is some(path)
+          and not opened.folder.list_names(path).is_empty()
+      })
+
+      return (survey, left)
+    } catch e {
+      message = match e {
+        Refusal(refusal) => refusal.message
+        io.Error(failure) => failure.unquoted()
+      }
+
+      if last_failure == message { fail Refusal { message } }
+      last_failure = message
+    }
+  }
 }
 
 fn left_behind(opened: Fleet, ledger: Ledger, survey: Survey) -> LeftBehind {

@@ -1,4 +1,8 @@
 // Writes a sale copy: the manifest, and each part's records in the place that it had on the day.
+//
+// People don't take the lock, and can move things at any time. But if no folder that's copied
+// changes between the survey and its listing, the listings show them all as they were when the
+// survey ended. The copy then has just those files, or it fails.
 import file_details
 import file_trees
 import io
@@ -11,15 +15,19 @@ import ./sale { Sale }
 const manifest_file = "manifest.csv"
 const chunk_bytes = 1 << 20
 
-// A file or a folder, with its path in the fleet and its path in the copy.
-data Item { from: Text, to: Text, is_folder: Bool }
+// `from` is a path in the fleet, and `to` is one in the copy.
+type Item = folder(to: Text, details: EntryMetadata) | file(from: Text, to: Text, listed: io.Stat)
 
 // Makes the new folder `to`, which appears whole or not at all, and which only its owner can enter.
 pub fn save(source: io.Folder, survey: Survey, sale: Sale, to: Path) {
   // Everything is made private, whatever the user's umask. That stays so for the top folder, while
   // each entry inside it is then given its own mode.
   umask = ProcessControl.umask(0o077)
-  var copier = Copier { manifest: sale.manifest(), items: list_items(source, survey, sale), umask }
+  var copier = Copier {
+    manifest: sale.manifest(),
+    items: list_items(source, survey, sale, umask),
+    umask,
+  }
 
   options = system.TreeOptions {
     max_total_bytes: Size.largest(),
@@ -38,32 +46,39 @@ pub fn save(source: io.Folder, survey: Survey, sale: Sale, to: Path) {
 
 // Lists each folder before what's in it. The parts that are now in a part's folder are passed over,
 // since those that were there on the day are listed in their own right.
-fn list_items(source: io.Folder, survey: Survey, sale: Sale) -> Deque<Item> {
+fn list_items(source: io.Folder, survey: Survey, sale: Sale, umask: Int) -> Deque<Item> {
   var items = Deque<Item>()
   for holder, to in sale.paths {
     from = survey.paths.get(holder)
       else fail Refusal { message: "{holder} has no folder yet. Run sync" }
-    items.push_back(Item { from, to, is_folder: true })
-    for entry in source.walk(from, below => not survey.owners.has("{from}/{below}")) {
+
+    // Each folder is checked after it's listed, so that no change can come in between.
+    entries = source.walk(from, below => not survey.owners.has("{from}/{below}"))
+    items.push_back(:folder(to, kept(unchanged_folder(source, from, survey), 0o777 & ~umask)))
+    for entry in entries {
       path = "{from}/{entry.name}"
       if survey.owners.has(path) { continue }
+      items.push_back(match entry.stat.kind {
+        :file => :file(path, "{to}/{entry.name}", entry.stat)
+        :folder =>
+          :folder("{to}/{entry.name}", kept(unchanged_folder(source, path, survey), 0o777 & ~umask))
 
-      // A link would be broken in the copy, and following it could hand over anybody's files.
-      if entry.stat.kind is not :file | :folder {
-        fail Refusal {
+        // A link would be broken in the copy, and following it could hand over anybody's files.
+        else => fail Refusal {
           message: "{source.name_of(path)} is a {entry.stat.kind}, so it can't be copied",
         }
-      }
-
-      items.push_back(Item {
-        from: path,
-        to: "{to}/{entry.name}",
-        is_folder: entry.stat.kind is :folder,
       })
     }
   }
 
   items
+}
+
+// Returns a folder's details, and fails unless it's just as the survey found it.
+fn unchanged_folder(source: io.Folder, path: Str, survey: Survey) -> unix.Metadata {
+  details = file_details.metadata_in(source, path) else fail source.error(path, :missing)
+  if not survey.stamps.is_unchanged(details) { fail source.error(path, :changed) }
+  details
 }
 
 type Copier { manifest: Text?, items: Deque<Item>, umask: Int, reading: Reading? = none }
@@ -77,19 +92,20 @@ fn Copier.next_step(edit self, source: io.Folder, edit bytes: List<u8>) -> Unpac
 
   if edit @reading is some(reading) and reading.add_chunk(edit bytes) { return :bytes }
   @reading = none
-  item = @items.pop_front() else return :done
-  if item.is_folder {
-    details =
-      file_details.metadata_in(source, item.from) else fail source.error(item.from, :missing)
-    return :folder(item.to, kept(details, 0o777 & ~@umask))
-  }
+  match @items.pop_front() {
+    none => :done
+    some(:folder(to, details)) => :folder(to, details)
+    some(:file(from, to, listed)) => {
+      file = source.open(from)
+      at_start = file.stat()
+      if not at_start.is_same_file(listed) { fail file.error(:changed) }
 
-  // The mode and the date come from the open file, since its name may be another's by now.
-  file = source.open(item.from)
-  at_start = file.stat()
-  details = file_details.metadata_of(file)
-  @reading = Reading { file, at_start }
-  :file(item.to, kept(details, 0o666 & ~@umask))
+      // The mode and the date come from the open file, since its name may be another's by now.
+      details = file_details.metadata_of(file)
+      @reading = Reading { file, at_start }
+      :file(to, kept(details, 0o666 & ~@umask))
+    }
+  }
 }
 
 // A copy has the mode of any new file or folder, except that a group or others who can't read the

@@ -8,6 +8,7 @@ import ./ledger { Ledger }
 import ./plan { Step }
 import ./refiling { Refiling }
 import ./reports
+import ./stamps { Stamps }
 
 const ledger_file = "reports.csv"
 
@@ -87,7 +88,7 @@ pub fn Fleet.save(self, all: Ledger) { @folder.save(ledger_file, reports.format(
 
 // Finds every part's folder. A folder that can't be read is a failure, since it may hold one.
 pub fn Fleet.survey(self, roster: Roster, allow_lost: Bool = false) -> Survey {
-  var folders = List<Text>()
+  var folders = List<Text>(), stamps = Stamps.new()
   file_trees.walk_in(@folder, entry => {
     // What the system keeps at the top of a disk, such as its snapshots, isn't the fleet's. It may
     // well be unreadable, so this comes first.
@@ -99,12 +100,19 @@ pub fn Fleet.survey(self, roster: Roster, allow_lost: Bool = false) -> Survey {
       fail @folder.error(system.decode_file_name(entry.relative_path), reason)
     }
 
-    if entry.event is :found(:folder) { folders.push(system.decode_file_name(entry.relative_path)) }
+    if entry.event is :found(:folder) and file_trees.metadata_of(entry) is some(details) {
+      folders.push(system.decode_file_name(entry.relative_path))
+      stamps.note(details)
+    }
+
     :enter
   })
 
   waiting = Set.of(names_in(@folder, new_folders))
-  survey = Survey.of(folders, roster, waiting) catch e { fail Refusal { message: e.message() } }
+  survey = Survey.of(folders, roster, waiting, stamps) catch e {
+    fail Refusal { message: e.message() }
+  }
+
   if not allow_lost and not survey.lost.is_empty() {
     fail Refusal { message: Muddle.lost(survey.lost).message() }
   }

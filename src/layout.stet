@@ -5,6 +5,7 @@
 import ./assembly { Assembly }
 import ./ledger { Ledger }
 import ./names { Holder, Position, Serial, Slot }
+import ./stamps { Stamps }
 
 pub const aircraft_folder = "aircraft"
 pub const loose_folder = "loose"
@@ -104,6 +105,8 @@ pub type Survey {
   pub readonly waiting: Set<Text>,
   // Those that should have a folder and still need one, but have none, not even one that's waiting.
   pub readonly lost: List<Holder> = [],
+  // Every folder as the survey found it, including those of records.
+  pub readonly stamps: Stamps,
 }
 
 // Something on the disk that only a person can sort out.
@@ -138,8 +141,13 @@ fn lost_message(holders: [Holder]) -> Text {
 }
 
 // Finds the parts' and aircraft's folders in a list that has each folder before those in it.
-pub fn Survey.of(folders: [Text], roster: Roster, take waiting: Set<Text> = Set()) -> Survey {
-  var survey = Survey { waiting }
+pub fn Survey.of(
+  folders: [Text],
+  roster: Roster,
+  take waiting: Set<Text> = Set(),
+  take stamps: Stamps = Stamps.new(),
+) -> Survey {
+  var survey = Survey { waiting, stamps }
   for path in folders {
     holder = survey.owner_of(path, roster) else continue
     if survey.paths.get(holder) is some(first) { fail Muddle.two_folders(holder, first, path) }

@@ -1287,7 +1287,12 @@ test "a record that changes during a copy is copied whole, or the copy is refuse
 
       if changed is none { break }
       if copied.exit_code != 0 {
-        expect copied.exit_code == 2 and copied.stderr.contains(scan) and not is_folder(sale)
+        // If its name was taken away before it was listed, only the folder can be named.
+        names_folder = change is :replace_privately | :delete
+          and copied
+            == failure("f/aircraft/N1/left=E1 changed while it was being copied. Try again")
+        expect copied.exit_code == 2 and not is_folder(sale)
+        expect copied.stderr.contains(scan) or names_folder
         refusals += 1
       } else {
         found = read_file_bytes("{sale}/N1/left=E1/scan")
@@ -1297,7 +1302,7 @@ test "a record that changes during a copy is copied whole, or the copy is refuse
       }
     }
 
-    expect refusals > 0 or change is :replace_privately
+    expect refusals > 0
   })
 }
 
