@@ -260,7 +260,8 @@ refuses when it should, and puts the records back if one can't be moved.
   It appears whole or not at all, even if a record changes at any of its file operations, and its
   folder has mode 700 at each of them.
 - That a copy is right or refused if a part, a record or a folder of records is moved at any of its
-  file operations, and that moves elsewhere make no difference, on a fleet built by hand.
+  file operations, and that moves elsewhere make no difference, on a fleet built by hand. A script
+  also moves things back and forth on a real disk.
 - Which parts a copy flags, against a model of the rule in NOTES.md. If one lost report, or one with
   two contents, makes a copy wrong and leaves a contradiction, the copy flags a part. A lost or wrong
   report that contradicts nothing can't be seen, so an exit code of 0 doesn't rule one out.
