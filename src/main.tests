@@ -1979,3 +1979,31 @@ test "work on records that a copy doesn't take never stops it" with scenarios {
     expect made == before
   })
 }
+
+// Returns how many times `add` waits for the disk, for one batch with these reports of each part.
+fn syncs_to_add(fleet: Str, parts: Int, forms: [Str]) -> Int {
+  lines = List.filled_by(parts, n => forms.map(form => form.replace("#", "{n}"))).flat_map(it => it)
+  write_reports("batch.csv", lines)
+  main_host().edit_disk(disk => { disk.syncs_before_failure = 1000 })
+  expect run_command("add {fleet} batch.csv").stderr == ""
+  1000 - (main_host().edit_disk(disk => disk.syncs_before_failure.take()) else 0)
+}
+
+test "a run waits for the disk no more often for having more folders to change" with scenarios {
+  scenarios.run(main, autostart: false, () => {
+    (engine, pump) = each(
+      ("E#.1 1 fit E# N1/other#", "P#.1 1 fit P# E#/other"),
+      ("E#.2 1 fit E# N2/other#", "P#.2 1 fit P# E#/other"),
+      ("E#.2 1 fit NEW# N1/left#", "P#.2 1 fit P# NEW#/pump"),
+      ("E#.2 cancel", "P#.2 cancel"),
+    )
+    syncs = [40, 80].map(parts => {
+      _ = succeed("init f{parts}")
+      for n in 0..parts { write_file("f{parts}/loose/P{n}/log", "brought in") }
+      first = syncs_to_add("f{parts}", parts, ["E#.1 1 fit E# N1/left#", "P#.1 1 fit P# E#/pump"])
+      (first, syncs_to_add("f{parts}", parts, [engine, pump]))
+    })
+
+    expect syncs[0] == syncs[1]
+  })
+}

@@ -2,7 +2,7 @@
 # Runs the built program, $PROGRAM, on large fleets whose reports are spread over twenty years. Times
 # are only compared with each other, and only the program's own work counts, so a slow or busy machine
 # makes no difference.
-import resource, subprocess, os, time
+import os, resource, shutil, subprocess, time
 from datetime import date, timedelta
 
 PROGRAM = os.environ["PROGRAM"]
@@ -57,4 +57,44 @@ def check_resent_fittings(parts):
     assert len(os.listdir("sale/N14")) == 201
 
 
+# Whatever is wrong with the parts, a day should only cost as much as its own reports. So reports take
+# about as long over many days as they do on one.
+def check_every_kind(parts):
+    write("first.csv", fittings(parts))
+    run("init", "kinds")
+    run("add", "kinds", "first.csv")
+    troubles = {
+        "two contents": "R{i},1,{date},fit,S{i},{other}",
+        "repeated": "T{i},1,{date},remove,S{i},{at}\nU{i},1,{date},fit,S{i},{at}",
+        "two places": "T{i},1,{date},fit,S{i},{other}",
+        "disputed inspection": "T{i},1,{date},seen,S{i},{other}",
+        "corrected": "T{i},1,{date},fit,X{i},{other}\nT{i},2,{date},fit,S{i},{other}",
+    }
+    daily_work = {
+        "seen": "D{i},1,{date},seen,S{i},{at}",
+        "empty": "D{i},1,{date},empty,,{at}",
+        "disputed": "D{i},1,{date},seen,S{i},{at}\nE{i},1,{date},seen,S{i},,,",
+        "removed": "D{i},1,{date},remove,S{i},{at}",
+    }
+
+    def rows(form, count, day_of):
+        values = lambda i: dict(i=i, date=day(day_of(i)), at=place(i), other=place(i, "pos"))
+        return [form.format(**values(i)) + "\n" for i in range(1, count)]
+
+    for trouble, form in troubles.items():
+        troubled = fittings(parts) + rows(form, parts, lambda i: 0)
+        for work, daily in daily_work.items():
+            print(f"{trouble}, then {work}")
+            seconds = []
+            for day_of in (lambda i: 1, lambda i: i):
+                write("kinds/reports.csv", troubled + rows(daily, DAYS, day_of))
+                seconds.append(
+                    run("status", "kinds", code=1)[1]
+                    + run("copy", "kinds", "N15", "--on", day(DAYS), "--to", "kind", code=1)[1]
+                )
+                shutil.rmtree("kind")
+            assert seconds[1] < 3 * seconds[0], (trouble, work, seconds)
+
+
+check_every_kind(10_000)
 check_resent_fittings(150_000)
