@@ -68,7 +68,8 @@ pub type Evidence {
   by_slot: Map<Slot, List<Stay>> = Map(),
   // Each frozen part, with the first contradiction that involved it since it was last seen.
   pub readonly frozen: Map<Serial, Contradiction> = Map(),
-  pub readonly guesses: List<Guess> = [],
+  // These include any that an inspection has since settled, so that no day has to go through them.
+  guesses: List<Guess> = [],
   // Both are in order of date.
   pub readonly undisputed: List<Inspection> = [],
   thaws: List<Thaw> = [],
@@ -102,6 +103,22 @@ pub fn Evidence.freezes_beyond(self, day: time.Date) -> Map<Serial, Contradictio
   }
 
   freezes
+}
+
+// Returns the guesses whose part and slot have had no undisputed inspection, on their day or since.
+pub fn Evidence.open_guesses(self) -> List<Guess> {
+  var last_seen = Map<Serial, time.Date>(), last_inspected = Map<Slot, time.Date>()
+  for inspection in @undisputed {
+    finding = inspection.finding
+    if finding.part is some(part) { last_seen[part] = finding.date }
+    if finding.slot is some(slot) { last_inspected[slot] = finding.date }
+  }
+
+  @guesses.filter(guess => {
+    made = guess.reason.date()
+    not (last_seen.get(guess.part) is some(date) and date >= made)
+      and not (last_inspected.get(guess.slot) is some(date) and date >= made)
+  })
 }
 
 pub spec fn Evidence.has_stay(self, part: Serial, slot: Slot) -> Bool {
@@ -427,11 +444,6 @@ pub fn Evidence.settle(edit self, inspections: [Inspection]) {
   }
 
   @undisputed.extend(inspections)
-
-  inspected = Inspected.of(inspections)
-  @guesses.retain(
-    guess => not inspected.parts.has(guess.part) and not inspected.slots.has(guess.slot)
-  )
 }
 
 fn Evidence.overrule(edit self, inspection: Inspection) {

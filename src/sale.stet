@@ -49,7 +49,7 @@ fn Sale.reported_doubts(self, ledger: Ledger, day: time.Date) -> Map<Serial, Tex
   later = entries_about(suspects, ledger)
     .filter(entry => entry.event.date > day)
     .group_by(entry => entry.event.part)
-  guesses = @then.evidence.guesses
+  guesses = @then.evidence.open_guesses()
     .filter(guess => @paths.has(guess.slot.holder))
     .group_by(guess => guess.part)
   var doubts = Map<Serial, Text>()
