@@ -146,7 +146,8 @@ SPEC.md is a short brief, so these were decided here too, and the owner has let 
   `sync` if OLD's is already empty. A power cut can leave a file in both, and `refile` is then
   refused until someone deletes the one in OLD's.
 - A refiled record keeps its own mode, but is no longer shielded by the mode of OLD's folder.
-- A part passes through loose/ when it moves, and may be left there by a run that's cut short.
+- A part passes through loose/ when it moves, and may be left there by a run that's cut short. A
+  power cut can undo some of the latest moves and keep others, and `sync` finishes them.
 - A copy flags the frozen parts that are aboard or are reported aboard. It also flags a part whose
   missing removal or fitting could have been before the chosen day: one that's aboard and freezes
   before a report takes it off, or one whose next report takes it off a position aboard where no

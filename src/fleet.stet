@@ -157,30 +157,37 @@ pub fn Fleet.apply(self, steps: [Step], edit done: List<Step>) {
   // may have left some of those.
   var is_synced = false
 
-  // Nor may a new folder, since it would then be lost.
-  var unsynced = Set<Text>()
-  for step in steps {
-    match step {
-      :create(holder, path) => {
-        if unsynced.has(parent_of(path)) {
-          @folder.sync_all(Set.of(unsynced.map(it => "{parent_of(it)}") + [new_folders]).keys())
-          unsynced = Set()
-        }
-
-        @folder.rename_new("{new_folders}/{layout.new_name(holder)}", path, durable: false)
-        unsynced.add(path)
-        is_synced = false
-      }
-      :move(from, to) => {
-        if not is_synced { @folder.sync_tree() }
-        is_synced = true
-        unsynced = Set()
-        @folder.rename_new(from, to)
-      }
-      :remove_if_empty(path) => if not @folder.remove_folder_if_empty(path) { continue }
+  // A round needs those before it to be durable. Its own steps can share one wait for the disk.
+  for round in plan.rounds(steps) {
+    if round[0] is :move(_, _) and not is_synced {
+      @folder.sync_tree()
+      is_synced = true
     }
 
-    done.push(step)
+    var entered = Set<Text>(), left = Set<Text>()
+    for step in round {
+      match step {
+        :create(holder, path) => {
+          @folder.rename_new("{new_folders}/{layout.new_name(holder)}", path, durable: false)
+          entered.add(parent_of(path))
+          left.add(new_folders)
+        }
+        :move(from, to) => {
+          @folder.rename_new(from, to, durable: false)
+          entered.add(parent_of(to))
+          left.add(parent_of(from))
+        }
+        :remove_if_empty(path) => {
+          if not @folder.remove_folder_if_empty(path, durable: false) { continue }
+          left.add(parent_of(path))
+        }
+      }
+
+      done.push(step)
+    }
+
+    // New names are synced before old ones, so that no folder is ever without one.
+    @folder.sync_all(entered.union(left).keys())
   }
 
   @folder.sync_tree()

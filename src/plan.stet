@@ -15,6 +15,16 @@ pub fn steps(assembly: Assembly, roster: Roster, survey: Survey) -> List<Step> {
   take_off(assembly, survey) + put_on(assembly, roster, survey) + tidy(roster, survey)
 }
 
+// Splits a plan into rounds. The steps of one round don't depend on each other, so a power cut may
+// keep any of them and undo the rest.
+pub fn rounds(planned: [Step]) -> List<[Step]> {
+  planned.chunks_by(step => match step {
+    :create(_, path) => (0, 0, depth(path))
+    :move(from, to) => (1, depth(from), depth(to))
+    :remove_if_empty(_) => (2, 0, 0)
+  })
+}
+
 // Sends each misplaced folder home, which empties every position that's about to be filled. The
 // innermost go first, while the surveyed paths to them still hold.
 fn take_off(assembly: Assembly, survey: Survey) -> List<Step> {

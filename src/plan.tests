@@ -1,3 +1,4 @@
+import random
 import ./replay
 import ./samples { ledger_of, lines_of }
 
@@ -71,6 +72,24 @@ test "every step keeps the rules, and runs that were cut short don't change the 
   fleet = replay.run(all, none).assembly
   expect folders.sorted() == Roster.of(all).current.map(it => layout.path_of(fleet, it)).sorted()
   expect plan_for(lines, folders).is_empty()
+}
+
+fn check_rounds(lines: [Text], seed: u64) {
+  var folders = List<Text>(), rng = random.new(seed)
+  for count in [lines.size / 2, lines.size] {
+    for round in rounds(plan_for(lines[..count], folders)) {
+      var shuffled = copy round
+      rng.shuffle(edit shuffled)
+      for step in shuffled { take_step(edit folders, step) }
+    }
+
+    expect plan_for(lines[..count], folders).is_empty()
+  }
+}
+
+test "the steps of a round keep the rules in any order" (history: List<samples.Step>, seed: u64) {
+  check_rounds(lines_of(history), seed)
+  check_rounds(samples.true_history(Int(seed % 1000)).lines, seed)
 }
 
 test "folders that were moved by hand are put back, and none is made anew" (
