@@ -163,8 +163,8 @@ SPEC.md is a short brief, so these were decided here too, and the owner has let 
 - A copy keeps files' dates to the second, unless they're centuries away, and keeps private ones
   private. It's refused if the records have a link, a pipe or a device, if a file changes as it's
   read, or if its folder exists or is inside the fleet.
-- A copy is also refused if a file is replaced before it's read, as many editors do to save it, or if
-  a folder's mode or owner changes before it's listed.
+- A copy can also be refused if, as it runs, a file that it takes is replaced, as many editors do to
+  save it, or such a folder's mode or owner changes.
 - Inside a copy, files and folders have the usual mode for new ones, less the umask, even where a
   default ACL would allow more. They have the group of any new file, and not the original's.
 - A copy that's killed leaves a private `.partial-tree-of-NAME` beside its folder, which the next

@@ -40,7 +40,7 @@ cat sale/manifest.csv sale/N101/engine-1=ESN-77/fuel-pump=P-9/log.txt
 ## Commands
 | Command | What it does |
 |-|-|
-| `init FLEET` | Makes a folder for a fleet |
+| `init FLEET` | Makes a folder for a fleet, unless it's one that has lost its reports.csv |
 | `add FLEET FILE...` | Records the reports in FLEET/reports.csv, and moves the folders |
 | `sync FLEET` | Finishes a run that was cut short, and puts back parts' folders that were moved by hand |
 | `sync FLEET --create-missing` | Does that, and gives an empty folder to each part or aircraft that has none |
@@ -125,22 +125,23 @@ rename `left=E1` to `left=E7` and then add the correction. Once a run has record
 plain `sync` or the next `add` finishes it, however it was cut short.
 
 ## Moves by hand during a copy
-A copy has the records as they stood at one moment of its run. If someone adds, removes, renames or
-moves something in a folder that it takes, it's still right for that moment, or it's refused and
-leaves nothing. Work anywhere else doesn't stop it.
+A copy has the files and folders that its parts had at one moment of its run. If someone adds,
+removes, renames or moves something in a folder that it takes, the copy is either right for that
+moment, or is refused and leaves nothing. Work on other records doesn't stop it.
 
     records: fleet/aircraft/N101 changed while it was being copied. Try again
 
 These are the limits:
 
-- A move that's made before the copy first looks at the folders concerned is like one made before the
-  command. A part is still known by its folder's name, but a record belongs to the folder that it's in.
-- A change to a folder is seen by its change time. It can be missed if it comes within one tick of the
-  disk's clock after the one before, which is a few milliseconds, or 2 seconds on FAT. A network disk
-  that caches those times can hide it for longer.
-- If a left-behind part's own folder is moved while the fleet is searched, its warning can be missed.
-- If other parts' folders are moved over and over, one can seem lost or doubled in two searches
-  running. The copy is then refused.
+- A move that's made before the copy first looks at the folders concerned is like one made before
+  the command. A record then belongs to whichever folder it's in.
+- A change to a folder is seen by its change time. It can be missed if it comes within one tick of
+  the disk's clock after the one before, which is a few milliseconds, or 2 seconds on FAT. A network
+  disk that caches those times can hide it for longer.
+- If a left-behind part's own folder is moved while the fleet is being searched, the copy can miss
+  its warning.
+- If other parts' folders are moved over and over, one can seem lost or doubled in two searches in a
+  row. The copy is then refused.
 
 ## If reports.csv is lost
 Put it back, from a backup if you have one. Until then every command refuses the fleet, even `init`,
@@ -158,8 +159,8 @@ rm -r spare
 records status fleet
 ```
 
-If `status` lists moves as pending, a file may be missing, so look for it before you `add` or `sync`.
-But a clean `status` doesn't show that you have them all.
+If `status` lists moves as pending, a file may be missing, so look for it before you `add` or
+`sync`. But a clean `status` doesn't show that you have them all.
 
 ## Corrected serial numbers
 A correction alone moves no records, since the old serial number may be a real part's. A part is
@@ -276,4 +277,5 @@ refuses when it should, and puts the records back if one can't be moved.
 - Reading and writing the CSV, and which folders are looked at.
 - Size: with 150,000 parts and 870,000 reports, a command took 3 to 15 seconds, and `copy` 750 MB.
   With an inspection of every part as well, `copy` took 930 MB. Refiling 150,000 records there took
-  6 seconds.
+  6 seconds. With all 150,000 fittings disputed, and an inspection a day for 20 years, `status` and
+  `copy` took 5 seconds at most, and the `add` that moved nearly every folder took 10.

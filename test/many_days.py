@@ -1,6 +1,6 @@
 #!/usr/bin/env python3
-# Whatever is wrong with the parts, a day should only cost as much as its own reports. So reports take
-# about as long over twenty years as they do on one day.
+# Whatever is wrong with the parts, a day should only cost as much as its own reports. So reports
+# take about as long over twenty years as they do on one day.
 import shutil
 from timing import DAYS, day, fittings, place, run, write
 

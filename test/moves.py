@@ -46,7 +46,7 @@ def copies_during(work, pause):
     return refusals
 
 
-# Moves something one way at one call and back at the next, as often as it takes to end where it was.
+# Moves something back and forth during the copies, and leaves it where it was.
 def check_moves(here, there):
     ways = itertools.cycle([(here, there), (there, here)])
     refusals = copies_during(lambda: os.rename(*next(ways)), pause=0.02)
