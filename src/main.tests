@@ -389,12 +389,9 @@ test "a part is left behind with just a part in it, but not if another report fi
     "R6.1 7 fit A1 N2/tail",
   ]
   with_own_reports(lines, () => {
-    for folder in [
+    write_logs([
       "aircraft/N1/left=E7", "loose/part=E1/pump=P1", "aircraft/N1/tail=A2", "aircraft/N2/tail=A1",
-    ] {
-      write_file("f/{folder}/log.txt", folder)
-    }
-
+    ])
     expect run_command("status f")
       == CommandResult { exit_code: 1, stdout: "left behind loose/part=E1: R1 now names E7\n" }
   })
@@ -444,40 +441,33 @@ test "a corrected inspection can leave a part behind, and seeing the part ends t
   })
 }
 
-const header = "report,revision,date,action,part,on_aircraft,on_part,position\n"
-
-// Begins a fleet by hand from rows of CSV, with a record in each of the folders.
-fn with_own_rows(rows: [Text], folders: [Text], scene: fn()) {
-  scenarios.run(main, autostart: false, () => {
-    write_rows("f/reports.csv", rows)
-    for folder in folders { write_file("f/{folder}/log.txt", folder) }
-    scene()
-  })
+// Puts a record in each of these folders of the fleet.
+fn write_logs(folders: [Text]) {
+  for folder in folders { write_file("f/{folder}/log.txt", folder) }
 }
-
-fn write_rows(name: Str, rows: [Text]) { write_file(name, "{header}{rows.join("\n")}\n") }
 
 fn needs_attention(lines: [Text]) -> CommandResult {
   CommandResult { exit_code: 1, stdout: "{lines.join("\n")}\n" }
 }
 
 test "inspections end a freeze, and the reports carry on from there" with scenarios {
-  rows: List<Text> = [
-    "R1,1,2026-01-05,fit,E1,N1,,left",
-    "R2,1,2026-01-05,fit,P1,,E1,pump",
-    "R3,1,2026-02-01,fit,E2,N1,,left",
+  lines: List<Text> = [
+    "R1.1 5 fit E1 N1/left",
+    "R2.1 5 fit P1 E1/pump",
+    "R3.1 2026-02-01 fit E2 N1/left",
   ]
-  with_own_rows(rows, ["aircraft/N1/left=E1/pump=P1", "loose/part=E2"], () => {
+  with_own_reports(lines, () => {
+    write_logs(["aircraft/N1/left=E1/pump=P1", "loose/part=E2"])
     reason = "R3 fits E2 to left on aircraft N1 on 2026-02-01, "
       + "but R1 has had E1 there since 2026-01-05"
-    write_rows("look.csv", ["I1,1,2026-03-01,seen,E2,N1,,left"])
+    write_reports("look.csv", ["I1.1 2026-03-01 seen E2 N1/left"])
     expect run_command("add f look.csv") == needs_attention([
       "move aircraft/N1/left=E1 -> loose/part=E1",
       "move loose/part=E2 -> aircraft/N1/left=E2",
       "frozen loose/part=E1: {reason}",
     ])
 
-    write_rows("shop.csv", ["I2,1,2026-03-02,seen,E1,,,", "R4,1,2026-04-01,fit,E1,N2,,right"])
+    write_reports("shop.csv", ["I2.1 2026-03-02 seen E1 loose", "R4.1 2026-04-01 fit E1 N2/right"])
     expect succeed("add f shop.csv")
       == "create aircraft/N2\nmove loose/part=E1 -> aircraft/N2/right=E1\n"
     expect read_file("f/aircraft/N2/right=E1/pump=P1/log.txt") == "aircraft/N1/left=E1/pump=P1"
@@ -493,18 +483,16 @@ test "inspections end a freeze, and the reports carry on from there" with scenar
 }
 
 test "a copy flags the parts that a later inspection shows to have moved" with scenarios {
-  rows: List<Text> = [
-    "I1,1,2026-03-01,seen,E2,N1,,left",
-    "I2,1,2026-03-01,empty,,N1,,tail",
-    "I3,1,2026-03-01,seen,G1,N1,,nose",
-    "R1,1,2026-01-05,fit,E1,N1,,left",
-    "R2,1,2026-01-05,fit,A1,N1,,tail",
-    "R3,1,2026-01-05,fit,G1,N1,,nose",
+  lines: List<Text> = [
+    "I1.1 2026-03-01 seen E2 N1/left",
+    "I2.1 2026-03-01 empty N1/tail",
+    "I3.1 2026-03-01 seen G1 N1/nose",
+    "R1.1 5 fit E1 N1/left",
+    "R2.1 5 fit A1 N1/tail",
+    "R3.1 5 fit G1 N1/nose",
   ]
-  folders: List<Text> = [
-    "aircraft/N1/left=E2", "aircraft/N1/nose=G1", "loose/part=E1", "loose/part=A1",
-  ]
-  with_own_rows(rows, folders, () => {
+  with_own_reports(lines, () => {
+    write_logs(["aircraft/N1/left=E2", "aircraft/N1/nose=G1", "loose/part=E1", "loose/part=A1"])
     moved = "shows on 2026-03-01 that it has moved, and no report says when"
     expect run_command("copy f N1 --on 2026-02-01 --to sale") == needs_attention([
       "copied N1 as it stood on 2026-02-01, with 3 parts",
@@ -516,8 +504,12 @@ test "a copy flags the parts that a later inspection shows to have moved" with s
 }
 
 test "inspections that disagree freeze their parts, and move nothing" with scenarios {
-  with_own_rows(["R1,1,2026-01-05,fit,E1,N1,,left"], ["aircraft/N1/left=E1"], () => {
-    write_rows("look.csv", ["I2,1,2026-03-01,seen,E3,N1,,left", "I1,1,2026-03-01,seen,E2,N1,,left"])
+  with_own_reports(["R1.1 5 fit E1 N1/left"], () => {
+    write_logs(["aircraft/N1/left=E1"])
+    write_reports("look.csv", [
+      "I2.1 2026-03-01 seen E3 N1/left",
+      "I1.1 2026-03-01 seen E2 N1/left",
+    ])
     expect run_command("add f look.csv") == needs_attention([
       "create loose/part=E2",
       "create loose/part=E3",
@@ -529,13 +521,14 @@ test "inspections that disagree freeze their parts, and move nothing" with scena
 }
 
 test "inspections account for a real spare, and for a part that was bought fitted" with scenarios {
-  rows: List<Text> = [
-    "R1,1,2026-01-05,fit,E1,N1,,left",
-    "R1,2,2026-01-05,fit,E7,N1,,left",
-    "R5,1,2026-02-01,remove,B1,N1,,tail",
+  lines: List<Text> = [
+    "R1.1 5 fit E1 N1/left",
+    "R1.2 5 fit E7 N1/left",
+    "R5.1 2026-02-01 remove B1 N1/tail",
   ]
-  with_own_rows(rows, ["aircraft/N1/left=E7", "loose/part=E1", "loose/part=B1"], () => {
-    write_rows("look.csv", ["I1,1,2026-03-01,seen,E1,,,", "I2,1,2026-01-10,seen,B1,N1,,tail"])
+  with_own_reports(lines, () => {
+    write_logs(["aircraft/N1/left=E7", "loose/part=E1", "loose/part=B1"])
+    write_reports("look.csv", ["I1.1 2026-03-01 seen E1 loose", "I2.1 10 seen B1 N1/tail"])
     expect succeed("add f look.csv") == ""
   })
 }
@@ -1310,14 +1303,14 @@ test "the records of two corrected serial numbers are refiled, and are then in a
     with scenarios {
   scenarios.run(main, autostart: false, () => {
     _ = succeed("init f")
-    write_rows("a.csv", ["R1,1,2026-01-05,fit,E1,N1,,left", "R2,1,2026-01-05,fit,P1,,E1,pump"])
+    write_reports("a.csv", ["R1.1 5 fit E1 N1/left", "R2.1 5 fit P1 E1/pump"])
     expect succeed("add f a.csv")
       == "create aircraft/N1\ncreate aircraft/N1/left=E1\ncreate aircraft/N1/left=E1/pump=P1\n"
     write_file("f/aircraft/N1/left=E1/log.txt", "overhauled")
     write_file("f/aircraft/N1/left=E1/certs/release.txt", "released")
     write_file("f/aircraft/N1/left=E1/certs/test-run.txt", "passed")
     write_file("f/aircraft/N1/left=E1/pump=P1/tag.txt", "serviceable")
-    write_rows("b.csv", ["R1,2,2026-01-05,fit,E7,N1,,left", "R2,2,2026-01-05,fit,P7,,E7,pump"])
+    write_reports("b.csv", ["R1.2 5 fit E7 N1/left", "R2.2 5 fit P7 E7/pump"])
     expect run_command("add f b.csv") == needs_attention([
       "move aircraft/N1/left=E1/pump=P1 -> loose/part=P1",
       "move aircraft/N1/left=E1 -> loose/part=E1",
@@ -1692,13 +1685,14 @@ test "no refiling gives a part another's records, or lets it be sold without its
 
 test "a pump that's still reported on the old number is flagged until its reports are corrected"
     with scenarios {
-  rows: List<Text> = [
-    "R1,1,2026-01-05,fit,E1,N1,,left",
-    "R1,2,2026-01-05,fit,E7,N1,,left",
-    "R2,1,2026-01-05,fit,P1,,E1,pump",
-    "R3,1,2026-03-01,remove,P1,,E1,pump",
+  lines: List<Text> = [
+    "R1.1 5 fit E1 N1/left",
+    "R1.2 5 fit E7 N1/left",
+    "R2.1 5 fit P1 E1/pump",
+    "R3.1 2026-03-01 remove P1 E1/pump",
   ]
-  with_own_rows(rows, ["loose/part=E1", "loose/part=P1"], () => {
+  with_own_reports(lines, () => {
+    write_logs(["loose/part=E1", "loose/part=P1"])
     write_file("f/aircraft/N1/left=E7/note.txt", "serial corrected")
     warning = "left behind loose/part=E1: R1 now names E7, and R2 still names E1"
     expect run_command("refile f E1 E7")
@@ -1709,7 +1703,7 @@ test "a pump that's still reported on the old number is flagged until its report
       "in doubt E7 (copied): R1 once named E1, and R2 still does",
     ])
 
-    write_rows("b.csv", ["R2,2,2026-01-05,fit,P1,,E7,pump", "R3,2,2026-03-01,remove,P1,,E7,pump"])
+    write_reports("b.csv", ["R2.2 5 fit P1 E7/pump", "R3.2 2026-03-01 remove P1 E7/pump"])
     expect succeed("add f b.csv") == "remove empty loose/part=E1\n"
     expect succeed("copy f N1 --on 2026-02-01 --to after")
       == "copied N1 as it stood on 2026-02-01, with 2 parts\n"
@@ -1717,13 +1711,14 @@ test "a pump that's still reported on the old number is flagged until its report
 }
 
 test "the records of a number that stood for two parts have to be divided by hand" with scenarios {
-  rows: List<Text> = [
-    "R1,1,2026-01-05,fit,E1,N1,,left",
-    "R1,2,2026-01-05,fit,E7,N1,,left",
-    "R2,1,2026-01-05,fit,E1,N2,,left",
-    "R2,2,2026-01-05,fit,E8,N2,,left",
+  lines: List<Text> = [
+    "R1.1 5 fit E1 N1/left",
+    "R1.2 5 fit E7 N1/left",
+    "R2.1 5 fit E1 N2/left",
+    "R2.2 5 fit E8 N2/left",
   ]
-  with_own_rows(rows, ["aircraft/N1/left=E7", "aircraft/N2/left=E8"], () => {
+  with_own_reports(lines, () => {
+    write_logs(["aircraft/N1/left=E7", "aircraft/N2/left=E8"])
     write_file("f/loose/part=E1/first-log.txt", "on N1")
     write_file("f/loose/part=E1/second-log.txt", "on N2")
     expect_refused(

@@ -20,7 +20,8 @@ pub fn slot(text: Str) -> Slot {
 
 // Reads lines such as "5 fit A N1/left", where 5 is the day. The reports are R1, R2 and so on,
 // unless a line names an earlier one and a revision, as in "R1.2 6 fit A N1/left" or "R1.2 cancel".
-// An inspection is "5 seen A N1/left", "5 seen A loose" or "5 empty N1/left".
+// An inspection is "5 seen A N1/left", "5 seen A loose" or "5 empty N1/left". A day that isn't in
+// January 2026 is written in full, as 2026-03-01.
 pub fn reports_of(lines: [Text]) -> List<Report> {
   var found = List<Report>()
   for index, line in lines {
@@ -37,7 +38,7 @@ pub fn reports_of(lines: [Text]) -> List<Report> {
   found
 }
 
-// Writes a report as a line for `reports_of`.
+// Writes a report of January 2026 as a line for `reports_of`.
 pub fn line_of(report: Report) -> Text {
   part = report.part() else ""
   place = report.slot().map(it => "{it.holder.label()}/{it.position}") else "loose"
@@ -57,7 +58,7 @@ pub fn ledger_of(lines: [Text]) -> Ledger {
 
 fn content_of(words: [Str]) -> Content {
   if words == ["cancel"] { return :cancel }
-  date = day(number(words[0]))
+  date = time.Date.parse(words[0]) else day(number(words[0]))
   match words[1..] {
     ["empty", place] => :finding(Finding { date, part: none, slot: slot(place) })
     ["seen", part, "loose"] => :finding(Finding { date, part, slot: none })
