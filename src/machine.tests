@@ -1,7 +1,9 @@
 // Helpers for tests that run the whole program on a simulated machine, with a fleet named f.
 import file_details
 import random
-import server/scenarios { main_host, read_file, remove_file, run_command, write_file }
+import server/scenarios {
+  CommandResult, main_host, read_file, remove_file, run_command, write_file,
+}
 import ./reports { Report }
 import ./samples { reports_of }
 
@@ -14,6 +16,24 @@ pub fn succeed(arguments: Str) -> Text {
   ran = run_command(arguments)
   expect ran.stderr == "" and ran.exit_code == 0
   ran.stdout
+}
+
+// Runs a command that has to be refused, and to change nothing on the disk. Returns its message.
+pub fn refusal(arguments: Str) -> Text {
+  before = whole_disk()
+  ran = run_command(arguments)
+  message = ran.stderr.trim_prefix("records: ").trim_suffix("\n")
+  expect ran == failure(message) and message != ""
+  expect whole_disk() == before
+  message
+}
+
+pub fn failure(message: Str) -> CommandResult {
+  CommandResult { exit_code: 2, stderr: "records: {message}\n" }
+}
+
+fn whole_disk() -> (Map<Text, List<u8>>, Map<Text, Bool>) {
+  main_host().edit_disk(disk => (disk.files, disk.folders))
 }
 
 // Lists the files below a folder, each with its text, apart from the ledger.

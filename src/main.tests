@@ -8,8 +8,8 @@ import server/scenarios {
 import sim
 import ./layout
 import ./machine {
-  add_with_records, after_swap, before_swap, files_in, folders_in, is_folder, owner_of, records_at,
-  set_up_fleet, shuffled_batches, succeed, write_records, write_reports,
+  add_with_records, after_swap, before_swap, failure, files_in, folders_in, is_folder, owner_of,
+  records_at, refusal, set_up_fleet, shuffled_batches, succeed, write_records, write_reports,
 }
 import ./model { Model }
 import ./names { Holder, Serial }
@@ -23,10 +23,6 @@ fn with_fleet(scene: fn()) {
     set_up_fleet()
     scene()
   })
-}
-
-fn failure(message: Str) -> CommandResult {
-  CommandResult { exit_code: 2, stderr: "records: {message}\n" }
 }
 
 test "two engines trade places, with their records and their parts" with scenarios {
@@ -72,43 +68,33 @@ test "a corrected serial number keeps its folder only if it has records" with sc
 
 test "a bad file or a second folder refuses the whole batch" with scenarios {
   with_fleet(() => {
-    ledger = read_file("f/reports.csv")
     write_file("bad.csv", "report\n")
-    expect run_command("add f swap.csv bad.csv")
-      == failure("bad.csv: line 1: there's no revision column")
-    expect run_command("add f swap.csv gone.csv") == failure("gone.csv: no such file or folder")
-    expect files_in("f") == before_swap
+    expect refusal("add f swap.csv bad.csv") == "bad.csv: line 1: there's no revision column"
+    expect refusal("add f swap.csv gone.csv") == "gone.csv: no such file or folder"
 
     write_file("f/loose/P/log", "another p")
-    expect run_command("add f swap.csv")
-      == failure("P has two folders, aircraft/N1/left=E1/pump=P and loose/P. Merge them by hand")
-    expect read_file("f/reports.csv") == ledger
+    expect refusal("add f swap.csv")
+      == "P has two folders, aircraft/N1/left=E1/pump=P and loose/P. Merge them by hand"
   })
 }
 
 test "a new part doesn't take a folder of records that ends with its serial number" with scenarios {
   with_fleet(() => {
     write_file("f/aircraft/N1/left=E1/scans/year=2024/page", "e1")
-    before = (files_in("f"), read_file("f/reports.csv"))
     write_reports("more.csv", ["T1.1 5 fit 2024 N2/apu"])
-    expect run_command("add f more.csv") == failure(
-      "aircraft/N1/left=E1/scans/year=2024 is named like the folder of the new part 2024. "
+    expect refusal("add f more.csv")
+      == "aircraft/N1/left=E1/scans/year=2024 is named like the folder of the new part 2024. "
         + "If it is, move it to loose/2024, and if not, rename it"
-    )
-    expect (files_in("f"), read_file("f/reports.csv")) == before
   })
 }
 
 test "an aircraft's folder that was moved by hand stops everything until it's back" with scenarios {
   with_fleet(() => {
     machine.move_by_hand("f/aircraft/N1", "f/aircraft/N2/N1")
-    before = (files_in("f"), folders_in("f"))
     command = each("sync f", "add f swap.csv", "status f", "copy f N2 --on 2026-01-04 --to sale")
-    expect run_command(command) == failure(
-      "aircraft N1 has lost its folder, and aircraft/N2/N1 may be it. "
+    expect refusal(command)
+      == "aircraft N1 has lost its folder, and aircraft/N2/N1 may be it. "
         + "If it is, move it to aircraft/N1, and if not, make that folder"
-    )
-    expect (files_in("f"), folders_in("f")) == before and not is_folder("sale")
 
     machine.move_by_hand("f/aircraft/N2/N1", "f/aircraft/N1")
     _ = succeed(command)
@@ -127,6 +113,10 @@ const commands_on_fleet: List<Text> = [
   "add f swap.csv",
 ]
 
+fn no_folder_message(name: Str) -> Text {
+  "{name} has no folder. Put it back, or run sync --create-missing to give it an empty one"
+}
+
 test "a folder that was renamed stops everything until it's back" with scenarios {
   with_fleet(() => {
     (name, from, to) = each(
@@ -135,12 +125,8 @@ test "a folder that was renamed stops everything until it's back" with scenarios
       ("aircraft N1", "aircraft/N1", "aircraft/N1 sold"),
     )
     machine.move_by_hand(machine.path_in("f", from), machine.path_in("f", to))
-    before = fleet_state()
     command = each(commands_on_fleet)
-    expect run_command(command) == failure(
-      "{name} has no folder. Put it back, or run sync --create-missing to give it an empty one"
-    )
-    expect fleet_state() == before and not is_folder("sale")
+    expect refusal(command) == no_folder_message(name)
 
     machine.move_by_hand(machine.path_in("f", to), machine.path_in("f", from))
     _ = succeed(command)
@@ -150,18 +136,16 @@ test "a folder that was renamed stops everything until it's back" with scenarios
 test "every missing folder is named, even if an aircraft's may have strayed" with scenarios {
   with_fleet(() => {
     machine.move_to_trash("f/aircraft/N1")
-    expect run_command("status f") == failure(
-      "E1, P, aircraft N1 have no folders. "
+    expect refusal("status f")
+      == "E1, P, aircraft N1 have no folders. "
         + "Put them back, or run sync --create-missing to give them empty ones"
-    )
 
     write_file("f/attic/N1/log", "n1")
-    expect run_command(each("sync f", "sync f --create-missing")) == failure(
-      "aircraft N1 has lost its folder, and attic/N1 may be it. "
+    expect refusal(each("sync f", "sync f --create-missing"))
+      == "aircraft N1 has lost its folder, and attic/N1 may be it. "
         + "If it is, move it to aircraft/N1, and if not, make that folder. "
         + "Also, E1, P have no folders. "
         + "Put them back, or run sync --create-missing to give them empty ones"
-    )
   })
 }
 
@@ -172,7 +156,7 @@ test "a correction doesn't excuse a lost folder that the reports still need" wit
       "fix.csv",
       each(["R3.2 2 fit E2 N2/left", "X.1 cancel"], ["R3.2 cancel", "X.1 1 fit E2 N2/left"]),
     )
-    expect_refusal_for(Set.of([Holder.part("E2")]), "add f fix.csv")
+    expect refusal("add f fix.csv") == no_folder_message("E2")
   })
 }
 
@@ -187,10 +171,7 @@ fn with_own_reports(lines: [Text], scene: fn()) {
 test "a renamed folder isn't sold with an aircraft that its part has left" with scenarios {
   with_own_reports(["5 fit E1 N1/left", "6 remove E1 N1/left"], () => {
     write_file("f/aircraft/N1/{each("engine", "left=E1 (old)")}/log.txt", "engine")
-    expect_refusal_for(
-      Set.of([Holder.part("E1")]),
-      each("copy f N1 --on 2026-03-01 --to sale", "sync f"),
-    )
+    expect refusal(each("copy f N1 --on 2026-03-01 --to sale", "sync f")) == no_folder_message("E1")
   })
 }
 
@@ -199,7 +180,7 @@ test "sync makes a lost folder anew only when it's asked to" with scenarios {
     write_file("f/aircraft/N1 sold/airframe.txt", "airframe")
     write_file("f/aircraft/N1 sold/left=E1/log.txt", "engine")
     write_reports("move.csv", ["R3.1 6 remove E1 N1/left", "R4.1 7 fit E1 N2/left"])
-    expect run_command("add f move.csv").exit_code == 2
+    _ = refusal("add f move.csv")
     expect succeed("sync f --create-missing")
       == "move aircraft/N1 sold/left=E1 -> loose/part=E1\n"
         + "create aircraft/N1\n"
@@ -224,9 +205,8 @@ test "someone's own reports.csv in the fleet doesn't lose its other columns" wit
       + "R1,1,2026-01-05,fit,E1,N1,,left,signed by Jo\n"
     write_file("f/reports.csv", text)
     _ = succeed("init f")
-    expect run_command("add f f/reports.csv") == failure(
-      "f/reports.csv has other columns, which would be lost. Keep a copy, and take them out"
-    )
+    expect refusal("add f f/reports.csv")
+      == "f/reports.csv has other columns, which would be lost. Keep a copy, and take them out"
     expect read_file("f/reports.csv") == text and folders_in("f") == ["aircraft", "loose"]
   })
 }
@@ -269,9 +249,7 @@ test "a file in a folder's way is never replaced" with scenarios {
 test "a folder that can't be read stops the moves, since a part may be in it" with scenarios {
   with_fleet(() => {
     main_host().edit_disk(disk => { disk.denied = ["f/aircraft/N1/left=E1/scans"] })
-    expect run_command("add f swap.csv") == failure("f/aircraft/N1/left=E1/scans: access is denied")
-    main_host().edit_disk(disk => { disk.denied = [] })
-    expect files_in("f") == before_swap
+    expect refusal("add f swap.csv") == "f/aircraft/N1/left=E1/scans: access is denied"
   })
 }
 
@@ -317,17 +295,15 @@ test "any other folder is looked at, even a hidden one further down" with scenar
     expect files_in("sale").any(line => line.ends_with("note: kept")) == folder.contains("N1")
 
     write_file("f/{folder}/pump=P/log", "another p")
-    refused = run_command(each("sync f", "status f", "copy f N1 --on 2026-01-04 --to second"))
-    expect refused.exit_code == 2 and refused.stderr.contains("P has two folders")
-    expect not is_folder("second")
+    command = each("sync f", "status f", "copy f N1 --on 2026-01-04 --to second")
+    expect refusal(command).contains("P has two folders")
   })
 }
 
 test "a folder that isn't a fleet is refused" with scenarios {
   with_fleet(() => {
-    expect run_command("sync f/loose")
-      == failure("f/loose has no reports.csv, so it isn't a fleet (see init)")
-    expect run_command("sync g") == failure("g: no such file or folder")
+    expect refusal("sync f/loose") == "f/loose has no reports.csv, so it isn't a fleet (see init)"
+    expect refusal("sync g") == "g: no such file or folder"
   })
 }
 
@@ -415,14 +391,12 @@ test "what an inspection names gets its folder, until it's canceled" with scenar
 
 test "a bad inspection refuses the whole batch" with scenarios {
   with_fleet(() => {
-    before = fleet_state()
     write_file(
       "look.csv",
       reports.format([]) + "I1,1,2026-03-01,seen,E2,N1,,right\nI2,1,2026-03-01,empty,E1,N1,,left\n",
     )
-    expect run_command("add f look.csv")
-      == failure("look.csv: line 3: part has to be left blank when the action is empty")
-    expect fleet_state() == before
+    expect refusal("add f look.csv")
+      == "look.csv: line 3: part has to be left blank when the action is empty"
   })
 }
 
@@ -610,19 +584,18 @@ fn check_look_alike(steps: [Step], seed: u64, look_alike: LookAlike, when: u8) {
 
     write_file("f/{folder}/page", "apu")
     write_file("batch.csv", reports.format(batch))
-    before = (read_file("f/reports.csv"), folders_in("f"))
-    added = run_command("add f batch.csv")
-    expect files_in("f") == ["{folder}/page: apu"]
 
     // Only a person can tell it from the folder of a part that's in use.
     named = named_before.union(Model.of(arrived).holders())
     is_ambiguous = look_alike is :year(part) and named.has(:part(part.serial()))
-    expect (added.exit_code == 2) == is_ambiguous
     if is_ambiguous {
-      expect added.stderr.contains(folder)
-        and (read_file("f/reports.csv"), folders_in("f")) == before
-      return
+      expect refusal("add f batch.csv").contains(folder)
+    } else {
+      expect run_command("add f batch.csv").exit_code != 2
     }
+
+    expect files_in("f") == ["{folder}/page: apu"]
+    if is_ambiguous { return }
   }
 }
 
@@ -660,11 +633,11 @@ test "whichever folders are dragged elsewhere, sync puts every record back or ch
       machine.move_by_hand(machine.path_in("f", from), machine.path_in("f", to))
     }
 
-    dragged = files_in("f")
-    is_aircraft_away = aircraft.any(folder => not is_folder("f/{folder}"))
-    synced = run_command("sync f")
-    expect files_in("f") == if synced.exit_code == 2 { dragged } else { in_order }
-    expect (synced.exit_code == 2) == is_aircraft_away
+    if aircraft.any(folder => not is_folder("f/{folder}")) {
+      _ = refusal("sync f")
+    } else {
+      expect run_command("sync f").exit_code != 2 and files_in("f") == in_order
+    }
   })
 }
 
@@ -677,14 +650,13 @@ fn without_folders(holders: Set<Holder>) -> Set<Holder> {
   holders.filter(holder => not owners.has(holder.label()))
 }
 
-fn expect_refusal_for(lost: Set<Holder>, command: Str) {
-  before = fleet_state()
-  refused = run_command(command)
-  expect refused.exit_code == 2 and refused.stdout == "" and fleet_state() == before
-  expect refused.stderr.contains("--create-missing") and not is_folder("sale")
-  words = Set.of(refused.stderr.replace(",", " ").words().map(word => "{word}"))
+// Whether a refusal says that these have lost their folders, and names no others.
+fn names_as_lost(message: Str, lost: Set<Holder>) -> Bool {
+  words = Set.of(message.replace(",", " ").words().map(word => "{word}"))
   owners = Set.of(lost.map(holder => "{holder.label()}"))
-  expect words.has_all(owners) and every_owner().all(owner => words.has(owner) == owners.has(owner))
+  message.contains("--create-missing")
+    and words.has_all(owners)
+    and every_owner().all(owner => words.has(owner) == owners.has(owner))
 }
 
 fn every_owner() -> List<Text> { Part.all.map(part => part.serial()) + ["APU", "N1", "N2"] }
@@ -713,12 +685,12 @@ fn check_losses(steps: [Step], seed: u64, losses: [(u8, Loss)]) {
   recorded = Model.of(earlier.flat_map(batch => batch.map(it => samples.line_of(it)))).holders()
   lost = without_folders(recorded)
   if not lost.is_empty() {
-    for command in commands_on_fleet[..3] { expect_refusal_for(lost, command) }
+    for command in commands_on_fleet[..3] { expect names_as_lost(refusal(command), lost) }
   }
 
   named = Model.of(lines).holders()
   if named.has_any(lost) {
-    expect_refusal_for(named.intersection(lost), "add f last.csv")
+    expect names_as_lost(refusal("add f last.csv"), named.intersection(lost))
     expect run_command("sync f --create-missing").stderr == ""
     expect without_folders(recorded).is_empty()
   }
@@ -741,8 +713,7 @@ fn expect_each_loss_is_noticed() {
   for folder in folders_in("f") {
     if folder.starts_with(".") or not named.has(owner_of(folder) else "") { continue }
     machine.move_to_trash(machine.path_in("f", folder))
-    refused = run_command("sync f")
-    expect refused.exit_code == 2 and refused.stderr.contains("--create-missing")
+    expect refusal("sync f").contains("--create-missing")
     machine.move_by_hand("trash", machine.path_in("f", folder))
   }
 }
@@ -954,17 +925,17 @@ fn check_copies(steps: [Step], seed: u64, is_behind: Bool) {
 
   for date in 1..=9 {
     sale = "sale{date}"
-    copied = run_command("copy f N1 --on {day(date)} --to {sale}")
+    command = "copy f N1 --on {day(date)} --to {sale}"
     aboard = slow.folders_aboard("N1", replay.run(all, day(date)).assembly.slots)
     if aboard.any((holder, _) => not in_fleet.any(it => owner_of(it) == holder.label())) {
-      expect is_behind and copied.exit_code == 2 and copied.stderr.contains("has no folder")
-      expect not is_folder(sale)
+      expect is_behind and refusal(command).contains("has no folder")
     } else {
       var doubts = slow.doubts(Set.of(aboard.keys()), date)
       for (_, _, now) in left_behind(lines) {
         if aboard.has(:part(now)) { doubts.add(now) }
       }
 
+      copied = run_command(command)
       expect copied.stderr == "" and copied.exit_code == if doubts.is_empty() { 0 } else { 1 }
       check_copy(sale, aboard, doubts)
     }
@@ -1134,10 +1105,7 @@ test "a copy names the parts that are in doubt" with scenarios {
 test "a part whose folder was lost stops any copy, until it's given a new one" with scenarios {
   with_fleet(() => {
     machine.move_to_trash("f/aircraft/N1/left=E1/pump=P")
-    expect run_command("copy f {each("N1", "N2")} --on 2026-01-04 --to sale") == failure(
-      "P has no folder. Put it back, or run sync --create-missing to give it an empty one"
-    )
-    expect not is_folder("sale")
+    expect refusal("copy f {each("N1", "N2")} --on 2026-01-04 --to sale") == no_folder_message("P")
 
     expect succeed("sync f --create-missing") == "create aircraft/N1/left=E1/pump=P\n"
     _ = succeed("copy f N1 --on 2026-01-04 --to sale")
@@ -1212,16 +1180,14 @@ test "at no moment can anyone else enter a copy, and what's in it keeps its mode
 
 test "a copy that can't be right isn't made" with scenarios {
   with_fleet(() => {
-    expect run_command("copy f N9 --on 2026-01-04 --to sale")
-      == failure("no report names aircraft N9")
-    expect run_command("copy f N1 --on 2026-01-04 --to f/loose/sale")
-      == failure("the copy has to go outside the fleet")
+    expect refusal("copy f N9 --on 2026-01-04 --to sale") == "no report names aircraft N9"
+    expect refusal("copy f N1 --on 2026-01-04 --to f/loose/sale")
+      == "the copy has to go outside the fleet"
     expect run_command("copy f N1 --on 2026-02-30 --to sale").exit_code == 2
     expect not is_folder("sale")
 
     write_file("sale/contract", "signed")
-    expect run_command("copy f N1 --on 2026-01-04 --to sale").exit_code == 2
-    expect files_in("sale") == ["contract: signed"]
+    _ = refusal("copy f N1 --on 2026-01-04 --to sale")
   })
 }
 
@@ -1321,14 +1287,14 @@ test "the records of two corrected serial numbers are refiled, and are then in a
     ])
 
     ledger = read_file("f/reports.csv")
-    expect_refused("refile f E1 P7", "no report that once named E1 now names P7")
+    expect refusal("refile f E1 P7") == "no report that once named E1 now names P7"
     expect run_command("refile f E1 E7") == needs_attention([
       "move loose/part=E1/certs -> aircraft/N1/left=E7/certs",
       "move loose/part=E1/log.txt -> aircraft/N1/left=E7/log.txt",
       "remove empty loose/part=E1",
       "left behind loose/part=P1: R2 now names P7",
     ])
-    expect_refused("refile f E1 E7", "E1 isn't left behind")
+    expect refusal("refile f E1 E7") == "E1 isn't left behind"
     expect succeed("refile f p1 p7")
       == "move loose/part=P1/tag.txt -> aircraft/N1/left=E7/pump=P7/tag.txt\n"
         + "remove empty loose/part=P1\n"
@@ -1343,12 +1309,6 @@ test "the records of two corrected serial numbers are refiled, and are then in a
       "N1/left=E7/pump=P7/tag.txt: serviceable",
     ]
   })
-}
-
-fn expect_refused(command: Str, message: Str) {
-  before = fleet_state()
-  expect run_command(command) == failure(message)
-  expect fleet_state() == before
 }
 
 // E1 has been corrected to E7, and is left behind with a folder and a file. `lines` are any other
@@ -1417,10 +1377,8 @@ test "refiling is refused while sync has folders to create or move" with scenari
     )
     machine.make_folder("f/{layout.new_folders}")
     machine.move_by_hand(machine.path_in("f", from), machine.path_in("f", to))
-    expect_refused(
-      "refile f E1 E7",
-      "E1 can't be refiled while there are folders to create or move. Run sync",
-    )
+    expect refusal("refile f E1 E7")
+      == "E1 can't be refiled while there are folders to create or move. Run sync"
 
     expect run_command("sync f").exit_code == 1
     _ = succeed("refile f E1 E7")
@@ -1438,10 +1396,7 @@ test "refiling is refused wherever status is, for the same reason" with scenario
       else => remove_file("f/reports.csv")
     }
 
-    before = fleet_state()
-    refused = run_command("status f")
-    expect refused.exit_code == 2 and run_command("refile f E1 E7") == refused
-    expect fleet_state() == before
+    expect refusal("status f") == refusal("refile f E1 E7")
   })
 }
 
@@ -1454,10 +1409,8 @@ test "a name that's in both folders refuses the whole refiling" with scenarios {
       (["certs", "log"], "certs, log"),
     )
     for name in theirs { write_file("f/aircraft/N1/left=E7/{name}", "overhauled") }
-    expect_refused(
-      "refile f E1 E7",
-      "loose/part=E1 and aircraft/N1/left=E7 both have {names}. Rename or merge them by hand",
-    )
+    expect refusal("refile f E1 E7")
+      == "loose/part=E1 and aircraft/N1/left=E7 both have {names}. Rename or merge them by hand"
   })
 }
 
@@ -1467,11 +1420,9 @@ test "a record that would pass for a part's folder refuses the whole refiling" w
   with_correction(pump_on_new_part, () => {
     record = each("pump=X/page", "Pump=manual/page", "pump=P")
     write_file("f/loose/part=E1/{record}", "e1")
-    expect_refused(
-      "refile f E1 E7",
-      "loose/part=E1/{record.cut('/').0} would be named like a part's folder in "
-        + "aircraft/N1/left=E7. Rename it",
-    )
+    expect refusal("refile f E1 E7")
+      == "loose/part=E1/{record.cut('/').0} would be named like a part's folder in "
+        + "aircraft/N1/left=E7. Rename it"
   })
 }
 
@@ -1491,10 +1442,7 @@ test "a refiling that's stopped partway puts back what it has moved" with scenar
     write_file("f/loose/part=E1/scans/page", "e1")
     locked = machine.path_in("f", each("loose/part=E1/scans", "aircraft/N1/left=E7", "loose"))
     machine.set_mode(locked, 0o555)
-    before = fleet_state()
-    refused = run_command("refile f E1 E7")
-    expect refused.exit_code == 2 and refused.stdout == ""
-    expect refused.stderr.ends_with("access is denied\n") and fleet_state() == before
+    expect refusal("refile f E1 E7").ends_with("access is denied")
 
     machine.set_mode(locked, 0o755)
     _ = succeed("refile f E1 E7")
@@ -1526,10 +1474,8 @@ fn expect_refiling_can_be_finished() {
   // A power cut can leave a file that was moving with both names. The program deletes no file.
   if read_file("f/loose/part=E1/log") is some(text)
       and read_file("f/aircraft/N1/left=E7/log") == text {
-    expect_refused(
-      "refile f E1 E7",
-      "loose/part=E1 and aircraft/N1/left=E7 both have log. Rename or merge them by hand",
-    )
+    expect refusal("refile f E1 E7")
+      == "loose/part=E1 and aircraft/N1/left=E7 both have log. Rename or merge them by hand"
     remove_file("f/loose/part=E1/log")
     expect run_command("sync f").stderr == ""
   }
@@ -1624,15 +1570,15 @@ test "on drawn histories, just the right refilings are done, and the records fol
     for was in revised_serials {
       for now in revised_serials {
         named = Set.of(left_behind(lines).filter(change => change.1 == was).map(it => it.2))
-        before = fleet_state()
-        ran = run_command("refile f {was.lower_ascii()} {now}")
+        command = "refile f {was.lower_ascii()} {now}"
         if named != Set.of([now]) {
-          expect ran.exit_code == 2 and ran.stdout == "" and ran.stderr.contains(" {was} ")
-          expect named.size < 2 or ran.stderr.contains(" {named.keys().sorted().join(", ")}.")
-          expect fleet_state() == before
+          message = refusal(command)
+          expect " {message}".contains(" {was} ")
+          expect named.size < 2 or message.contains(" {named.keys().sorted().join(", ")}.")
           continue
         }
 
+        ran = run_command(command)
         moving = expected.filter((_, keeper) => keeper == was).keys()
         for record in moving { expected[record] = now }
         receivers.add(now)
@@ -1721,10 +1667,8 @@ test "the records of a number that stood for two parts have to be divided by han
     write_logs(["aircraft/N1/left=E7", "aircraft/N2/left=E8"])
     write_file("f/loose/part=E1/first-log.txt", "on N1")
     write_file("f/loose/part=E1/second-log.txt", "on N2")
-    expect_refused(
-      "refile f E1 {each("E7", "E8", "E9")}",
-      "the reports that once named E1 now name E7, E8. Divide its records by hand",
-    )
+    expect refusal("refile f E1 {each("E7", "E8", "E9")}")
+      == "the reports that once named E1 now name E7, E8. Divide its records by hand"
     expect run_command("copy f N2 --on 2026-02-01 --to sale") == needs_attention([
       "copied N2 as it stood on 2026-02-01, with 1 part",
       "in doubt E8 (copied): R2 once named E1, and loose/part=E1 isn't empty",
@@ -1747,7 +1691,7 @@ test "a fleet that has lost its reports.csv is told to put it back, and init ref
     write_file("f/loose/part=P1/tag.txt", "serviceable")
     write_reports("swap.csv", ["1 fit A N2/apu"])
     command = each(["init f", "sync f --create-missing", "refile f E1 E7"] + commands_on_fleet)
-    expect_refused(command, lost_reports_message("aircraft/N2/left=E1"))
+    expect refusal(command) == lost_reports_message("aircraft/N2/left=E1")
   })
 }
 
@@ -1770,10 +1714,10 @@ test "only a folder with = in its name, in loose/ or in an aircraft's, stops ini
     )
     for path in paths.words() { write_file("f/{path}", "kept") }
     if first == "" {
-      expect_refused("status f", "f has no reports.csv, so it isn't a fleet (see init)")
+      expect refusal("status f") == "f has no reports.csv, so it isn't a fleet (see init)"
       expect succeed("init f") == ""
     } else {
-      expect_refused(each("status f", "init f"), lost_reports_message(first))
+      expect refusal(each("status f", "init f")) == lost_reports_message(first)
     }
   })
 }
@@ -1790,11 +1734,8 @@ test "no command makes a fleet that has lost its reports look in order, until th
     write_reports("swap.csv", lines)
     (before, in_order) = (fleet_state(), run_command("status f"))
     remove_file("f/reports.csv")
-    lost = fleet_state()
     for command in ["init f", "sync f --create-missing", "refile f A B"] + commands_on_fleet {
-      refused = run_command(command)
-      expect refused.exit_code == 2 and not refused.stderr.contains("init")
-      expect fleet_state() == lost and not is_folder("sale")
+      expect not refusal(command).contains("init")
     }
 
     _ = succeed("init spare")
@@ -1807,12 +1748,10 @@ test "no command makes a fleet that has lost its reports look in order, until th
 test "a read that fails never lets init hide a lost reports.csv" with scenarios {
   scenarios.run(main, autostart: false, () => {
     write_file("f/{each("aircraft/N1/left=E1", "loose/part=E1")}/log", "e1")
-    before = fleet_state()
     calls = each(0..=40)
     main_host().edit_disk(disk => { disk.failing_calls = [calls] })
-    expect run_command("init f").exit_code == 2
+    _ = refusal("init f")
     unmet = main_host().edit_disk(disk => replace(edit disk.failing_calls, []))
-    expect fleet_state() == before
     expect calls < 40 or not unmet.is_empty()  // So no call was left out.
   })
 }
