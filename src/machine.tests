@@ -32,6 +32,10 @@ pub fn failure(message: Str) -> CommandResult {
   CommandResult { exit_code: 2, stderr: "records: {message}\n" }
 }
 
+pub fn needs_attention(lines: [Text]) -> CommandResult {
+  CommandResult { exit_code: 1, stdout: "{lines.join("\n")}\n" }
+}
+
 fn whole_disk() -> (Map<Text, List<u8>>, Map<Text, Bool>) {
   main_host().edit_disk(disk => (disk.files, disk.folders))
 }
@@ -43,6 +47,13 @@ pub fn files_in(top: Str) -> List<Text> {
     .filter(path => path.starts_with("{top}/") and path != "{top}/reports.csv")
     .map(path => "{path[top.size + 1..]}: {read_file(path) else ""}")
     .sorted()
+}
+
+// Everything in the fleet, to show that a command changed nothing.
+pub data FleetState { files: List<Text>, folders: List<Text>, reports: Text? }
+
+pub fn fleet_state() -> FleetState {
+  FleetState { files: files_in("f"), folders: folders_in("f"), reports: read_file("f/reports.csv") }
 }
 
 pub fn is_folder(path: Str) -> Bool { main_host().edit_disk(disk => disk.is_folder(path)) }
@@ -59,6 +70,8 @@ pub fn move_by_hand(from: Path, to: Path) {
     with Fs = edit disk { expect Fs.rename(:path(from), :path(to)) is :done }
   })
 }
+
+pub fn move_in_fleet(from: Str, to: Str) { move_by_hand(path_in("f", from), path_in("f", to)) }
 
 // `remove_file` empties a file even for a program that has it open, and Linux doesn't.
 pub fn move_to_trash(path: Path) { move_by_hand(path, "trash") }

@@ -8,18 +8,25 @@ import server/scenarios {
 import sim
 import ./layout
 import ./machine {
-  add_with_records, after_swap, before_swap, failure, files_in, folders_in, is_folder, owner_of,
-  records_at, refusal, set_up_fleet, shuffled_batches, succeed, write_records, write_reports,
+  add_with_records, after_swap, before_swap, failure, files_in, fleet_state, folders_in, is_folder,
+  move_in_fleet, needs_attention, owner_of, records_at, refusal, set_up_fleet, shuffled_batches,
+  succeed, write_records, write_reports,
 }
 import ./model { Model }
 import ./names { Holder, Serial }
 import ./replay
 import ./reports
 import ./sale { Sale }
-import ./samples { Part, Step, day, ledger_of, lines_of, nearly_right, reports_of }
+import ./samples {
+  Part, Step, apu_fitting, day, every_owner, ledger_of, lines_of, nearly_right, reports_of,
+  revised_serials,
+}
+
+// Runs a scene on a machine whose disk is empty.
+fn with_machine(scene: fn()) { scenarios.run(main, autostart: false, scene) }
 
 fn with_fleet(scene: fn()) {
-  scenarios.run(main, autostart: false, () => {
+  with_machine(() => {
     set_up_fleet()
     scene()
   })
@@ -40,11 +47,11 @@ test "two engines trade places, with their records and their parts" with scenari
 test "a fitting that comes before its removal freezes the part until that arrives" with scenarios {
   with_fleet(() => {
     write_reports("early.csv", ["S3.1 5 fit E1 N3/left"])
-    expect run_command("add f early.csv") == CommandResult {
-      exit_code: 1,
-      stdout: "create aircraft/N3\nfrozen aircraft/N1/left=E1: S3 fits E1 to left on aircraft N3 "
-        + "on 2026-01-05, but R1 has had it at left on aircraft N1 since 2026-01-01\n",
-    }
+    expect run_command("add f early.csv") == needs_attention([
+      "create aircraft/N3",
+      "frozen aircraft/N1/left=E1: S3 fits E1 to left on aircraft N3 on 2026-01-05, "
+        + "but R1 has had it at left on aircraft N1 since 2026-01-01",
+    ])
 
     expect files_in("f") == before_swap
 
@@ -101,11 +108,6 @@ test "an aircraft's folder that was moved by hand stops everything until it's ba
   })
 }
 
-// Everything in the fleet, to show that a command changed nothing.
-fn fleet_state() -> (List<Text>, List<Text>, Text?) {
-  (files_in("f"), folders_in("f"), read_file("f/reports.csv"))
-}
-
 const commands_on_fleet: List<Text> = [
   "status f",
   "copy f N1 --on 2026-01-04 --to sale",
@@ -124,11 +126,11 @@ test "a folder that was renamed stops everything until it's back" with scenarios
       ("E1", "aircraft/N1/left=E1", "aircraft/N1/engine"),
       ("aircraft N1", "aircraft/N1", "aircraft/N1 sold"),
     )
-    machine.move_by_hand(machine.path_in("f", from), machine.path_in("f", to))
+    move_in_fleet(from, to)
     command = each(commands_on_fleet)
     expect refusal(command) == no_folder_message(name)
 
-    machine.move_by_hand(machine.path_in("f", to), machine.path_in("f", from))
+    move_in_fleet(to, from)
     _ = succeed(command)
   })
 }
@@ -162,7 +164,7 @@ test "a correction doesn't excuse a lost folder that the reports still need" wit
 
 // Begins a fleet by hand, with no init.
 fn with_own_reports(lines: [Text], scene: fn()) {
-  scenarios.run(main, autostart: false, () => {
+  with_machine(() => {
     write_reports("f/reports.csv", lines)
     scene()
   })
@@ -200,7 +202,7 @@ test "a folder can be renamed ahead of the correction of its name" with scenario
 }
 
 test "someone's own reports.csv in the fleet doesn't lose its other columns" with scenarios {
-  scenarios.run(main, autostart: false, () => {
+  with_machine(() => {
     text = "report,revision,date,action,part,on_aircraft,on_part,position,{each("remarks", "")}\n"
       + "R1,1,2026-01-05,fit,E1,N1,,left,signed by Jo\n"
     write_file("f/reports.csv", text)
@@ -315,11 +317,11 @@ test "status lists what's pending and what's frozen, and changes nothing" with s
     write_reports("more.csv", ["T1.1 5 remove E3 N1/right"])
     expect run_command("add f more.csv").exit_code == 1
     write_file("f/aircraft/N1/left=Y/log", "y")
-    expect run_command("status f") == CommandResult {
-      exit_code: 1,
-      stdout: "pending: move aircraft/N1/left=Y -> loose/part=Y\nfrozen loose/part=E3: T1 removes "
-        + "E3 from right on aircraft N1 on 2026-01-05, but no report has it there\n",
-    }
+    expect run_command("status f") == needs_attention([
+      "pending: move aircraft/N1/left=Y -> loose/part=Y",
+      "frozen loose/part=E3: T1 removes E3 from right on aircraft N1 on 2026-01-05, "
+        + "but no report has it there",
+    ])
 
     expect read_file("f/aircraft/N1/left=Y/log") == "y"
   })
@@ -330,20 +332,19 @@ test "records that a corrected serial number left behind are flagged until they'
   with_own_reports(["5 fit E1 N1/left"], () => {
     write_file("f/aircraft/N1/left=E1/log.txt", "engine")
     write_reports("fix.csv", ["R1.2 5 fit E7 N1/left"])
-    warning = "left behind loose/part=E1: R1 now names E7\n"
-    expect run_command("add f fix.csv") == CommandResult {
-      exit_code: 1,
-      stdout: "move aircraft/N1/left=E1 -> loose/part=E1\ncreate aircraft/N1/left=E7\n{warning}",
-    }
+    warning = "left behind loose/part=E1: R1 now names E7"
+    expect run_command("add f fix.csv") == needs_attention([
+      "move aircraft/N1/left=E1 -> loose/part=E1",
+      "create aircraft/N1/left=E7",
+      warning,
+    ])
+    expect run_command(each("sync f", "status f")) == needs_attention([warning])
 
-    expect run_command(each("sync f", "status f"))
-      == CommandResult { exit_code: 1, stdout: warning }
     doubt = "R1 once named E1, and loose/part=E1 isn't empty"
-    expect run_command("copy f N1 --on 2026-03-01 --to sale") == CommandResult {
-      exit_code: 1,
-      stdout: "copied N1 as it stood on 2026-03-01, with 1 part\nin doubt E7 (copied): {doubt}\n",
-    }
-
+    expect run_command("copy f N1 --on 2026-03-01 --to sale") == needs_attention([
+      "copied N1 as it stood on 2026-03-01, with 1 part",
+      "in doubt E7 (copied): {doubt}",
+    ])
     expect csv.rows(read_file("sale/manifest.csv") else "", ',')[1].join("|")
       == "N1/left=E7|E7|2026-01-05|R1|{doubt}"
 
@@ -369,7 +370,7 @@ test "a part is left behind with just a part in it, but not if another report fi
       "aircraft/N1/left=E7", "loose/part=E1/pump=P1", "aircraft/N1/tail=A2", "aircraft/N2/tail=A1",
     ])
     expect run_command("status f")
-      == CommandResult { exit_code: 1, stdout: "left behind loose/part=E1: R1 now names E7\n" }
+      == needs_attention(["left behind loose/part=E1: R1 now names E7"])
   })
 }
 
@@ -405,10 +406,8 @@ test "a corrected inspection can leave a part behind, and seeing the part ends t
   with_own_reports(["I1.1 5 seen E1 loose"], () => {
     write_file("f/loose/part=E1/log.txt", "spare")
     write_reports("fix.csv", ["I1.2 5 seen E7 loose"])
-    expect run_command("add f fix.csv") == CommandResult {
-      exit_code: 1,
-      stdout: "create loose/part=E7\nleft behind loose/part=E1: I1 now names E7\n",
-    }
+    expect run_command("add f fix.csv")
+      == needs_attention(["create loose/part=E7", "left behind loose/part=E1: I1 now names E7"])
 
     write_reports("look.csv", ["I2.1 6 seen E1 loose"])
     expect succeed("add f look.csv") == ""
@@ -418,10 +417,6 @@ test "a corrected inspection can leave a part behind, and seeing the part ends t
 // Puts a record in each of these folders of the fleet.
 fn write_logs(folders: [Text]) {
   for folder in folders { write_file("f/{folder}/log.txt", folder) }
-}
-
-fn needs_attention(lines: [Text]) -> CommandResult {
-  CommandResult { exit_code: 1, stdout: "{lines.join("\n")}\n" }
 }
 
 test "inspections end a freeze, and the reports carry on from there" with scenarios {
@@ -540,18 +535,18 @@ test "the same reports give the same tree in any order, with each record in the 
   seed: u64,
   brought: Set<Part>,
 ) with scenarios {
-  scenarios.run(main, autostart: false, () => check_order_of_arrival(steps, seed, brought))
+  with_machine(() => check_order_of_arrival(steps, seed, brought))
 }
 
 test "the order of arrival doesn't matter in histories that are nearly right" with scenarios {
-  scenarios.run(main, autostart: false, () => {
+  with_machine(() => {
     seed = each(0..100)
     check_order_of_arrival(nearly_right(seed), u64(seed), Set.of(Part.all[..seed % 5]))
   })
 }
 
 test "the order of arrival doesn't matter in histories with many inspections" with scenarios {
-  scenarios.run(main, autostart: false, () => {
+  with_machine(() => {
     seed = each(0..60)
     check_order_of_arrival(samples.much_inspected(seed), u64(seed), Set.of(Part.all[..seed % 5]))
   })
@@ -572,7 +567,7 @@ fn check_look_alike(steps: [Step], seed: u64, look_alike: LookAlike, when: u8) {
   lines = lines_of(steps)
   batches = shuffled_batches(lines, seed)
   _ = succeed("init f")
-  add_with_records("f", [reports_of(["APU.1 1 fit APU N1/tail"])], [])
+  add_with_records("f", [reports_of([apu_fitting])], [])
   var arrived = List<Text>()
   for index, batch in batches {
     named_before = Model.of(arrived).holders()
@@ -605,21 +600,17 @@ test "a folder of records stays with its part, whatever it's called" (
   look_alike: LookAlike,
   when: u8,
 ) with scenarios {
-  scenarios.run(main, autostart: false, () => check_look_alike(steps, seed, look_alike, when))
+  with_machine(() => check_look_alike(steps, seed, look_alike, when))
 }
 
 test "whichever folders are dragged elsewhere, sync puts every record back or changes nothing" (
   steps: List<Step>,
   drags: List<(u8, u8)>,
 ) with scenarios {
-  scenarios.run(main, autostart: false, () => {
-    lines = lines_of(steps) + ["APU.1 1 fit APU N1/tail"]
+  with_machine(() => {
+    lines = lines_of(steps) + [apu_fitting]
     _ = succeed("init f")
-    add_with_records(
-      "f",
-      [reports_of(lines)],
-      Part.all.map(it => it.serial()) + ["APU", "N1", "N2"],
-    )
+    add_with_records("f", [reports_of(lines)], every_owner())
     write_file("f/attic/note", "kept")
     in_order = files_in("f")
     aircraft = folders_in("f").filter(folder => folder is "aircraft/N1" | "aircraft/N2")
@@ -630,7 +621,7 @@ test "whichever folders are dragged elsewhere, sync puts every record back or ch
       from = movable[Int(which) % movable.size]
       to = "{folders[Int(destination) % folders.size]}/{from.cut_last('/').1 else ""}"
       if "{to}/".starts_with("{from}/") { continue }
-      machine.move_by_hand(machine.path_in("f", from), machine.path_in("f", to))
+      move_in_fleet(from, to)
     }
 
     if aircraft.any(folder => not is_folder("f/{folder}")) {
@@ -659,12 +650,10 @@ fn names_as_lost(message: Str, lost: Set<Holder>) -> Bool {
     and every_owner().all(owner => words.has(owner) == owners.has(owner))
 }
 
-fn every_owner() -> List<Text> { Part.all.map(part => part.serial()) + ["APU", "N1", "N2"] }
-
 // Folders go missing before the last batch, which may correct or cancel the reports that name them.
 fn check_losses(steps: [Step], seed: u64, losses: [(u8, Loss)]) {
-  lines = lines_of(steps) + ["APU.1 1 fit APU N1/tail"]
-  batches = [reports_of(["APU.1 1 fit APU N1/tail"])] + shuffled_batches(lines, seed)
+  lines = lines_of(steps) + [apu_fitting]
+  batches = [reports_of([apu_fitting])] + shuffled_batches(lines, seed)
   earlier = batches[..batches.size - 1]
   _ = succeed("init f")
   add_with_records("f", earlier, every_owner())
@@ -703,7 +692,7 @@ test "whichever folders go missing, each is named, and none is made anew unasked
   seed: u64,
   losses: List<(u8, Loss)>,
 ) with scenarios {
-  scenarios.run(main, autostart: false, () => check_losses(steps, seed, losses))
+  with_machine(() => check_losses(steps, seed, losses))
 }
 
 // Takes away each folder that should be there, in turn, to see that it's missed.
@@ -750,11 +739,11 @@ test "runs that are cut short never need --create-missing, and never hide a loss
   seed: u64,
   cuts: [(Operation, Bool); 4],
 ) with scenarios {
-  scenarios.run(main, autostart: false, () => check_cuts(steps, seed, cuts))
+  with_machine(() => check_cuts(steps, seed, cuts))
 }
 
 test "runs that are cut short are finished in histories that are nearly right" with scenarios {
-  scenarios.run(main, autostart: false, () => {
+  with_machine(() => {
     seed = each(0..150)
     var rng = random.new(u64(seed))
     cuts: List<(Operation, Bool)> = List.filled_by(4, _ => (rng.below(450) + 1, rng.below(2) == 0))
@@ -764,7 +753,7 @@ test "runs that are cut short are finished in histories that are nearly right" w
 
 test "whatever fails, plain sync finishes the run, and still misses a lost folder" with scenarios {
   set_time_limit(120s)
-  scenarios.run(main, autostart: false, () => {
+  with_machine(() => {
     _ = succeed("init f")
     add_with_records("f", [reports_of(["1 fit TYPO N1/left"])], [])
     write_reports("more.csv", ["R1.2 1 fit E1 N2/left", "R2.1 1 fit P E1/pump"])
@@ -781,8 +770,9 @@ test "whatever fails, plain sync finishes the run, and still misses a lost folde
 
     _ = succeed("sync f")
     power_loss()
-    is_saved = read_file("f/reports.csv") != before.2
-    expect folders_in("f") == if is_saved { ["aircraft"] + made + ["loose"] } else { before.1 }
+    is_saved = read_file("f/reports.csv") != before.reports
+    expect folders_in("f")
+      == if is_saved { ["aircraft"] + made + ["loose"] } else { before.folders }
   })
 }
 
@@ -798,7 +788,7 @@ test "once sync --create-missing has made a folder, plain sync finishes it" with
 
 test "a folder that a killed run made doesn't hide the loss of one that's brought in"
     with scenarios {
-  scenarios.run(main, autostart: false, () => {
+  with_machine(() => {
     _ = succeed("init f")
     write_reports("first.csv", ["1 fit E1 N1/left"])
     machine.make_folder("f/{layout.new_folders}/part=E1")  // As a run that was killed leaves it.
@@ -905,13 +895,13 @@ fn check_copy(sale: Str, aboard: Map<Holder, Text>, doubts: Set<Text>) {
 // Gives every folder records, and then copies N1 as it stood on each day. If the fleet `is_behind`,
 // its last batch is recorded, but the run was cut short before any folder moved.
 fn check_copies(steps: [Step], seed: u64, is_behind: Bool) {
-  lines = lines_of(steps) + ["APU.1 1 fit APU N1/tail"]  // N1 is then always known.
+  lines = lines_of(steps) + [apu_fitting]
   all = ledger_of(lines)
   slow = Model.of(lines)
   var batches = shuffled_batches(lines, seed)
   if is_behind { _ = batches.pop() }
   _ = succeed("init f")
-  add_with_records("f", batches, Part.all.map(part => part.serial()) + ["APU", "N1", "N2"])
+  add_with_records("f", batches, every_owner())
   if is_behind {
     for holder in without_folders(slow.holders()) {
       machine.make_folder("f/{layout.new_folders}/{layout.new_name(holder)}")
@@ -920,7 +910,7 @@ fn check_copies(steps: [Step], seed: u64, is_behind: Bool) {
     write_file("f/reports.csv", reports.format(all.reports))
   }
 
-  fleet_before = (files_in("f"), folders_in("f"), read_file("f/reports.csv"))
+  fleet_before = fleet_state()
   in_fleet = folders_in("f").filter(folder => not folder.starts_with("."))
 
   for date in 1..=9 {
@@ -941,7 +931,7 @@ fn check_copies(steps: [Step], seed: u64, is_behind: Bool) {
     }
   }
 
-  expect (files_in("f"), folders_in("f"), read_file("f/reports.csv")) == fleet_before
+  expect fleet_state() == fleet_before
 }
 
 test "a copy has all of its parts' records, and nobody else's" (
@@ -949,18 +939,18 @@ test "a copy has all of its parts' records, and nobody else's" (
   seed: u64,
   is_behind: Bool,
 ) with scenarios {
-  scenarios.run(main, autostart: false, () => check_copies(steps, seed, is_behind))
+  with_machine(() => check_copies(steps, seed, is_behind))
 }
 
 test "a copy has just its parts' records in histories that are nearly right" with scenarios {
-  scenarios.run(main, autostart: false, () => {
+  with_machine(() => {
     seed = each(0..60)
     check_copies(nearly_right(seed), u64(seed), is_behind: seed % 3 == 0)
   })
 }
 
 test "a copy has just its parts' records in histories with many inspections" with scenarios {
-  scenarios.run(main, autostart: false, () => {
+  with_machine(() => {
     seed = each(0..36)
     check_copies(samples.much_inspected(seed), u64(seed), is_behind: seed % 5 == 1)
   })
@@ -998,9 +988,9 @@ fn expect_warnings(ran: CommandResult, lines: [Text]) {
 }
 
 test "just the parts that are left behind are flagged, each for its first reason" with scenarios {
-  scenarios.run(main, autostart: false, () => {
+  with_machine(() => {
     seed = each(0..400)
-    var lines = ["APU.1 1 fit APU N1/tail"] + samples.much_revised(seed)
+    var lines = [apu_fitting] + samples.much_revised(seed)
     for index in 1..lines.size {
       if seed >= 300 and (seed + index) % 3 > 0 {
         lines[index] = lines[index].replace("fit", "seen")
@@ -1009,7 +999,7 @@ test "just the parts that are left behind are flagged, each for its first reason
 
     (earlier, last) = (lines[..lines.size - 2], lines[lines.size - 2..])
     _ = succeed("init f")
-    owners: List<Text> = if seed % 2 == 0 { ["A", "B", "C", "D", "E10", "E9"] } else { ["A", "E9"] }
+    owners: List<Text> = if seed % 2 == 0 { revised_serials } else { ["A", "E9"] }
     add_with_records("f", reports_of(earlier).chunks(1).map(batch => copy batch), owners)
     write_reports("last.csv", last)
     for command in ["add f last.csv", "sync f", "status f"] {
@@ -1042,7 +1032,7 @@ test "just the parts that are left behind are flagged, each for its first reason
 // This doesn't use the rule. Every report of a true history had one serial number wrong, and that
 // part's records were filed under it.
 test "a copy that lacks a part's records after a correction never passes as sound" with scenarios {
-  scenarios.run(main, autostart: false, () => {
+  with_machine(() => {
     seed = each(0..40)
     truth = samples.true_history(seed).lines + ["1 fit APU N1/tail"]
     part = "P{seed % 12}"
@@ -1064,7 +1054,7 @@ test "a copy that lacks a part's records after a correction never passes as soun
 // Nor does this. Only the part's own reports are corrected, and not those of the parts on it. Its
 // records, if it has any, are then refiled.
 test "a copy that lacks a part after a correction never passes as sound" with scenarios {
-  scenarios.run(main, autostart: false, () => {
+  with_machine(() => {
     seed = each(0..40)
     truth = samples.true_history(seed).lines + ["1 fit APU N1/tail"]
     part = "P{seed % 12}"
@@ -1092,11 +1082,11 @@ test "a copy names the parts that are in doubt" with scenarios {
     write_reports("more.csv", ["T1.1 3 fit Q E1/pump"])
     expect run_command("add f more.csv").exit_code == 1
     reason = "T1 fits Q to pump on E1 on 2026-01-03, but R2 has had P there since 2026-01-01"
-    expect run_command("copy f N1 --on 2026-01-04 --to sale") == CommandResult {
-      exit_code: 1,
-      stdout: "copied N1 as it stood on 2026-01-04, with 2 parts\n"
-        + "in doubt P (copied): {reason}\nin doubt Q (left out): {reason}\n",
-    }
+    expect run_command("copy f N1 --on 2026-01-04 --to sale") == needs_attention([
+      "copied N1 as it stood on 2026-01-04, with 2 parts",
+      "in doubt P (copied): {reason}",
+      "in doubt Q (left out): {reason}",
+    ])
 
     _ = succeed("copy f N2 --on 2026-01-04 --to other")
   })
@@ -1267,7 +1257,7 @@ test "a record that changes during a copy is copied whole, or the copy is refuse
 
 test "the records of two corrected serial numbers are refiled, and are then in a copy"
     with scenarios {
-  scenarios.run(main, autostart: false, () => {
+  with_machine(() => {
     _ = succeed("init f")
     write_reports("a.csv", ["R1.1 5 fit E1 N1/left", "R2.1 5 fit P1 E1/pump"])
     expect succeed("add f a.csv")
@@ -1314,7 +1304,7 @@ test "the records of two corrected serial numbers are refiled, and are then in a
 // E1 has been corrected to E7, and is left behind with a folder and a file. `lines` are any other
 // reports.
 fn with_correction(lines: [Text], scene: fn()) {
-  scenarios.run(main, autostart: false, () => {
+  with_machine(() => {
     _ = succeed("init f")
     add_with_records("f", [reports_of(["R1.1 1 fit E1 N1/left"])], [])
     write_file("f/aircraft/N1/left=E1/certs/release", "released")
@@ -1324,8 +1314,10 @@ fn with_correction(lines: [Text], scene: fn()) {
   })
 }
 
-const refiling_moves = "move loose/part=E1/certs -> aircraft/N1/left=E7/certs\n"
-  + "move loose/part=E1/log -> aircraft/N1/left=E7/log\n"
+const refiling_moves: List<Text> = [
+  "move loose/part=E1/certs -> aircraft/N1/left=E7/certs",
+  "move loose/part=E1/log -> aircraft/N1/left=E7/log",
+]
 
 const after_refiling: List<Text> = [
   "aircraft/N1/left=E7/certs/release: released",
@@ -1335,10 +1327,9 @@ const after_refiling: List<Text> = [
 test "a part that's still fitted to the old number isn't refiled with its records" with scenarios {
   with_correction(["R2.1 1 fit P E1/pump"], () => {
     write_file("f/loose/part=E1/pump=P/log", "p")
-    warning = "left behind loose/part=E1: R1 now names E7\n"
-    expect run_command("refile f E1 E7")
-      == CommandResult { exit_code: 1, stdout: refiling_moves + warning }
-    expect run_command("refile f E1 E7") == CommandResult { exit_code: 1, stdout: warning }
+    warning = "left behind loose/part=E1: R1 now names E7"
+    expect run_command("refile f E1 E7") == needs_attention(refiling_moves + [warning])
+    expect run_command("refile f E1 E7") == needs_attention([warning])
     expect files_in("f") == after_refiling + ["loose/part=E1/pump=P/log: p"]
   })
 }
@@ -1347,22 +1338,22 @@ test "refiling keeps an empty folder that the reports still need" with scenarios
   lines: List<Text> =
     each(["R9.1 1 fit P E1/pump", "R10.1 2 remove P E1/pump"], ["R10.1 2 empty E1/pump"])
   with_correction(lines, () => {
-    warning = "left behind loose/part=E1: R1 now names E7, and R10 still names E1\n"
-    expect run_command("refile f E1 E7")
-      == CommandResult { exit_code: 1, stdout: refiling_moves + warning }
+    warning = "left behind loose/part=E1: R1 now names E7, and R10 still names E1"
+    expect run_command("refile f E1 E7") == needs_attention(refiling_moves + [warning])
     expect is_folder("f/loose/part=E1")
-    expect run_command("sync f") == CommandResult { exit_code: 1, stdout: warning }
+    expect run_command("sync f") == needs_attention([warning])
   })
 }
 
 test "refiling leaves other empty folders to sync, and lists what's frozen" with scenarios {
   with_correction(["R2.1 1 fit X N1/apu", "R2.2 cancel", "R3.1 2 remove E7 N1/right"], () => {
     machine.make_folder("f/loose/part=X")
-    expect run_command("refile f E1 E7") == CommandResult {
-      exit_code: 1,
-      stdout: "{refiling_moves}remove empty loose/part=E1\nfrozen aircraft/N1/left=E7: R3 removes "
-        + "E7 from right on aircraft N1 on 2026-01-02, but no report has it there\n",
-    }
+    rest: List<Text> = [
+      "remove empty loose/part=E1",
+      "frozen aircraft/N1/left=E7: R3 removes E7 from right on aircraft N1 on 2026-01-02, "
+        + "but no report has it there",
+    ]
+    expect run_command("refile f E1 E7") == needs_attention(refiling_moves + rest)
 
     expect is_folder("f/loose/part=X")
   })
@@ -1376,7 +1367,7 @@ test "refiling is refused while sync has folders to create or move" with scenari
       ("loose/part=E1", "loose/e1"),
     )
     machine.make_folder("f/{layout.new_folders}")
-    machine.move_by_hand(machine.path_in("f", from), machine.path_in("f", to))
+    move_in_fleet(from, to)
     expect refusal("refile f E1 E7")
       == "E1 can't be refiled while there are folders to create or move. Run sync"
 
@@ -1460,7 +1451,7 @@ test "whichever calls fail, a refiling prints just the moves that it leaves done
     expect ran.exit_code == if ran.stderr == "" { 0 } else { 2 }
 
     moved = ran.stdout.count("move loose")
-    expect ran.stdout.starts_with(refiling_moves.lines()[..moved].join("\n"))
+    expect ran.stdout.starts_with(refiling_moves[..moved].join("\n"))
     expect files_in("f") == after_refiling[..moved] + before[moved..]
     expect calls < 200 or unmet.first() is some(left) and left > 0  // So no call was left out.
   })
@@ -1531,8 +1522,6 @@ test "a refiling and another command at once act as if one ran after the other" 
   })
 }
 
-const revised_serials: List<Text> = ["A", "B", "C", "D", "E10", "E9"]
-
 // Returns the part or the aircraft whose folder each record is in, by the record's text.
 fn keepers(top: Str) -> Map<Text, Text> {
   Map.of(files_in(top).filter(line => not line.starts_with("manifest.csv")), line => {
@@ -1560,9 +1549,9 @@ fn add_with_distinct_records(lines: [Text]) {
 test "on drawn histories, just the right refilings are done, and the records follow the new part"
     with scenarios {
   set_time_limit(120s)
-  scenarios.run(main, autostart: false, () => {
+  with_machine(() => {
     seed = each(0..100)
-    lines = ["APU.1 1 fit APU N1/tail"] + samples.much_revised(seed)
+    lines = [apu_fitting] + samples.much_revised(seed)
     _ = succeed("init f")
     add_with_distinct_records(lines)
     ledger = read_file("f/reports.csv")
@@ -1589,7 +1578,9 @@ test "on drawn histories, just the right refilings are done, and the records fol
 
     // The reports are as they were, and sync has nothing to add.
     refiled = fleet_state()
-    expect run_command("sync f").stderr == "" and fleet_state() == refiled and refiled.2 == ledger
+    expect run_command("sync f").stderr == ""
+      and fleet_state() == refiled
+      and refiled.reports == ledger
 
     // Each new part then turns up on another aircraft, which is sold.
     for part in receivers {
@@ -1606,7 +1597,7 @@ test "on drawn histories, just the right refilings are done, and the records fol
 // reported under one wrong number, and every refiling is tried after each of the corrections.
 test "no refiling gives a part another's records, or lets it be sold without its own unflagged"
     with scenarios {
-  scenarios.run(main, autostart: false, () => {
+  with_machine(() => {
     mistyped = List.filled_by(each(1..=3), index => index + 1)
     action = each("fit", "seen")
     order = if each(false, true) { mistyped } else { mistyped.reversed() }
@@ -1686,7 +1677,7 @@ fn lost_reports_message(folder: Str) -> Text {
 
 test "a fleet that has lost its reports.csv is told to put it back, and init refuses it"
     with scenarios {
-  scenarios.run(main, autostart: false, () => {
+  with_machine(() => {
     write_file("f/aircraft/N2/left=E1/log.txt", "overhauled")
     write_file("f/loose/part=P1/tag.txt", "serviceable")
     write_reports("swap.csv", ["1 fit A N2/apu"])
@@ -1696,7 +1687,7 @@ test "a fleet that has lost its reports.csv is told to put it back, and init ref
 }
 
 test "records that are waiting to be brought in don't stop init" with scenarios {
-  scenarios.run(main, autostart: false, () => {
+  with_machine(() => {
     write_file("f/aircraft/N1/manuals/airframe.txt", "airframe")
     write_file("f/loose/E1/year=2024/log.txt", "overhauled")
     expect succeed("init f") == "" and succeed("status f") == ""
@@ -1704,7 +1695,7 @@ test "records that are waiting to be brought in don't stop init" with scenarios 
 }
 
 test "only a folder with = in its name, in loose/ or in an aircraft's, stops init" with scenarios {
-  scenarios.run(main, autostart: false, () => {
+  with_machine(() => {
     (paths, first) = each(
       ("loose/part=B/log loose/=/log", "loose/="),
       ("aircraft/N1/year=2024/log loose/part=A/log", "aircraft/N1/year=2024"),
@@ -1727,8 +1718,8 @@ test "no command makes a fleet that has lost its reports look in order, until th
   steps: List<Step>,
   seed: u64,
 ) with scenarios {
-  scenarios.run(main, autostart: false, () => {
-    lines = lines_of(steps) + ["APU.1 1 fit APU N1/tail"]
+  with_machine(() => {
+    lines = lines_of(steps) + [apu_fitting]
     _ = succeed("init f")
     add_with_records("f", shuffled_batches(lines, seed), every_owner())
     write_reports("swap.csv", lines)
@@ -1746,7 +1737,7 @@ test "no command makes a fleet that has lost its reports look in order, until th
 }
 
 test "a read that fails never lets init hide a lost reports.csv" with scenarios {
-  scenarios.run(main, autostart: false, () => {
+  with_machine(() => {
     write_file("f/{each("aircraft/N1/left=E1", "loose/part=E1")}/log", "e1")
     calls = each(0..=40)
     main_host().edit_disk(disk => { disk.failing_calls = [calls] })
@@ -1784,10 +1775,6 @@ fn disturbed_delivery(operation: Int, work: concurrent fn()) -> Delivery {
 
 fn Delivery.is_refused(self) -> Bool {
   @ran.exit_code == 2 and @ran.stdout == "" and @ran.stderr != "" and @files + @folders == []
-}
-
-fn move_in_fleet(from: Str, to: Str) {
-  machine.move_by_hand(machine.path_in("f", from), machine.path_in("f", to))
 }
 
 test "another aircraft's part that's dragged in during a copy isn't sold" with scenarios {
@@ -1924,7 +1911,7 @@ fn syncs_to_add(fleet: Str, parts: Int, forms: [Str]) -> Int {
 }
 
 test "a run waits for the disk no more often for having more folders to change" with scenarios {
-  scenarios.run(main, autostart: false, () => {
+  with_machine(() => {
     (engine, pump) = each(
       ("E#.1 1 fit E# N1/other#", "P#.1 1 fit P# E#/other"),
       ("E#.2 1 fit E# N2/other#", "P#.2 1 fit P# E#/other"),

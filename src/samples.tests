@@ -100,6 +100,12 @@ fn Sight.words(self) -> Text {
 
 pub fn Part.serial(self) -> Text { @name.upper_ascii() }
 
+// A report to add to a generated history, so that N1 is always known and has a part.
+pub const apu_fitting = "APU.1 1 fit APU N1/tail"
+
+// Returns all that can have a folder in such a history.
+pub fn every_owner() -> List<Text> { Part.all.map(part => part.serial()) + ["APU", "N1", "N2"] }
+
 fn Place.slot_text(self) -> Text {
   match self {
     :left => "N1/left"
@@ -187,17 +193,18 @@ pub fn much_inspected(seed: Int) -> List<Step> {
   })
 }
 
+pub const revised_serials: List<Text> = ["A", "B", "C", "D", "E10", "E9"]
+
 // Returns a few reports that are often revised, to other parts too, and sometimes in two ways at
 // once. R10 comes before R9 as text.
 pub fn much_revised(seed: Int) -> List<Text> {
   var rng = random.new(u64.wrap(seed))
-  serials: List<Text> = ["A", "B", "C", "D", "E10", "E9"]
   List.filled_by(3 + seed % 8, _ => {
     number = rng.below(3) + 9
     report = "R{number}.{rng.below(4) + 1}"
     action = if rng.below(6) == 0 { "remove" } else { "fit" }
-    on = if rng.below(4) == 0 { serials[rng.below(6)] } else { "N1" }
-    event = "{rng.below(3) + 1} {action} {serials[rng.below(6)]} {on}/p{number}"
+    on = if rng.below(4) == 0 { revised_serials[rng.below(6)] } else { "N1" }
+    event = "{rng.below(3) + 1} {action} {revised_serials[rng.below(6)]} {on}/p{number}"
     "{report} {if rng.below(8) == 0 { "cancel" } else { event }}"
   })
 }
