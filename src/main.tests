@@ -1146,25 +1146,15 @@ test "at no moment can anyone else enter a copy, and what's in it keeps its mode
     main_host().edit_disk(disk => { disk.default_umask = umask })
 
     // Each copy is looked at before one of its file operations, and again when it's done.
-    var operation = 0
-    loop {
-      operation += 1
-      outbox = "out{operation}"
-      machine.make_folder(outbox)
-      (copied, looked) = sim.pause_at_file_operation(
-        operation,
-        1m,
-        () => run_command("copy f N1 --on 2026-01-04 --to {outbox}/sale"),
-        _ => for folder in folders_in(outbox).filter(folder => not folder.contains("/")) {
-          expect machine.mode_of("./{outbox}/{folder}") == 0o700
-        },
-      )
+    made = disturbed_delivery(each(1..=most_copy_operations), () => {
+      for folder in folders_in("out").filter(folder => not folder.contains("/")) {
+        expect machine.mode_of("./out/{folder}") == 0o700
+      }
+    })
 
-      expect copied.exit_code == 0 and machine.mode_of("./{outbox}/sale") == 0o700
-      expect machine.mode_of("./{outbox}/sale/N1/left=E1") == 0o777 - umask
-      expect machine.mode_of("./{outbox}/sale/manifest.csv") == (0o666 & ~umask)
-      if looked is none { break }
-    }
+    expect made.ran.exit_code == 0 and machine.mode_of("out/sale") == 0o700
+    expect machine.mode_of("out/sale/N1/left=E1") == 0o777 - umask
+    expect machine.mode_of("out/sale/manifest.csv") == (0o666 & ~umask)
   })
 }
 
@@ -1216,39 +1206,33 @@ test "a record that changes during a copy is copied whole, or the copy is refuse
       u8('b'),
     )
 
-    // The change comes before each of the copy's file operations in turn.
-    var refusals = 0, operation = 0
-    loop {
-      operation += 1
-      sale = "sale{operation}"
+    // A loop takes the place of `each`, so that the refusals can be counted.
+    var refusals = 0
+    for operation in 1..=most_copy_operations {
       remove_file(scan)
       write_file(scan, before)
-      (copied, changed) = sim.pause_at_file_operation(
-        operation,
-        1m,
-        () => run_command("copy f N1 --on 2026-01-04 --to {sale}"),
-        _ => match change {
-          :replace_privately => machine.replace_privately(scan, after)
-          :delete => machine.move_to_trash(scan)
-          else => write_file(scan, after)
-        },
-      )
+      made = disturbed_delivery(operation, () => match change {
+        :replace_privately => machine.replace_privately(scan, after)
+        :delete => machine.move_to_trash(scan)
+        else => write_file(scan, after)
+      })
 
-      if changed is none { break }
-      if copied.exit_code != 0 {
+      if read_file_bytes(scan) == before { break }  // The copy had no more operations.
+      if made.ran.exit_code != 0 {
         // If its name was taken away before it was listed, only the folder can be named.
         names_folder = change is :replace_privately | :delete
-          and copied
+          and made.ran
             == failure("f/aircraft/N1/left=E1 changed while it was being copied. Try again")
-        expect copied.exit_code == 2 and not is_folder(sale)
-        expect copied.stderr.contains(scan) or names_folder
+        expect made.is_refused() and (made.ran.stderr.contains(scan) or names_folder)
         refusals += 1
       } else {
-        found = read_file_bytes("{sale}/N1/left=E1/scan")
+        found = read_file_bytes("out/sale/N1/left=E1/scan")
         expect found == before or found == read_file_bytes(scan)
-        expect machine.is_private("./{sale}/N1/left=E1/scan")
+        expect machine.is_private("out/sale/N1/left=E1/scan")
           == (change is :replace_privately and found == after)
       }
+
+      machine.move_by_hand("out", "./out{operation}")
     }
 
     expect refusals > 0
