@@ -4,6 +4,8 @@ import random
 import server/scenarios {
   CommandResult, main_host, read_file, remove_file, run_command, write_file,
 }
+import ./main { with_machine }
+import ./names { Holder }
 import ./reports { Report }
 import ./samples { reports_of }
 
@@ -47,6 +49,11 @@ pub fn files_in(top: Str) -> List<Text> {
     .filter(path => path.starts_with("{top}/") and path != "{top}/reports.csv")
     .map(path => "{path[top.size + 1..]}: {read_file(path) else ""}")
     .sorted()
+}
+
+// The same for a sale copy, apart from its manifest.
+pub fn records_in(sale: Str) -> List<Text> {
+  files_in(sale).filter(line => not line.starts_with("manifest.csv: "))
 }
 
 // Everything in the fleet, to show that a command changed nothing.
@@ -100,20 +107,23 @@ pub fn mode_of(path: Path) -> Int? {
 pub fn is_private(path: Path) -> Bool { mode_of(path) is some(mode) and (mode & 0o077) == 0 }
 
 // Two aircraft, each with an engine and a record in every folder, and the reports of a later swap.
-pub fn set_up_fleet() {
-  _ = succeed("init f")
-  write_reports("first.csv", ["1 fit E1 N1/left", "1 fit P E1/pump", "1 fit E2 N2/left"])
-  _ = succeed("add f first.csv")
-  write_file("f/aircraft/N1/log", "n1")
-  write_file("f/aircraft/N1/left=E1/scans/log", "e1")
-  write_file("f/aircraft/N1/left=E1/pump=P/log", "p")
-  write_file("f/aircraft/N2/left=E2/log", "e2")
-  write_reports("swap.csv", [
-    "S1.1 5 remove E1 N1/left",
-    "S2.1 5 remove E2 N2/left",
-    "S3.1 5 fit E1 N2/left",
-    "S4.1 5 fit E2 N1/left",
-  ])
+pub fn with_fleet(scene: fn()) {
+  with_machine(() => {
+    _ = succeed("init f")
+    write_reports("first.csv", ["1 fit E1 N1/left", "1 fit P E1/pump", "1 fit E2 N2/left"])
+    _ = succeed("add f first.csv")
+    write_file("f/aircraft/N1/log", "n1")
+    write_file("f/aircraft/N1/left=E1/scans/log", "e1")
+    write_file("f/aircraft/N1/left=E1/pump=P/log", "p")
+    write_file("f/aircraft/N2/left=E2/log", "e2")
+    write_reports("swap.csv", [
+      "S1.1 5 remove E1 N1/left",
+      "S2.1 5 remove E2 N2/left",
+      "S3.1 5 fit E1 N2/left",
+      "S4.1 5 fit E2 N1/left",
+    ])
+    scene()
+  })
 }
 
 pub const before_swap: List<Text> = [
@@ -129,6 +139,49 @@ pub const after_swap: List<Text> = [
   "aircraft/N2/left=E1/pump=P/log: p",
   "aircraft/N2/left=E1/scans/log: e1",
 ]
+
+pub const sale_before_swap: List<Text> = [
+  "N1/left=E1/pump=P/log: p",
+  "N1/left=E1/scans/log: e1",
+  "N1/log: n1",
+]
+
+// After the swap, the pump goes to a new engine on a new aircraft.
+pub fn write_long_batch() {
+  write_reports("more.csv", [
+    "T1.1 6 fit E3 N3/left",
+    "T2.1 6 remove P E1/pump",
+    "T3.1 6 fit P E3/pump",
+  ])
+}
+
+pub const after_long_batch: List<Text> = [
+  "aircraft/N1/left=E2/log: e2",
+  "aircraft/N1/log: n1",
+  "aircraft/N2/left=E1/scans/log: e1",
+  "aircraft/N3/left=E3/pump=P/log: p",
+]
+
+// A command of each kind for that fleet. Only the last has new reports.
+pub const commands_on_fleet: List<Text> = [
+  "status f",
+  "copy f N1 --on 2026-01-04 --to sale",
+  "sync f",
+  "add f swap.csv",
+]
+
+// Begins a fleet by hand, with no init.
+pub fn with_own_reports(lines: [Text], scene: fn()) {
+  with_machine(() => {
+    write_reports("f/reports.csv", lines)
+    scene()
+  })
+}
+
+// Puts a record in each of these folders of the fleet.
+pub fn write_logs(folders: [Text]) {
+  for folder in folders { write_file("f/{folder}/log.txt", folder) }
+}
 
 pub fn folders_in(top: Str) -> List<Text> {
   main_host()
@@ -158,6 +211,12 @@ pub fn shuffled_batches(lines: [Text], seed: u64) -> List<List<Report>> {
 pub fn owner_of(folder: Str) -> Str? {
   (parent, some(name)) = folder.cut_last('/') else return none
   if parent == "aircraft" { name } else { name.cut('=').1 }
+}
+
+// Returns those of the holders that have no folder with their name on it.
+pub fn without_folders(holders: Set<Holder>) -> Set<Holder> {
+  owners = Set.of(folders_in("f").filter_map(folder => owner_of(folder).map(it => "{it}")))
+  holders.filter(holder => not owners.has(holder.label()))
 }
 
 // Each record says whose it is.

@@ -1,16 +1,19 @@
 // These tests run the real main on a simulated machine.
 import csv
 import random
+import sim
 import server/scenarios {
   CommandResult, check_concurrent, main_host, power_loss, read_file, read_file_bytes, remove_file,
   run_command, write_file,
 }
-import sim
 import ./layout
 import ./machine {
-  add_with_records, after_swap, before_swap, failure, files_in, fleet_state, folders_in, is_folder,
-  move_in_fleet, needs_attention, owner_of, records_at, refusal, set_up_fleet, shuffled_batches,
-  succeed, write_records, write_reports,
+  add_with_records, after_long_batch, after_swap, before_swap, commands_on_fleet,
+  expect_one_folder_and_one_part_each, failure, files_in, fleet_state, folders_in, is_folder,
+  is_private, make_folder, mode_of, move_by_hand, move_in_fleet, move_to_trash, needs_attention,
+  owner_of, path_in, records_at, records_in, refusal, replace_privately, sale_before_swap, set_mode,
+  shuffled_batches, succeed, with_fleet, with_own_reports, without_folders, write_logs,
+  write_long_batch, write_records, write_reports,
 }
 import ./model { Model }
 import ./names { Holder, Serial }
@@ -23,14 +26,7 @@ import ./samples {
 }
 
 // Runs a scene on a machine whose disk is empty.
-fn with_machine(scene: fn()) { scenarios.run(main, autostart: false, scene) }
-
-fn with_fleet(scene: fn()) {
-  with_machine(() => {
-    set_up_fleet()
-    scene()
-  })
-}
+pub fn with_machine(scene: fn()) { scenarios.run(main, autostart: false, scene) }
 
 test "two engines trade places, with their records and their parts" with scenarios {
   with_fleet(() => {
@@ -97,23 +93,16 @@ test "a new part doesn't take a folder of records that ends with its serial numb
 
 test "an aircraft's folder that was moved by hand stops everything until it's back" with scenarios {
   with_fleet(() => {
-    machine.move_by_hand("f/aircraft/N1", "f/aircraft/N2/N1")
+    move_by_hand("f/aircraft/N1", "f/aircraft/N2/N1")
     command = each("sync f", "add f swap.csv", "status f", "copy f N2 --on 2026-01-04 --to sale")
     expect refusal(command)
       == "aircraft N1 has lost its folder, and aircraft/N2/N1 may be it. "
         + "If it is, move it to aircraft/N1, and if not, make that folder"
 
-    machine.move_by_hand("f/aircraft/N2/N1", "f/aircraft/N1")
+    move_by_hand("f/aircraft/N2/N1", "f/aircraft/N1")
     _ = succeed(command)
   })
 }
-
-const commands_on_fleet: List<Text> = [
-  "status f",
-  "copy f N1 --on 2026-01-04 --to sale",
-  "sync f",
-  "add f swap.csv",
-]
 
 fn no_folder_message(name: Str) -> Text {
   "{name} has no folder. Put it back, or run sync --create-missing to give it an empty one"
@@ -137,7 +126,7 @@ test "a folder that was renamed stops everything until it's back" with scenarios
 
 test "every missing folder is named, even if an aircraft's may have strayed" with scenarios {
   with_fleet(() => {
-    machine.move_to_trash("f/aircraft/N1")
+    move_to_trash("f/aircraft/N1")
     expect refusal("status f")
       == "E1, P, aircraft N1 have no folders. "
         + "Put them back, or run sync --create-missing to give them empty ones"
@@ -153,20 +142,12 @@ test "every missing folder is named, even if an aircraft's may have strayed" wit
 
 test "a correction doesn't excuse a lost folder that the reports still need" with scenarios {
   with_fleet(() => {
-    machine.move_to_trash("f/aircraft/N2/left=E2")
+    move_to_trash("f/aircraft/N2/left=E2")
     write_reports(
       "fix.csv",
       each(["R3.2 2 fit E2 N2/left", "X.1 cancel"], ["R3.2 cancel", "X.1 1 fit E2 N2/left"]),
     )
     expect refusal("add f fix.csv") == no_folder_message("E2")
-  })
-}
-
-// Begins a fleet by hand, with no init.
-fn with_own_reports(lines: [Text], scene: fn()) {
-  with_machine(() => {
-    write_reports("f/reports.csv", lines)
-    scene()
   })
 }
 
@@ -348,7 +329,7 @@ test "records that a corrected serial number left behind are flagged until they'
     expect csv.rows(read_file("sale/manifest.csv") else "", ',')[1].join("|")
       == "N1/left=E7|E7|2026-01-05|R1|{doubt}"
 
-    machine.move_by_hand("f/loose/part=E1/log.txt", "f/aircraft/N1/left=E7/log.txt")
+    move_by_hand("f/loose/part=E1/log.txt", "f/aircraft/N1/left=E7/log.txt")
     expect succeed("status f") == ""
     _ = succeed("copy f N1 --on 2026-03-01 --to second")
     expect succeed("sync f") == "remove empty loose/part=E1\n"
@@ -412,11 +393,6 @@ test "a corrected inspection can leave a part behind, and seeing the part ends t
     write_reports("look.csv", ["I2.1 6 seen E1 loose"])
     expect succeed("add f look.csv") == ""
   })
-}
-
-// Puts a record in each of these folders of the fleet.
-fn write_logs(folders: [Text]) {
-  for folder in folders { write_file("f/{folder}/log.txt", folder) }
 }
 
 test "inspections end a freeze, and the reports carry on from there" with scenarios {
@@ -635,12 +611,6 @@ test "whichever folders are dragged elsewhere, sync puts every record back or ch
 // How a folder comes to be missing.
 type Loss = suffix | new_name | deletion
 
-// Returns those of the holders that have no folder with their name on it.
-fn without_folders(holders: Set<Holder>) -> Set<Holder> {
-  owners = Set.of(folders_in("f").filter_map(folder => owner_of(folder).map(it => "{it}")))
-  holders.filter(holder => not owners.has(holder.label()))
-}
-
 // Whether a refusal says that these have lost their folders, and names no others.
 fn names_as_lost(message: Str, lost: Set<Holder>) -> Bool {
   words = Set.of(message.replace(",", " ").words().map(word => "{word}"))
@@ -668,7 +638,7 @@ fn check_losses(steps: [Step], seed: u64, losses: [(u8, Loss)]) {
       :deletion => "trash{index}"
     }
 
-    machine.move_by_hand(machine.path_in(".", from), machine.path_in(".", to))
+    move_by_hand(path_in(".", from), path_in(".", to))
   }
 
   recorded = Model.of(earlier.flat_map(batch => batch.map(it => samples.line_of(it)))).holders()
@@ -701,9 +671,9 @@ fn expect_each_loss_is_noticed() {
   named = Model.of(recorded).holders().map(holder => "{holder.label()}")
   for folder in folders_in("f") {
     if folder.starts_with(".") or not named.has(owner_of(folder) else "") { continue }
-    machine.move_to_trash(machine.path_in("f", folder))
+    move_to_trash(path_in("f", folder))
     expect refusal("sync f").contains("--create-missing")
-    machine.move_by_hand("trash", machine.path_in("f", folder))
+    move_by_hand("trash", path_in("f", folder))
   }
 }
 
@@ -763,7 +733,7 @@ test "whatever fails, plain sync finishes the run, and still misses a lost folde
 
     // Each run loses one folder at most, since a later power cut could undo a move by hand.
     if made.get(each(0..=3)) is some(folder) and is_folder("f/{folder}") {
-      machine.move_to_trash(machine.path_in("f", folder))
+      move_to_trash(path_in("f", folder))
       expect run_command("sync f").stderr.contains("--create-missing")
       return
     }
@@ -791,7 +761,7 @@ test "a folder that a killed run made doesn't hide the loss of one that's brough
   with_machine(() => {
     _ = succeed("init f")
     write_reports("first.csv", ["1 fit E1 N1/left"])
-    machine.make_folder("f/{layout.new_folders}/part=E1")  // As a run that was killed leaves it.
+    make_folder("f/{layout.new_folders}/part=E1")  // As a run that was killed leaves it.
     write_file("f/loose/part=E1/log", "e1")
     operation = each(1..=400)
     (_, killed) = sim.pause_at_file_operation(
@@ -807,22 +777,6 @@ test "a folder that a killed run made doesn't hide the loss of one that's brough
   })
 }
 
-// After the swap, the pump goes to a new engine on a new aircraft.
-fn write_long_batch() {
-  write_reports("more.csv", [
-    "T1.1 6 fit E3 N3/left",
-    "T2.1 6 remove P E1/pump",
-    "T3.1 6 fit P E3/pump",
-  ])
-}
-
-const after_long_batch: List<Text> = [
-  "aircraft/N1/left=E2/log: e2",
-  "aircraft/N1/log: n1",
-  "aircraft/N2/left=E1/scans/log: e1",
-  "aircraft/N3/left=E3/pump=P/log: p",
-]
-
 test "whatever fails, each record stays in its part's one folder" with scenarios {
   set_time_limit(120s)
   with_fleet(() => {
@@ -835,7 +789,7 @@ test "whatever fails, each record stays in its part's one folder" with scenarios
       .filter(line => not line.starts_with("."))
       .map(line => line.cut_last('=').1 else line)
     expect records.sorted() == ["E1/scans/log: e1", "E2/log: e2", "P/log: p", "aircraft/N1/log: n1"]
-    machine.expect_one_folder_and_one_part_each("f")
+    expect_one_folder_and_one_part_each("f")
 
     if first.exit_code != 0 { _ = succeed("add f swap.csv more.csv") }
     power_loss()
@@ -855,16 +809,6 @@ test "two commands at once act as if one ran after the other" with scenarios {
     )
     check_concurrent(first, second)
   })
-}
-
-const sale_before_swap: List<Text> = [
-  "N1/left=E1/pump=P/log: p",
-  "N1/left=E1/scans/log: e1",
-  "N1/log: n1",
-]
-
-fn records_in(sale: Str) -> List<Text> {
-  files_in(sale).filter(line => not line.starts_with("manifest.csv: "))
 }
 
 test "a copy has the parts of its day, wherever they are now" with scenarios {
@@ -904,7 +848,7 @@ fn check_copies(steps: [Step], seed: u64, is_behind: Bool) {
   add_with_records("f", batches, every_owner())
   if is_behind {
     for holder in without_folders(slow.holders()) {
-      machine.make_folder("f/{layout.new_folders}/{layout.new_name(holder)}")
+      make_folder("f/{layout.new_folders}/{layout.new_name(holder)}")
     }
 
     write_file("f/reports.csv", reports.format(all.reports))
@@ -1094,7 +1038,7 @@ test "a copy names the parts that are in doubt" with scenarios {
 
 test "a part whose folder was lost stops any copy, until it's given a new one" with scenarios {
   with_fleet(() => {
-    machine.move_to_trash("f/aircraft/N1/left=E1/pump=P")
+    move_to_trash("f/aircraft/N1/left=E1/pump=P")
     expect refusal("copy f {each("N1", "N2")} --on 2026-01-04 --to sale") == no_folder_message("P")
 
     expect succeed("sync f --create-missing") == "create aircraft/N1/left=E1/pump=P\n"
@@ -1105,11 +1049,11 @@ test "a part whose folder was lost stops any copy, until it's given a new one" w
 
 test "a private folder stays private in a copy" with scenarios {
   with_fleet(() => {
-    machine.set_mode("f/aircraft/N1/left=E1", 0o700)
-    machine.set_mode("f/aircraft/N1/left=E1/scans", 0o700)
+    set_mode("f/aircraft/N1/left=E1", 0o700)
+    set_mode("f/aircraft/N1/left=E1/scans", 0o700)
     _ = succeed("copy f N1 --on 2026-01-04 --to sale")
-    expect machine.is_private("sale/N1/left=E1") and machine.is_private("sale/N1/left=E1/scans")
-    expect not machine.is_private("sale/N1") and records_in("sale") == sale_before_swap
+    expect is_private("sale/N1/left=E1") and is_private("sale/N1/left=E1/scans")
+    expect not is_private("sale/N1") and records_in("sale") == sale_before_swap
   })
 }
 
@@ -1122,39 +1066,39 @@ test "a group or others get no more in a copy if they can't read the original" w
       (0o731, 0o620, 0o731),
     )
     main_host().edit_disk(disk => { disk.default_umask = 0 })
-    machine.set_mode("f/aircraft/N1/log", original)
-    machine.set_mode("f/aircraft/N1/left=E1", original | 0o100)
+    set_mode("f/aircraft/N1/log", original)
+    set_mode("f/aircraft/N1/left=E1", original | 0o100)
     _ = succeed("copy f N1 --on 2026-01-04 --to sale")
-    expect machine.mode_of("sale/N1/log") == of_file
-    expect machine.mode_of("sale/N1/left=E1") == of_folder
+    expect mode_of("sale/N1/log") == of_file
+    expect mode_of("sale/N1/left=E1") == of_folder
   })
 }
 
 test "a copy of a private fleet is private" with scenarios {
   with_fleet(() => {
-    machine.set_mode("f", 0o700)
+    set_mode("f", 0o700)
     _ = succeed("copy f N1 --on 2026-01-04 --to sale")
-    expect machine.mode_of("sale") == 0o700
+    expect mode_of("sale") == 0o700
   })
 }
 
 test "at no moment can anyone else enter a copy, and what's in it keeps its modes" with scenarios {
   set_time_limit(120s)
   with_fleet(() => {
-    machine.set_mode("f", each(0o700, 0o777))
+    set_mode("f", each(0o700, 0o777))
     umask = each(0, 0o022, 0o077)
     main_host().edit_disk(disk => { disk.default_umask = umask })
 
     // Each copy is looked at before one of its file operations, and again when it's done.
     made = disturbed_delivery(each(1..=most_copy_operations), () => {
       for folder in folders_in("out").filter(folder => not folder.contains("/")) {
-        expect machine.mode_of("./out/{folder}") == 0o700
+        expect mode_of("./out/{folder}") == 0o700
       }
     })
 
-    expect made.ran.exit_code == 0 and machine.mode_of("out/sale") == 0o700
-    expect machine.mode_of("out/sale/N1/left=E1") == 0o777 - umask
-    expect machine.mode_of("out/sale/manifest.csv") == (0o666 & ~umask)
+    expect made.ran.exit_code == 0 and mode_of("out/sale") == 0o700
+    expect mode_of("out/sale/N1/left=E1") == 0o777 - umask
+    expect mode_of("out/sale/manifest.csv") == (0o666 & ~umask)
   })
 }
 
@@ -1182,7 +1126,7 @@ test "whatever fails, a copy is whole or absent" with scenarios {
 
     expect records_in("sale") == sale_before_swap
     expect (read_file("sale/manifest.csv") else "").lines().size == 3
-    expect machine.mode_of("sale") == 0o700
+    expect mode_of("sale") == 0o700
     expect files_in("f") == before_swap
   })
 }
@@ -1212,8 +1156,8 @@ test "a record that changes during a copy is copied whole, or the copy is refuse
       remove_file(scan)
       write_file(scan, before)
       made = disturbed_delivery(operation, () => match change {
-        :replace_privately => machine.replace_privately(scan, after)
-        :delete => machine.move_to_trash(scan)
+        :replace_privately => replace_privately(scan, after)
+        :delete => move_to_trash(scan)
         else => write_file(scan, after)
       })
 
@@ -1228,11 +1172,11 @@ test "a record that changes during a copy is copied whole, or the copy is refuse
       } else {
         found = read_file_bytes("out/sale/N1/left=E1/scan")
         expect found == before or found == read_file_bytes(scan)
-        expect machine.is_private("out/sale/N1/left=E1/scan")
+        expect is_private("out/sale/N1/left=E1/scan")
           == (change is :replace_privately and found == after)
       }
 
-      machine.move_by_hand("out", "./out{operation}")
+      move_by_hand("out", "./out{operation}")
     }
 
     expect refusals > 0
@@ -1331,7 +1275,7 @@ test "refiling keeps an empty folder that the reports still need" with scenarios
 
 test "refiling leaves other empty folders to sync, and lists what's frozen" with scenarios {
   with_correction(["R2.1 1 fit X N1/apu", "R2.2 cancel", "R3.1 2 remove E7 N1/right"], () => {
-    machine.make_folder("f/loose/part=X")
+    make_folder("f/loose/part=X")
     rest: List<Text> = [
       "remove empty loose/part=E1",
       "frozen aircraft/N1/left=E7: R3 removes E7 from right on aircraft N1 on 2026-01-02, "
@@ -1350,7 +1294,7 @@ test "refiling is refused while sync has folders to create or move" with scenari
       ("aircraft/N1/left=E7", "loose/part=E7"),
       ("loose/part=E1", "loose/e1"),
     )
-    machine.make_folder("f/{layout.new_folders}")
+    make_folder("f/{layout.new_folders}")
     move_in_fleet(from, to)
     expect refusal("refile f E1 E7")
       == "E1 can't be refiled while there are folders to create or move. Run sync"
@@ -1364,9 +1308,9 @@ test "refiling is refused while sync has folders to create or move" with scenari
 test "refiling is refused wherever status is, for the same reason" with scenarios {
   with_correction(["R2.1 1 fit A N2/apu"], () => {
     match each(0..5) {
-      0 => machine.move_to_trash("f/aircraft/N2/apu=A")
-      1 => machine.make_folder("f/loose/part=A")
-      2 => machine.set_mode("f/aircraft/N2", 0)
+      0 => move_to_trash("f/aircraft/N2/apu=A")
+      1 => make_folder("f/loose/part=A")
+      2 => set_mode("f/aircraft/N2", 0)
       3 => write_file("f/reports.csv", "report\n")
       else => remove_file("f/reports.csv")
     }
@@ -1415,11 +1359,11 @@ test "any other record is refiled and sold, whatever it's called" with scenarios
 test "a refiling that's stopped partway puts back what it has moved" with scenarios {
   with_correction([], () => {
     write_file("f/loose/part=E1/scans/page", "e1")
-    locked = machine.path_in("f", each("loose/part=E1/scans", "aircraft/N1/left=E7", "loose"))
-    machine.set_mode(locked, 0o555)
+    locked = path_in("f", each("loose/part=E1/scans", "aircraft/N1/left=E7", "loose"))
+    set_mode(locked, 0o555)
     expect refusal("refile f E1 E7").ends_with("access is denied")
 
-    machine.set_mode(locked, 0o755)
+    set_mode(locked, 0o755)
     _ = succeed("refile f E1 E7")
     expect files_in("f") == after_refiling + ["aircraft/N1/left=E7/scans/page: e1"]
   })
@@ -1485,7 +1429,7 @@ test "whatever fails in the sync after a refiling is killed, no record is lost" 
   with_correction([], () => {
     // A run that's killed after its last move leaves this, with nothing synced.
     for name in ["certs", "log"] {
-      machine.move_by_hand("f/loose/part=E1/{name}", "f/aircraft/N1/left=E7/{name}")
+      move_by_hand("f/loose/part=E1/{name}", "f/aircraft/N1/left=E7/{name}")
     }
 
     _ = simulate(() => run_command("sync f"))
@@ -1649,8 +1593,8 @@ test "the records of a number that stood for two parts have to be divided by han
       "in doubt E8 (copied): R2 once named E1, and loose/part=E1 isn't empty",
     ])
 
-    machine.move_by_hand("f/loose/part=E1/first-log.txt", "f/aircraft/N1/left=E7/first-log.txt")
-    machine.move_by_hand("f/loose/part=E1/second-log.txt", "f/aircraft/N2/left=E8/second-log.txt")
+    move_by_hand("f/loose/part=E1/first-log.txt", "f/aircraft/N1/left=E7/first-log.txt")
+    move_by_hand("f/loose/part=E1/second-log.txt", "f/aircraft/N2/left=E8/second-log.txt")
     expect succeed("sync f") == "remove empty loose/part=E1\n"
   })
 }
@@ -1715,7 +1659,7 @@ test "no command makes a fleet that has lost its reports look in order, until th
 
     _ = succeed("init spare")
     expect run_command("add spare swap.csv").stderr == ""
-    machine.move_by_hand("spare/reports.csv", "f/reports.csv")
+    move_by_hand("spare/reports.csv", "f/reports.csv")
     expect run_command("status f") == in_order and fleet_state() == before
   })
 }
@@ -1743,7 +1687,7 @@ fn delivery(ran: CommandResult, outbox: Str) -> Delivery {
 }
 
 fn calm_delivery(outbox: Str) -> Delivery {
-  machine.make_folder(outbox)
+  make_folder(outbox)
   delivery(copy_to(outbox), outbox)
 }
 
@@ -1751,7 +1695,7 @@ const most_copy_operations = 400
 
 // Copies N1 while someone does `work`, just before one of the copy's file operations.
 fn disturbed_delivery(operation: Int, work: concurrent fn()) -> Delivery {
-  machine.make_folder("out")
+  make_folder("out")
   (ran, worked) = sim.pause_at_file_operation(operation, 1m, () => copy_to("out"), _ => work())
   expect operation < most_copy_operations or worked is none  // So no operation is left out.
   delivery(ran, "out")
@@ -1807,7 +1751,7 @@ fn with_busy_fleet(scene: fn()) {
       write_file("f/{folder}/log", folder)
     }
 
-    for folder in ["loose/part=G0", "spares"] { machine.make_folder("f/{folder}") }
+    for folder in ["loose/part=G0", "spares"] { make_folder("f/{folder}") }
     scene()
   })
 }
@@ -1852,7 +1796,7 @@ test "two folders of records that trade names during a copy aren't mixed" with s
       for page in ["1", "2"] { write_file("f/aircraft/N1/{name}/{page}", name) }
     }
 
-    machine.set_mode("f/aircraft/N1/a", 0o700)
+    set_mode("f/aircraft/N1/a", 0o700)
     made = disturbed_delivery(each(1..=most_copy_operations), () => {
       for (from, to) in [("a", "c"), ("b", "a"), ("c", "b")] {
         move_in_fleet("aircraft/N1/{from}", "aircraft/N1/{to}")
@@ -1863,7 +1807,7 @@ test "two folders of records that trade names during a copy aren't mixed" with s
     for name in ["a", "b"] {
       first = read_file("out/sale/N1/{name}/1")
       expect first == read_file("out/sale/N1/{name}/2")
-      expect machine.is_private("out/sale/N1/{name}") == (first == "a")
+      expect is_private("out/sale/N1/{name}") == (first == "a")
     }
   })
 }
