@@ -211,8 +211,9 @@ fn sound_history(seed: Int) -> List<Text> {
   lines
 }
 
-// This doesn't use the rule. It starts from what really happened, and asks what a buyer would get.
-// A lost report that contradicts nothing is left out, since no program could know of it.
+// From here on, the tests don't use the rule for what a copy flags, so they can't share a mistake
+// in it. This one starts from what really happened, and asks what a buyer would get. A lost report
+// that contradicts nothing is left out, since no program could know of it.
 test "a copy that a lost report has made wrong never passes as sound" {
   lines = sound_history(each(0..300))
   truths = List.filled_by(9, index => Sale.of(ledger_of(lines), "N1", day(index + 1)))
@@ -227,8 +228,8 @@ test "a copy that a lost report has made wrong never passes as sound" {
   }
 }
 
-// Nor does this. A report about any part and position of the history arrives with the number and
-// revision of a true one, or of one that was canceled.
+// A report about any part and position of the history arrives with the number and revision of a
+// true one, or of one that was canceled.
 test "a copy that a disputed report has made wrong never passes as sound" {
   seed = each(0..60)
   lines = sound_history(seed) + ["X.1 cancel"]
@@ -248,9 +249,9 @@ test "a copy that a disputed report has made wrong never passes as sound" {
   }
 }
 
-// Nor does this. Every report is true, and all of them may have been sent in twice. So may a single
-// one, unless work was repeated too: a fitting, a removal told twice and another fitting are just
-// the reports of a part that was tried twice, so no program could tell.
+// Every report is true, and all of them may have been sent in twice. So may a single one, unless
+// work was repeated too: a fitting, a removal told twice and another fitting are just the reports
+// of a part that was tried twice, so no program could tell.
 test "however often parts move in a day, one that's in the wrong place is frozen and in doubt" {
   seed = each(0..1000)
   days = samples.busy_history(seed)
@@ -277,7 +278,7 @@ test "however often parts move in a day, one that's in the wrong place is frozen
   }
 }
 
-// Nor do these. The lines keep their numbers, so that taking some out renames none.
+// The lines keep their numbers, so that taking some out renames none.
 fn numbered(lines: [Text]) -> List<Text> {
   reports_of(lines).map(report => samples.line_of(report))
 }

@@ -152,8 +152,9 @@ test "just the parts that are left behind are flagged, each for its first reason
   })
 }
 
-// This doesn't use the rule. Every report of a true history had one serial number wrong, and that
-// part's records were filed under it.
+// The last two tests don't use the rule for which parts are left behind, so they can't share a
+// mistake in it. Here every report of a true history had one serial number wrong, and that part's
+// records were filed under it.
 test "a copy that lacks a part's records after a correction never passes as sound" with scenarios {
   with_machine(() => {
     seed = each(0..40)
@@ -174,8 +175,8 @@ test "a copy that lacks a part's records after a correction never passes as soun
   })
 }
 
-// Nor does this. Only the part's own reports are corrected, and not those of the parts on it. Its
-// records, if it has any, are then refiled.
+// Only the part's own reports are corrected, and not those of the parts on it. Its records, if it
+// has any, are then refiled.
 test "a copy that lacks a part after a correction never passes as sound" with scenarios {
   with_machine(() => {
     seed = each(0..40)

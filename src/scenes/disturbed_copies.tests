@@ -185,8 +185,8 @@ fn with_busy_fleet(scene: fn()) {
   })
 }
 
-// This doesn't use the rule. A copy that's made has to be the one that the fleet gave just before
-// the move, or the one that it gives afterward.
+// This doesn't use the rule for which changes refuse a copy. A copy that's made has to be the one
+// that the fleet gave just before the move, or the one that it gives afterward.
 test "whatever is moved during a copy, it's right, or is refused and leaves nothing"
     with scenarios {
   set_time_limit(120s)

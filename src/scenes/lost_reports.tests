@@ -67,7 +67,8 @@ test "a read that fails never lets init hide a lost reports.csv" with scenarios 
   })
 }
 
-// This doesn't use the rule, and it ends with the way to start again that README.md gives.
+// This doesn't use the rule for which folders show that a fleet has lost its reports. It ends with
+// the way to start again that README.md gives.
 test "no command makes a fleet that has lost its reports look in order, until they're back" (
   steps: List<Step>,
   seed: u64,

@@ -375,8 +375,9 @@ test "on drawn histories, just the right refilings are done, and the records fol
   })
 }
 
-// This doesn't use the rule. Each engine's log says whose it really is. Some of the engines were
-// reported under one wrong number, and every refiling is tried after each of the corrections.
+// This doesn't use the rule for which refilings are refused. Each engine's log says whose it really
+// is. Some of the engines were reported under one wrong number, and every refiling is tried after
+// each of the corrections.
 test "no refiling gives a part another's records, or lets it be sold without its own unflagged"
     with scenarios {
   with_machine(() => {
