@@ -4,7 +4,7 @@ import csv
 import server/scenarios { read_file, remove_file, run_command, write_file }
 import ./machine {
   after_swap, before_swap, files_in, folders_in, needs_attention, refusal, succeed, with_fleet,
-  write_reports,
+  with_own_reports, write_reports,
 }
 
 // Runs a scene on a machine whose disk is empty.
@@ -36,6 +36,48 @@ test "a fitting that comes before its removal freezes the part until that arrive
     write_reports("late.csv", ["S1.1 4 remove E1 N1/left"])
     _ = succeed("add f late.csv")
     expect read_file("f/aircraft/N3/left=E1/pump=P/log") == "p"
+  })
+}
+
+test "a spreadsheet's batch brings in a part's records, which then follow it" with scenarios {
+  with_own_reports([], () => {
+    write_file("f/loose/e1/log.txt", "overhauled")
+    write_file(
+      "a.csv",
+      "Date,Report,Revision,Action,Part,On_Aircraft,On_Part,Position,Notes\r\n"
+        + "2026-01-05,r1,1,Fit, e1 ,n1,,LEFT,\"new, from stores\"\r\n,,,,,,,,\r\n",
+    )
+    expect succeed("add f a.csv")
+      == "move loose/e1 -> loose/part=E1\n"
+        + "create aircraft/N1\n"
+        + "move loose/part=E1 -> aircraft/N1/left=E1\n"
+
+    write_reports("early.csv", ["R3.1 2026-03-02 fit E1 N2/right"])
+    expect run_command("add f early.csv") == needs_attention([
+      "create aircraft/N2",
+      "frozen aircraft/N1/left=E1: R3 fits E1 to right on aircraft N2 on 2026-03-02, "
+        + "but R1 has had it at left on aircraft N1 since 2026-01-05",
+    ])
+
+    write_reports("late.csv", ["R2.1 2026-03-01 remove E1 N1/left"])
+    expect succeed("add f late.csv")
+      == "move aircraft/N1/left=E1 -> loose/part=E1\nmove loose/part=E1 -> aircraft/N2/right=E1\n"
+    expect files_in("f") == ["aircraft/N2/right=E1/log.txt: overhauled"]
+    expect succeed("copy f n1 --on 2026-03-01 --to sale")
+      == "copied N1 as it stood on 2026-03-01, with 0 parts\n"
+  })
+}
+
+test "two parts that are fitted to each other freeze as they were the day before" with scenarios {
+  with_own_reports([], () => {
+    write_reports("ring.csv", ["R2.1 6 fit B A/y", "R1.1 5 fit A B/x"])
+    reason = "R2 fits B to y on A on 2026-01-06, but that has it inside itself"
+    expect run_command("add f ring.csv") == needs_attention([
+      "create loose/part=B",
+      "create loose/part=B/x=A",
+      "frozen loose/part=B/x=A: {reason}",
+      "frozen loose/part=B: {reason}",
+    ])
   })
 }
 
@@ -113,5 +155,18 @@ test "status lists what's pending and what's frozen, and changes nothing" with s
     ])
 
     expect read_file("f/aircraft/N1/left=Y/log") == "y"
+  })
+}
+
+test "status lists both of the moves that would put a misplaced part back" with scenarios {
+  with_own_reports(["5 fit E1 N1/left", "5 fit P1 E1/pump"], () => {
+    write_file("f/aircraft/N1/left=E1/log.txt", "overhauled")
+    write_file("f/aircraft/N1/pump=P1/tag.txt", "serviceable")
+    expect run_command("status f") == needs_attention([
+      "pending: move aircraft/N1/pump=P1 -> loose/part=P1",
+      "pending: move loose/part=P1 -> aircraft/N1/left=E1/pump=P1",
+    ])
+    expect refusal("copy f N1 --on 2026-02-01 --to f/loose/sale")
+      == "the copy has to go outside the fleet"
   })
 }

@@ -187,6 +187,15 @@ test "a name that's in both folders refuses the whole refiling" with scenarios {
   })
 }
 
+test "a name that's taken refuses even the records that come before it" with scenarios {
+  with_own_reports(["R1.1 5 fit E1 N1/left", "R1.2 5 fit E7 N1/left"], () => {
+    write_logs(["aircraft/N1/left=E7", "loose/part=E1"])
+    write_file("f/loose/part=E1/cert.txt", "released")
+    expect refusal("refile f E1 E7")
+      == "loose/part=E1 and aircraft/N1/left=E7 both have log.txt. Rename or merge them by hand"
+  })
+}
+
 const pump_on_new_part: List<Text> = ["R2.1 1 fit P E7/pump", "R3.1 3 remove P E7/pump"]
 
 test "a record that would pass for a part's folder refuses the whole refiling" with scenarios {
