@@ -1,8 +1,6 @@
-// What each command does. They add what they have to say to `output`, which is printed afterward,
-// so that a reader that's slow or gone can't hold the lock or stop the moves halfway.
+// What each command does.
 import file_trees
 import io
-import printf
 import time
 import ./copying
 import ./corrections { LeftBehind }
@@ -10,7 +8,8 @@ import ./fleet { Fleet, Refusal }
 import ./layout { Roster, Survey }
 import ./ledger { Ledger }
 import ./names { Serial }
-import ./plan { Step }
+import ./plan
+import ./printout { Printout }
 import ./refiling { Refiling }
 import ./replay { Replay }
 import ./reports { Report }
@@ -30,7 +29,7 @@ pub fn update(
   path: Path,
   take arrived: List<Report>,
   create_missing: Bool,
-  edit output: Text,
+  edit output: Printout,
 ) -> Outcome {
   opened = fleet.open_to_edit(path)
   var ledger = opened.load()
@@ -47,13 +46,9 @@ pub fn update(
   // The new folders are made before that, so that a folder can only be missing if it was lost.
   opened.make_new_folders(roster, survey)
   if has_news { opened.save(ledger) }
-  var done = List<Step>()
-  opened.apply(steps, edit done) catch e {
-    for step in done { add_line(edit output, describe(step)) }
+  opened.apply(steps, edit output.done) catch e {
     fail Refusal { message: "{e.unquoted()}. The reports are saved, so mend that and run sync" }
   }
-
-  for step in done { add_line(edit output, describe(step)) }
 
   // A part that no report fits is in loose/ by now.
   left = corrections.left_behind(ledger, part => opened.has_contents(layout.home(:part(part))))
@@ -61,7 +56,7 @@ pub fn update(
 }
 
 // Lists what `sync` would create or move, and the parts that are frozen or left behind.
-pub fn status(path: Path, edit output: Text) -> Outcome {
+pub fn status(path: Path, edit output: Printout) -> Outcome {
   claim never uses files except [files.read, fleet.open_to_read]
 
   opened = fleet.open_to_read(path)
@@ -71,13 +66,13 @@ pub fn status(path: Path, edit output: Text) -> Outcome {
   survey = opened.survey(roster)
   left = left_behind(opened, ledger, survey)
   pending = plan.steps(now.assembly, roster, survey).filter(step => step is not :remove_if_empty(_))
-  for step in pending { add_line(edit output, "pending: {describe(step)}") }
+  for step in pending { output.add_line("pending: {step}") }
   outcome = list_warnings(now, left, edit output)
   if pending.is_empty() { outcome } else { :needs_attention }
 }
 
 // Moves the records that a corrected serial number left behind to the part that took its place.
-pub fn refile(path: Path, old_part: Serial, new_part: Serial, edit output: Text) -> Outcome {
+pub fn refile(path: Path, old_part: Serial, new_part: Serial, edit output: Printout) -> Outcome {
   // It saves no report, and makes no file or folder.
   claim never uses files except [
     files.read,
@@ -137,22 +132,19 @@ pub fn refile(path: Path, old_part: Serial, new_part: Serial, edit output: Text)
     fail Refusal { message }
   }
 
-  var done = List<Step>()
-  opened.refile(planned, may_remove: steps.has(:remove_if_empty(from)), edit done) catch e {
-    opened.put_back(planned, edit done) catch undoing {
-      for step in done { add_line(edit output, describe(step)) }
+  opened.refile(planned, may_remove: steps.has(:remove_if_empty(from)), edit output.done) catch e {
+    opened.put_back(planned, edit output.done) catch undoing {
       fail Refusal { message: "{e.unquoted()}. Undoing the moves failed too: {undoing.unquoted()}" }
     }
 
     fail e
   }
 
-  for step in done { add_line(edit output, describe(step)) }
   list_warnings(now, left_behind(opened, ledger, survey), edit output)
 }
 
 // Copies out an aircraft as it stood when `day` ended.
-pub fn copy_out(path: Path, name: Str, day: time.Date, to: Path, edit output: Text) -> Outcome {
+pub fn copy_out(path: Path, name: Str, day: time.Date, to: Path, edit output: Printout) -> Outcome {
   claim never uses files except [files.read, fleet.open_to_read, file_trees.save_tree_preserving]
 
   // A copy inside the fleet would give each of its parts a second folder.
@@ -176,10 +168,10 @@ pub fn copy_out(path: Path, name: Str, day: time.Date, to: Path, edit output: Te
   }
 
   parts = (sale.paths.size - 1).with_noun("part", "parts")
-  add_line(edit output, "copied {aircraft} as it stood on {day}, with {parts}")
+  output.add_line("copied {aircraft} as it stood on {day}, with {parts}")
   for (part, reason) in sale.doubts {
     place = if sale.paths.has(:part(part)) { "copied" } else { "left out" }
-    add_line(edit output, "in doubt {part} ({place}): {reason}")
+    output.add_line("in doubt {part} ({place}): {reason}")
   }
 
   if sale.doubts.is_empty() { :in_order } else { :needs_attention }
@@ -218,22 +210,14 @@ fn left_behind(opened: Fleet, ledger: Ledger, survey: Survey) -> LeftBehind {
   })
 }
 
-fn describe(step: Step) -> Text {
-  match step {
-    :create(_, path) => "create {path}"
-    :move(from, to) => "move {from} -> {to}"
-    :remove_if_empty(path) => "remove empty {path}"
-  }
-}
-
-fn list_warnings(now: Replay, left: LeftBehind, edit output: Text) -> Outcome {
+fn list_warnings(now: Replay, left: LeftBehind, edit output: Printout) -> Outcome {
   for part in now.evidence.frozen.keys().sorted() {
     path = layout.path_of(now.assembly, :part(part))
-    add_line(edit output, "frozen {path}: {now.evidence.frozen[part]}")
+    output.add_line("frozen {path}: {now.evidence.frozen[part]}")
   }
 
   for part in left.parts.keys().sorted() {
-    add_line(edit output, "left behind {layout.home(:part(part))}: {left.parts[part]}")
+    output.add_line("left behind {layout.home(:part(part))}: {left.parts[part]}")
   }
 
   if now.evidence.frozen.is_empty() and left.parts.is_empty() {
@@ -242,6 +226,3 @@ fn list_warnings(now: Replay, left: LeftBehind, edit output: Text) -> Outcome {
     :needs_attention
   }
 }
-
-// A path may have a name in it that anyone chose, so control characters are escaped.
-fn add_line(edit output: Text, line: Str) { output.add("{printf.replace_control_chars(line)}\n") }

@@ -7,6 +7,7 @@ import system
 import time
 import ./commands { Outcome }
 import ./fleet { Refusal }
+import ./printout { Printout }
 
 // Keeps each part's records inside the folder of whatever it's fitted to. Exits with 0 if all is in
 // order, 1 if the work is done but something needs attention, and 2 if it failed.
@@ -63,7 +64,7 @@ claim before file_trees.save_tree_preserving(_, options, _, _, _) {
   not options.replace_target and options.mode == 0o600 and options.special_files is :reject
 }
 
-fn run(command: Command, edit output: Text) -> Outcome {
+fn run(command: Command, edit output: Printout) -> Outcome {
   match command {
     :init(folder) => {
       fleet.create(folder.path())
@@ -85,7 +86,7 @@ fn run(command: Command, edit output: Text) -> Outcome {
 
 fn main() -> u8 {
   command = cli.read<Command>("records") catch e { return cli.report(e) }
-  var output = ""
+  var output = Printout.new()
   exit_code = run(command, edit output).exit_code catch e {
     report_failure(match e {
       Refusal(refusal) => refusal.message
@@ -94,7 +95,7 @@ fn main() -> u8 {
     })
   }
 
-  io.write_stdout(output) catch e { return report_failure("the output was lost: {e}") }
+  io.write_stdout(output.text()) catch e { return report_failure("the output was lost: {e}") }
   exit_code
 }
 

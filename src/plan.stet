@@ -11,6 +11,16 @@ pub type Step =
   | move(from: Text, to: Text)
   | remove_if_empty(path: Text)  // for a name that only corrected or canceled reports have
 
+pub Step is Shown {
+  fn text(self) -> Text {
+    match self {
+      :create(_, path) => "create {path}"
+      :move(from, to) => "move {from} -> {to}"
+      :remove_if_empty(path) => "remove empty {path}"
+    }
+  }
+}
+
 pub fn steps(assembly: Assembly, roster: Roster, survey: Survey) -> List<Step> {
   take_off(assembly, survey) + put_on(assembly, roster, survey) + tidy(roster, survey)
 }
