@@ -50,9 +50,7 @@ pub fn update(
     fail Refusal { message: "{e.unquoted()}. The reports are saved, so mend that and run sync" }
   }
 
-  // A part that no report fits is in loose/ by now.
-  left = corrections.left_behind(ledger, part => opened.has_contents(layout.home(:part(part))))
-  list_warnings(now, left, edit output)
+  list_warnings(now, opened.left_behind(ledger, survey, :after_moves), edit output)
 }
 
 // Lists what `sync` would create or move, and the parts that are frozen or left behind.
@@ -64,7 +62,7 @@ pub fn status(path: Path, edit output: Printout) -> Outcome {
   roster = Roster.of(ledger)
   now = replay.run(ledger, none)
   survey = opened.survey(roster)
-  left = left_behind(opened, ledger, survey)
+  left = opened.left_behind(ledger, survey, :as_surveyed)
   pending = plan.steps(now.assembly, roster, survey).filter(step => step is not :remove_if_empty(_))
   for step in pending { output.add_line("pending: {step}") }
   outcome = list_warnings(now, left, edit output)
@@ -108,7 +106,7 @@ pub fn refile(path: Path, old_part: Serial, new_part: Serial, edit output: Print
     }
   }
 
-  if not left_behind(opened, ledger, survey).parts.has(old_part) {
+  if not opened.left_behind(ledger, survey, :as_surveyed).parts.has(old_part) {
     fail Refusal { message: "{old_part} isn't left behind" }
   }
 
@@ -140,7 +138,7 @@ pub fn refile(path: Path, old_part: Serial, new_part: Serial, edit output: Print
     fail e
   }
 
-  list_warnings(now, left_behind(opened, ledger, survey), edit output)
+  list_warnings(now, opened.left_behind(ledger, survey, :as_surveyed), edit output)
 }
 
 // Copies out an aircraft as it stood when `day` ended.
@@ -184,14 +182,7 @@ fn survey_for_copy(opened: Fleet, ledger: Ledger, roster: Roster) -> (Survey, Le
   loop {
     {
       survey = opened.survey(roster)
-
-      // A folder that has gone since the survey mustn't pass for an empty one.
-      left = corrections.left_behind(ledger, part => {
-        survey.paths.get(:part(part)) is some(path)
-          and not opened.folder.list_names(path).is_empty()
-      })
-
-      return (survey, left)
+      return (survey, opened.left_behind(ledger, survey, :for_copy))
     } catch e {
       message = match e {
         Refusal(refusal) => refusal.message
@@ -202,12 +193,6 @@ fn survey_for_copy(opened: Fleet, ledger: Ledger, roster: Roster) -> (Survey, Le
       last_failure = message
     }
   }
-}
-
-fn left_behind(opened: Fleet, ledger: Ledger, survey: Survey) -> LeftBehind {
-  corrections.left_behind(ledger, part => {
-    survey.paths.get(:part(part)) is some(path) and opened.has_contents(path)
-  })
 }
 
 fn list_warnings(now: Replay, left: LeftBehind, edit output: Printout) -> Outcome {

@@ -3,8 +3,10 @@
 import file_trees
 import io
 import system
+import ./corrections { LeftBehind }
 import ./layout { Muddle, Roster, Survey, new_folders }
 import ./ledger { Ledger }
+import ./names { Serial }
 import ./plan { Step }
 import ./refiling { Refiling }
 import ./reports
@@ -120,9 +122,29 @@ pub fn Fleet.survey(self, roster: Roster, allow_lost: Bool = false) -> Survey {
   survey
 }
 
-// Whether there's a folder at `path` with anything in it.
-pub fn Fleet.has_contents(self, path: Str) -> Bool {
-  @folder.stat(path)?.kind is some(:folder) and not @folder.list_names(path).is_empty()
+// How to look in the folder of a part that may be left behind.
+pub table Look | is_at_home: Bool | may_be_gone: Bool {
+  // The folder is where the survey found it. A refiling may have removed it since.
+  as_surveyed  | false            | true
+  // The moves have put it in loose/, and removed it if it was empty and no longer needed.
+  after_moves  | true             | true
+  // If it's gone, someone has moved it by hand, and a copy mustn't take it for an empty one.
+  for_copy     | false            | false
+}
+
+pub fn Fleet.left_behind(self, ledger: Ledger, survey: Survey, look: Look) -> LeftBehind {
+  corrections.left_behind(ledger, part => @has_contents(part, survey, look))
+}
+
+fn Fleet.has_contents(self, part: Serial, survey: Survey, look: Look) -> Bool {
+  path = if look.is_at_home {
+    layout.home(:part(part))
+  } else {
+    survey.paths.get(:part(part)) else return false
+  }
+
+  if look.may_be_gone and @folder.stat(path)?.kind is not some(:folder) { return false }
+  not @folder.list_names(path).is_empty()
 }
 
 // Makes sure that all that the reports name have a folder that will outlast a power cut, even if
