@@ -8,12 +8,12 @@ import ./fleet { Fleet, Refusal }
 import ./layout { Roster, Survey }
 import ./ledger { Ledger }
 import ./names { Serial }
-import ./plan
 import ./printout { Printout }
 import ./refiling { Refiling }
 import ./replay { Replay }
 import ./reports { Report }
 import ./sale { Sale }
+import ./standing { Standing }
 
 pub table Outcome | exit_code: u8 {
   in_order        | 0
@@ -37,20 +37,18 @@ pub fn update(
   if has_news { opened.check_columns() }
   expected = layout.current_holders(ledger)
   ledger.add(arrived)
-  roster = Roster.of(ledger, expected)
-  now = replay.run(ledger, none)
-  survey = opened.survey(roster, allow_lost: create_missing)
-  steps = plan.steps(now.assembly, roster, survey)
+  standing = Standing.of(opened, ledger, expected, allow_lost: create_missing)
 
   // The reports are saved before anything moves, so that `sync` can finish whatever is cut short.
   // The new folders are made before that, so that a folder can only be missing if it was lost.
-  opened.make_new_folders(roster, survey)
-  if has_news { opened.save(ledger) }
-  opened.apply(steps, edit output.done) catch e {
+  opened.make_new_folders(standing.roster, standing.survey)
+  if has_news { opened.save(standing.ledger) }
+  opened.apply(standing.steps, edit output.done) catch e {
     fail Refusal { message: "{e.unquoted()}. The reports are saved, so mend that and run sync" }
   }
 
-  list_warnings(now, opened.left_behind(ledger, survey, :after_moves), edit output)
+  left = opened.left_behind(standing.ledger, standing.survey, :after_moves)
+  list_warnings(standing.now, left, edit output)
 }
 
 // Lists what `sync` would create or move, and the parts that are frozen or left behind.
@@ -58,14 +56,11 @@ pub fn status(path: Path, edit output: Printout) -> Outcome {
   claim never uses files except [files.read, fleet.open_to_read]
 
   opened = fleet.open_to_read(path)
-  ledger = opened.load()
-  roster = Roster.of(ledger)
-  now = replay.run(ledger, none)
-  survey = opened.survey(roster)
-  left = opened.left_behind(ledger, survey, :as_surveyed)
-  pending = plan.steps(now.assembly, roster, survey).filter(step => step is not :remove_if_empty(_))
+  standing = Standing.of(opened, opened.load())
+  left = opened.left_behind(standing.ledger, standing.survey, :as_surveyed)
+  pending = standing.pending()
   for step in pending { output.add_line("pending: {step}") }
-  outcome = list_warnings(now, left, edit output)
+  outcome = list_warnings(standing.now, left, edit output)
   if pending.is_empty() { outcome } else { :needs_attention }
 }
 
@@ -95,12 +90,9 @@ pub fn refile(path: Path, old_part: Serial, new_part: Serial, edit output: Print
   }
 
   opened = fleet.open_to_edit(path)
-  ledger = opened.load()
-  roster = Roster.of(ledger)
-  now = replay.run(ledger, none)
-  survey = opened.survey(roster)
-  steps = plan.steps(now.assembly, roster, survey)
-  if steps.any(step => step is not :remove_if_empty(_)) {
+  standing = Standing.of(opened, opened.load())
+  Standing { ledger, roster, now, survey, steps } = standing
+  if not standing.pending().is_empty() {
     fail Refusal {
       message: "{old_part} can't be refiled while there are folders to create or move. Run sync",
     }
