@@ -91,46 +91,11 @@ pub fn refile(path: Path, old_part: Serial, new_part: Serial, edit output: Print
 
   opened = fleet.open_to_edit(path)
   standing = Standing.of(opened, opened.load())
-  Standing { ledger, roster, now, survey, steps } = standing
-  if not standing.pending().is_empty() {
-    fail Refusal {
-      message: "{old_part} can't be refiled while there are folders to create or move. Run sync",
-    }
-  }
-
-  if not opened.left_behind(ledger, survey, :as_surveyed).parts.has(old_part) {
-    fail Refusal { message: "{old_part} isn't left behind" }
-  }
-
-  successors = corrections.successors_of(ledger, old_part)
-  if successors.size > 1 {
-    fail Refusal {
-      message: "the reports that once named {old_part} now name {successors.join(", ")}. "
-        + "Divide its records by hand",
-    }
-  }
-
-  if successors != [new_part] {
-    fail Refusal { message: "no report that once named {old_part} now names {new_part}" }
-  }
-
-  (from, to) = (layout.home(:part(old_part)), layout.path_of(now.assembly, :part(new_part)))
-  planned = Refiling.of(from, to, opened.folder.list(from), survey)
-  taken = Set.of(opened.folder.list_names(to))
-  part_names = layout.fitted_names(ledger, :part(new_part))
-  if planned.obstacle(taken, part_names, survey, roster) is some(message) {
-    fail Refusal { message }
-  }
-
-  opened.refile(planned, may_remove: steps.has(:remove_if_empty(from)), edit output.done) catch e {
-    opened.put_back(planned, edit output.done) catch undoing {
-      fail Refusal { message: "{e.unquoted()}. Undoing the moves failed too: {undoing.unquoted()}" }
-    }
-
-    fail e
-  }
-
-  list_warnings(now, opened.left_behind(ledger, survey, :as_surveyed), edit output)
+  planned = refiling.prepare(opened, standing, old_part, new_part)
+  may_remove = standing.steps.has(:remove_if_empty(planned.from))
+  opened.refile(planned, may_remove, edit output.done)
+  left = opened.left_behind(standing.ledger, standing.survey, :as_surveyed)
+  list_warnings(standing.now, left, edit output)
 }
 
 // Copies out an aircraft as it stood when `day` ended.

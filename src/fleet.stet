@@ -222,9 +222,19 @@ pub fn Fleet.apply(self, steps: [Step], edit done: List<Step>) {
   _ = @folder.remove_folder_if_empty(new_folders)
 }
 
-// Moves the records, and then removes their old folder if it's empty and `may_remove`. Each change
-// is added to `done`, even if a later one fails.
+// Moves the records, and then removes their old folder if it's empty and `may_remove`. If that
+// fails, the records are put back. `done` ends up with the changes that stand.
 pub fn Fleet.refile(self, planned: Refiling, may_remove: Bool, edit done: List<Step>) {
+  @move_records(planned, may_remove, edit done) catch e {
+    @put_back(planned, edit done) catch undoing {
+      fail Refusal { message: "{e.unquoted()}. Undoing the moves failed too: {undoing.unquoted()}" }
+    }
+
+    fail e
+  }
+}
+
+fn Fleet.move_records(self, planned: Refiling, may_remove: Bool, edit done: List<Step>) {
   // As in `apply`, records mustn't move into a folder that a power cut could take away.
   @folder.sync_tree()
   for record in planned.records {
@@ -240,7 +250,7 @@ pub fn Fleet.refile(self, planned: Refiling, may_remove: Bool, edit done: List<S
 }
 
 // Undoes the moves of a refiling that failed, and leaves in `done` any that it can't.
-pub fn Fleet.put_back(self, planned: Refiling, edit done: List<Step>) {
+fn Fleet.put_back(self, planned: Refiling, edit done: List<Step>) {
   while done.last() is some(:move(from, to)) {
     @folder.rename_new(to, from, durable: false)
     _ = done.pop()
