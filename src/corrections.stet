@@ -1,9 +1,9 @@
 // Finds the records and the parts that a corrected serial number may have parted from their part.
 // Records are only moved if the user asks, since the old number may be a real part's.
 import ./layout
-import ./ledger { Ledger, split }
+import ./ledger { Ledger, Revisions }
 import ./names { Serial }
-import ./reports { Report, ReportId }
+import ./reports { ReportId }
 
 // Each part has the first of its reasons in text order, by report and then by serial number.
 pub data LeftBehind {
@@ -14,12 +14,11 @@ pub data LeftBehind {
 
 // `has_contents` says whether a part's folder has anything in it.
 pub fn left_behind<E>(ledger: Ledger, has_contents: fn(Serial) -> Bool fails E) -> LeftBehind {
-  by_report = ledger.reports.chunks_by(report => report.id[..])
-  revised =
-    by_report.filter(revisions => revisions[0].revision < revisions[revisions.size - 1].revision)
-  var abandoned = Set.of(revised.flat_map(revisions => parts_in(split(revisions).0)))
+  by_report = ledger.by_report()
+  revised = by_report.filter(revisions => not revisions.earlier.is_empty())
+  var abandoned = Set.of(revised.flat_map(revisions => revisions.once_named()))
   for revisions in by_report {
-    for report in split(revisions).1 {
+    for report in revisions.highest {
       if report.part() is some(part) { _ = abandoned.swap_remove(part) }
     }
   }
@@ -28,12 +27,11 @@ pub fn left_behind<E>(ledger: Ledger, has_contents: fn(Serial) -> Bool fails E) 
   still_named = first_reports_on(abandoned.difference(with_contents), by_report)
   var found = LeftBehind {}
   for revisions in revised {
-    (earlier, highest) = split(revisions)
-    was = parts_in(earlier).filter(part => with_contents.has(part) or still_named.has(part))
-    now = parts_in(highest)
+    was = revisions.once_named().filter(part => with_contents.has(part) or still_named.has(part))
+    now = revisions.now_named()
     if was.is_empty() or now.is_empty() { continue }
 
-    id = revisions[0].id
+    id = revisions.id()
     for part in was {
       ending = still_named.get(part).map(other => ", and {other} still names {part}") else ""
       _ = found.parts.get_or_insert(part, "{id} now names {now[0]}{ending}")
@@ -50,10 +48,10 @@ pub fn left_behind<E>(ledger: Ledger, has_contents: fn(Serial) -> Bool fails E) 
 }
 
 // Returns those of the parts that a report that counts has as its holder, each with the first such.
-fn first_reports_on(parts: Set<Serial>, by_report: [[Report]]) -> Map<Serial, ReportId> {
+fn first_reports_on(parts: Set<Serial>, by_report: [Revisions]) -> Map<Serial, ReportId> {
   var first = Map<Serial, ReportId>()
   for revisions in by_report {
-    for report in split(revisions).1 {
+    for report in revisions.highest {
       if report.slot()?.holder is some(:part(part)) and parts.has(part) {
         _ = first.get_or_insert(part, report.id)
       }
@@ -66,15 +64,9 @@ fn first_reports_on(parts: Set<Serial>, by_report: [[Report]]) -> Map<Serial, Re
 // Returns the parts that the reports that once named `was` now name, in text order.
 pub fn successors_of(ledger: Ledger, was: Serial) -> List<Serial> {
   var successors = Set<Serial>()
-  for revisions in ledger.reports.chunks_by(report => report.id[..]) {
-    (earlier, highest) = split(revisions)
-    if parts_in(earlier).has(was) { successors.extend(parts_in(highest)) }
+  for revisions in ledger.by_report() {
+    if revisions.once_named().has(was) { successors.extend(revisions.now_named()) }
   }
 
   successors.keys().sorted()
-}
-
-// Returns the parts that are fitted, removed or seen, in text order.
-fn parts_in(reports: [Report]) -> List<Serial> {
-  reports.filter_map(report => report.part().map(part => Text(part))).sorted()
 }

@@ -1,6 +1,6 @@
 // Every report that has ever arrived, in a form that forgets the order of arrival. All else is
 // worked out from a Ledger, so nothing else can depend on that order.
-import ./names { Slot }
+import ./names { Serial, Slot }
 import ./reports { Content, Event, Finding, Report, ReportId }
 
 pub type Ledger { pub readonly reports: List<Report> = [] }
@@ -79,7 +79,7 @@ pub fn Ledger.entries(self) -> List<Entry> {
       }
     }
 
-    versions = split(revisions).1
+    versions = split(revisions).highest
     spec earlier = entries
     for index, version in versions {
       invariant every entry in entries { @says(entry.event) }
@@ -107,7 +107,7 @@ pub fn Ledger.inspections(self) -> List<Inspection> {
   for revisions in @reports.chunks_by(id_of) {
     invariant every inspection in inspections { @finds(inspection.finding) }
 
-    versions = split(revisions).1
+    versions = split(revisions).highest
     for version in versions {
       invariant every inspection in inspections { @finds(inspection.finding) }
 
@@ -120,18 +120,34 @@ pub fn Ledger.inspections(self) -> List<Inspection> {
   inspections
 }
 
-// Splits one report's revisions into the earlier ones and the versions of the highest.
-pub fn split(revisions: [Report]) -> ([Report], [Report]) {
+// All that has arrived under one report's number. Only the highest revision counts, and it has
+// several versions if it's disputed.
+pub data Revisions { earlier: [Report], highest: [Report] }
+
+// Returns each report's revisions, in text order by report.
+pub fn Ledger.by_report(self) -> List<Revisions> { @reports.chunks_by(id_of).map(split) }
+
+pub fn Revisions.id(self) -> Str { @highest[0].id }
+
+// Both of these return the parts that are fitted, removed or seen, in text order.
+pub fn Revisions.once_named(self) -> List<Serial> { parts_in(@earlier) }
+pub fn Revisions.now_named(self) -> List<Serial> { parts_in(@highest) }
+
+fn parts_in(reports: [Report]) -> List<Serial> {
+  reports.filter_map(report => report.part().map(part => Text(part))).sorted()
+}
+
+fn split(revisions: [Report]) -> Revisions {
   claim if is_rising(revisions) {
     every report: Report {
-      result.1.has(report)
+      result.highest.has(report)
         == (revisions.has(report) and report.revision == revisions[revisions.size - 1].revision)
     }
   }
 
   highest = revisions[revisions.size - 1].revision
   at = revisions.partition_point(report => report.revision < highest)
-  (revisions[..at], revisions[at..])
+  Revisions { earlier: revisions[..at], highest: revisions[at..] }
 }
 
 spec fn is_rising(revisions: [Report]) -> Bool {
