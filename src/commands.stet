@@ -158,11 +158,12 @@ fn list_warnings(now: Replay, left: LeftBehind, edit output: Printout) -> Outcom
     output.add_line("frozen {path}: {now.evidence.frozen[part]}")
   }
 
-  for part in left.parts.keys().sorted() {
-    output.add_line("left behind {layout.home(:part(part))}: {left.parts[part]}")
+  for part in left.by_old_part.keys().sorted() {
+    warning = left.by_old_part[part].old_part_warning()
+    output.add_line("left behind {layout.home(:part(part))}: {warning}")
   }
 
-  if now.evidence.frozen.is_empty() and left.parts.is_empty() {
+  if now.evidence.frozen.is_empty() and left.by_old_part.is_empty() {
     :in_order
   } else {
     :needs_attention

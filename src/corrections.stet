@@ -5,60 +5,94 @@ import ./ledger { Ledger, Revisions }
 import ./names { Serial }
 import ./reports { ReportId }
 
-// Each part has the first of its reasons in text order, by report and then by serial number.
+// A report that `was` about a part that's left behind, and is `now` about another.
+pub data Correction { report: ReportId, was: Serial, now: Serial, remains: Remains }
+
+// Why the old part is left behind. If both reasons fit, it's the first.
+pub type Remains =
+  | contents             // its folder has something in it
+  | holder_in(ReportId)  // this is the first report that counts and has it as its holder
+
+// Words the warning about the old part, for the commands that list what needs attention.
+pub fn Correction.old_part_warning(self) -> Text {
+  match @remains {
+    :contents => "{@report} now names {@now}"
+    :holder_in(other) => "{@report} now names {@now}, and {other} still names {@was}"
+  }
+}
+
+// Words the warning about the new part, for a copy that has it aboard.
+pub fn Correction.new_part_warning(self) -> Text {
+  match @remains {
+    :contents => "{@report} once named {@was}, and {layout.home(:part(@was))} isn't empty"
+    :holder_in(other) => "{@report} once named {@was}, and {other} still does"
+  }
+}
+
+// Each part has the first of its corrections in text order, by report and then by serial number.
 pub data LeftBehind {
-  parts: Map<Serial, Text> = Map(),
-  // The parts that the corrections name instead, whose records or parts those may be.
-  successors: Map<Serial, Text> = Map(),
+  by_old_part: Map<Serial, Correction> = Map(),
+  by_new_part: Map<Serial, Correction> = Map(),
 }
 
 // `has_contents` says whether a part's folder has anything in it.
 pub fn left_behind<E>(ledger: Ledger, has_contents: fn(Serial) -> Bool fails E) -> LeftBehind {
   by_report = ledger.by_report()
-  revised = by_report.filter(revisions => not revisions.earlier.is_empty())
-  var abandoned = Set.of(revised.flat_map(revisions => revisions.once_named()))
-  for revisions in by_report {
-    for report in revisions.highest {
-      if report.part() is some(part) { _ = abandoned.swap_remove(part) }
-    }
-  }
-
-  with_contents = abandoned.filter(part => has_contents(part))
-  still_named = first_reports_on(abandoned.difference(with_contents), by_report)
+  remains = remains_of(abandoned_parts(by_report), by_report, has_contents)
   var found = LeftBehind {}
-  for revisions in revised {
-    was = revisions.once_named().filter(part => with_contents.has(part) or still_named.has(part))
-    now = revisions.now_named()
-    if was.is_empty() or now.is_empty() { continue }
+  for revisions in by_report {
+    old_parts = revisions.once_named().filter(part => remains.has(part))
+    if old_parts.is_empty() { continue }
+    new_parts = revisions.now_named()
+    if new_parts.is_empty() { continue }
 
-    id = revisions.id()
-    for part in was {
-      ending = still_named.get(part).map(other => ", and {other} still names {part}") else ""
-      _ = found.parts.get_or_insert(part, "{id} now names {now[0]}{ending}")
+    (report, was, now) = (revisions.id(), old_parts[0], new_parts[0])
+    for part in old_parts {
+      correction = Correction { report, was: part, now, remains: remains[part] }
+      _ = found.by_old_part.get_or_insert(part, correction)
     }
 
-    remains = still_named.get(was[0]).map(other => "{other} still does")
-      else "{layout.home(:part(was[0]))} isn't empty"
-    for part in now {
-      _ = found.successors.get_or_insert(part, "{id} once named {was[0]}, and {remains}")
+    for part in new_parts {
+      correction = Correction { report, was, now: part, remains: remains[was] }
+      _ = found.by_new_part.get_or_insert(part, correction)
     }
   }
 
   found
 }
 
-// Returns those of the parts that a report that counts has as its holder, each with the first such.
-fn first_reports_on(parts: Set<Serial>, by_report: [Revisions]) -> Map<Serial, ReportId> {
-  var first = Map<Serial, ReportId>()
+// Returns the parts that some report once named, and that no report names now.
+fn abandoned_parts(by_report: [Revisions]) -> Set<Serial> {
+  var abandoned = Set.of(by_report.flat_map(revisions => revisions.once_named()))
   for revisions in by_report {
     for report in revisions.highest {
-      if report.slot()?.holder is some(:part(part)) and parts.has(part) {
-        _ = first.get_or_insert(part, report.id)
+      if report.part() is some(part) { _ = abandoned.swap_remove(part) }
+    }
+  }
+
+  abandoned
+}
+
+// Says what remains with each of the abandoned parts, and leaves out those that have nothing.
+fn remains_of<E>(
+  abandoned: Set<Serial>,
+  by_report: [Revisions],
+  has_contents: fn(Serial) -> Bool fails E,
+) -> Map<Serial, Remains> {
+  var remains = Map<Serial, Remains>()
+  for part in abandoned {
+    if has_contents(part) { remains[part] = :contents }
+  }
+
+  for revisions in by_report {
+    for report in revisions.highest {
+      if report.slot()?.holder is some(:part(part)) and abandoned.has(part) {
+        _ = remains.get_or_insert(part, :holder_in(report.id))
       }
     }
   }
 
-  first
+  remains
 }
 
 // Returns the parts that the reports that once named `was` now name, in text order.

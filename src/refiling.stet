@@ -40,7 +40,7 @@ fn obstacle_between(
   }
 
   left = opened.left_behind(standing.ledger, standing.survey, :as_surveyed)
-  if not left.parts.has(old_part) { return "{old_part} isn't left behind" }
+  if not left.by_old_part.has(old_part) { return "{old_part} isn't left behind" }
 
   successors = corrections.successors_of(standing.ledger, old_part)
   if successors.size > 1 {

@@ -31,8 +31,10 @@ pub fn Sale.of(
   settled = Inspected.of(then.evidence.undisputed.filter(it => it.finding.date == day))
   var sale = Sale { then, settled, paths }
   var doubts = sale.reported_doubts(ledger, day)
-  for part, reason in left.successors {
-    if sale.paths.has(:part(part)) and not doubts.has(part) { doubts[part] = reason }
+  for part, correction in left.by_new_part {
+    if sale.paths.has(:part(part)) and not doubts.has(part) {
+      doubts[part] = correction.new_part_warning()
+    }
   }
 
   sale.doubts = doubts.map((part, reason) => (part, reason)).sorted()

@@ -132,9 +132,14 @@ test "an inspection on the chosen day settles its part and its position, whateve
   expect doubts_on(3, lines + ["3 seen A N1/a", "R5.1 cancel"]) == "A+ B C"
 }
 
+// A's records were left behind under another serial number.
+fn left_for_a() -> LeftBehind {
+  corrections.left_behind(ledger_of(["C.1 1 seen TYPO loose", "C.2 1 seen A loose"]), _ => true)
+}
+
 test "a part that's seen on the chosen day is still flagged if its records were left behind" {
-  left = LeftBehind { successors: Map.of_pairs([("A", "left behind")]) }
-  expect Sale.of(ledger_of(["3 seen A N1/a"]), "N1", day(3), left).doubts == [("A", "left behind")]
+  expect Sale.of(ledger_of(["3 seen A N1/a"]), "N1", day(3), left_for_a()).doubts
+    == [("A", "C once named TYPO, and loose/part=TYPO isn't empty")]
 }
 
 test "a part aboard is flagged if an inspection takes it off before a removal does" {
@@ -180,8 +185,7 @@ test "the earliest inspection is named, and then the first in text order" {
   expect reasons_on(3, lines) == "A I10"
   expect reasons_on(3, lines + ["H.1 5 empty N1/a"]) == "A H"
 
-  left = LeftBehind { successors: Map.of_pairs([("A", "left behind")]) }
-  expect Sale.of(ledger_of(lines), "N1", day(3), left).doubts[0].1.starts_with("I10 shows")
+  expect Sale.of(ledger_of(lines), "N1", day(3), left_for_a()).doubts[0].1.starts_with("I10 shows")
 }
 
 fn check_doubts(steps: [Step]) {
