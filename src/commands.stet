@@ -4,9 +4,11 @@ import io
 import time
 import ./copying
 import ./corrections { LeftBehind }
+import ./doubts
 import ./fleet { Fleet, Refusal }
 import ./layout { Roster, Survey }
 import ./ledger { Ledger }
+import ./manifest
 import ./names { Serial }
 import ./printout { Printout }
 import ./refiling { Refiling }
@@ -116,20 +118,22 @@ pub fn copy_out(path: Path, name: Str, day: time.Date, to: Path, edit output: Pr
   }
 
   (survey, left) = survey_for_copy(opened, ledger, roster)
-  sale = Sale.of(ledger, aircraft, day, left)
-  copying.save(opened.folder, survey, sale, to) catch io.Error(failure) {
+  sale = Sale.of(ledger, aircraft, day)
+  in_doubt = doubts.find(sale, ledger, left)
+  listing = manifest.text(sale, in_doubt)
+  copying.save(opened.folder, survey, sale, listing, to) catch io.Error(failure) {
     if failure.reason is not :missing | :not_folder | :changed { fail failure }
     fail Refusal { message: "{failure.path} changed while it was being copied. Try again" }
   }
 
   parts = (sale.paths.size - 1).with_noun("part", "parts")
   output.add_line("copied {aircraft} as it stood on {day}, with {parts}")
-  for (part, reason) in sale.doubts {
+  for (part, reason) in in_doubt {
     place = if sale.paths.has(:part(part)) { "copied" } else { "left out" }
     output.add_line("in doubt {part} ({place}): {reason}")
   }
 
-  if sale.doubts.is_empty() { :in_order } else { :needs_attention }
+  if in_doubt.is_empty() { :in_order } else { :needs_attention }
 }
 
 // A folder that's moved meanwhile can be met twice or not at all, even if the copy doesn't take it.

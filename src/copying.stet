@@ -19,15 +19,11 @@ const chunk_bytes = 1 << 20
 type Item = folder(to: Text, details: EntryMetadata) | file(from: Text, to: Text, listed: io.Stat)
 
 // Makes the new folder `to`, which appears whole or not at all, and which only its owner can enter.
-pub fn save(source: io.Folder, survey: Survey, sale: Sale, to: Path) {
+pub fn save(source: io.Folder, survey: Survey, sale: Sale, take manifest: Text, to: Path) {
   // Everything is made private, whatever the user's umask. That stays so for the top folder, while
   // each entry inside it is then given its own mode.
   umask = ProcessControl.umask(0o077)
-  var copier = Copier {
-    manifest: sale.manifest(),
-    items: list_items(source, survey, sale, umask),
-    umask,
-  }
+  var copier = Copier { manifest, items: list_items(source, survey, sale, umask), umask }
 
   options = system.TreeOptions {
     max_total_bytes: Size.largest(),

@@ -50,6 +50,9 @@ pub fn line_of(report: Report) -> Text {
   }
 }
 
+// Gives each line its report's number, so that taking some out renames none.
+pub fn numbered(lines: [Text]) -> List<Text> { reports_of(lines).map(report => line_of(report)) }
+
 pub fn ledger_of(lines: [Text]) -> Ledger {
   var all = Ledger.new()
   all.add(reports_of(lines))

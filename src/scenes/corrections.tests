@@ -1,6 +1,7 @@
 // The parts that a corrected serial number leaves behind, and the warnings about them.
 import csv
 import server/scenarios { read_file, run_command, write_file }
+import ../doubts
 import ../machine {
   add_with_records, before_swap, files_in, folders_in, is_folder, move_by_hand, needs_attention,
   owner_of, succeed, with_fleet, with_own_reports, write_logs, write_reports,
@@ -131,10 +132,10 @@ test "just the parts that are left behind are flagged, each for its first reason
 
     // A reason that the reports alone give comes first.
     copied = run_command("copy f N1 --on {day(2)} --to sale")
-    by_reports = Sale.of(ledger_of(lines), "N1", day(2))
+    by_reports = doubts.sell(ledger_of(lines), 2)
     var reasons = Map.of_pairs(by_reports.doubts)
     for (id, was, now) in left_behind(lines) {
-      if by_reports.paths.has(:part(now)) and not reasons.has(now) {
+      if by_reports.sale.paths.has(:part(now)) and not reasons.has(now) {
         ending = still_naming(was, lines).map(other => "{other} still does")
           else "loose/part={was} isn't empty"
         reasons[now] = "{id} once named {was}, and {ending}"
@@ -142,7 +143,7 @@ test "just the parts that are left behind are flagged, each for its first reason
     }
 
     expect copied.stdout.lines()[1..].map(line => "{line}") == reasons.keys().sorted().map(part => {
-      place = if by_reports.paths.has(:part(part)) { "copied" } else { "left out" }
+      place = if by_reports.sale.paths.has(:part(part)) { "copied" } else { "left out" }
       "in doubt {part} ({place}): {reasons[part]}"
     })
 
