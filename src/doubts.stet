@@ -1,90 +1,158 @@
 // Finds the parts that may be wrongly in a sale copy, wrongly left out or short of records.
 import time
-import ./corrections { LeftBehind }
+import ./corrections { Correction, LeftBehind }
 import ./disputes { Inspected }
-import ./evidence { Contradiction }
+import ./evidence { Contradiction, Guess }
 import ./ledger { Entry, Inspection, Ledger }
 import ./names { Serial, Slot }
 import ./replay
 import ./reports { Finding }
 import ./sale { Sale }
 
-// Returns the parts that are in doubt, in order of serial number, each with its reason.
-pub fn find(sale: Sale, ledger: Ledger, left: LeftBehind) -> List<(Serial, Text)> {
-  settled = Inspected.of(sale.then.evidence.undisputed.filter(it => it.finding.date == sale.day))
-  var doubts = Clues { sale, settled }.reported_doubts(ledger)
-  for part, correction in left.by_new_part {
-    if sale.paths.has(:part(part)) and not doubts.has(part) {
-      doubts[part] = correction.new_part_warning()
+// The reasons in "What a copy flags" in NOTES.md, in the same order. A part has the first that
+// fits.
+type Doubt =
+  | frozen_aboard(Contradiction)
+  | missing_fitting(removal: Entry)
+  | unclear_report(Contradiction)
+  | unreported_move(Inspection)
+  | left_behind(Correction)
+
+Doubt is Shown {
+  fn text(self) -> Text {
+    match self {
+      :frozen_aboard(reason) | :unclear_report(reason) => "{reason}"
+      :missing_fitting(removal) => "{Contradiction.work(removal, :not_fitted)}"
+      :unreported_move(look) =>
+        "{look.report} shows on {look.finding.date} that it has moved, and no report says when"
+      :left_behind(correction) => correction.new_part_warning()
     }
   }
-
-  doubts.map((part, reason) => (part, reason)).sorted()
 }
 
+// Returns the parts that are in doubt, in order of serial number, each with its reason.
+pub fn find(sale: Sale, ledger: Ledger, left: LeftBehind) -> List<(Serial, Text)> {
+  clues = Clues.of(sale, ledger)
+  suspects = clues.suspects()
+  later = entries_about(suspects, ledger)
+    .filter(entry => entry.event.date > sale.day)
+    .group_by(entry => entry.event.part)
+  var doubts = Map<Serial, Doubt>()
+  for part in suspects {
+    changes = next_changes(later.get(part) else [])
+    doubts[part] = clues.frozen_aboard(part, changes)
+      else clues.missing_fitting(part, changes)
+      else clues.unclear_report(part)
+      else clues.unreported_move(part, changes)
+      else continue
+  }
+
+  for part, correction in left.by_new_part {
+    if sale.paths.has(:part(part)) { _ = doubts.get_or_insert(part, :left_behind(correction)) }
+  }
+
+  doubts.map((part, doubt) => (part, "{doubt}")).sorted()
+}
+
+// Each of the first four reasons involves a freeze or a later inspection, and none of them holds
+// for a part that was seen on the day.
+fn Clues.suspects(self) -> Set<Serial> {
+  Set.of(@freezes.keys() + @moved.keys()).filter(part => not @settled.parts.has(part))
+}
+
+// If a part freezes before it's taken off, a removal may be missing from any day since its fitting.
+// Here and below, `changes` are the part's next ones after the day of the sale.
+fn Clues.frozen_aboard(self, part: Serial, changes: [Entry]) -> Doubt? {
+  freeze = try @freezes.get(part)
+  then = @sale.then.evidence
+  seems_aboard = @sale.paths.has(:part(part))
+    or then.stays_of(part).any(stay => @sale.paths.has(stay.slot.holder))
+
+  // An inspection comes after anything else on its day.
+  leaves_first = @moved.get(part) is some(look) and look.finding.date < freeze.date()
+    or changes.any(entry => {
+      entry.event.action is :remove
+        and then.stay_at(part, entry.event.slot) is not none
+        and entry.event.date <= freeze.date()
+    })
+
+  if seems_aboard and not leaves_first { :frozen_aboard(freeze) } else { none }
+}
+
+// If a part next comes off a slot that no report has it in, the fitting may be missing from any
+// day.
+fn Clues.missing_fitting(self, part: Serial, changes: [Entry]) -> Doubt? {
+  removal = try changes.first_where(entry => {
+    entry.event.action is :remove and @may_lack(part, entry.event.slot)
+  })
+
+  if @first_seen.get(part) is some(date) and date < removal.event.date { return none }
+  :missing_fitting(removal)
+}
+
+// If a report could be taken another way, whether its part was aboard is only a guess.
+fn Clues.unclear_report(self, part: Serial) -> Doubt? {
+  guesses = try @guesses.get(part)
+  :unclear_report(guesses[0].reason)
+}
+
+// If an inspection is the first to tell that a part has moved, it may have moved on any day.
+fn Clues.unreported_move(self, part: Serial, changes: [Entry]) -> Doubt? {
+  look = try @moved.get(part)
+  if changes.any(entry => entry.event.date <= look.finding.date) { return none }
+  :unreported_move(look)
+}
+
+// What the reports say that bears on a sale.
 data Clues {
   sale: read Sale,
   // What the undisputed inspections of the day itself looked at.
   settled: Inspected,
-}
-
-// Returns the parts that the reports put in doubt, each with its reason.
-fn Clues.reported_doubts(self, ledger: Ledger) -> Map<Serial, Text> {
-  day = @sale.day
-  now = replay.run(ledger, none).evidence
-  frozen = now.freezes_beyond(day)
-  looks =
-    @looks_at(ledger.inspections().filter(it => it.finding.date > day), Set.of(now.undisputed))
-  suspects = Set.of(frozen.keys() + looks.moved.keys()).filter(part => not @settled.parts.has(part))
-  later = entries_about(suspects, ledger)
-    .filter(entry => entry.event.date > day)
-    .group_by(entry => entry.event.part)
-  guesses = @sale.then.evidence.open_guesses()
-    .filter(guess => @sale.paths.has(guess.slot.holder))
-    .group_by(guess => guess.part)
-  var doubts = Map<Serial, Text>()
-  for part in suspects {
-    changes = next_changes(later.get(part) else [])
-    if frozen.get(part) is some(first)
-        and @doubt_about(part, first, changes, looks) is some(reason) {
-      doubts[part] = "{reason}"
-    } else if guesses.get(part) is some(aboard) {
-      doubts[part] = "{aboard[0].reason}"
-    } else if looks.moved.get(part) is some(look)
-        and changes.all(entry => look.finding.date < entry.event.date) {
-      doubts[part] =
-        "{look.report} shows on {look.finding.date} that it has moved, and no report says when"
-    }
-  }
-
-  doubts
-}
-
-// What the inspections after the day of the sale say of each part.
-data Looks {
-  // The first that takes it from its place aboard, or sees it aboard where no report had it.
+  // Each part's first freeze that hadn't ended by the day. It may have begun later, and the part
+  // may have thawed since.
+  freezes: Map<Serial, Contradiction>,
+  // The guesses about positions aboard that were still open on the day.
+  guesses: Map<Serial, List<Guess>>,
+  // The first later inspection that takes a part from its place aboard, or sees it aboard where no
+  // report had it.
   moved: Map<Serial, Inspection> = Map(),
   // When an undisputed one first sees it.
-  seen: Map<Serial, time.Date> = Map(),
+  first_seen: Map<Serial, time.Date> = Map(),
 }
 
-// A disputed inspection moves nothing and accounts for nothing, but what it saw aboard may be true.
-fn Clues.looks_at(self, later: [Inspection], undisputed: Set<Inspection>) -> Looks {
-  var looks = Looks {}
-  for inspection in later {
-    finding = inspection.finding
-    if (finding.part, finding.slot) is (some(part), some(slot))
-        and not looks.seen.has(part)
-        and @may_lack(part, slot) {
-      _ = looks.moved.get_or_insert(part, inspection)
-    }
-
-    if not undisputed.has(inspection) { continue }
-    for part in @taken_off_by(finding) { _ = looks.moved.get_or_insert(part, inspection) }
-    if finding.part is some(part) { _ = looks.seen.get_or_insert(part, finding.date) }
+fn Clues.of(sale: Sale, ledger: Ledger) -> Clues {
+  then = sale.then.evidence
+  now = replay.run(ledger, none).evidence
+  var clues = Clues {
+    sale,
+    settled: Inspected.of(then.undisputed.filter(it => it.finding.date == sale.day)),
+    freezes: now.freezes_beyond(sale.day),
+    guesses: then.open_guesses()
+      .filter(guess => sale.paths.has(guess.slot.holder))
+      .group_by(guess => guess.part),
   }
 
-  looks
+  undisputed = Set.of(now.undisputed)
+  for inspection in ledger.inspections() {
+    if inspection.finding.date > sale.day { clues.note(inspection, undisputed.has(inspection)) }
+  }
+
+  clues
+}
+
+// Takes the later inspections in order. A disputed one moves nothing and accounts for nothing, but
+// what it saw aboard may be true.
+fn Clues.note(edit self, inspection: Inspection, is_undisputed: Bool) {
+  finding = inspection.finding
+  if (finding.part, finding.slot) is (some(part), some(slot))
+      and not @first_seen.has(part)
+      and @may_lack(part, slot) {
+    _ = @moved.get_or_insert(part, inspection)
+  }
+
+  if not is_undisputed { return }
+  for part in @taken_off_by(finding) { _ = @moved.get_or_insert(part, inspection) }
+  if finding.part is some(part) { _ = @first_seen.get_or_insert(part, finding.date) }
 }
 
 // Returns the parts aboard that can't be in their places if a finding is right.
@@ -135,33 +203,4 @@ fn next_changes(entries: [Entry]) -> List<Entry> {
   }
 
   []
-}
-
-// Says why a part may be wrongly in the copy, or wrongly left out. `first` is what froze it, before
-// or after the day of the sale, and `changes` are its next ones after that day.
-fn Clues.doubt_about(
-  self,
-  part: Serial,
-  first: Contradiction,
-  changes: [Entry],
-  looks: Looks,
-) -> Contradiction? {
-  then = @sale.then.evidence
-  removals = changes.filter(entry => entry.event.action is :remove)
-
-  // If it freezes before it's taken off, a removal may be missing from any day since its fitting.
-  // An inspection comes after anything else on its day.
-  seems_aboard = @sale.paths.has(:part(part))
-    or then.stays_of(part).any(stay => @sale.paths.has(stay.slot.holder))
-  leaves_first = looks.moved.get(part) is some(look) and look.finding.date < first.date()
-    or removals.any(entry => {
-      then.stay_at(part, entry.event.slot) is not none and entry.event.date <= first.date()
-    })
-
-  if seems_aboard and not leaves_first { return first }
-
-  // If it next comes off a slot that no report has it in, the fitting may be missing from any day.
-  entry = try removals.first_where(entry => @may_lack(part, entry.event.slot))
-  if looks.seen.get(part) is some(date) and date < entry.event.date { return none }
-  :work(entry, :not_fitted)
 }
