@@ -1,4 +1,4 @@
-// Decides which of one day's inspections are believed.
+// Decides which of one day's inspections are disputed.
 part proofs/disputes
 
 import ./evidence { Evidence }
@@ -6,7 +6,7 @@ import ./ledger { Entry, Inspection }
 import ./names { Holder, Serial, Slot, links }
 import ./reports { Finding, ReportId }
 
-pub type Objection = clash(first: ReportId, second: ReportId) | contested | ring
+pub type Objection = clash(first: ReportId, second: ReportId) | disputed_revision | ring
 
 pub data Dispute { inspection: Inspection, objection: Objection }
 
@@ -16,7 +16,8 @@ pub Dispute is Shown {
     opening = "{report} finds {finding} on {finding.date}, but"
     match @objection {
       :clash(first, second) => "{first} and {second} disagree about {finding.date}"
-      :contested => "{opening} that revision of {report} has also arrived with other contents"
+      :disputed_revision =>
+        "{opening} that revision of {report} has also arrived with other contents"
       :ring => "{opening} that has it inside itself"
     }
   }
@@ -54,8 +55,8 @@ pub fn judge(inspections: [Inspection], entries: [Entry], evidence: Evidence) ->
     if testimony.first_rival(inspection) is some(rival) {
       objection = Objection.clash(min(inspection.report, rival), max(inspection.report, rival))
       disputes.push(Dispute { inspection, objection })
-    } else if inspection.is_contested {
-      disputes.push(Dispute { inspection, objection: :contested })
+    } else if inspection.has_disputed_revision {
+      disputes.push(Dispute { inspection, objection: :disputed_revision })
     } else {
       undisputed.push(inspection)
     }
@@ -137,7 +138,7 @@ fn without_repeats(statements: [Statement]) -> List<Statement> {
 
 // Returns the first report in text order that can't be right if this inspection is.
 fn Testimony.first_rival(self, inspection: Inspection) -> ReportId? {
-  claim if result is none and not inspection.is_contested {
+  claim if result is none and not inspection.has_disputed_revision {
     every other: Finding { not (@has(other) and contradicts(inspection.finding, other)) }
   }
 
@@ -167,9 +168,9 @@ fn first_against(inspection: Inspection, statements: [Statement]) -> List<Report
   [rival.report]
 }
 
-// The versions of a contested revision aren't two reports.
+// The versions of a disputed revision aren't two reports.
 fn is_own_version(inspection: Inspection, report: ReportId) -> Bool {
-  inspection.is_contested and report == inspection.report
+  inspection.has_disputed_revision and report == inspection.report
 }
 
 // The parts that some inspections see, each with its place, and the slots that they look at.
@@ -189,7 +190,7 @@ pub fn Inspected.of(inspections: [Inspection]) -> Inspected {
   Inspected { parts, slots }
 }
 
-// Whether the finding's part would be inside itself, if all of these inspections were believed.
+// Whether the finding's part would be inside itself, if all of these inspections were right.
 fn Inspected.makes_ring(self, finding: Finding, evidence: Evidence) -> Bool {
   claim if not result and finding.part is some(part) and finding.slot is some(slot) {
     every chain: List<Serial> {
@@ -222,7 +223,7 @@ fn Inspected.makes_ring(self, finding: Finding, evidence: Evidence) -> Bool {
   reached.has(part)
 }
 
-// Returns what the reports would have a part on, if all of these inspections were believed.
+// Returns what the reports would have a part on, if all of these inspections were right.
 fn Inspected.holders_of(self, part: Serial, evidence: Evidence) -> List<Holder> {
   claim every holder: Holder { not @is_on(part, holder, evidence) or result.has(holder) }
 

@@ -14,7 +14,7 @@ import ./reports { Action, Event, Finding, ReportId }
 pub data Stay { part: Serial, slot: Slot, since: time.Date, report: ReportId, has_fitting: Bool }
 
 pub type Problem =
-  | contested
+  | disputed_revision
   | repeated
   | not_fitted
   | already_fitted(Stay)
@@ -43,7 +43,7 @@ fn describe(entry: Entry, problem: Problem) -> Text {
   event = entry.event
   verb = if event.action is :fit { "fits {event.part} to" } else { "removes {event.part} from" }
   objection = match problem {
-    :contested => "that revision of {entry.report} has also arrived with other contents"
+    :disputed_revision => "that revision of {entry.report} has also arrived with other contents"
     :repeated => "so does another report, and another undoes it that day, "
       + "so they may be one event or several"
     :not_fitted => "no report has it there"
@@ -139,7 +139,7 @@ pub spec fn has_action(entries: [Entry], part: Serial, slot: Slot, action: Actio
 
 // Whether no stay contradicts a part's being in a slot: none has the part elsewhere, or has another
 // part there, or puts the slot inside the part.
-pub spec fn Evidence.is_undisputed(self, part: Serial, slot: Slot) -> Bool {
+pub spec fn Evidence.is_uncontradicted(self, part: Serial, slot: Slot) -> Bool {
   (every stay in @stays_of(part) { stay.slot == slot })
     and (every other: Serial { other == part or not @has_stay(other, slot) })
     and every chain: List<Serial> { not (links(chain, slot.holder, part) and @is_chain(chain)) }
@@ -207,7 +207,7 @@ pub fn Evidence.add_day(edit self, entries: [Entry]) {
   // No contradiction is missed.
   claim every entry in entries {
     every stay in @stays_of(entry.event.part) {
-      @frozen.has(entry.event.part) or @is_undisputed(entry.event.part, stay.slot)
+      @frozen.has(entry.event.part) or @is_uncontradicted(entry.event.part, stay.slot)
     }
   }
 
@@ -218,7 +218,7 @@ pub fn Evidence.add_day(edit self, entries: [Entry]) {
   }
 
   for entry in entries {
-    if entry.is_contested { @note_guess(entry, :contested) }
+    if entry.has_disputed_revision { @note_guess(entry, :disputed_revision) }
   }
 
   groups = entries.group_by(entry => (entry.event.part, entry.event.slot))

@@ -6,12 +6,12 @@ import ./reports { Content, Event, Finding, Report, ReportId }
 pub type Ledger { pub readonly reports: List<Report> = [] }
   claim @reports.strictly_sorted((a, b) => sort_key(a) < sort_key(b))
 
-// An event from the highest revision of its report. It's contested if that revision has also
+// An event from the highest revision of its report. That revision is disputed if it has also
 // arrived with other contents.
-pub data Entry { report: ReportId, event: Event, is_contested: Bool }
+pub data Entry { report: ReportId, event: Event, has_disputed_revision: Bool }
 
 // The same for a finding.
-pub data Inspection { report: ReportId, finding: Finding, is_contested: Bool }
+pub data Inspection { report: ReportId, finding: Finding, has_disputed_revision: Bool }
 
 pub fn Ledger.new() -> Ledger { Ledger {} }
 
@@ -87,7 +87,7 @@ pub fn Ledger.entries(self) -> List<Entry> {
       invariant every report in versions[..index] { is_entered(report, entries) }
 
       :event(event) = version.content else continue
-      entries.push(Entry { report: version.id, event, is_contested: versions.size > 1 })
+      entries.push(Entry { report: version.id, event, has_disputed_revision: versions.size > 1 })
     }
   }
 
@@ -112,7 +112,11 @@ pub fn Ledger.inspections(self) -> List<Inspection> {
       invariant every inspection in inspections { @finds(inspection.finding) }
 
       :finding(finding) = version.content else continue
-      inspections.push(Inspection { report: version.id, finding, is_contested: versions.size > 1 })
+      inspections.push(Inspection {
+        report: version.id,
+        finding,
+        has_disputed_revision: versions.size > 1,
+      })
     }
   }
 

@@ -3,7 +3,7 @@ import ./samples { ledger_of }
 
 fn entries_of(lines: [Text]) -> List<Text> {
   ledger_of(lines).entries().map(entry => {
-    "{entry.report} {entry.event.part}{if entry.is_contested { "?" } else { "" }}"
+    "{entry.report} {entry.event.part}{if entry.has_disputed_revision { "?" } else { "" }}"
   })
 }
 
@@ -18,19 +18,19 @@ test "only the highest revision counts" {
   expect entries_of(["1 fit A N1/a", "R1.2 cancel", "R1.3 1 fit B N1/a"]) == ["R1 B"]
 }
 
-test "a revision is contested only if it arrives with two different contents" {
+test "a revision is disputed only if it arrives with two different contents" {
   expect entries_of(["1 fit A N1/a", "R1.1 1 fit A N1/a"]) == ["R1 A"]
   expect entries_of(["1 fit A N1/a", "R1.1 1 fit B N1/a"]) == ["R1 A?", "R1 B?"]
   expect entries_of(["1 fit A N1/a", "R1.1 cancel"]) == ["R1 A?"]
   expect entries_of(["1 fit A N1/a", "R1.1 1 fit B N1/a", "R1.2 1 fit B N1/a"]) == ["R1 B"]
 }
 
-test "inspections are corrected, canceled and contested like other reports" {
+test "inspections are corrected, canceled and have disputed revisions like other reports" {
   inspections = ledger_of([
     "9 seen A N1/a", "2 empty N1/b", "2 fit C N1/c", "2 seen D loose", "2 seen E N1/e",
     "R3.2 2 seen C N1/c", "R4.2 cancel", "R5.1 2 fit E N1/e",
   ]).inspections()
-  expect inspections.map(it => "{it.report}{if it.is_contested { "?" } else { "" }}")
+  expect inspections.map(it => "{it.report}{if it.has_disputed_revision { "?" } else { "" }}")
     == ["R2", "R3", "R5?", "R1"]
 }
 

@@ -1,5 +1,5 @@
 // A slow model of the rules, for the histories in samples.tests. It compares every report with
-// every other, keeps nothing from day to day but which inspections it believes, and calls none of
+// every other, keeps nothing from day to day but which inspections are disputed, and calls none of
 // the program's functions.
 import ./names { Holder, Serial, Slot }
 import ./reports { Action, Event, Finding, Report }
@@ -10,42 +10,42 @@ pub data Fact { part: Serial, slot: Slot }
 
 pub data Model {
   events: List<Event>,
-  contested: List<Event>,
+  disputed_versions: List<Event>,  // the events whose revision is disputed
   facts: List<Fact>,
-  believed: List<Finding> = [],
+  undisputed: List<Finding> = [],
   disputed: List<Finding> = [],
 }
 
 pub fn Model.of(lines: [Text]) -> Model {
   arrived = reports_of(lines)
   latest = arrived.filter(a => not arrived.any(b => b.id == a.id and b.revision > a.revision))
-  contested = latest.filter(a => latest.any(b => b.id == a.id and b != a))
+  versions = latest.filter(a => latest.any(b => b.id == a.id and b != a))
   (events, findings) = (latest.filter_map(event_in), latest.filter_map(finding_in))
   facts = Set.of(
     events.map(event => Fact { part: event.part, slot: event.slot }) + findings.filter_map(fact_in)
   ).keys()
-  var model = Model { events, contested: contested.filter_map(event_in), facts }
+  var model = Model { events, disputed_versions: versions.filter_map(event_in), facts }
   for date in 1..=9 {
     today = latest.filter(report => finding_in(report)?.date == day(date))
     all = today.filter_map(finding_in)
-    var believed = today
-      .filter(report => not contested.has(report))
+    var undisputed = today
+      .filter(report => not versions.has(report))
       .filter_map(finding_in)
       .filter(it => not all.any(other => contradicts(it, other)) and not model.undoes(it, date))
     loop {
       at_end =
-        facts.filter(fact => holds_despite(believed, fact, model.holds_after_work(fact, date)))
-      sound = believed.filter(it => {
+        facts.filter(fact => holds_despite(undisputed, fact, model.holds_after_work(fact, date)))
+      sound = undisputed.filter(it => {
         not (fact_in(it) is some(fact) and enclosing(at_end, fact.slot.holder).has(fact.part))
       })
 
-      if sound == believed { break }
-      believed = sound
+      if sound == undisputed { break }
+      undisputed = sound
     }
 
-    model.believed += believed
+    model.undisputed += undisputed
     model.disputed += today
-      .filter(report => contested.has(report) or not believed.any(it => finding_in(report) == it))
+      .filter(report => versions.has(report) or not undisputed.any(it => finding_in(report) == it))
       .filter_map(finding_in)
   }
 
@@ -74,16 +74,16 @@ fn holds_despite(findings: [Finding], fact: Fact, held: Bool) -> Bool {
     or held and not findings.any(it => rules_out(it, fact))
 }
 
-pub fn Model.believed_on(self, date: Int) -> List<Finding> {
-  @believed.filter(finding => finding.date.day == date)
+pub fn Model.undisputed_on(self, date: Int) -> List<Finding> {
+  @undisputed.filter(finding => finding.date.day == date)
 }
 
 fn Model.is_seen(self, part: Serial, date: Int) -> Bool {
-  @believed_on(date).any(finding => finding.part == part)
+  @undisputed_on(date).any(finding => finding.part == part)
 }
 
 pub fn Model.is_inspected(self, slot: Slot, date: Int) -> Bool {
-  @believed_on(date).any(finding => finding.slot == slot)
+  @undisputed_on(date).any(finding => finding.slot == slot)
 }
 
 fn finding_in(report: Report) -> Finding? {
@@ -102,7 +102,7 @@ fn part_in(report: Report) -> Serial? {
 
 // Returns the parts and the aircraft that have to have a folder.
 pub fn Model.holders(self) -> Set<Holder> {
-  findings = @believed + @disputed
+  findings = @undisputed + @disputed
   parts = @facts.map(fact => fact.part) + findings.filter_map(finding => finding.part)
   slots = @facts.map(fact => fact.slot) + findings.filter_map(finding => finding.slot)
   Set.of(parts.map(part => Holder.part(part)) + slots.map(slot => slot.holder))
@@ -168,7 +168,7 @@ fn Model.is_reported(self, fact: Fact, action: Action, date: Int) -> Bool {
 }
 
 pub fn Model.holds_after(self, fact: Fact, date: Int) -> Bool {
-  date > 0 and holds_despite(@believed_on(date), fact, @holds_after_work(fact, date))
+  date > 0 and holds_despite(@undisputed_on(date), fact, @holds_after_work(fact, date))
 }
 
 // The same, but before that day's inspections.
@@ -203,14 +203,16 @@ fn Model.freezes_on(self, date: Int) -> List<Serial> {
 
   @involved_on(date)
     + @unclear_on(date).map(fact => fact.part)
-    + @contested.filter(event => event.date == day(date)).map(event => event.part)
+    + @disputed_versions.filter(event => event.date == day(date)).map(event => event.part)
     + in_dispute.filter(part => not @is_seen(part, date))
 }
 
 // Returns the facts that a day's disputed or unclear reports are about.
 fn Model.guesses_on(self, date: Int) -> List<Fact> {
   @unclear_on(date)
-    + @contested.filter(it => it.date == day(date)).map(it => Fact { part: it.part, slot: it.slot })
+    + @disputed_versions
+      .filter(it => it.date == day(date))
+      .map(it => Fact { part: it.part, slot: it.slot })
     + @disputed.filter(it => it.date == day(date)).filter_map(fact_in)
 }
 
@@ -259,7 +261,7 @@ pub fn Model.doubts(self, aboard: Set<Holder>, date: Int) -> Set<Serial> {
       }
 
       lacks_fitting = @changes(fact, :remove, later) and not @holds_after(fact, later - 1)
-      turns_up = (@believed + @disputed).any(it => it.date == day(later) and fact_in(it) == fact)
+      turns_up = (@undisputed + @disputed).any(it => it.date == day(later) and fact_in(it) == fact)
         and not @holds_after(fact, date)
         and not @has_change(fact.part, later)
       if (lacks_fitting or turns_up) and every between in date + 1..later {

@@ -12,11 +12,11 @@ import ./reports { Action, Event, Finding }
 pub type Replay { pub readonly evidence: Evidence, pub readonly assembly: Assembly }
 
 // Whether the reports have a part in a slot when `last_day` ends. Some day has a fitting there and
-// no removal, or a `believed` inspection that sees it there. No day since has a removal and no
-// fitting, and no believed inspection since has ruled it out.
+// no removal, or an `undisputed` inspection that sees it there. No day since has a removal and no
+// fitting, and no undisputed inspection since has ruled it out.
 pub spec fn is_reported_at(
   ledger: Ledger,
-  believed: [Inspection],
+  undisputed: [Inspection],
   part: Serial,
   slot: Slot,
   last_day: time.Date?,
@@ -24,13 +24,13 @@ pub spec fn is_reported_at(
   any since: time.Date {
     is_by(since, last_day)
       and (says_only(ledger, Event { date: since, part, slot, action: :fit })
-        or any it in believed { it.finding.date == since and it.finding.sees(part, slot) })
+        or any it in undisputed { it.finding.date == since and it.finding.sees(part, slot) })
       and (every date: time.Date {
         if since < date and is_by(date, last_day) {
           not says_only(ledger, Event { date, part, slot, action: :remove })
         }
       })
-      and every it in believed {
+      and every it in undisputed {
         it.finding.date < since or not it.finding.rules_out(part, slot)
       }
   }
@@ -64,7 +64,7 @@ pub fn run(ledger: Ledger, last_day: time.Date?) -> Replay uses nothing {
   // No reports, however wrong, can stop the replay.
   claim never panics
 
-  // Only inspections that still count are believed, and none from after the day.
+  // Each undisputed inspection still counts, and none is from after the day.
   claim every it in result.evidence.undisputed {
     ledger.finds(it.finding) and is_by(it.finding.date, last_day)
   }
@@ -119,9 +119,9 @@ pub fn run(ledger: Ledger, last_day: time.Date?) -> Replay uses nothing {
     if last_day is some(last) and date > last { break }
     work = entries_on(entries, date)
     spec earlier = replay.evidence.undisputed
-    believed = replay.add_work(work, inspections_on(inspections, date))
-    replay.settle(believed)
-    proof one_more_day(ledger, dates, at, work, earlier, believed)
+    undisputed = replay.add_work(work, inspections_on(inspections, date))
+    replay.settle(undisputed)
+    proof one_more_day(ledger, dates, at, work, earlier, undisputed)
     spec done += 1
   }
 
@@ -175,7 +175,7 @@ spec fn Replay.follows(self, part: Serial) -> Bool {
   }
 }
 
-// Follows one day's fittings and removals, and returns those of its inspections that are believed.
+// Follows one day's fittings and removals, and returns its undisputed inspections.
 // They're judged first, so that a part that a dispute freezes stays where it was the day before.
 fn Replay.add_work(edit self, entries: [Entry], inspections: [Inspection]) -> List<Inspection> {
   proved require every entry in entries { @evidence.is_before(entry.event.date) }
@@ -215,7 +215,7 @@ fn Replay.add_work(edit self, entries: [Entry], inspections: [Inspection]) -> Li
 
   prove every part in movers {
     not @evidence.frozen.has(part)
-      and every stay in @evidence.stays_of(part) { @evidence.is_undisputed(part, stay.slot) }
+      and every stay in @evidence.stays_of(part) { @evidence.is_uncontradicted(part, stay.slot) }
   }
 
   // All of them come off before any goes on, so that two can trade places.
@@ -269,7 +269,7 @@ fn Replay.settle(edit self, inspections: [Inspection]) {
   if inspections.is_empty() { return }
   @evidence.settle(inspections)
   inspected = Inspected.of(inspections)
-  proof seen_parts_are_undisputed(old @evidence, @evidence, inspections, inspected)
+  proof seen_parts_are_uncontradicted(old @evidence, @evidence, inspections, inspected)
   for slot in inspected.slots {
     invariant every part: Serial {
       @assembly.slots.get(part)
@@ -317,7 +317,7 @@ fn Replay.settle(edit self, inspections: [Inspection]) {
 // Fits a loose part where its reports have it. Only parts that their reports have taken off give
 // way.
 fn Replay.place(edit self, part: Serial, slot: Slot) {
-  proved require not @assembly.slots.has(part) and @evidence.is_undisputed(part, slot)
+  proved require not @assembly.slots.has(part) and @evidence.is_uncontradicted(part, slot)
   claim @assembly.slots.get(part) == slot
   claim every other: Serial {
     other == part
@@ -341,7 +341,7 @@ fn Replay.place(edit self, part: Serial, slot: Slot) {
 // Returns the frozen parts that have to give way before `part` can go to `slot`: one that's in
 // that position, and any that would leave `part` inside itself.
 fn Replay.blockers(self, part: Serial, slot: Slot) -> List<Serial> {
-  proved require @evidence.is_undisputed(part, slot)
+  proved require @evidence.is_uncontradicted(part, slot)
   claim every blocker in result { @is_overstaying(blocker) }
   claim if @assembly.occupants.get(slot) is some(occupant) {
     occupant == part or result.has(occupant)

@@ -91,7 +91,7 @@ fn check_against_model(lines: [Text]) {
     frozen = slow.frozen_after(date)
     expect Set.of(replay.evidence.frozen.keys()) == frozen
 
-    for finding in slow.believed_on(date) {
+    for finding in slow.undisputed_on(date) {
       if finding.part is some(part) {
         expect slots.get(part) == finding.slot and not frozen.has(part)
       }
@@ -108,7 +108,7 @@ fn check_against_model(lines: [Text]) {
         // part that's fitted that day, or to one that it was inside and that's seen inside it.
         slot = before.get(part) else panic("a frozen part was fitted")
         expect not slots.has(part) and not slow.holds_after(Fact { part, slot }, date)
-        is_seen_inside = slow.believed_on(date).any(finding => {
+        is_seen_inside = slow.undisputed_on(date).any(finding => {
           finding.part is some(seen)
             and slot.holder is :part(_)
             and replay.assembly.enclosing(:part(seen)).has(part)

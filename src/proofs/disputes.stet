@@ -27,7 +27,7 @@ pub spec fn Inspected.lists(self, inspections: [Inspection]) -> Bool {
     }
 }
 
-// Whether the reports would have a part on a holder, if all of these inspections were believed.
+// Whether the reports would have a part on a holder, if all of these inspections were right.
 spec fn Inspected.is_on(self, part: Serial, holder: Holder, evidence: Evidence) -> Bool {
   if @parts.get(part) is some(place) {
     place is some(slot) and slot.holder == holder

@@ -19,7 +19,7 @@ spec fn Evidence.comes_from(self, earlier: Evidence, entries: [Entry]) -> Bool {
 spec fn Evidence.is_checked(self, event: Event) -> Bool {
   @frozen.has(event.part)
     or if @has_stay(event.part, event.slot) {
-      @is_undisputed(event.part, event.slot)
+      @is_uncontradicted(event.part, event.slot)
     } else {
       every stay in @stays_of(event.part) { stay.since >= event.date }
     }

@@ -6,12 +6,12 @@ spec fn is_done(date: time.Date, done: time.Date?) -> Bool { done is some(last) 
 
 spec fn was_reported_at(
   ledger: Ledger,
-  believed: [Inspection],
+  undisputed: [Inspection],
   part: Serial,
   slot: Slot,
   done: time.Date?,
 ) -> Bool {
-  done is not none and is_reported_at(ledger, believed, part, slot, done)
+  done is not none and is_reported_at(ledger, undisputed, part, slot, done)
 }
 
 spec fn are_days_of(ledger: Ledger, dates: [time.Date]) -> Bool {
@@ -27,7 +27,7 @@ proof fn one_more_day(
   at: Int,
   work: [Entry],
   earlier: [Inspection],
-  believed: [Inspection],
+  undisputed: [Inspection],
 ) {
   require are_days_of(ledger, dates), 0 <= at < dates.size
   require every event: Event {
@@ -35,11 +35,11 @@ proof fn one_more_day(
   }
 
   require every it in earlier { is_done(it.finding.date, dates.get(at - 1)) }
-  require every it in believed { it.finding.date == dates[at] }
+  require every it in undisputed { it.finding.date == dates[at] }
   claim every part: Serial {
     every slot: Slot {
-      was_reported_at(ledger, earlier + believed, part, slot, dates[at]) == evidence.is_left_by(
-        believed,
+      was_reported_at(ledger, earlier + undisputed, part, slot, dates[at]) == evidence.is_left_by(
+        undisputed,
         part,
         slot,
         evidence.is_there_after(
@@ -64,7 +64,7 @@ proof fn one_more_day(
 // Days with no reports change nothing.
 proof fn no_more_days(
   ledger: Ledger,
-  believed: [Inspection],
+  undisputed: [Inspection],
   dates: [time.Date],
   count: Int,
   last_day: time.Date?,
@@ -72,11 +72,11 @@ proof fn no_more_days(
   require are_days_of(ledger, dates), 0 <= count <= dates.size
   require count == 0 or is_by(dates[count - 1], last_day)
   require count == dates.size or not is_by(dates[count], last_day)
-  require every it in believed { is_done(it.finding.date, dates.get(count - 1)) }
+  require every it in undisputed { is_done(it.finding.date, dates.get(count - 1)) }
   claim every part: Serial {
     every slot: Slot {
-      is_reported_at(ledger, believed, part, slot, last_day)
-        == was_reported_at(ledger, believed, part, slot, dates.get(count - 1))
+      is_reported_at(ledger, undisputed, part, slot, last_day)
+        == was_reported_at(ledger, undisputed, part, slot, dates.get(count - 1))
     }
   }
 
@@ -87,8 +87,8 @@ proof fn no_more_days(
   }
 }
 
-// Once the inspections are believed, each part that they see has just that stay, and can be fitted.
-proof fn seen_parts_are_undisputed(
+// After the inspections, each part that they see has just that stay, and can be fitted.
+proof fn seen_parts_are_uncontradicted(
   before: Evidence,
   after: Evidence,
   inspections: [Inspection],
@@ -112,7 +112,7 @@ proof fn seen_parts_are_undisputed(
   }
 
   claim every part, place in inspected.parts {
-    if place is some(slot) { after.is_undisputed(part, slot) } else { true }
+    if place is some(slot) { after.is_uncontradicted(part, slot) } else { true }
   }
 
   prove every chain: List<Serial> {
