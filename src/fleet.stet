@@ -186,22 +186,23 @@ pub fn Fleet.apply(self, steps: [Step], edit done: List<Step>) {
       is_synced = true
     }
 
-    var entered = Set<Text>(), left = Set<Text>()
+    // These are the folders that the round puts a name in, and those that it takes one out of.
+    var gaining = Set<Text>(), losing = Set<Text>()
     for step in round {
       match step {
         :create(holder, path) => {
           @folder.rename_new("{new_folders}/{layout.new_name(holder)}", path, durable: false)
-          entered.add(parent_of(path))
-          left.add(new_folders)
+          gaining.add(parent_of(path))
+          losing.add(new_folders)
         }
         :move(from, to) => {
           @folder.rename_new(from, to, durable: false)
-          entered.add(parent_of(to))
-          left.add(parent_of(from))
+          gaining.add(parent_of(to))
+          losing.add(parent_of(from))
         }
         :remove_if_empty(path) => {
           if not @folder.remove_folder_if_empty(path, durable: false) { continue }
-          left.add(parent_of(path))
+          losing.add(parent_of(path))
         }
       }
 
@@ -209,7 +210,7 @@ pub fn Fleet.apply(self, steps: [Step], edit done: List<Step>) {
     }
 
     // New names are synced before old ones, so that no folder is ever without one.
-    @folder.sync_all(entered.union(left).keys())
+    @folder.sync_all(gaining.keys() + losing.difference(gaining).keys())
   }
 
   @folder.sync_tree()

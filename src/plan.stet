@@ -25,14 +25,26 @@ pub fn steps(assembly: Assembly, roster: Roster, survey: Survey) -> List<Step> {
   take_off(assembly, survey) + put_on(assembly, roster, survey) + tidy(roster, survey)
 }
 
+// Neighboring steps are in one round if they have the same one of these.
+type Round =
+  // Folders at one depth aren't inside each other, and their holders were placed earlier.
+  | creating(depth: Int)
+  // None of these is inside another, before or after. Every move is to or from a folder's own home,
+  // and one round never has both kinds, so none takes a place that another has to leave first.
+  | moving(from_depth: Int, to_depth: Int)
+  // Each of these is at its home, so none is inside another.
+  | removing
+
 // Splits a plan into rounds. The steps of one round don't depend on each other, so a power cut may
 // keep any of them and undo the rest.
-pub fn rounds(planned: [Step]) -> List<[Step]> {
-  planned.chunks_by(step => match step {
-    :create(_, path) => (0, 0, depth(path))
-    :move(from, to) => (1, depth(from), depth(to))
-    :remove_if_empty(_) => (2, 0, 0)
-  })
+pub fn rounds(planned: [Step]) -> List<[Step]> { planned.chunks_by(round_of) }
+
+fn round_of(step: Step) -> Round {
+  match step {
+    :create(_, path) => :creating(depth(path))
+    :move(from, to) => :moving(depth(from), depth(to))
+    :remove_if_empty(_) => :removing
+  }
 }
 
 // Sends each misplaced folder home, which empties every position that's about to be filled. The
