@@ -2,19 +2,13 @@
 # Runs the built program, $PROGRAM, on a large fleet whose true history is known, and on a very deep
 # one. An argument sets the number of aircraft.
 import os, random, subprocess, sys, time
-from datetime import date, timedelta
+from helpers import PROGRAM, day, records_below, run, write_record, write_reports
 
-PROGRAM = os.environ["PROGRAM"]
 AIRCRAFT = int(sys.argv[1]) if len(sys.argv) > 1 else 20
-HEADER = "report,revision,date,action,part,on_aircraft,on_part,position\n"
 DAYS, SALE_DAY = 2000, 1000
 rng = random.Random(1)
 rows = []
 places = {}  # each part's holder and position
-
-
-def day(number):
-    return str(date(2015, 1, 1) + timedelta(number))
 
 
 def report(number, action, part):
@@ -30,26 +24,12 @@ def path_of(name):
     return f"{path_of(holder)}/{position}={name}"
 
 
-def write(name, lines):
-    with open(name, "w") as file:
-        file.write(HEADER + "".join(lines))
+def records_in_copy(top):
+    return {path: text for path, text in records_below(top).items() if path != "manifest.csv"}
 
 
-def run(*arguments, code=0):
-    start = time.time()
-    done = subprocess.run([PROGRAM, *arguments], capture_output=True, text=True)
-    assert done.returncode == code, (arguments, done.returncode, done.stderr[-500:])
-    print(f"{time.time() - start:6.2f} s  {' '.join(arguments)}")
-    return done.stdout
-
-
-def records_below(top):
-    found = {}
-    for folder, _, files in os.walk(top):
-        if "log" in files:
-            with open(f"{folder}/log") as file:
-                found[os.path.relpath(folder, top)] = file.read()
-    return found
+def logs_of(parts):
+    return {f"{path_of(part)}/log": part for part in parts}
 
 
 # Each aircraft has 500 parts, in three levels.
@@ -64,12 +44,11 @@ for count in (4, 4, 30):
     levels.append(parts)
     holders = parts
 
-write("first.csv", rows)
+write_reports("first.csv", rows)
 run("init", "fleet")
 run("add", "fleet", "first.csv")
 for part in places:
-    with open(f"fleet/aircraft/{path_of(part)}/log", "w") as file:
-        file.write(part)
+    write_record(f"fleet/aircraft/{path_of(part)}/log", part)
 
 # Every day, some pairs of parts trade places. Only one part in ten ever moves.
 first_count = len(rows)
@@ -82,14 +61,14 @@ for number in range(1, DAYS):
             places[a], places[b] = places[b], places[a]
             report(number, "fit", a), report(number, "fit", b)
     if number == SALE_DAY:
-        sold = {path_of(part): part for part in places if path_of(part).startswith("N0/")}
+        sold = logs_of(part for part in places if path_of(part).startswith("N0/"))
 
 print(f"{len(places)} parts, {len(rows)} reports")
 later = rows[first_count:]
 rng.shuffle(later)
-write("early.csv", later[100:])
-write("late.csv", later[:100])
-assert "frozen" in run("add", "fleet", "early.csv", code=1)
+write_reports("early.csv", later[100:])
+write_reports("late.csv", later[:100])
+assert "frozen" in run("add", "fleet", "early.csv", code=1).output
 
 # Kill a run as soon as it's seen moving folders, and let the next one finish.
 loose_before = os.stat("fleet/loose").st_mtime_ns
@@ -99,38 +78,38 @@ while killed.poll() is None and os.stat("fleet/loose").st_mtime_ns == loose_befo
 killed.kill()
 killed.wait()
 run("sync", "fleet")
-assert run("status", "fleet") == ""
-assert records_below("fleet/aircraft") == {path_of(part): part for part in places}
+assert run("status", "fleet").output == ""
+assert records_below("fleet/aircraft") == logs_of(places)
 assert os.listdir("fleet/loose") == []
 
 run("copy", "fleet", "N0", "--on", day(SALE_DAY), "--to", "sale")
-assert records_below("sale") == sold
+assert records_in_copy("sale") == sold
 
 # Some reports are withdrawn, as if they'd been lost, and then every part is inspected on one day.
-write("lost.csv", [f"{row.split(',')[0]},2,,cancel,,,,\n" for row in later[:100]])
-assert "frozen" in run("add", "fleet", "lost.csv", code=1)
+write_reports("lost.csv", [f"{row.split(',')[0]},2,,cancel,,,,\n" for row in later[:100]])
+assert "frozen" in run("add", "fleet", "lost.csv", code=1).output
 first_count = len(rows)
 for part in places:
     report(DAYS, "seen", part)
-write("inspections.csv", rows[first_count:])
-assert "frozen" not in run("add", "fleet", "inspections.csv")
-assert records_below("fleet/aircraft") == {path_of(part): part for part in places}
+write_reports("inspections.csv", rows[first_count:])
+assert "frozen" not in run("add", "fleet", "inspections.csv").output
+assert records_below("fleet/aircraft") == logs_of(places)
 run("copy", "fleet", "N0", "--on", day(DAYS), "--to", "inspected")
-assert records_below("inspected") == {
-    path_of(part): part for part in places if path_of(part).startswith("N0/")
-}
+assert records_in_copy("inspected") == logs_of(
+    part for part in places if path_of(part).startswith("N0/")
+)
 
 # A part with 500 records for each aircraft gets its serial number corrected, and is refiled.
 fitting = f"X,{{}},{day(DAYS + 1)},fit,{{}},,S0,extra\n"
-write("typo.csv", [fitting.format(1, "TYPO")])
+write_reports("typo.csv", [fitting.format(1, "TYPO")])
 run("add", "fleet", "typo.csv")
 pages = sorted(f"page {number}" for number in range(500 * AIRCRAFT))
 for page in pages:
     open(f"fleet/aircraft/{path_of('S0')}/extra=TYPO/{page}", "w").close()
-write("fix.csv", [fitting.format(2, "RIGHT")])
+write_reports("fix.csv", [fitting.format(2, "RIGHT")])
 run("add", "fleet", "fix.csv", code=1)
 right = f"aircraft/{path_of('S0')}/extra=RIGHT"
-assert run("refile", "fleet", "TYPO", "RIGHT").splitlines() == [
+assert run("refile", "fleet", "TYPO", "RIGHT").output.splitlines() == [
     f"move loose/part=TYPO/{page} -> {right}/{page}" for page in pages
 ] + ["remove empty loose/part=TYPO"]
 assert sorted(os.listdir(f"fleet/{right}")) == pages
@@ -140,18 +119,18 @@ rows, places = [], {}
 for number in range(200):
     places[f"S{number}"] = (f"S{number - 1}" if number else "N0", "p" * 40)
     report(0, "fit", f"S{number}")
-write("deep.csv", rows)
+write_reports("deep.csv", rows)
 report(1, "remove", "S150")
 places["S150"] = ("S149", "other")
 report(1, "fit", "S150")
-write("moved.csv", rows)
+write_reports("moved.csv", rows)
 run("init", "deep")
 run("add", "deep", "deep.csv")
-assert len(run("add", "deep", "moved.csv").splitlines()) == 2
-assert "200 parts" in run("copy", "deep", "N0", "--on", day(0), "--to", "deep-sale")
+assert len(run("add", "deep", "moved.csv").output.splitlines()) == 2
+assert "200 parts" in run("copy", "deep", "N0", "--on", day(0), "--to", "deep-sale").output
 os.mkdir("deep/loose/TYPO")
 open("deep/loose/TYPO/log", "w").close()
-write("fix.csv", [f"X,{n},{day(2)},fit,{part},,S199,end\n" for n, part in ((1, "TYPO"), (2, "END"))])
+write_reports("fix.csv", [f"X,{n},{day(2)},fit,{part},,S199,end\n" for n, part in ((1, "TYPO"), (2, "END"))])
 run("add", "deep", "fix.csv", code=1)
-assert "/end=END/log\n" in run("refile", "deep", "TYPO", "END")
+assert "/end=END/log\n" in run("refile", "deep", "TYPO", "END").output
 subprocess.run(["rm", "-r", "deep", "deep-sale"], check=True)

@@ -2,11 +2,11 @@
 # Whatever is wrong with the parts, a day should only cost as much as its own reports. So reports
 # take about as long over twenty years as they do on one day.
 import shutil
-from timing import DAYS, day, fittings, place, run, write
+from helpers import TWENTY_YEARS, day, fittings, place, run, write_reports
 
 
 def check_every_kind(parts):
-    write("first.csv", fittings(parts))
+    write_reports("first.csv", fittings(parts))
     run("init", "kinds")
     run("add", "kinds", "first.csv")
     troubles = {
@@ -33,12 +33,11 @@ def check_every_kind(parts):
             print(f"{trouble}, then {work}")
             seconds = []
             for day_of in (lambda i: 1, lambda i: i):
-                write("kinds/reports.csv", troubled + rows(daily, DAYS, day_of))
-                seconds.append(
-                    run("status", "kinds", code=1)[1]
-                    + run("copy", "kinds", "N15", "--on", day(DAYS), "--to", "kind", code=1)[1]
-                )
-                shutil.rmtree("kind")
+                write_reports("kinds/reports.csv", troubled + rows(daily, TWENTY_YEARS, day_of))
+                status = run("status", "kinds", code=1)
+                copy = run("copy", "kinds", "N15", "--on", day(TWENTY_YEARS), "--to", "out", code=1)
+                seconds.append(status.seconds + copy.seconds)
+                shutil.rmtree("out")
             assert seconds[1] < 5 * seconds[0], (trouble, work, seconds)
 
 

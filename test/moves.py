@@ -1,21 +1,10 @@
 #!/usr/bin/env python3
 # Runs the built program, $PROGRAM, on a real disk, and makes copies while things are moved by hand.
-import itertools, os, shutil, subprocess, threading
+import itertools, os, shutil, threading
+from helpers import attempt, day, fittings, records_below, run, write_record, write_reports
 
-PROGRAM = os.environ["PROGRAM"]
-HEADER = "report,revision,date,action,part,on_aircraft,on_part,position\n"
 COPIES = 20
-
-
-def write(path, text):
-    os.makedirs(os.path.dirname(path), exist_ok=True)
-    with open(path, "w") as file:
-        file.write(text)
-
-
-def records_below(top):
-    paths = (f"{folder}/{name}" for folder, _, names in os.walk(top) for name in names)
-    return sorted(open(path).read() for path in paths)
+SOLD = ["log", "release"]  # the texts of N1's records
 
 
 # Makes copies of N1 while `work` is done over and over, and returns how many were refused.
@@ -31,13 +20,13 @@ def copies_during(work, pause):
     try:
         for _ in range(COPIES):
             os.mkdir("out")
-            command = [PROGRAM, "copy", "f", "N1", "--on", "2026-02-01", "--to", "out/sale"]
-            done = subprocess.run(command, capture_output=True, text=True)
+            done = attempt("copy", "f", "N1", "--on", day(1), "--to", "out/sale")
             if done.returncode == 2:
                 assert done.stderr and not done.stdout and os.listdir("out") == [], done
                 refusals += 1
             else:
-                assert done.returncode == 0 and records_below("out/sale/N1") == sold, done
+                assert done.returncode == 0, done
+                assert sorted(records_below("out/sale/N1").values()) == SOLD, done
             shutil.rmtree("out")
         assert worker.is_alive()
     finally:
@@ -57,20 +46,18 @@ def check_moves(here, there):
 
 def work_elsewhere():
     for top in ("f/aircraft/N0", "f/aircraft/N1/right=LATER", "f/aircraft/N2"):
-        write(f"{top}/new/deep/page", "other")
+        write_record(f"{top}/new/deep/page", "other")
         os.rename(f"{top}/new", f"{top}/renamed")
         shutil.rmtree(f"{top}/renamed")
 
 
-rows = [f"R{i},1,2026-01-05,fit,S{i},N{i // 500},,p{i % 500}\n" for i in range(1500)]
-write("./fit.csv", HEADER + "".join(rows) + "L,1,2026-03-01,fit,LATER,N1,,right\n")
-subprocess.run([PROGRAM, "init", "f"], check=True)
-subprocess.run([PROGRAM, "add", "f", "fit.csv"], check=True, stdout=subprocess.DEVNULL)
+write_reports("fit.csv", fittings(1500) + [f"L,1,{day(2)},fit,LATER,N1,,right\n"])
+run("init", "f")
+run("add", "f", "fit.csv")
 n1 = "f/aircraft/N1"
-write("f/aircraft/N0/p0=S0/log", "private")
-write(f"{n1}/p0=S500/log", "log")
-write(f"{n1}/p0=S500/certs/release", "release")
-sold = ["log", "release"]
+write_record("f/aircraft/N0/p0=S0/log", "private")
+write_record(f"{n1}/p0=S500/log", "log")
+write_record(f"{n1}/p0=S500/certs/release", "release")
 
 check_moves("f/aircraft/N0/p0=S0", f"{n1}/spare=S0")
 check_moves(f"{n1}/p0=S500/log", f"{n1}/log")
