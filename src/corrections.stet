@@ -38,13 +38,13 @@ pub data LeftBehind {
 // `has_contents` says whether a part's folder has anything in it.
 pub fn left_behind<E>(ledger: Ledger, has_contents: fn(Serial) -> Bool fails E) -> LeftBehind {
   by_report = ledger.by_report()
-  remains = remains_of(abandoned_parts(by_report), by_report, has_contents)
+  revised = by_report.filter(revisions => not revisions.earlier.is_empty())
+  remains = remains_of(abandoned_parts(revised, by_report), by_report, has_contents)
   var found = LeftBehind {}
-  for revisions in by_report {
+  for revisions in revised {
     old_parts = revisions.once_named().filter(part => remains.has(part))
-    if old_parts.is_empty() { continue }
     new_parts = revisions.now_named()
-    if new_parts.is_empty() { continue }
+    if old_parts.is_empty() or new_parts.is_empty() { continue }
 
     (report, was, now) = (revisions.id(), old_parts[0], new_parts[0])
     for part in old_parts {
@@ -62,9 +62,10 @@ pub fn left_behind<E>(ledger: Ledger, has_contents: fn(Serial) -> Bool fails E) 
 }
 
 // Returns the parts that some report once named, and that no report names now.
-fn abandoned_parts(by_report: [Revisions]) -> Set<Serial> {
-  var abandoned = Set.of(by_report.flat_map(revisions => revisions.once_named()))
+fn abandoned_parts(revised: [Revisions], by_report: [Revisions]) -> Set<Str> {
+  var abandoned = Set.of(revised.flat_map(revisions => revisions.once_named()))
   for revisions in by_report {
+    if abandoned.is_empty() { break }
     for report in revisions.highest {
       if report.part() is some(part) { _ = abandoned.swap_remove(part) }
     }
@@ -75,11 +76,12 @@ fn abandoned_parts(by_report: [Revisions]) -> Set<Serial> {
 
 // Says what remains with each of the abandoned parts, and leaves out those that have nothing.
 fn remains_of<E>(
-  abandoned: Set<Serial>,
+  abandoned: Set<Str>,
   by_report: [Revisions],
   has_contents: fn(Serial) -> Bool fails E,
 ) -> Map<Serial, Remains> {
   var remains = Map<Serial, Remains>()
+  if abandoned.is_empty() { return remains }
   for part in abandoned {
     if has_contents(part) { remains[part] = :contents }
   }
@@ -99,7 +101,8 @@ fn remains_of<E>(
 pub fn successors_of(ledger: Ledger, was: Serial) -> List<Serial> {
   var successors = Set<Serial>()
   for revisions in ledger.by_report() {
-    if revisions.once_named().has(was) { successors.extend(revisions.now_named()) }
+    if not revisions.once_named().has(was) { continue }
+    for part in revisions.now_named() { successors.add(part) }
   }
 
   successors.keys().sorted()

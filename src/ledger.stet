@@ -1,6 +1,6 @@
 // Every report that has ever arrived, in a form that forgets the order of arrival. All else is
 // worked out from a Ledger, so nothing else can depend on that order.
-import ./names { Serial, Slot }
+import ./names { Slot }
 import ./reports { Content, Event, Finding, Report, ReportId }
 
 pub type Ledger { pub readonly reports: List<Report> = [] }
@@ -134,12 +134,10 @@ pub fn Ledger.by_report(self) -> List<Revisions> { @reports.chunks_by(id_of).map
 pub fn Revisions.id(self) -> Str { @highest[0].id }
 
 // Both of these return the parts that are fitted, removed or seen, in text order.
-pub fn Revisions.once_named(self) -> List<Serial> { parts_in(@earlier) }
-pub fn Revisions.now_named(self) -> List<Serial> { parts_in(@highest) }
+pub fn Revisions.once_named(self) -> List<Str> { parts_in(@earlier) }
+pub fn Revisions.now_named(self) -> List<Str> { parts_in(@highest) }
 
-fn parts_in(reports: [Report]) -> List<Serial> {
-  reports.filter_map(report => report.part().map(part => Text(part))).sorted()
-}
+fn parts_in(reports: [Report]) -> List<Str> { reports.filter_map(report => report.part()).sorted() }
 
 fn split(revisions: [Report]) -> Revisions {
   claim if is_rising(revisions) {
