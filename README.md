@@ -1,15 +1,20 @@
 # records
 
-Keeps each aircraft part's records inside the folder of whatever it's fitted to. Give it reports of
-fittings, removals and inspections in any order, and it replays them by date and moves the folders
-to match. For a sale, it copies out one aircraft as it stood on a chosen day. It runs on Linux.
-
-Build it with `stet release -o out/records`, and put out/ on your PATH.
+`records` is a Linux command for a firm that leases out aircraft. It keeps each part's records in a
+folder of their own, inside the folder of whatever the part is fitted to, such as a pump's inside
+its engine's. You give it reports of fittings, removals and inspections, in any order, and it moves
+the folders to match. When an aircraft is sold, it copies out the records of the parts that were on
+it on a day that you choose.
 
 ## An example
+Build the program with `stet release -o out/records`, and put out/ on your PATH. Then run these
+commands in an empty folder. Each group is followed by what it prints.
+
+Start a fleet, and report an engine on aircraft N101, with a pump on it. Whatever you put in a
+part's folder is that part's records.
+
 ```sh
 records init fleet
-
 cat > january.csv <<END
 report,revision,date,action,part,on_aircraft,on_part,position
 R1,1,2026-01-05,fit,ESN-77,N101,,engine-1
@@ -17,25 +22,110 @@ R2,1,2026-01-05,fit,P-9,,ESN-77,fuel-pump
 END
 records add fleet january.csv
 echo overhauled > fleet/aircraft/N101/engine-1=ESN-77/fuel-pump=P-9/log.txt
+```
+```text
+create aircraft/N101
+create aircraft/N101/engine-1=ESN-77
+create aircraft/N101/engine-1=ESN-77/fuel-pump=P-9
+```
 
-# The engine is reported on another aircraft, but not off the first. So it's frozen where it is.
+The engine is then reported on another aircraft, but not off the first. The reports contradict each
+other, so the engine is *frozen*, which means that its folder stays where it is.
+
+```sh
 cat > march.csv <<END
 report,revision,date,action,part,on_aircraft,on_part,position
 R4,1,2026-03-02,fit,ESN-77,N202,,engine-2
 END
 records add fleet march.csv
+```
+```text
+create aircraft/N202
+frozen aircraft/N101/engine-1=ESN-77: R4 fits ESN-77 to engine-2 on aircraft N202 on 2026-03-02, but R1 has had it at engine-1 on aircraft N101 since 2026-01-05
+```
 
-# The removal arrives late, and the engine moves, with its pump.
+The removal arrives late. The engine's folder now moves, and takes the pump's with it. On the way it
+passes through loose/, where the parts that are fitted to nothing are kept.
+
+```sh
 cat > late.csv <<END
 report,revision,date,action,part,on_aircraft,on_part,position
 R3,1,2026-03-01,remove,ESN-77,N101,,engine-1
 END
 records add fleet late.csv
-cat fleet/aircraft/N202/engine-2=ESN-77/fuel-pump=P-9/log.txt
+```
+```text
+move aircraft/N101/engine-1=ESN-77 -> loose/part=ESN-77
+move loose/part=ESN-77 -> aircraft/N202/engine-2=ESN-77
+```
 
+N101 is sold as it stood on February 14, when it still had the engine. The copy comes with a
+manifest, which lists its parts, and flags any that the reports leave in doubt.
+
+```sh
 records copy fleet N101 --on 2026-02-14 --to sale
 cat sale/manifest.csv sale/N101/engine-1=ESN-77/fuel-pump=P-9/log.txt
 ```
+```text
+copied N101 as it stood on 2026-02-14, with 2 parts
+folder,part,fitted,report,doubt
+"N101/engine-1=ESN-77","ESN-77","2026-01-05","R1",""
+"N101/engine-1=ESN-77/fuel-pump=P-9","P-9","2026-01-05","R2",""
+overhauled
+```
+
+## What's proved, and what's only tested
+A rule that's *proved* has been checked by the compiler for every possible input. One that's only
+*tested* has been tried on many examples. `stet prove --thorough` checks the proofs, and
+`stet test --thorough --scripts` runs the tests.
+
+### Proved
+The *replay* works out from the reports where each part is on a given day. These rules are proved of
+its answer, as long as time and memory don't run out:
+
+- The same reports give the same answer, in whatever order they arrive. Merging a new batch with the
+  old reports loses none, and makes none up.
+- A part that isn't frozen is where its own reports and the undisputed inspections put it, on any
+  day, and is loose if that's nowhere. Only each report's highest revision counts, and a fitting and
+  a removal at one position on one day cancel out, however many there are of each.
+- At the end of its day, a part is where an undisputed inspection saw it, and isn't frozen, and the
+  position has nothing else in it.
+- No position holds two parts, no part has two positions, and no part is inside itself. A part is
+  never fitted anywhere new while it's frozen.
+- No reports, however wrong, can crash the replay.
+
+These rules are proved of what the program does on disk. They limit the kinds of change that it can
+make, and don't show that a change is the right one.
+
+- It deletes no record, and overwrites no file unless it's named reports.csv. Otherwise it only
+  makes new files and folders, renames to a free name, and removes empty folders.
+- `status` changes nothing. `copy` only makes a new folder, and clears away what a killed copy to
+  that name left.
+- `add` makes new folders before it saves the reports, and saves none if that fails.
+- `refile` saves no report, and makes no file or folder. When it refuses, it has moved and removed
+  nothing. That doesn't cover a run that fails on a disk error.
+
+### Checked on every run
+- Nothing is recorded, moved or copied if a part or an aircraft has two folders, or has lost its
+  one.
+- A copy is refused if it would be inside the fleet, or if a file or a folder that it takes is seen
+  to change while it's made.
+
+### Only tested
+Everything else is only tested, including the points below. Many of the tests make up histories of
+reports at random, and compare the program's answers with what really happened in them, or with a
+second, simpler version of the rules.
+
+- The right parts are frozen or reported as left behind, and the right inspections are disputed.
+- Reports are read and saved correctly, and the folders on disk follow the replay, so that each
+  record stays with its part.
+- A sale copy has all of its parts' records and nobody else's, flags the right parts, and is
+  private. It's either right or refused if someone moves things while it's made.
+- `refile` moves the right records, refuses when it should, and puts them back if one can't be
+  moved.
+- A lost folder or a lost reports.csv is noticed.
+- No record is lost if a command is killed, the power or the disk fails, or two commands run at
+  once. The power cuts and the disk failures are simulated.
 
 ## Commands
 | Command | What it does |
@@ -86,6 +176,14 @@ I2,1,2026-05-01,seen,P-9,,,
 END
 records add fleet look.csv
 cat fleet/loose/part=P-9/log.txt
+```
+```text
+create loose/part=P-10
+frozen loose/part=P-10: R5 fits P-10 to fuel-pump on ESN-77 on 2026-04-01, but R2 has had P-9 there since 2026-01-05
+frozen aircraft/N202/engine-2=ESN-77/fuel-pump=P-9: R5 fits P-10 to fuel-pump on ESN-77 on 2026-04-01, but R2 has had P-9 there since 2026-01-05
+move aircraft/N202/engine-2=ESN-77/fuel-pump=P-9 -> loose/part=P-9
+move loose/part=P-10 -> aircraft/N202/engine-2=ESN-77/fuel-pump=P-10
+overhauled
 ```
 
 An inspection speaks of the end of its day, and overrules all earlier reports about its part and its
@@ -201,81 +299,18 @@ Nothing is noticed if the old number is fitted, removed or seen by another repor
 canceled and sent under a new name, or if it's the registration that was corrected. `refile` then
 refuses too.
 
-## What's proved
-The *replay* works out from the reports where each part is on a given day. These rules are proved of
-its answer, as long as time and memory don't run out:
+## How long it takes
+These were timed on a machine with four cores and a local disk, for a fleet of 300 aircraft and
+150,000 parts. To repeat one, run its script in an empty folder, with the program's path in
+`PROGRAM`.
 
-- The same reports give the same answer, in whatever order they arrive. Merging a new batch with the
-  old reports loses none, and makes none up.
-- A part that isn't frozen is where its own reports and the undisputed inspections put it, on any
-  day, and is loose if that's nowhere. Only each report's highest revision counts, and a fitting and
-  a removal at one position on one day cancel out, however many there are of each.
-- At the end of its day, a part is where an undisputed inspection saw it, and isn't frozen, and the
-  position has nothing else in it.
-- No position holds two parts, no part has two positions, and no part is inside itself. A part is
-  never fitted anywhere new while it's frozen.
-- No reports, however wrong, can crash the replay.
-
-Which parts freeze, which inspections count as undisputed, and how long the replay takes are only
-tested. So are reading and writing reports.csv, and that the folders and sale copies match the
-replay's answer.
-
-These rules are proved of what the program does on disk:
-
-- It deletes no record, and overwrites no file unless it's named reports.csv. Otherwise it only
-  makes new files and folders, renames to a free name, and removes empty folders.
-- `status` changes nothing. `copy` only makes a new folder, and clears away what a killed copy to
-  that name left.
-- `add` makes new folders before it saves the reports, and saves none if that fails.
-- `refile` saves no report, and makes no file or folder. When it refuses, it has moved and removed
-  nothing. That doesn't cover a run that fails on a disk error.
-
-Those limit the kinds of change, and don't show that a change is the right one. It's only tested
-that records go to the right folder, that the right folders are made, that a new reports.csv has all
-that the old one had, and that all this outlasts a power cut. It's also only tested that `refile`
-refuses when it should, and puts the records back if one can't be moved.
-
-## What's checked as it runs
-- That no part or aircraft has two folders or has lost its one, before anything is recorded, moved or
-  copied. A folder is known only by its name, so one that was emptied by hand isn't noticed.
-- That a copy is outside the fleet, and that no file changed while it was read. A change that keeps
-  both the file's size and its modification time isn't seen.
-- That no folder that a copy takes has changed between the search of the fleet and its listing, and
-  that each file is still the one that was listed.
-
-## What's only tested
-- Which inspections are disputed, which parts freeze, and when a frozen one gives way, against a
-  slow model with up to twelve parts. The reports of a true history freeze nothing, unless an event
-  is repeated within a day. Which report a reason names is only tested on examples.
-- That adding inspections never changes which parts are in a copy of an earlier day, on drawn
-  histories. True inspections raise no doubt about a true history, and hide none that a wrong copy
-  needs. However many earlier reports were lost, inspecting everything makes later copies right.
-- That the folders on disk follow the replay, with one for each part, and that every record ends up
-  in the same place in any order of arrival, on drawn histories. Drawn moves by hand are undone
-  or refused, and a folder of records that's named like a part's isn't carried off.
-- A simulated kill, power cut or disk failure at each file operation, and two commands at once, on a
-  fleet built by hand.
-- That each folder that's renamed or deleted is missed, and that runs which are killed or lose power
-  never need `--create-missing` and never hide a loss, on drawn histories.
-- That a sale copy has all of its parts' records and nobody else's, on disk and on drawn histories.
-  It appears whole or not at all, even if a record changes at any of its file operations, and its
-  folder has mode 700 at each of them.
-- That a copy is right or refused if a part, a record or a folder of records is moved at any of its
-  file operations, and that moves elsewhere make no difference, on a fleet built by hand. A script
-  also moves things back and forth on a real disk.
-- Which parts a copy flags, against a model of the rule in NOTES.md. If one lost report, or one with
-  two contents, makes a copy wrong and leaves a contradiction, the copy flags a part. A lost or wrong
-  report that contradicts nothing can't be seen, so an exit code of 0 doesn't rule one out.
-- Which parts are left behind, against a model of the rule. If one serial number was wrong throughout
-  a true history and is then corrected, every copy with that part aboard flags it, until its records
-  are refiled and the reports of the parts on it are corrected too.
-- That just the right refilings are done, and that the records then go with the new part and are in
-  its copy, on drawn histories. No record is lost to a simulated kill, power cut or disk failure,
-  though a power cut can leave a file in both folders.
-- That every command refuses a fleet that has lost its reports.csv, and that starting again from the
-  original reports restores it, on drawn histories.
-- Reading and writing the CSV, and which folders are looked at.
-- Size: with 150,000 parts and 870,000 reports, a command took 3 to 15 seconds, and `copy` 750 MB.
-  With an inspection of every part as well, `copy` took 930 MB. Refiling 150,000 records there took
-  6 seconds. With all 150,000 fittings disputed, and an inspection a day for 20 years, `status` and
-  `copy` took 5 seconds at most, and the `add` that moved nearly every folder took 10.
+| What was timed | Seconds | Script in test/ |
+|-|-|-|
+| The first `add`, which makes every part's folder | 9 | `large_history.py 300` |
+| An `add` of 720,000 more reports, which makes 870,000 in all | 9 | the same |
+| `status`, or a `sync` after a killed run, with those reports | 5 | the same |
+| A `copy` of an aircraft with 500 parts, which needs 760 MB of memory | 6 | the same |
+| A `copy` once every part has been inspected too, which needs 1 GB | 9 | `large_inspection.py 300` |
+| A `refile` of 150,000 records in that fleet | 7 | `large_refiling.py 300` |
+| An `add` that disputes every fitting, after an inspection a day for 20 years | 6 | `resent.py` |
+| `status` or `copy` after that `add` | 3 | the same |
