@@ -50,8 +50,8 @@ has arrived with different contents, and each of its versions counts.
 - Whether an inspection puts a part inside itself goes by the reports and by that day's other
   undisputed inspections, and not by where a frozen part was left. Each one on the ring is disputed.
 - Of inspections that agree, the first in text order is named. A part that several disputed ones
-  freeze has the first pair that any of them is in. A pair may be an inspection and the fitting or
-  removal that it would undo.
+  freeze has the first pair that any of them is in, in text order too. A pair may be an inspection
+  and the fitting or removal that it would undo.
 
 ### What a copy flags
 A copy flags a part for the first of these reasons that fits.
@@ -66,7 +66,8 @@ A copy flags a part for the first of these reasons that fits.
    frozen.
 4. **Unreported move.** It's aboard, and a later inspection takes it from its position before a
    removal does. Or its next report sees it in a position aboard where no report had it.
-5. **Left behind.** It's aboard, and a report that now names it once named a part that's left behind.
+5. **Left behind.** It's aboard, and a report that now names it once named a part that's left
+   behind.
 
 In these, a fitting and a removal at one position on one day count as neither, and an undisputed
 inspection counts as a report. A disputed one can see a part aboard, and so raise a doubt, but never
@@ -77,29 +78,30 @@ four reasons, for that day alone.
 - If a part or an aircraft has two folders, or a folder can't be read, nothing is recorded, moved or
   copied until someone mends that. Hidden folders and lost+found at the fleet's top aren't looked
   at, and no link inside the fleet is followed.
-- A known part's folder is found anywhere in the fleet. So while there's a part 2024, any `year=2024`
-  is a second folder, and one fleet can't be kept inside another. A `POSITION=SERIAL` folder that no
-  report names goes to loose/ if reports use that position on that holder, and otherwise counts as
-  records.
-- A new part takes a `NAME=SERIAL` folder only if it's directly in loose/, or NAME is a position that
-  reports use. If there's any other, such as year=2024 for part 2024, the batch is refused. If only
-  corrected or canceled reports name the part, such a folder counts as records.
+- A known part's folder is found anywhere in the fleet. So while there's a part 2024, any
+  `year=2024` is a second folder, and one fleet can't be kept inside another. A `POSITION=SERIAL`
+  folder that no report names goes to loose/ if reports use that position on that holder, and
+  otherwise counts as records.
+- A new part takes a `NAME=SERIAL` folder only if it's directly in loose/, or NAME is a position
+  that reports use. If there's any other, such as year=2024 for part 2024, the batch is refused. If
+  only corrected or canceled reports name the part, such a folder counts as records.
 - A part that only corrected or canceled reports name goes to loose/. Its folder, or such an
   aircraft's, is removed once it's empty.
 - A batch excuses a lost folder only if, with the batch, no report that counts names its owner. So
   one that corrects just a date, or that also fits the old serial number elsewhere, is refused.
-- If an aircraft has lost its folder, and a folder elsewhere in the fleet has its registration as its
-  name, even `--create-missing` is refused, until someone moves that back or makes a new one.
+- If an aircraft has lost its folder, and a folder elsewhere in the fleet has its registration as
+  its name, even `--create-missing` is refused, until someone moves that back or makes a new one.
 - With no reports.csv, any folder directly in aircraft/ counts as an aircraft's. The part's folder
   that's named is the first by its whole path. `init` also refuses if it can't look in one of them.
 
 ### Runs that are cut short
 - New folders are made in `.new-folders` at the fleet's top, and renamed into place, so any group or
-  ACL that they inherit is the top's. A run that's cut short before it has made them all has recorded
-  and moved nothing, and has to be given again, even `sync --create-missing`. The next `add` or
-  `sync` places or removes any that are left there, and until then a copy that needs one is refused.
-- A part passes through loose/ when it moves, and may be left there. A power cut can undo some of the
-  latest moves and keep others, and `sync` finishes them.
+  ACL that they inherit is the top's. A run that's cut short before it has made them all has
+  recorded and moved nothing, and has to be given again, even `sync --create-missing`. The next
+  `add` or `sync` places or removes any that are left there, and until then a copy that needs one is
+  refused.
+- A part passes through loose/ when it moves, and may be left there. A power cut can undo some of
+  the latest moves and keep others, and `sync` finishes them.
 - A copy that's killed leaves a private `.partial-tree-of-NAME` beside its folder, which the next
   copy to that name removes.
 
@@ -117,26 +119,14 @@ four reasons, for that day alone.
   file with the very name that they give a part's folder there. The folders of parts that are fitted
   to OLD aren't its records, so they stay. No folder but OLD's is removed, and even that is kept
   while a report that counts has OLD as a holder.
-- A refiling that fails partway prints a line only for each record that it can't put back. One that's
-  killed leaves each record in one of the two folders. A power cut can leave a file in both, and
-  `refile` is then refused until someone deletes the one in OLD's.
+- A refiling that fails partway prints a line only for each record that it can't put back. One
+  that's killed leaves each record in one of the two folders. A power cut can leave a file in both,
+  and `refile` is then refused until someone deletes the one in OLD's.
 
 ### The files in a copy
 - A copy is refused if its folder exists, or if the records have a link, a pipe or a device. It can
-  also be refused if, as it runs, a file that it takes is replaced, as many editors do to save it, or
-  a folder that it takes gets a new mode or owner, or gains or loses a part that isn't copied.
+  also be refused if, as it runs, a file that it takes is replaced, as many editors do to save it,
+  or a folder that it takes gets a new mode or owner, or gains or loses a part that isn't copied.
 - A copy keeps files' dates to the second, unless they're centuries away, and keeps private ones
   private. Otherwise its files and folders have the usual mode for new ones, less the umask, even
   where a default ACL would allow more. They have the group of any new file, and not the original's.
-
-### Limits
-- The day of a copy chooses which parts are copied and where they sit, and each brings all the
-  records that it has today.
-- A report that looks mistyped isn't refused. Today's date plays no part, so one dated 2062 takes
-  effect at once, and a file that's cut off in its last cell is accepted, with `engi` for `engine-1`.
-- A refit whose removal is reported twice looks like two trials, and leaves the part loose with no
-  warning.
-- Parts with no serial number aren't supported. A stand-in such as NSN is one frozen part, and
-  100,000 fittings of it made `add` take 18 seconds, which grows as their square.
-- A link at `loose/SERIAL` brings in no records.
-- A refiled record keeps its own mode, but is no longer shielded by the mode of OLD's folder.

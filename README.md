@@ -127,6 +127,72 @@ second, simpler version of the rules.
 - No record is lost if a command is killed, the power or the disk fails, or two commands run at
   once. The power cuts and the disk failures are simulated.
 
+## Limits that a seller needs to know
+Look through a copy before it goes to a buyer. Unless a point below says otherwise, the program
+gives no warning of it, and exits with 0. The commands and the terms are explained in the sections
+after this one.
+
+### What's in a copy
+- **A copy has records that were written after its day,** such as a later lessee's papers. The day
+  only chooses the parts and where they sit, and each part brings all the records that it has today.
+- A folder is known only by its name, so one that was emptied by hand isn't noticed.
+- A folder of records that's named like a part's, such as `pump=manuals` on an engine that has a
+  `pump` position, is left out. The next `sync` moves it to loose/.
+- A link at `loose/SERIAL`, or a folder with a space after that name, brings in nothing. The part
+  gets an empty folder, and is sold with no records.
+- A record whose name begins with `.partial-tree-of-` stops a copy, with the message "the path or
+  the operation is invalid". Rename the record.
+
+### Reports that are wrong
+- A lost or wrong report that contradicts nothing can't be seen. One dated 2062 takes effect at
+  once, and a file that's cut off in its last cell is accepted, with `engi` for `engine-1`. If
+  reports.csv loses its last lines, `status` may list pending moves, but `copy` goes by what's left.
+- A holder in the wrong column makes a second holder. A pump with its engine E1 in `on_aircraft`
+  goes to a new aircraft/E1, and is missing from the copy of the real aircraft.
+- A bare `"` in a notes column, such as a ditto mark, can swallow rows. Everything up to the next
+  one is read as a single note, so those reports aren't recorded.
+- If a part is fitted, removed and fitted again at one position on one day, and the removal is
+  reported twice, the part is left loose.
+- Every part needs its own serial number, and a position holds one part. A stand-in number such as
+  NSN, or one position used as a shelf, freezes its parts, which the program does say. It also gets
+  slow: an `add` of 100,000 fittings of one number took a minute, and one that put 50,000 parts on
+  a shelf and took them off again took 16 seconds.
+
+### Records that stay behind
+The program flags the records that most corrected serial numbers leave behind. In the cases below it
+doesn't, and `refile` is refused, so move the records by hand. Until then, a copy lacks them.
+
+- A correction is canceled afterward, or a report is canceled and sent again under a new name.
+- An inspection has a mistyped serial number or position. It's taken as true, so `seen` with E11 for
+  E1 sends E1 and its parts to loose/, and later copies have an empty E11. Here, just correct or
+  cancel the inspection.
+- A serial number was only wrong in `on_part`, or it's an aircraft's registration that's corrected.
+- Another report fits, removes or sees the old serial number. So two serial numbers that were mixed
+  up keep each other's records, even once the reports are corrected.
+
+Records that are refiled keep their own modes, but lose the shield of the old folder's mode. If only
+that folder kept them private, others may now be able to read them.
+
+### Changes while a copy is made
+A copy has the files and folders that its parts had at one moment of its run. If someone adds,
+removes, renames or moves something in a folder that it takes, the copy is either right for that
+moment, or is refused and leaves nothing. Work on other records doesn't stop it.
+
+    records: fleet/aircraft/N101 changed while it was being copied. Try again
+
+That has these limits:
+
+- A move that's made before the copy first looks at the folders concerned is like one made before
+  the command. A record then belongs to whichever folder it's in.
+- A change to a folder is seen by its change time. It can be missed if it comes within one tick of
+  the disk's clock after the one before, which is a few milliseconds, or 2 seconds on FAT. A network
+  disk that caches those times can hide it for longer.
+- A change to a file isn't seen if it keeps both the file's size and its modification time.
+- If a left-behind part's own folder is moved while the fleet is being searched, the copy can miss
+  its warning.
+- If other parts' folders are moved over and over, one can seem lost or doubled in two searches in a
+  row. The copy is then refused.
+
 ## Commands
 | Command | What it does |
 |-|-|
@@ -139,8 +205,8 @@ second, simpler version of the rules.
 | `copy FLEET AIRCRAFT --on DATE --to NEW` | Copies the aircraft as it stood at the end of that day, with a manifest, to a folder of mode 700 |
 
 The exit code is 0 if all is in order, and 2 for a failure. It's 1 if the command did its work, but
-parts are frozen, left behind or in doubt, or `status` found moves pending. Commands can run at the
-same time.
+parts are frozen, left behind or in doubt, or `status` found moves pending. So a frozen part doesn't
+stop a copy. Commands can run at the same time.
 
 ## Reports
 - `action` is `fit`, `remove`, `seen`, `empty` or `cancel`. A position's holder goes in either
@@ -190,10 +256,7 @@ An inspection speaks of the end of its day, and overrules all earlier reports ab
 position. The part goes there with its own parts, and thaws, though they don't. Any other part in
 that position goes to loose/, and neither freezes nor thaws. Later reports carry on from there.
 
-**An inspection is believed even if it's wrong.** One with a mistyped serial number or position
-moves folders and ends a freeze, and a copy of its day won't flag the part. Correct or cancel it
-like any other report.
-
+An inspection is taken as true even if it's wrong, so correct or cancel it like any other report.
 It's only *disputed* if another of that day contradicts it, if it would undo that day's fitting or
 removal, if it would put a part inside itself, or if its revision has two contents. It then settles
 nothing, and freezes the part that it names and any that the reports have in its position, unless an
@@ -221,25 +284,6 @@ If a part or an aircraft that the recorded reports name has no folder, `add`, `s
 starts a fleet from a reports.csv of your own. Corrected and canceled reports don't count, so you can
 rename `left=E1` to `left=E7` and then add the correction. Once a run has recorded or moved anything,
 plain `sync` or the next `add` finishes it, however it was cut short.
-
-## Moves by hand during a copy
-A copy has the files and folders that its parts had at one moment of its run. If someone adds,
-removes, renames or moves something in a folder that it takes, the copy is either right for that
-moment, or is refused and leaves nothing. Work on other records doesn't stop it.
-
-    records: fleet/aircraft/N101 changed while it was being copied. Try again
-
-These are the limits:
-
-- A move that's made before the copy first looks at the folders concerned is like one made before
-  the command. A record then belongs to whichever folder it's in.
-- A change to a folder is seen by its change time. It can be missed if it comes within one tick of
-  the disk's clock after the one before, which is a few milliseconds, or 2 seconds on FAT. A network
-  disk that caches those times can hide it for longer.
-- If a left-behind part's own folder is moved while the fleet is being searched, the copy can miss
-  its warning.
-- If other parts' folders are moved over and over, one can seem lost or doubled in two searches in a
-  row. The copy is then refused.
 
 ## If reports.csv is lost
 Put it back, from a backup if you have one. Until then every command refuses the fleet, even `init`,
@@ -294,10 +338,6 @@ A refiling is refused, and changes nothing, if:
 
 If a record can't be moved, the others are put back. If the run is killed, give it again, or run
 `sync` if the old folder is already empty.
-
-Nothing is noticed if the old number is fitted, removed or seen by another report, if the report was
-canceled and sent under a new name, or if it's the registration that was corrected. `refile` then
-refuses too.
 
 ## How long it takes
 These were timed on a machine with four cores and a local disk, for a fleet of 300 aircraft and
